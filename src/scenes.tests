@@ -1,0 +1,19 @@
+// Helpers for the tests that run the real server on a simulated network, disk and clock.
+import server/scenarios { TestClient, anonymous, as_user }
+import ./main
+
+// The server starts on 2027-03-01, just after 09:00 UTC.
+pub fn with_server(scene: fn()) {
+  settings = ["SECRETARY_NAME=sue", "SECRETARY_PASSWORD=sue password"]
+  scenarios.run(main.main, settings: settings, scene)
+}
+
+pub fn join(name: Str) -> TestClient { enter("/join", name) }
+
+pub fn log_in(name: Str) -> TestClient { enter("/login", name) }
+
+pub fn secretary() -> TestClient { log_in("sue") }
+
+fn enter(path: Str, name: Str) -> TestClient {
+  as_user(name).with_login(anonymous().post(path, "name={name}&password={name}+password", :form))
+}
