@@ -11,10 +11,12 @@ import server/saved_state
 import ./access
 import ./accounts
 import ./hall
+import ./people
 import ./state { database }
 
 fn add_routes(edit router: http.Router<Text>) {
   accounts.add_routes(edit router)
+  people.add_routes(edit router)
   hall.add_routes(edit router)
   router.health("/healthz", () => true)
 }

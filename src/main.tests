@@ -2,15 +2,22 @@
 import server/access_test { Customer }
 import server/request_search
 import server/scenarios
-import ./scenes { join, secretary, with_server }
+import ./scenes { join, secretary, volunteer, with_server }
 
 with scenarios
 
 fn set_up_hall(name: Str) -> Customer {
   sue = secretary()
   expect sue.put("/rooms/{name}", "").status() == 204
-  stranger = join("{name}-stranger")
-  Customer { people: [sue], refused: [(stranger, "/* except /join /login /logout /healthz")] }
+  (helper, stranger) = (volunteer(name), join("{name}-stranger"))
+  Customer {
+    people: [sue, helper],
+    refused: [
+      (stranger, "/* except /join /login /logout /healthz"),
+      (helper, "/people/*"),
+      (helper, "/rooms/*"),
+    ],
+  }
 }
 
 test "each route refuses those whose role is too low" {

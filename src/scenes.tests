@@ -17,3 +17,14 @@ pub fn secretary() -> TestClient { log_in("sue") }
 fn enter(path: Str, name: Str) -> TestClient {
   as_user(name).with_login(anonymous().post(path, "name={name}&password={name}+password", :form))
 }
+
+pub fn id_of(name: Str) -> Text {
+  anonymous().post("/login", "name={name}&password={name}+password", :form).text_at("id")
+}
+
+// Has someone join, and the secretary admit them.
+pub fn volunteer(name: Str) -> TestClient {
+  client = join(name)
+  expect secretary().post("/people/{id_of(name)}/admit", "").status() == 204
+  client
+}
