@@ -1,18 +1,65 @@
-// The routes for the hall's rooms.
+// The routes for the hall's rooms and furniture.
 import error
+import json { Json }
 import server/http { Request, Response }
 import server/verbs { Verbs }
-import ./access { Secretary }
+import ./access { Secretary, Volunteer }
 import ./names { Name, storage }
-import ./state { database, Room }
+import ./state { database, Furniture, Room, State }
+import ./stock { Count, Stock }
 
-pub fn add_routes(edit router: http.Router<Text>) { router.write("PUT /rooms/:name", add_room) }
+pub fn add_routes(edit router: http.Router<Text>) {
+  router.read("GET /hall", show)
+  router.write("PUT /rooms/:name", add_room)
+  router.write("PUT /furniture/:kind", set_furniture)
+}
+
+data RoomView { name: Text, furniture: Map<Text, Int> }
+data FurnitureView { kind: Text, heavy: Bool, total: Int, in_storage: Int }
+data HallView is Json { rooms: List<RoomView>, furniture: List<FurnitureView> }
+
+fn show(_: Volunteer, request: Request) -> HallView { database.read(request, state => view(state)) }
+
+fn view(state: State) -> HallView {
+  kinds = state.furniture.all().to_list()
+  rooms = state.rooms.all().keys().map(name => {
+    var furniture = Map.of(kinds, ((kind, row)) => (kind, Int(row.stock.in_room(name))))
+    furniture.retain((_, count) => count > 0)
+    RoomView { name, furniture }
+  })
+
+  furniture = kinds.map(((kind, row)) => FurnitureView {
+    kind,
+    heavy: row.is_heavy,
+    total: row.stock.total,
+    in_storage: row.stock.in_storage,
+  })
+
+  HallView { rooms, furniture }
+}
 
 fn add_room(caller: Secretary, request: Request, name: Str) -> Response {
   check_name(name)
   error.check(name != storage, "Storage is always there, and isn't a room.", code: "bad_name")
   database.write(request, caller, (state, _) => {
     if not state.rooms.has(name) { state.rooms.insert(name, Room {}) }
+    http.empty(204)
+  })
+}
+
+// `heavy` has no default, or a change to the total could leave a piano to one person.
+data Holding is Json { total: Count, heavy: Bool }
+
+fn set_furniture(caller: Secretary, request: Request, kind: Str, holding: Holding) -> Response {
+  check_name(kind)
+  database.write(request, caller, (state, _) => {
+    var stock = state.furniture.get(kind)?.stock else Stock.empty()
+    if not stock.set_total(holding.total) {
+      out = stock.total - stock.in_storage
+      fail error.conflict("{out} are out in the rooms. Report those rooms first.", code: "in_use")
+    }
+
+    state.furniture.put(kind, Furniture { is_heavy: holding.heavy, stock })
     http.empty(204)
   })
 }

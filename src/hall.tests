@@ -1,5 +1,5 @@
 import server/scenarios { anonymous, stored_rows }
-import ./scenes { join, secretary, with_server }
+import ./scenes { join, secretary, volunteer, with_server }
 
 with scenarios
 
@@ -19,5 +19,26 @@ test "a hall has at most 20 rooms" {
     sue = secretary()
     for number in 0..20 { expect sue.put("/rooms/r{number}", "").status() == 204 }
     expect sue.put("/rooms/extra", "").status() == 409
+  })
+}
+
+test "new furniture starts in storage, where a volunteer sees it" {
+  with_server(() => {
+    (sue, ann) = (secretary(), volunteer("ann"))
+    expect sue.put("/furniture/chairs", `{"total":80,"heavy":false}`).status() == 204
+    expect ann.get("/hall").json_at("furniture")
+      == `[{"kind":"chairs","heavy":false,"total":80,"in_storage":80}]`
+
+    for body in [`{"total":-1,"heavy":false}`, `{"total":10001,"heavy":false}`, `{"total":1}`] {
+      expect sue.put("/furniture/chairs", body).status() == 400
+    }
+  })
+}
+
+test "a hall has at most 50 kinds of furniture" {
+  with_server(() => {
+    (sue, body) = (secretary(), `{"total":1,"heavy":false}`)
+    for number in 0..50 { expect sue.put("/furniture/k{number}", body).status() == 204 }
+    expect sue.put("/furniture/extra", body).status() == 409
   })
 }

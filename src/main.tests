@@ -2,21 +2,22 @@
 import server/access_test { Customer }
 import server/request_search
 import server/scenarios
-import ./scenes { join, secretary, volunteer, with_server }
+import ./scenes { id_of, join, secretary, volunteer, with_server }
 
 with scenarios
 
 fn set_up_hall(name: Str) -> Customer {
   sue = secretary()
   expect sue.put("/rooms/{name}", "").status() == 204
-  (helper, stranger) = (volunteer(name), join("{name}-stranger"))
+  expect sue.put("/furniture/{name}-chairs", `{"total":2,"heavy":true}`).status() == 204
+  (helper, stranger, spare) = (volunteer(name), join("{name}-stranger"), volunteer("{name}-spare"))
   Customer {
     people: [sue, helper],
     refused: [
       (stranger, "/* except /join /login /logout /healthz"),
-      (helper, "/people/*"),
-      (helper, "/rooms/*"),
+      (helper, "/* except /join /login /logout /healthz /hall"),
     ],
+    leavers: [(spare, sue.new_request("DELETE", "/people/{id_of("{name}-spare")}", ""))],
   }
 }
 

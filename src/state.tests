@@ -4,7 +4,14 @@
 fn small_hall() -> State {
   var state = State {}
   state.rooms.insert("main", Room {})
+  state.furniture.insert("tables", Furniture { is_heavy: true, stock: stock_of(10) })
   state
+}
+
+fn stock_of(total: stock.Count) -> Stock {
+  var pieces = Stock.empty()
+  expect pieces.set_total(total)
+  pieces
 }
 
 // Returns whether the rules let Ann make this edit to the small hall, if she has this role.
@@ -23,4 +30,13 @@ fn needs_role(role: Int, make_edit: fn(edit State)) -> Bool {
 test "only the secretary adds or removes a room" {
   expect needs_role(access.secretary_role, state => state.rooms.insert("annex", Room {}))
   expect needs_role(access.secretary_role, state => state.rooms.remove("main"))
+}
+
+test "only the secretary changes what the hall owns" {
+  for (kind, is_heavy, total) in [("tables", true, 9), ("tables", false, 10), ("mats", true, 10)] {
+    row = Furniture { is_heavy, stock: stock_of(total) }
+    expect needs_role(access.secretary_role, state => state.furniture.put(kind, row))
+  }
+
+  expect needs_role(access.secretary_role, state => state.furniture.remove("tables"))
 }
