@@ -2,6 +2,7 @@
 import error
 import json { Json }
 import server/http { Request, Response }
+import server/members
 import server/verbs { Verbs }
 import ./access { Secretary, Volunteer }
 import ./names { Name, storage }
@@ -14,18 +15,25 @@ pub fn add_routes(edit router: http.Router<Text>) {
   router.write("PUT /furniture/:kind", set_furniture)
 }
 
-data RoomView { name: Text, furniture: Map<Text, Int> }
+// `by` is a name, or none if that volunteer has been removed.
+data ReportView { by: Text?, at: Moment }
+data RoomView { name: Text, furniture: Map<Text, Int>, last_report: ReportView? }
 data FurnitureView { kind: Text, heavy: Bool, total: Int, in_storage: Int }
 data HallView is Json { rooms: List<RoomView>, furniture: List<FurnitureView> }
 
-fn show(_: Volunteer, request: Request) -> HallView { database.read(request, state => view(state)) }
+fn show(_: Volunteer, request: Request) -> HallView {
+  people = database.members()
+  database.read(request, state => view(state, people))
+}
 
-fn view(state: State) -> HallView {
+fn view(state: State, people: members.Members) -> HallView {
   kinds = state.furniture.all().to_list()
-  rooms = state.rooms.all().keys().map(name => {
+  rooms = state.rooms.all().to_list().map(((name, room)) => {
     var furniture = Map.of(kinds, ((kind, row)) => (kind, Int(row.stock.in_room(name))))
     furniture.retain((_, count) => count > 0)
-    RoomView { name, furniture }
+    last_report =
+      room.last_report.map(last => ReportView { by: people.get(last.by)?.name, at: last.at })
+    RoomView { name, furniture, last_report }
   })
 
   furniture = kinds.map(((kind, row)) => FurnitureView {

@@ -28,3 +28,15 @@ pub fn volunteer(name: Str) -> TestClient {
   expect secretary().post("/people/{id_of(name)}/admit", "").status() == 204
   client
 }
+
+// Two rooms, with 80 chairs, 12 mats and 6 heavy tables in storage.
+pub fn furnish(sue: TestClient) {
+  for room in ["main", "annex"] { expect sue.put("/rooms/{room}", "").status() == 204 }
+  expect sue.put("/furniture/chairs", `{"total":80,"heavy":false}`).status() == 204
+  expect sue.put("/furniture/mats", `{"total":12,"heavy":false}`).status() == 204
+  expect sue.put("/furniture/tables", `{"total":6,"heavy":true}`).status() == 204
+}
+
+pub fn report(client: TestClient, rooms: Str) {
+  expect client.post("/reports", "\{\"rooms\":{rooms}\}").status() == 204
+}

@@ -4,7 +4,10 @@ import server/store
 import ./access
 import ./stock { Stock }
 
-pub data Room {}
+// `by` is a member's id.
+pub data LastReport { by: Text, at: Moment }
+
+pub data Room { last_report: LastReport? = none }
 
 // A job that moves a heavy kind takes two people.
 pub data Furniture { is_heavy: Bool, stock: Stock }
@@ -42,6 +45,13 @@ pub State is saved_state.Stored {
       "at most 50 kinds",
       furniture.size() <= 50,
       message: "A hall can have 50 kinds of furniture.",
+    )
+
+    nothing_reported = furniture.all_changes(before.furniture, (_, _, _) => false)
+      and rooms.all_changes(before.rooms, (_, _, _) => false)
+    tx.guard_rule(
+      "only a volunteer reports on the rooms",
+      tx.role >= access.volunteer_role or nothing_reported,
     )
   }
 }

@@ -40,3 +40,12 @@ test "only the secretary changes what the hall owns" {
 
   expect needs_role(access.secretary_role, state => state.furniture.remove("tables"))
 }
+
+test "only a volunteer reports on the rooms" {
+  var tables = Furniture { is_heavy: true, stock: stock_of(10) }
+  expect tables.stock.recount(Map.of_pairs([("main", stock.Count(2))]))
+  expect needs_role(access.volunteer_role, state => state.furniture.put("tables", tables))
+
+  room = Room { last_report: LastReport { by: "ann", at: Moment.epoch() } }
+  expect needs_role(access.volunteer_role, state => state.rooms.put("main", room))
+}

@@ -29,9 +29,38 @@ pub fn Stock.set_total(edit self, total: Count) -> Bool {
   true
 }
 
+// Takes new counts for some rooms. Storage makes up the difference. Returns false if the rooms
+// would then have more pieces than there are.
+pub fn Stock.recount(edit self, counts: Map<Text, Count>) -> Bool {
+  claim @total == old @total
+  claim if not result { identical(self, old self) }
+  claim if result {
+    every room: Text {
+      @in_room(room) == (counts.get(room) else (old self).in_room(room))
+    }
+  }
+
+  var in_rooms = copy @in_rooms
+  for room, count in counts {
+    if count > 0 { in_rooms[room] = count } else { _ = in_rooms.swap_remove(room) }
+  }
+
+  @in_storage = Count.of(@total - in_rooms.values().sum()) else return false
+  @in_rooms = in_rooms
+  true
+}
+
 test "a change in the total is made in storage" {
   var chairs = Stock { total: 10, in_storage: 4, in_rooms: Map.of_pairs([("main", 6)]) }
   expect chairs.set_total(12) and chairs.in_storage == 6
   expect not chairs.set_total(5) and chairs.total == 12
   expect chairs.set_total(6) and chairs.in_storage == 0 and chairs.in_room("main") == 6
+}
+
+test "a recount is accepted just when the pieces exist" {
+  (main, annex) = (each(0..=5), each(0..=5))
+  var chairs = Stock { total: 5, in_rooms: Map.of_pairs([("main", 4), ("stage", 1)]) }
+  is_accepted = chairs.recount(Map.of_pairs([("annex", Count(annex)), ("main", Count(main))]))
+  expect is_accepted == (main + annex <= 4)
+  expect chairs.in_storage == if is_accepted { 4 - main - annex } else { 0 }
 }
