@@ -13,6 +13,7 @@ import ./accounts
 import ./hall
 import ./people
 import ./reports
+import ./events
 import ./state { database }
 
 fn add_routes(edit router: http.Router<Text>) {
@@ -20,6 +21,7 @@ fn add_routes(edit router: http.Router<Text>) {
   people.add_routes(edit router)
   hall.add_routes(edit router)
   reports.add_routes(edit router)
+  events.add_routes(edit router)
   router.health("/healthz", () => true)
 }
 

@@ -2,7 +2,7 @@
 import server/access_test { Customer }
 import server/request_search
 import server/scenarios
-import ./scenes { id_of, join, report, secretary, volunteer, with_server }
+import ./scenes { book, id_of, join, report, secretary, volunteer, with_server }
 
 with scenarios
 
@@ -11,12 +11,14 @@ fn set_up_hall(name: Str) -> Customer {
   expect sue.put("/rooms/{name}", "").status() == 204
   expect sue.put("/furniture/{name}-chairs", `{"total":2,"heavy":true}`).status() == 204
   report(sue, "\{\"{name}\":\{\"{name}-chairs\":1\}\}")
+  _ = book(sue, name, "19:00", "21:00", "\{\"{name}-chairs\":2\}")
   (helper, stranger, spare) = (volunteer(name), join("{name}-stranger"), volunteer("{name}-spare"))
   Customer {
     people: [sue, helper],
     refused: [
       (stranger, "/* except /join /login /logout /healthz"),
-      (helper, "/* except /join /login /logout /healthz /hall /reports"),
+      (helper, "/* except /join /login /logout /healthz /hall /reports /events"),
+      (helper, "POST /events"),
     ],
     leavers: [(spare, sue.new_request("DELETE", "/people/{id_of("{name}-spare")}", ""))],
   }

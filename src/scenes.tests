@@ -40,3 +40,25 @@ pub fn furnish(sue: TestClient) {
 pub fn report(client: TestClient, rooms: Str) {
   expect client.post("/reports", "\{\"rooms\":{rooms}\}").status() == 204
 }
+
+// The times are on the scene's first day, as in "19:00".
+pub fn event_json(room: Str, starts: Str, ends: Str, layout: Str, may_stay: Str = "[]") -> Text {
+  """
+    \{"title":"{room} at {starts}","room":"{room}","layout":{layout},"may_stay":{may_stay},
+    "starts":"2027-03-01T{starts}:00Z","ends":"2027-03-01T{ends}:00Z"\}
+    """
+}
+
+// Adds an event, and returns its id.
+pub fn book(
+  sue: TestClient,
+  room: Str,
+  starts: Str,
+  ends: Str,
+  layout: Str,
+  may_stay: Str = "[]",
+) -> Text {
+  reply = sue.post("/events", event_json(room, starts, ends, layout, may_stay))
+  expect reply.status() == 201
+  reply.text_at("id")
+}

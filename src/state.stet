@@ -2,6 +2,7 @@
 import server/saved_state { Tx }
 import server/store
 import ./access
+import ./event { Event }
 import ./stock { Stock }
 
 // `by` is a member's id.
@@ -12,12 +13,38 @@ pub data Room { last_report: LastReport? = none }
 // A job that moves a heavy kind takes two people.
 pub data Furniture { is_heavy: Bool, stock: Stock }
 
+pub data EventIndexes { ends: store.Index<Moment>, room_and_end: store.Index<(Text, Moment)> }
+
+pub EventIndexes is store.Indexes<Text, Event> {
+  fn add_keys(edit self, _id: Text, event: Event) {
+    @ends.add(event.ends)
+    @room_and_end.add((event.room, event.ends))
+  }
+}
+
 pub type State {
-  pub rooms: store.Table<Text, Room> = store.Table(),           // by name
+  pub rooms: store.Table<Text, Room> = store.Table(),  // by name
   pub furniture: store.Table<Text, Furniture> = store.Table(),  // by the kind's name
+  pub events: store.Table<Text, Event, store.InMemory, EventIndexes> = store.Table(),  // by id
 }
 
 pub State is store.Tables
+
+// The events that are under way or still to come, with their ids, in the order that they start.
+pub fn State.unfinished_events(self, now: Moment) -> List<(Text, Event)> {
+  @events.all_by(it => it.ends).after(now).to_list().sorted_by(((_, event)) => event.starts)
+}
+
+// Returns another event that has the room for some of this one's time.
+pub fn State.clash(self, id: Str, event: Event) -> Event? {
+  later = @events.all_by(it => it.room_and_end).under(event.room).after((event.room, event.starts))
+  for row in later {
+    if row.key() == id { continue }
+    return if row.value().starts < event.ends { row.value() } else { none }
+  }
+
+  none
+}
 
 pub const database = saved_state.Database<State>.new()
 
@@ -27,7 +54,7 @@ pub State is saved_state.Stored {
   // If a change breaks a rule, nothing is saved. A rule with a message is a quota, and gets 409.
   fn rules(before: State, after: State, edit tx: Tx) {
     // A new table won't compile until it's listed here.
-    State { rooms, furniture } = after
+    State { rooms, furniture, events } = after
     is_secretary = tx.role >= access.secretary_role
 
     same_rooms =
@@ -52,6 +79,22 @@ pub State is saved_state.Stored {
     tx.guard_rule(
       "only a volunteer reports on the rooms",
       tx.role >= access.volunteer_role or nothing_reported,
+    )
+
+    same_events = events.all_changes(before.events, (_, _, _) => false)
+    tx.guard_rule("only the secretary changes the events", is_secretary or same_events)
+
+    no_clash = events.all_changes(before.events, (id, _, saved) => {
+      if saved is some(event) { after.clash(id, event) is none } else { true }
+    })
+
+    tx.guard_rule("a room has one event at a time", no_clash)
+
+    fits_diary = same_events or events.all_by(it => it.ends).after(tx.now).count() <= 1_000
+    tx.guard_rule(
+      "at most 1,000 events",
+      fits_diary,
+      message: "A hall can have 1,000 coming events.",
     )
   }
 }

@@ -5,6 +5,7 @@ fn small_hall() -> State {
   var state = State {}
   state.rooms.insert("main", Room {})
   state.furniture.insert("tables", Furniture { is_heavy: true, stock: stock_of(10) })
+  add_event(edit state, "talk", 0)
   state
 }
 
@@ -48,4 +49,34 @@ test "only a volunteer reports on the rooms" {
 
   room = Room { last_report: LastReport { by: "ann", at: Moment.epoch() } }
   expect needs_role(access.volunteer_role, state => state.rooms.put("main", room))
+}
+
+fn add_event(edit state: State, id: Str, hour: Int) {
+  starts = Moment.epoch() + 1h * hour
+  state.events.put(id, Event {
+    title: "Talk",
+    room: "main",
+    starts,
+    ends: starts + 1h,
+    layout: Map(),
+  })
+}
+
+test "only the secretary changes the events" {
+  expect needs_role(access.secretary_role, state => add_event(edit state, "new", 1))
+  expect needs_role(access.secretary_role, state => state.events.remove("talk"))
+}
+
+test "a room has one event at a time" {
+  expect not is_allowed(access.secretary_role, state => add_event(edit state, "new", 0))
+}
+
+test "a hall has at most 1,000 coming events" {
+  count = each(1_000, 1_001)
+  is_accepted = is_allowed(access.secretary_role, state => {
+    for hour in 1..count { add_event(edit state, "{hour}", hour) }
+    add_event(edit state, "over", -1)
+  })
+
+  expect is_accepted == (count == 1_000)
 }
