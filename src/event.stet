@@ -1,5 +1,4 @@
 // An event, and how it needs its room arranged.
-import json { Json }
 import ./names { Name }
 import ./stock { Count }
 
@@ -9,14 +8,14 @@ pub type Title = Text
 // The room is in use from `starts` until just before `ends`.
 // - `layout` is how many pieces of each kind it needs. Any others have to be out of the room.
 // - `may_stay` lists the exceptions: kinds whose spare pieces can be stacked at the side.
-pub data Event is Json {
+pub data Event {
   title: Title,
   room: Name,
   starts: Moment,
   ends: Moment,
   layout: Map<Text, Count>,
   may_stay: List<Text> = [],
-} where starts < ends, "has to end after it starts"
+} where starts < ends
 
 pub fn Event.needs(self, kind: Str) -> Count { @layout.get(kind) else 0 }
 

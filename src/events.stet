@@ -5,7 +5,9 @@ import json { Json }
 import server/http { Created, Reply, Request, Response }
 import server/verbs { Verbs }
 import ./access { Secretary, Volunteer }
-import ./event { Event }
+import ./event { Event, Title }
+import ./names { Name }
+import ./stock { Count }
 import ./state { database, State }
 
 pub fn add_routes(edit router: http.Router<Text>) {
@@ -15,10 +17,29 @@ pub fn add_routes(edit router: http.Router<Text>) {
   router.write("DELETE /events/:id", cancel)
 }
 
-data EventView is Json { id: Text, event: format.Flat<Event> }
+// An event as it's sent and shown.
+data Details is Json {
+  title: Title,
+  room: Name,
+  starts: Moment,
+  ends: Moment,
+  layout: Map<Text, Count>,
+  may_stay: List<Text> = [],
+}
+
+fn Details.to_event(self) -> Event {
+  Details { title, room, starts, ends, layout, may_stay } = self
+  error.check(starts < ends, "An event has to end after it starts.", code: "bad_times")
+  Event { title, room, starts, ends, layout, may_stay }
+}
+
+data EventView is Json { id: Text, details: format.Flat<Details> }
 data EventList is Json { events: List<EventView> }
 
-fn view(id: Str, event: Event) -> EventView { EventView { id, event: format.Flat(event) } }
+fn view(id: Str, event: Event) -> EventView {
+  Event { title, room, starts, ends, layout, may_stay } = event
+  EventView { id, details: format.Flat(Details { title, room, starts, ends, layout, may_stay }) }
+}
 
 fn list(_: Volunteer, request: Request) -> EventList {
   now = Clock.now()
@@ -27,7 +48,8 @@ fn list(_: Volunteer, request: Request) -> EventList {
   })
 }
 
-fn create(caller: Secretary, request: Request, event: Event) -> Response {
+fn create(caller: Secretary, request: Request, details: Details) -> Response {
+  event = details.to_event()
   database.write(request, caller, (state, tx) => {
     error.check(event.ends > tx.now, "That event is already over.", code: "in_the_past")
     id = tx.new_id()
@@ -37,7 +59,8 @@ fn create(caller: Secretary, request: Request, event: Event) -> Response {
 }
 
 // Unlike a new event, this one may be over, as when it has finished early.
-fn change(caller: Secretary, request: Request, id: Str, event: Event) -> Response {
+fn change(caller: Secretary, request: Request, id: Str, details: Details) -> Response {
+  event = details.to_event()
   database.write(request, caller, (state, _) => {
     _ = error.found(state.events.get(id))
     save(edit state, id, event)
