@@ -3,6 +3,8 @@ import server/saved_state { Tx }
 import server/store
 import ./access
 import ./event { Event }
+import ./names { storage }
+import ./schedule { Booking, Diary, Schedule }
 import ./stock { Stock }
 
 // `by` is a member's id.
@@ -33,6 +35,20 @@ pub State is store.Tables
 // The events that are under way or still to come, with their ids, in the order that they start.
 pub fn State.unfinished_events(self, now: Moment) -> List<(Text, Event)> {
   @events.all_by(it => it.ends).after(now).to_list().sorted_by(((_, event)) => event.starts)
+}
+
+// Has each room's unfinished events, and also its last finished one, which opened the present gap.
+pub fn State.diary(self, now: Moment) -> Diary {
+  var diary = Diary()
+  diary[storage] = Schedule {}
+  for room in @rooms.all().keys() {
+    finished = @events.all_by(it => it.room_and_end).under(room).through((room, now))
+    unfinished = @events.all_by(it => it.room_and_end).under(room).after((room, now))
+    rows = finished.reversed().limit(1).to_list() + unfinished.to_list()
+    diary[room] = Schedule { bookings: rows.map(((id, event)) => Booking { id, event }) }
+  }
+
+  diary
 }
 
 // Returns another event that has the room for some of this one's time.

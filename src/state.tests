@@ -80,3 +80,12 @@ test "a hall has at most 1,000 coming events" {
 
   expect is_accepted == (count == 1_000)
 }
+
+test "the diary has a room's last finished event and all that follow" {
+  var state = small_hall()
+  for room in ["ma", "main-2"] { state.rooms.insert(room, Room {}) }
+  for hour in [9, 2, 5, 3] { add_event(edit state, "{hour}", hour) }
+  diary = state.diary(Moment.epoch() + 3h)
+  expect diary.get("main")?.bookings.map(booking => booking.id) == some(["2", "3", "5", "9"])
+  expect diary.get(each("ma", "main-2", "storage")) == some(Schedule {})
+}

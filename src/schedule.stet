@@ -1,0 +1,52 @@
+// When each room is free.
+import ./event { Event }
+
+// These stand for no limit. They're far outside the years that an event's time can be written in.
+pub const distant_past = Moment.from_seconds(-500_000_000_000)
+pub const distant_future = Moment.from_seconds(500_000_000_000)
+
+// The time from `opens` until just before `closes`. It may be empty.
+pub data Window { opens: Moment, closes: Moment }
+
+pub fn Window.has(self, moment: Moment) -> Bool { @opens <= moment < @closes }
+
+pub fn Window.is_empty(self) -> Bool { @closes <= @opens }
+
+pub fn Window.length(self) -> Duration { @closes - @opens }
+
+pub fn Window.shared_with(self, other: Window) -> Window {
+  Window { opens: max(@opens, other.opens), closes: min(@closes, other.closes) }
+}
+
+pub data Booking { id: Text, event: Event }
+
+// One room's events, in order. Its gaps are numbered too: gap 0 comes before the first event, and
+// gap n follows the last of n.
+pub data Schedule { bookings: List<Booking> = [] }
+  where every i in 1..bookings.size { bookings[i - 1].event.ends <= bookings[i].event.starts }
+
+// Whether no event is on at any time in the window.
+pub spec fn Schedule.is_free(self, window: Window) -> Bool {
+  every booking in @bookings {
+    booking.event.ends <= window.opens or window.closes <= booking.event.starts
+  }
+}
+
+// A gap is empty if one event starts just as another ends.
+pub fn Schedule.gap(self, number: Size) -> Window {
+  require number <= @bookings.size
+  claim @is_free(result)
+
+  Window {
+    opens: if number > 0 { @bookings[number - 1].event.ends } else { distant_past },
+    closes: if number < @bookings.size { @bookings[number].event.starts } else { distant_future },
+  }
+}
+
+// The number of the first gap that hasn't closed by this moment.
+pub fn Schedule.next_gap(self, moment: Moment) -> Size {
+  @bookings.partition_point(booking => booking.event.starts <= moment)
+}
+
+// Each place's schedule, by name. Storage has one with no events.
+pub type Diary = Map<Text, Schedule>
