@@ -1,7 +1,7 @@
 // Helpers that build a diary for the tests of planning. All of its furniture is chairs.
 import ./event { Event }
-import ./schedule { Booking, Schedule }
-import ./stock { Count }
+import ./schedule { Booking, Diary, Schedule }
+import ./stock { Count, Stock }
 
 pub fn at(minute: Int) -> Moment { Moment.epoch() + 1m * minute }
 
@@ -17,4 +17,22 @@ pub fn at_least(chairs: Count, room: Str, starts: Int, ends: Int) -> Booking {
   var booking = exactly(chairs, room, starts, ends)
   booking.event.may_stay = ["chairs"]
   booking
+}
+
+pub const places: List<Text> = ["storage", "main", "annex", "stage"]
+
+// Each room's bookings have to be in order.
+pub fn diary_of(bookings: [Booking]) -> Diary {
+  var diary = Diary()
+  for place in places {
+    diary[place] = Schedule { bookings: bookings.filter(booking => booking.event.room == place) }
+  }
+
+  diary
+}
+
+pub fn stock_of(total: Count, in_rooms: [(Text, Count)] = []) -> Stock {
+  var chairs = Stock.empty()
+  expect chairs.set_total(total) and chairs.recount(Map.of(in_rooms, pair => pair))
+  chairs
 }

@@ -1,0 +1,45 @@
+// A job, and the window in which it can be done.
+import ./schedule { Diary, Window }
+
+// Carry `count` pieces from one place to another, at any time in the window. `for_events` has the
+// ids of the events that wait for it, and is empty if it only puts things away.
+pub data Job {
+  kind: Text,
+  count: Int,
+  from: Text,
+  to: Text,
+  window: Window,
+  for_events: List<Text>,
+}
+
+// Whether neither of the job's places has an event at any time in its window.
+pub spec fn Job.avoids_events(self, diary: Diary) -> Bool {
+  diary.get(@from) is some(source)
+    and source.is_free(@window)
+    and diary.get(@to) is some(destination)
+    and destination.is_free(@window)
+}
+
+// A way from one place to another, with the gap that's used in each.
+pub data Route { from: Text, from_gap: Size, to: Text, to_gap: Size }
+
+pub data Load { count: Int = 0, for_events: List<Text> = [] }
+
+// The planner only chooses routes, and the times come from here. So no choice of its own can put a
+// job in a room during an event.
+pub fn jobs_for(diary: Diary, kind: Str, loads: Map<Route, Load>) -> List<Job> {
+  claim every job in result { job.avoids_events(diary) }
+
+  var jobs = List<Job>()
+  for route, load in loads {
+    invariant every job in jobs { job.avoids_events(diary) }
+
+    Route { from, from_gap, to, to_gap } = route
+    source = diary.get(from) else panic("a route starts in the diary")
+    destination = diary.get(to) else panic("a route ends in the diary")
+    window = source.gap(from_gap).shared_with(destination.gap(to_gap))
+    jobs.push(Job { kind, count: load.count, from, to, window, for_events: load.for_events })
+  }
+
+  jobs
+}

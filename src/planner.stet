@@ -1,0 +1,178 @@
+// Works out the jobs for one kind of furniture, from where it was last reported and the diary.
+//
+// It goes through the coming sessions in the order that they start. Pieces that a session has
+// finished with become a lot, whose next move stays undecided until a later session takes it. So
+// a lot that its own room takes never moves, and one that nobody takes is put away.
+import ./job { Job, Load, Route }
+import ./names { storage }
+import ./schedule { Diary, Schedule, distant_future }
+import ./sessions { Session, sessions_of }
+import ./stock { Stock }
+
+// `expected` is how many pieces each unfinished event will have, by its id, not counting any that
+// are left spare for a later one.
+pub data Plan { jobs: List<Job>, expected: Map<Text, Int> }
+
+pub fn plan(diary: Diary, kind: Str, stock: Stock, now: Moment) -> Plan {
+  claim every planned in result.jobs { planned.avoids_events(diary) }
+
+  var planner = Planner {}
+  for name, schedule in diary {
+    count = if name == storage { stock.in_storage } else { stock.in_room(name) }
+    planner.add_place(name, schedule, kind, count, now)
+  }
+
+  while planner.next_place() is some(place) { planner.furnish_next_session(place) }
+  planner.put_away_the_rest()
+  Plan { jobs: job.jobs_for(diary, kind, planner.loads), expected: planner.expected }
+}
+
+// A room, or storage. `sessions` has those that haven't been planned yet, with the next one last.
+type Place { name: Str, schedule: read Schedule, sessions: List<Session> }
+
+// Pieces that can leave `place` from `first_gap` on. `last_gap` is set once a session has been
+// planned there that doesn't let them stay.
+data Lot { place: Size, count: Int, first_gap: Size, last_gap: Size? = none }
+
+type Planner {
+  places: List<Place> = [],
+  lots: List<Lot> = [],
+  loads: Map<Route, Load> = Map(),
+  expected: Map<Text, Int> = Map(),
+}
+
+fn Planner.add_place(edit self, name: Str, schedule: Schedule, kind: Str, count: Int, now: Moment) {
+  from name, schedule
+
+  all = sessions_of(schedule, kind)
+
+  // It's too late to change the room for a session that has begun, or to take anything from it.
+  first_gap = all.last_where(session => session.starts <= now)?.gap_after else 0
+  for booking in schedule.bookings[..first_gap] {
+    if booking.event.ends > now { @expected[booking.id] = count }
+  }
+
+  if count > 0 { @lots.push(Lot { place: @places.size, count, first_gap }) }
+  coming = all.filter(session => session.starts > now)
+  @places.push(Place { name, schedule, sessions: coming.reversed() })
+}
+
+// The place whose next session starts first.
+fn Planner.next_place(self) -> Size? {
+  place = try @places.find_min_by(candidate => candidate.next_start())
+  if @places[place].sessions.is_empty() { none } else { place }
+}
+
+fn Place.next_start(self) -> Moment { @sessions.last()?.starts else distant_future }
+
+fn Planner.furnish_next_session(edit self, place: Size) {
+  session = @places[place].sessions.pop() else panic("the place has a session to plan")
+  var gathered = 0
+  while gathered < session.need {
+    offer = @best_offer(place, session) else break
+    count = min(offer.count, session.need - gathered)
+    @fetch(offer, count, place, session)
+    gathered += count
+  }
+
+  if not session.allows_spare {
+    for edit lot in @lots {
+      if lot.place == place and lot.last_gap is none { lot.last_gap = session.gap_before }
+    }
+  }
+
+  if gathered > 0 {
+    @lots.push(Lot { place, count: gathered, first_gap: session.gap_after })
+  }
+
+  for booking in @places[place].schedule.bookings[session.gap_before..session.gap_after] {
+    @expected[booking.id] = gathered
+  }
+}
+
+// How a lot would reach a session. `direct` has the gap in which it would leave.
+type Way = stays | direct(Size) | through_storage
+
+data Offer { lot: Size, count: Int, way: Way }
+
+// Prefers what's already in the room.
+fn Planner.best_offer(self, place: Size, session: Session) -> Offer? {
+  var best: Offer? = none
+  for number, lot in @lots {
+    way = @way_to(lot, place, session) else continue
+    if best is none or way is :stays { best = Offer { lot: number, count: lot.count, way } }
+  }
+
+  best
+}
+
+// Returns none if the lot isn't free before the session starts.
+fn Planner.way_to(self, lot: Lot, place: Size, session: Session) -> Way? {
+  if lot.place == place and lot.last_gap is none { return :stays }
+
+  source = @places[lot.place].schedule
+  if source.gap(lot.first_gap).opens >= session.starts { return none }
+
+  arrival = @places[place].schedule.gap(session.gap_before)
+  last_gap = lot.last_gap else source.next_gap(session.starts)
+  if source.gap(last_gap).closes <= arrival.opens { return :through_storage }
+
+  // Of the gaps in which it can leave, find the one that shares most time with the session's own.
+  var way = Way.through_storage, longest = 0s
+  for gap in max(lot.first_gap, source.next_gap(arrival.opens))..=last_gap {
+    length = source.gap(gap).shared_with(arrival).length()
+    if length > longest {
+      way = :direct(gap)
+      longest = length
+    }
+  }
+
+  way
+}
+
+fn Planner.fetch(edit self, offer: Offer, count: Int, place: Size, session: Session) {
+  lot = @lots[offer.lot]
+  @lots[offer.lot].count -= count
+  if count == lot.count { _ = @lots.remove(offer.lot) }
+
+  (to, to_gap) = (@places[place].name, session.gap_before)
+  event_id = @places[place].schedule.bookings[to_gap].id
+  match offer.way {
+    :stays => {}
+    :direct(from_gap) => {
+      route = Route { from: @places[lot.place].name, from_gap, to, to_gap }
+      @carry(route, count, @waiting_for(lot) + [event_id])
+    }
+
+    // The two rooms are never free together, so the first job's window closes before the second's
+    // opens. That's why jobs that are open at the same time can be done in any order.
+    :through_storage => {
+      @carry(@route_to_storage(lot), count, @waiting_for(lot) + [event_id])
+      @carry(Route { from: storage, from_gap: 0, to, to_gap }, count, [event_id])
+    }
+  }
+}
+
+fn Planner.put_away_the_rest(edit self) {
+  for lot in replace(edit @lots, []) {
+    if @places[lot.place].name != storage {
+      @carry(@route_to_storage(lot), lot.count, @waiting_for(lot))
+    }
+  }
+}
+
+fn Planner.route_to_storage(self, lot: Lot) -> Route {
+  Route { from: @places[lot.place].name, from_gap: lot.first_gap, to: storage, to_gap: 0 }
+}
+
+// The id of the event that needs this lot out of its way, if there is one.
+fn Planner.waiting_for(self, lot: Lot) -> List<Text> {
+  gap = lot.last_gap else return []
+  [@places[lot.place].schedule.bookings[gap].id]
+}
+
+fn Planner.carry(edit self, take route: Route, count: Int, for_events: [Text]) {
+  edit load = @loads.get_or_insert(route, Load {})
+  load.count += count
+  for id in for_events { load.for_events.push_unique(id) }
+}

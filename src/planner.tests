@@ -1,0 +1,52 @@
+import ./diaries { at, at_least, diary_of, exactly, stock_of }
+import ./schedule { Booking, distant_past }
+
+// Each job as a line such as "60 storage>main 660..1140", whose times are in minutes.
+fn jobs(chairs: Stock, bookings: [Booking], now: Int = 0) -> List<Text> {
+  planned = plan(diary_of(bookings), "chairs", chairs, at(now)).jobs
+  planned.sorted_by(move => (move.window.closes, move.window.opens)).map(move => {
+    "{move.count} {move.from}>{move.to} {minute(move.window.opens)}..{minute(move.window.closes)}"
+  })
+}
+
+fn minute(moment: Moment) -> Text {
+  if distant_past < moment < distant_future { "{moment.seconds() / 60}" } else { "" }
+}
+
+test "chairs are set out between two events, and put away afterward" {
+  bookings = [exactly(0, "main", 600, 660), exactly(60, "main", 1140, 1260)]
+  expect jobs(stock_of(80), bookings) == ["60 storage>main 660..1140", "60 main>storage 1260.."]
+}
+
+test "jobs start from what was reported" {
+  lecture = [exactly(60, "main", 600, 660)]
+  expect jobs(stock_of(80, [("main", 58)]), lecture)[0] == "2 storage>main ..600"
+  expect jobs(stock_of(80, [("main", 65)]), lecture)[0] == "5 main>storage ..600"
+  expect jobs(stock_of(80, [("main", 60)]), lecture) == ["60 main>storage 660.."]
+}
+
+test "chairs that are needed again stay out, unless an event in between needs them gone" {
+  (chairs, later) = (stock_of(80, [("main", 60)]), exactly(40, "main", 900, 960))
+  expect jobs(chairs, [at_least(0, "main", 600, 660), later])
+    == ["20 main>storage ..600", "40 main>storage 960.."]
+  expect jobs(chairs, [exactly(0, "main", 600, 660), later])
+    == ["60 main>storage ..600", "40 storage>main 660..900", "40 main>storage 960.."]
+}
+
+test "chairs go straight to another room if both are free together" {
+  (chairs, later) = (stock_of(60, [("main", 60)]), exactly(60, "annex", 900, 960))
+  clear_main = exactly(0, "main", 600, 660)
+  expect jobs(chairs, [clear_main, later])[0] == "60 main>annex ..600"
+  expect jobs(chairs, [clear_main, exactly(0, "annex", -60, 600), later])[..2]
+    == ["60 main>storage ..600", "60 storage>annex 600..900"]
+}
+
+test "an event that's under way is left alone, and keeps what's in its room" {
+  bookings = [exactly(5, "main", 600, 720), exactly(60, "annex", 660, 700)]
+  chairs = stock_of(60, [("main", 50)])
+  expect jobs(chairs, bookings, now: 600)
+    == ["10 storage>annex ..660", "10 annex>storage 700..", "50 main>storage 720.."]
+
+  expected = plan(diary_of(bookings), "chairs", chairs, at(600)).expected
+  expect expected.get("main@600") == 50 and expected.get("annex@660") == 10
+}
