@@ -93,17 +93,72 @@ fn Planner.furnish_next_session(edit self, place: Size) {
 // How a lot would reach a session. `direct` has the gap in which it would leave.
 type Way = stays | direct(Size) | through_storage
 
-data Offer { lot: Size, count: Int, way: Way }
+// Where a session would rather get its pieces, best first.
+// - `spare_next_door`: pieces that would be put away otherwise, so that one job does for two.
+// - `spare_in_a_rush`: the same, but the two rooms are free together only briefly.
+// - `needed_again`: pieces that could have stayed out for a later event in their own room.
+type Source = same_room | spare_next_door | stored | spare_put_away | spare_in_a_rush | needed_again
 
-// Prefers what's already in the room.
+const brief = 30m
+
+// Of two offers from the same kind of source, the one with more `merit` wins, and then the first
+// place. The order of the lots mustn't decide, since it changes as events go by, and a job that
+// somebody has claimed would be swapped for another.
+data Offer { lot: Size, place: Size, count: Int, way: Way, source: Source, merit: Duration = 0s }
+
+fn Offer.beats(self, other: Offer) -> Bool {
+  if @source != other.source { return Int(@source) < Int(other.source) }
+  if @merit != other.merit { @merit > other.merit } else { @place < other.place }
+}
+
 fn Planner.best_offer(self, place: Size, session: Session) -> Offer? {
+  surplus = @surplus()
   var best: Offer? = none
   for number, lot in @lots {
-    way = @way_to(lot, place, session) else continue
-    if best is none or way is :stays { best = Offer { lot: number, count: lot.count, way } }
+    offer = @offer_of(number, surplus[lot.place], place, session) else continue
+    if best is some(rival) and not offer.beats(rival) { continue }
+    best = offer
   }
 
   best
+}
+
+// For each place, how many more pieces could stay there than its later sessions would use.
+fn Planner.surplus(self) -> List<Int> {
+  var surplus = @places.map(place => -(place.sessions.last()?.worth_keeping else 0))
+  for lot in @lots {
+    if lot.last_gap is none { surplus[lot.place] += lot.count }
+  }
+
+  surplus
+}
+
+fn Planner.offer_of(self, number: Size, surplus: Int, place: Size, session: Session) -> Offer? {
+  lot = @lots[number]
+  way = try @way_to(lot, place, session)
+  home = @places[lot.place]
+  whole = Offer { lot: number, place: lot.place, count: lot.count, way, source: :stored }
+  if home.name == storage { return whole }
+
+  // Using the newest lot lets an older one be put away sooner.
+  idle = session.starts - home.schedule.gap(lot.first_gap).opens
+  if way is :stays { return Offer { ..whole, source: :same_room, merit: -idle } }
+
+  count = if lot.last_gap is none { min(lot.count, surplus) } else { lot.count }
+  if count <= 0 {
+    return Offer { ..whole, source: :needed_again, merit: home.next_start() - session.starts }
+  }
+
+  :direct(gap) = way else return Offer { ..whole, count, source: :spare_put_away, merit: idle }
+  arrival = @places[place].schedule.gap(session.gap_before)
+  time = home.schedule.gap(gap).shared_with(arrival).length()
+  is_rushed = time < min(brief, arrival.length())
+  Offer {
+    ..whole,
+    count,
+    source: if is_rushed { :spare_in_a_rush } else { :spare_next_door },
+    merit: time,
+  }
 }
 
 // Returns none if the lot isn't free before the session starts.

@@ -50,3 +50,41 @@ test "an event that's under way is left alone, and keeps what's in its room" {
   expected = plan(diary_of(bookings), "chairs", chairs, at(600)).expected
   expect expected.get("main@600") == 50 and expected.get("annex@660") == 10
 }
+
+test "another room takes from storage before it takes chairs that are needed again" {
+  bookings = [exactly(30, "annex", 600, 660), exactly(50, "main", 900, 960)]
+  expect jobs(stock_of(80, [("main", 60)]), bookings) == [
+    "10 main>annex ..600",
+    "20 storage>annex ..600",
+    "30 annex>storage 660..",
+    "50 main>storage 960..",
+  ]
+}
+
+test "if it has to take them, it takes those that are needed last" {
+  (sooner, later) = each(("main", "stage"), ("stage", "main"))
+  bookings = [
+    exactly(10, "annex", 600, 2000),
+    exactly(10, sooner, 900, 960),
+    exactly(10, later, 1200, 1260),
+  ]
+  expect jobs(stock_of(20, [("main", 10), ("stage", 10)]), bookings)[0] == "10 {later}>annex ..600"
+}
+
+test "one job does for two, unless it would have to be rushed" {
+  (chairs, later) = (stock_of(20, [("main", 10)]), exactly(10, "annex", 900, 960))
+  expect jobs(chairs, [exactly(10, "main", 600, 870), later])[0] == "10 main>annex 870..900"
+  expect jobs(chairs, [exactly(10, "main", 600, 871), later])[0] == "10 storage>annex ..900"
+}
+
+test "a choice between two rooms stays the same as their events go by" {
+  bookings = [
+    exactly(1, "main", 60, 120),
+    exactly(1, "annex", 30, 60),
+    exactly(0, "stage", 60, 120),
+    exactly(1, "stage", 180, 240),
+  ]
+
+  now = each(0, 30, 60, 120)
+  expect jobs(stock_of(2, [("main", 1), ("annex", 1)]), bookings, now).has("1 main>stage 120..180")
+}

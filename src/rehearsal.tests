@@ -142,3 +142,26 @@ test "doing each job as it's offered, and reporting it, keeps the first plan's p
 
   expect counts == [hall.counts().sum(), 0, 0, 0]
 }
+
+test "with plenty in storage, a room is brought only the chairs that couldn't have stayed" (
+  hall: Hall,
+) {
+  // This leaves out the events that have no time before them for a changeover.
+  events = hall.events().filter(event => event.run == event.starts)
+  var counts = hall.counts()
+  counts[0] = 100
+  planned = plan_for(events, counts, hall.now).jobs
+  for place in 1..=3 {
+    var present = counts[place], fewest = 0
+    for event in events.filter(event => event.place == place and event.starts > hall.now) {
+      fewest += max(event.use.chairs - present, 0)
+      present = if event.use.allows_spare {
+        max(present, event.use.chairs)
+      } else {
+        event.use.chairs
+      }
+    }
+
+    expect planned.filter(move => move.to == places[place]).sum(move => move.count) == fewest
+  }
+}
