@@ -1,5 +1,6 @@
 // A job, and the window in which it can be done.
-import ./schedule { Diary, Window }
+import ./names { storage }
+import ./schedule { Diary, Window, distant_future }
 
 // Carry `count` pieces from one place to another, at any time in the window. `for_events` has the
 // ids of the events that wait for it, and is empty if it only puts things away.
@@ -10,6 +11,19 @@ pub data Job {
   to: Text,
   window: Window,
   for_events: List<Text>,
+}
+
+// A job keeps its id when its count changes, but not if it's wanted at another time. The windows
+// between two places never overlap, so no two jobs have the same id.
+pub fn Job.id(self) -> Text {
+  is_due = @window.closes < distant_future
+  time = if is_due { "by{@window.closes.micros()}" } else { "after{@window.opens.micros()}" }
+  "{@kind}.{@from}.{@to}.{time}"
+}
+
+// Puts first what's due first, and then what clears a room before what fills it.
+pub fn sort_by_urgency(edit jobs: List<Job>) {
+  jobs.sort_by(job => (job.window.closes, job.window.opens, job.to != storage))
 }
 
 // Whether neither of the job's places has an event at any time in its window.

@@ -14,6 +14,7 @@ import ./hall
 import ./people
 import ./reports
 import ./events
+import ./jobs
 import ./state { database }
 
 fn add_routes(edit router: http.Router<Text>) {
@@ -22,6 +23,7 @@ fn add_routes(edit router: http.Router<Text>) {
   hall.add_routes(edit router)
   reports.add_routes(edit router)
   events.add_routes(edit router)
+  jobs.add_routes(edit router)
   router.health("/healthz", () => true)
 }
 

@@ -27,6 +27,22 @@ pub fn plan(diary: Diary, kind: Str, stock: Stock, now: Moment) -> Plan {
   Plan { jobs: job.jobs_for(diary, kind, planner.loads), expected: planner.expected }
 }
 
+// The jobs that can be done at this moment.
+pub fn open_jobs(diary: Diary, kind: Str, stock: Stock, now: Moment) -> List<Job> {
+  // Nobody is sent into a room, or out of one, while an event is on there.
+  claim every open in result {
+    every room, schedule in diary {
+      if room == open.from or room == open.to {
+        every booking in schedule.bookings {
+          not (booking.event.starts <= now < booking.event.ends)
+        }
+      }
+    }
+  }
+
+  plan(diary, kind, stock, now).jobs.filter(planned => planned.window.has(now))
+}
+
 // A room, or storage. `sessions` has those that haven't been planned yet, with the next one last.
 type Place { name: Str, schedule: read Schedule, sessions: List<Session> }
 

@@ -90,6 +90,7 @@ test "the jobs can be done at any time in their windows, and give each event wha
   (events, now) = (hall.events(), Int(hall.now))
   var counts = hall.counts()
   planned = plan_for(events, counts, now)
+  expect Set.of(planned.jobs.map(move => move.id())).size == planned.jobs.size
   var timetable = List<(Int, Job)>()
   for number, move in planned.jobs {
     times = List

@@ -1,5 +1,5 @@
 // Helpers for the tests that run the real server on a simulated network, disk and clock.
-import server/scenarios { TestClient, anonymous, as_user }
+import server/scenarios { Reply, TestClient, anonymous, as_user }
 import ./main
 
 // The server starts on 2027-03-01, just after 09:00 UTC.
@@ -61,4 +61,13 @@ pub fn book(
   reply = sue.post("/events", event_json(room, starts, ends, layout, may_stay))
   expect reply.status() == 201
   reply.text_at("id")
+}
+
+// Each job in a reply's list, as in "60 chairs storage>main".
+pub fn lines(reply: Reply, path: Str) -> List<Text> {
+  List.filled_by(reply.int_at("{path}.size"), number => {
+    at = "{path}.{number}"
+    (from, to) = (reply.text_at("{at}.from"), reply.text_at("{at}.to"))
+    "{reply.int_at("{at}.count")} {reply.text_at("{at}.kind")} {from}>{to}"
+  })
 }

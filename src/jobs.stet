@@ -1,0 +1,58 @@
+// The routes for jobs. No job is stored: each request works them out from the reports and the
+// diary.
+import json { Json }
+import server/http { Request }
+import server/verbs { Verbs }
+import ./access { Volunteer }
+import ./job { Job }
+import ./planner
+import ./schedule { distant_future, distant_past }
+import ./state { database, State }
+
+pub fn add_routes(edit router: http.Router<Text>) { router.read("GET /jobs", list_open) }
+
+// `opens` is none if nothing has ever stood in the job's way, and `due` if nothing will.
+pub data JobView {
+  id: Text,
+  kind: Text,
+  count: Int,
+  from: Text,
+  to: Text,
+  opens: Moment?,
+  due: Moment?,
+  open_now: Bool,
+  heavy: Bool,
+}
+
+pub JobView is Json { writes_null = true }
+
+pub fn view(state: State, planned: Job, now: Moment) -> JobView {
+  Job { kind, count, from, to, window, .. } = planned
+  heavy = state.furniture.read(kind, row => row.is_heavy) else panic("a job's kind is the hall's")
+  JobView {
+    id: planned.id(),
+    kind,
+    count,
+    from,
+    to,
+    opens: if window.opens > distant_past { window.opens } else { none },
+    due: if window.closes < distant_future { window.closes } else { none },
+    open_now: window.has(now),
+    heavy,
+  }
+}
+
+data JobList is Json { jobs: List<JobView> }
+
+fn list_open(_: Volunteer, request: Request) -> JobList {
+  now = Clock.now()
+  database.read(request, state => {
+    diary = state.diary(now)
+    var open = state.furniture.all()
+      .to_list()
+      .flat_map(((kind, row)) => { planner.open_jobs(diary, kind, row.stock, now) })
+
+    job.sort_by_urgency(edit open)
+    JobList { jobs: open.map(planned => view(state, planned, now)) }
+  })
+}
