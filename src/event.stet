@@ -21,5 +21,9 @@ pub fn Event.needs(self, kind: Str) -> Count { @layout.get(kind) else 0 }
 
 pub fn Event.allows_spare(self, kind: Str) -> Bool { @may_stay.any(allowed => allowed == kind) }
 
+pub fn Event.is_suited_by(self, kind: Str, count: Int) -> Bool {
+  count == @needs(kind) or (count > @needs(kind) and @allows_spare(kind))
+}
+
 // The kinds that it names.
 pub fn Event.kinds(self) -> List<Text> { @layout.keys() + @may_stay }

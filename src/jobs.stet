@@ -26,7 +26,13 @@ pub data JobView {
 
 pub JobView is Json { writes_null = true }
 
-pub fn view(state: State, planned: Job, now: Moment) -> JobView {
+// The most urgent job comes first.
+pub fn views(state: State, take planned: List<Job>, now: Moment) -> List<JobView> {
+  job.sort_by_urgency(edit planned)
+  planned.map(next => view(state, next, now))
+}
+
+fn view(state: State, planned: Job, now: Moment) -> JobView {
   Job { kind, count, from, to, window, .. } = planned
   heavy = state.furniture.read(kind, row => row.is_heavy) else panic("a job's kind is the hall's")
   JobView {
@@ -48,11 +54,10 @@ fn list_open(_: Volunteer, request: Request) -> JobList {
   now = Clock.now()
   database.read(request, state => {
     diary = state.diary(now)
-    var open = state.furniture.all()
+    open = state.furniture.all()
       .to_list()
       .flat_map(((kind, row)) => { planner.open_jobs(diary, kind, row.stock, now) })
 
-    job.sort_by_urgency(edit open)
-    JobList { jobs: open.map(planned => view(state, planned, now)) }
+    JobList { jobs: views(state, open, now) }
   })
 }

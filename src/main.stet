@@ -15,6 +15,7 @@ import ./people
 import ./reports
 import ./events
 import ./jobs
+import ./board
 import ./state { database }
 
 fn add_routes(edit router: http.Router<Text>) {
@@ -24,6 +25,7 @@ fn add_routes(edit router: http.Router<Text>) {
   reports.add_routes(edit router)
   events.add_routes(edit router)
   jobs.add_routes(edit router)
+  board.add_routes(edit router)
   router.health("/healthz", () => true)
 }
 

@@ -17,7 +17,7 @@ fn set_up_hall(name: Str) -> Customer {
     people: [sue, helper],
     refused: [
       (stranger, "/* except /join /login /logout /healthz"),
-      (helper, "/* except /join /login /logout /healthz /hall /reports /events /jobs/*"),
+      (helper, "/* except /join /login /logout /healthz /hall /reports /events /board /jobs/*"),
       (helper, "POST /events"),
     ],
     leavers: [(spare, sue.new_request("DELETE", "/people/{id_of("{name}-spare")}", ""))],

@@ -10,8 +10,8 @@ import ./sessions { Session, sessions_of }
 import ./stock { Stock }
 
 // `expected` is how many pieces each unfinished event will have, by its id, not counting any that
-// are left spare for a later one.
-pub data Plan { jobs: List<Job>, expected: Map<Text, Int> }
+// are left spare for a later one. `short` has the events whose sessions ran out of pieces.
+pub data Plan { jobs: List<Job>, expected: Map<Text, Int>, short: Set<Text> }
 
 pub fn plan(diary: Diary, kind: Str, stock: Stock, now: Moment) -> Plan {
   claim every planned in result.jobs { planned.avoids_events(diary) }
@@ -24,7 +24,11 @@ pub fn plan(diary: Diary, kind: Str, stock: Stock, now: Moment) -> Plan {
 
   while planner.next_place() is some(place) { planner.furnish_next_session(place) }
   planner.put_away_the_rest()
-  Plan { jobs: job.jobs_for(diary, kind, planner.loads), expected: planner.expected }
+  Plan {
+    jobs: job.jobs_for(diary, kind, planner.loads),
+    expected: planner.expected,
+    short: planner.short,
+  }
 }
 
 // The jobs that can be done at this moment.
@@ -55,6 +59,7 @@ type Planner {
   lots: List<Lot> = [],
   loads: Map<Route, Load> = Map(),
   expected: Map<Text, Int> = Map(),
+  short: Set<Text> = Set(),
 }
 
 fn Planner.add_place(edit self, name: Str, schedule: Schedule, kind: Str, count: Int, now: Moment) {
@@ -103,6 +108,7 @@ fn Planner.furnish_next_session(edit self, place: Size) {
 
   for booking in @places[place].schedule.bookings[session.gap_before..session.gap_after] {
     @expected[booking.id] = gathered
+    if gathered < session.need { @short.add(booking.id) }
   }
 }
 

@@ -1,0 +1,104 @@
+// The route that shows what remains before each event.
+import json { Json }
+import server/http { Request }
+import server/verbs { Verbs }
+import ./access { Volunteer }
+import ./event { Event }
+import ./job { Job }
+import ./jobs { JobView }
+import ./planner
+import ./state { database, State }
+
+pub fn add_routes(edit router: http.Router<Text>) { router.read("GET /board", show) }
+
+// - `at_risk`: it won't get its layout, even if every job is done.
+// - `waiting`: it has no jobs of its own, and the room will be right once earlier ones are done.
+// - `ready`: it has no jobs, and the room was last reported as it needs it.
+type Status = under_way | at_risk | jobs_remain | waiting | ready
+
+// Either the pieces don't exist or are in use elsewhere, or the room isn't free to be changed.
+type Reason = not_enough | no_time
+
+data Problem { kind: Text, needed: Int, expected: Int, reason: Reason }
+
+data Changeover {
+  id: Text,
+  title: Text,
+  room: Text,
+  starts: Moment,
+  ends: Moment,
+  status: Status,
+  jobs: List<JobView>,
+  problems: List<Problem>,
+}
+
+// `putting_away` has the jobs that no event waits for.
+data Board is Json { events: List<Changeover>, putting_away: List<JobView> }
+
+// This limits what's shown. The plan always looks ahead to the end of the diary.
+type Days = Int where 1 <= it <= 36_500
+data Wanted is http.Query { days: Days = 14 }
+
+fn show(_: Volunteer, request: Request, wanted: Wanted) -> Board {
+  now = Clock.now()
+  database.read(request, state => board(state, now, until: now + 24h * wanted.days))
+}
+
+// What the plans for all kinds of furniture say about one event.
+data Outlook { jobs: List<Job> = [], problems: List<Problem> = [], is_arranged: Bool = true }
+
+fn board(state: State, now: Moment, until: Moment) -> Board {
+  diary = state.diary(now)
+  shown = state.unfinished_events(now).filter(((_, event)) => event.starts < until)
+  var outlooks = Map.of(shown, ((id, _)) => (id, Outlook {})), putting_away = List<Job>()
+  for (kind, row) in state.furniture.all().to_list() {
+    plan = planner.plan(diary, kind, row.stock, now)
+    for planned in plan.jobs {
+      if planned.for_events.is_empty() and planned.window.opens < until {
+        putting_away.push(planned)
+      }
+
+      for id in planned.for_events {
+        if edit outlooks.get(id) is some(outlook) { outlook.jobs.push(planned) }
+      }
+    }
+
+    for (id, event) in shown {
+      edit outlook = outlooks.get(id) else panic("each event that's shown has an outlook")
+      if not event.is_suited_by(kind, row.stock.in_room(event.room)) { outlook.is_arranged = false }
+      if problem_with(plan, kind, id, event) is some(problem) { outlook.problems.push(problem) }
+    }
+  }
+
+  events = shown.map(((id, event)) => {
+    outlook = outlooks.swap_remove(id) else panic("each event that's shown has an outlook")
+    Changeover {
+      id,
+      title: event.title,
+      room: event.room,
+      starts: event.starts,
+      ends: event.ends,
+      status: status_of(event, outlook, now),
+      jobs: jobs.views(state, outlook.jobs, now),
+      problems: outlook.problems,
+    }
+  })
+
+  Board { events, putting_away: jobs.views(state, putting_away, now) }
+}
+
+fn problem_with(plan: planner.Plan, kind: Str, id: Str, event: Event) -> Problem? {
+  expected = plan.expected.get(id) else panic("a plan covers every unfinished event")
+  if event.is_suited_by(kind, expected) { return none }
+
+  needed = event.needs(kind)
+  reason: Reason = if expected < needed and plan.short.has(id) { :not_enough } else { :no_time }
+  Problem { kind, needed, expected, reason }
+}
+
+fn status_of(event: Event, outlook: Outlook, now: Moment) -> Status {
+  if event.starts <= now { return :under_way }
+  if not outlook.problems.is_empty() { return :at_risk }
+  if not outlook.jobs.is_empty() { return :jobs_remain }
+  if outlook.is_arranged { :ready } else { :waiting }
+}
