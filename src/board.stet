@@ -32,8 +32,13 @@ data Changeover {
   problems: List<Problem>,
 }
 
-// `putting_away` has the jobs that no event waits for.
-data Board is Json { events: List<Changeover>, putting_away: List<JobView> }
+// `putting_away` has the jobs that no event waits for. `lacking_a_second_person` repeats the heavy
+// jobs, from anywhere on the board, that fewer than two people have claimed.
+data Board is Json {
+  events: List<Changeover>,
+  putting_away: List<JobView>,
+  lacking_a_second_person: List<JobView>,
+}
 
 // This limits what's shown. The plan always looks ahead to the end of the diary.
 type Days = Int where 1 <= it <= 36_500
@@ -50,17 +55,20 @@ data Outlook { jobs: List<Job> = [], problems: List<Problem> = [], is_arranged: 
 fn board(state: State, now: Moment, until: Moment) -> Board {
   diary = state.diary(now)
   shown = state.unfinished_events(now).filter(((_, event)) => event.starts < until)
-  var outlooks = Map.of(shown, ((id, _)) => (id, Outlook {})), putting_away = List<Job>()
+  var outlooks = Map.of(shown, ((id, _)) => (id, Outlook {}))
+  var putting_away = List<Job>(), heavy = List<Job>()
   for (kind, row) in state.furniture.all().to_list() {
     plan = planner.plan(diary, kind, row.stock, now)
     for planned in plan.jobs {
-      if planned.for_events.is_empty() and planned.window.opens < until {
-        putting_away.push(planned)
+      var is_shown = planned.for_events.is_empty() and planned.window.opens < until
+      if is_shown { putting_away.push(planned) }
+      for id in planned.for_events {
+        edit outlook = outlooks.get(id) else continue
+        outlook.jobs.push(planned)
+        is_shown = true
       }
 
-      for id in planned.for_events {
-        if edit outlooks.get(id) is some(outlook) { outlook.jobs.push(planned) }
-      }
+      if is_shown and row.is_heavy { heavy.push(planned) }
     }
 
     for (id, event) in shown {
@@ -84,7 +92,13 @@ fn board(state: State, now: Moment, until: Moment) -> Board {
     }
   })
 
-  Board { events, putting_away: jobs.views(state, putting_away, now) }
+  var lacking = jobs.views(state, heavy, now)
+  lacking.retain(view => view.people_missing > 0)
+  Board {
+    events,
+    putting_away: jobs.views(state, putting_away, now),
+    lacking_a_second_person: lacking,
+  }
 }
 
 fn problem_with(plan: planner.Plan, kind: Str, id: Str, event: Event) -> Problem? {

@@ -21,6 +21,8 @@ pub fn Job.id(self) -> Text {
   "{@kind}.{@from}.{@to}.{time}"
 }
 
+pub fn kind_in_id(id: Str) -> Str { id.cut('.').0 }
+
 // Puts first what's due first, and then what clears a room before what fills it.
 pub fn sort_by_urgency(edit jobs: List<Job>) {
   jobs.sort_by(job => (job.window.closes, job.window.opens, job.to != storage))

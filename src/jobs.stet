@@ -22,6 +22,8 @@ pub data JobView {
   due: Moment?,
   open_now: Bool,
   heavy: Bool,
+  claimed_by: List<Text>,
+  people_missing: Int,
 }
 
 pub JobView is Json { writes_null = true }
@@ -32,11 +34,12 @@ pub fn views(state: State, take planned: List<Job>, now: Moment) -> List<JobView
   planned.map(next => view(state, next, now))
 }
 
-fn view(state: State, planned: Job, now: Moment) -> JobView {
+pub fn view(state: State, planned: Job, now: Moment) -> JobView {
   Job { kind, count, from, to, window, .. } = planned
-  heavy = state.furniture.read(kind, row => row.is_heavy) else panic("a job's kind is the hall's")
+  id = planned.id()
+  claimed_by = state.claims.all().under(id).values().map(row => copy row.name).sorted()
   JobView {
-    id: planned.id(),
+    id,
     kind,
     count,
     from,
@@ -44,7 +47,9 @@ fn view(state: State, planned: Job, now: Moment) -> JobView {
     opens: if window.opens > distant_past { window.opens } else { none },
     due: if window.closes < distant_future { window.closes } else { none },
     open_now: window.has(now),
-    heavy,
+    heavy: state.is_heavy(kind),
+    claimed_by,
+    people_missing: max(state.people_needed(kind) - claimed_by.size, 0),
   }
 }
 

@@ -16,6 +16,7 @@ import ./reports
 import ./events
 import ./jobs
 import ./board
+import ./claims
 import ./state { database }
 
 fn add_routes(edit router: http.Router<Text>) {
@@ -26,6 +27,7 @@ fn add_routes(edit router: http.Router<Text>) {
   events.add_routes(edit router)
   jobs.add_routes(edit router)
   board.add_routes(edit router)
+  claims.add_routes(edit router)
   router.health("/healthz", () => true)
 }
 

@@ -13,6 +13,9 @@ fn set_up_hall(name: Str) -> Customer {
   report(sue, "\{\"{name}\":\{\"{name}-chairs\":1\}\}")
   _ = book(sue, name, "19:00", "21:00", "\{\"{name}-chairs\":2\}")
   (helper, stranger, spare) = (volunteer(name), join("{name}-stranger"), volunteer("{name}-spare"))
+  path = "/jobs/{helper.get("/jobs").text_at("jobs.0.id")}/claim"
+  expect helper.put(path, "").status() == 200 and helper.delete(path).status() == 204
+  expect spare.put(path, "").status() == 200
   Customer {
     people: [sue, helper],
     refused: [

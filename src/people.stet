@@ -39,9 +39,10 @@ fn admit(caller: Secretary, request: Request, id: Str) -> Response {
 }
 
 fn remove(caller: Secretary, request: Request, id: Str) -> Response {
-  database.write(request, caller, (_, tx) => {
+  database.write(request, caller, (state, tx) => {
     _ = error.found(tx.members.get(id))
     members.remove_account(edit tx, id, members.as_staff(caller), database)
+    state.remove_claims_of(id)
     http.empty(204)
   })
 }

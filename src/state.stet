@@ -12,7 +12,6 @@ pub data LastReport { by: Text, at: Moment }
 
 pub data Room { last_report: LastReport? = none }
 
-// A job that moves a heavy kind takes two people.
 pub data Furniture { is_heavy: Bool, stock: Stock }
 
 pub data EventIndexes { ends: store.Index<Moment>, room_and_end: store.Index<(Text, Moment)> }
@@ -24,10 +23,23 @@ pub EventIndexes is store.Indexes<Text, Event> {
   }
 }
 
+// A volunteer's offer to do a job. It has the job's kind of furniture and the volunteer's name.
+pub data Claim { kind: Text, name: Text }
+
+// The job's id and the volunteer's, so that one person can't count as two.
+pub type ClaimKey = (Text, Text)
+
+pub data ClaimIndexes { volunteer: store.Index<Text> }
+
+pub ClaimIndexes is store.Indexes<ClaimKey, Claim> {
+  fn add_keys(edit self, key: ClaimKey, _row: Claim) { @volunteer.add(key.1) }
+}
+
 pub type State {
   pub rooms: store.Table<Text, Room> = store.Table(),  // by name
   pub furniture: store.Table<Text, Furniture> = store.Table(),  // by the kind's name
   pub events: store.Table<Text, Event, store.InMemory, EventIndexes> = store.Table(),  // by id
+  pub claims: store.Table<ClaimKey, Claim, store.InMemory, ClaimIndexes> = store.Table(),
 }
 
 pub State is store.Tables
@@ -62,6 +74,18 @@ pub fn State.clash(self, id: Str, event: Event) -> Event? {
   none
 }
 
+pub fn State.is_heavy(self, kind: Str) -> Bool {
+  @furniture.read(kind, row => row.is_heavy) else panic("a job's kind is one of the hall's")
+}
+
+pub fn State.people_needed(self, kind: Str) -> Int {
+  if @is_heavy(kind) { 2 } else { 1 }
+}
+
+pub fn State.remove_claims_of(edit self, member_id: Str) {
+  for key in @claims.all_with_key(it => it.volunteer, member_id).keys() { @claims.remove(key) }
+}
+
 pub const database = saved_state.Database<State>.new()
 
 pub State is saved_state.Stored {
@@ -70,7 +94,7 @@ pub State is saved_state.Stored {
   // If a change breaks a rule, nothing is saved. A rule with a message is a quota, and gets 409.
   fn rules(before: State, after: State, edit tx: Tx) {
     // A new table won't compile until it's listed here.
-    State { rooms, furniture, events } = after
+    State { rooms, furniture, events, claims } = after
     is_secretary = tx.role >= access.secretary_role
 
     same_rooms =
@@ -111,6 +135,27 @@ pub State is saved_state.Stored {
       "at most 1,000 events",
       fits_diary,
       message: "A hall can have 1,000 coming events.",
+    )
+
+    own_claims = claims.all_changes(before.claims, ((_, member_id), _, saved) => {
+      saved is none or (member_id == tx.user_id and tx.role >= access.volunteer_role)
+    })
+
+    tx.guard_rule("a volunteer claims jobs only for themselves", own_claims)
+
+    not_crowded = claims.all_changes(before.claims, ((job_id, _), _, saved) => {
+      if saved is some(row) {
+        claims.count_under(job_id) <= after.people_needed(row.kind)
+      } else {
+        true
+      }
+    })
+
+    tx.guard_rule("nobody joins a job that has enough people", not_crowded)
+    tx.guard_rule(
+      "at most 500 claims each",
+      claims.count_by(it => it.volunteer, tx.user_id) <= 500,
+      message: "A volunteer can have 500 claims.",
     )
   }
 }

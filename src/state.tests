@@ -6,6 +6,7 @@ fn small_hall() -> State {
   state.rooms.insert("main", Room {})
   state.furniture.insert("tables", Furniture { is_heavy: true, stock: stock_of(10) })
   add_event(edit state, "talk", 0)
+  for member_id in ["bo", "cy"] { add_claim(edit state, "covered", member_id) }
   state
 }
 
@@ -88,4 +89,26 @@ test "the diary has a room's last finished event and all that follow" {
   diary = state.diary(Moment.epoch() + 3h)
   expect diary.get("main")?.bookings.map(booking => booking.id) == some(["2", "3", "5", "9"])
   expect diary.get(each("ma", "main-2", "storage")) == some(Schedule {})
+}
+
+fn add_claim(edit state: State, job_id: Str, member_id: Str) {
+  state.claims.put((job_id, member_id), Claim { kind: "tables", name: member_id })
+}
+
+test "a volunteer claims jobs only for themselves" {
+  expect needs_role(access.volunteer_role, state => add_claim(edit state, "new", "ann"))
+  expect not is_allowed(access.secretary_role, state => add_claim(edit state, "new", "bo"))
+}
+
+test "nobody joins a job that has enough people" {
+  expect not is_allowed(access.volunteer_role, state => add_claim(edit state, "covered", "ann"))
+}
+
+test "a volunteer has at most 500 claims" {
+  count = each(500, 501)
+  is_accepted = is_allowed(access.volunteer_role, state => {
+    for number in 0..count { add_claim(edit state, "{number}", "ann") }
+  })
+
+  expect is_accepted == (count == 500)
 }

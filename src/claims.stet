@@ -1,0 +1,50 @@
+// The routes by which a volunteer takes a job, or gives it up.
+import error
+import server/http { Request, Response }
+import server/verbs { Verbs }
+import ./access { Volunteer }
+import ./job { Job }
+import ./jobs
+import ./planner
+import ./state { Claim, database, State }
+
+pub fn add_routes(edit router: http.Router<Text>) {
+  router.write("PUT /jobs/:id/claim", take_job)
+  router.write("DELETE /jobs/:id/claim", give_up)
+}
+
+// A job can be claimed before its window opens, so that a second person can be found in time.
+fn take_job(volunteer: Volunteer, request: Request, id: Str) -> Response {
+  database.write(request, volunteer.caller, (state, tx) => {
+    wanted = find_job(state, id, tx.now)
+      else fail error.not_found("There's no such job now. It may have been done or replanned.")
+    if not state.claims.has((id, tx.user_id)) {
+      if state.claims.count_under(id) >= state.people_needed(wanted.kind) {
+        fail error.conflict("That job has enough people.", code: "taken")
+      }
+
+      name = tx.members.get(tx.user_id)?.name else panic("the caller is a member")
+      state.claims.insert((id, tx.user_id), Claim { kind: wanted.kind, name })
+    }
+
+    http.json_of(200, jobs.view(state, wanted, tx.now))
+  })
+}
+
+fn find_job(state: State, id: Str, now: Moment) -> Job? {
+  kind = job.kind_in_id(id)
+  row = try state.furniture.get(kind)
+  planned = planner.plan(state.diary(now), kind, row.stock, now).jobs
+  planned.first_where(candidate => candidate.id() == id)
+}
+
+fn give_up(volunteer: Volunteer, request: Request, id: Str) -> Response {
+  database.write(request, volunteer.caller, (state, tx) => {
+    if not state.claims.has((id, tx.user_id)) {
+      fail error.not_found("You haven't claimed that job.")
+    }
+
+    state.claims.remove((id, tx.user_id))
+    http.empty(204)
+  })
+}

@@ -1,0 +1,101 @@
+import tasks
+import server/scenarios { TestClient, kill, start }
+import ./scenes { book, furnish, id_of, lines, secretary, volunteer, with_server }
+
+with scenarios
+
+// Books a supper that needs 4 heavy tables and 20 chairs, and returns its id.
+fn book_supper(sue: TestClient) -> Text {
+  furnish(sue)
+  book(sue, "main", "19:00", "21:00", `{"chairs":20,"tables":4}`)
+}
+
+// The path by which to claim one of the first event's jobs.
+fn claim_path(client: TestClient, line: Str) -> Text {
+  board = client.get("/board")
+  number =
+    lines(board, "events.0.jobs").find_where(shown => shown == line) else panic("no such job")
+  "/jobs/{board.text_at("events.0.jobs.{number}.id")}/claim"
+}
+
+fn lacks_second(client: TestClient, line: Str) -> Bool {
+  lines(client.get("/board"), "lacking_a_second_person").has(line)
+}
+
+const tables = "4 tables storage>main"
+
+test "a heavy job lacks a second person until two different people have claimed it" {
+  with_server(() => {
+    (sue, ann, bo) = (secretary(), volunteer("ann"), volunteer("bo"))
+    _ = book_supper(sue)
+    path = claim_path(ann, tables)
+    expect lines(ann.get("/board"), "lacking_a_second_person") == [tables, "4 tables main>storage"]
+    for _ in 0..2 {
+      claimed = ann.put(path, "")
+      expect claimed.json_at("claimed_by") == `["ann"]` and claimed.int_at("people_missing") == 1
+      expect lacks_second(ann, tables)
+    }
+
+    expect bo.put(path, "").int_at("people_missing") == 0
+    kill()
+    start([])
+    expect not lacks_second(ann, tables)
+    expect sue.put(path, "").status() == 409
+    expect sue.delete(path).status() == 404
+
+    expect ann.delete(path).status() == 204
+    expect lacks_second(ann, tables)
+    expect ann.get("/jobs").json_at("jobs.1.claimed_by") == `["bo"]`
+  })
+}
+
+test "a light job takes one person, and a second if its kind turns out to be heavy" {
+  with_server(() => {
+    (sue, ann) = (secretary(), volunteer("ann"))
+    _ = book_supper(sue)
+    path = claim_path(ann, "20 chairs storage>main")
+    expect ann.put(path, "").int_at("people_missing") == 0
+    expect sue.put(path, "").status() == 409
+
+    expect sue.put("/furniture/chairs", `{"total":80,"heavy":true}`).status() == 204
+    expect lacks_second(ann, "20 chairs storage>main")
+    expect sue.put(path, "").status() == 200
+
+    expect sue.put("/furniture/chairs", `{"total":80,"heavy":false}`).status() == 204
+    expect ann.put(path, "").int_at("people_missing") == 0
+  })
+}
+
+test "only a job that's on the board can be claimed" {
+  with_server(() => {
+    sue = secretary()
+    _ = book_supper(sue)
+    for id in ["tables", "sofas.storage.main.by1", "tables.storage.main.by1"] {
+      expect sue.put("/jobs/{id}/claim", "").status() == 404
+    }
+  })
+}
+
+test "a volunteer who is removed no longer counts as the second person" {
+  with_server(() => {
+    (sue, ann) = (secretary(), volunteer("ann"))
+    _ = book_supper(sue)
+    for client in [sue, ann] {
+      expect client.put(claim_path(sue, tables), "").status() == 200
+    }
+
+    expect sue.delete("/people/{id_of("ann")}").status() == 204
+    expect lacks_second(sue, tables)
+    expect sue.get("/jobs").json_at("jobs.1.claimed_by") == `["sue"]`
+  })
+}
+
+test "when three people claim a heavy job at once, two get it" {
+  with_server(() => {
+    people = [secretary(), volunteer("ann"), volunteer("bo")]
+    _ = book_supper(people[0])
+    path = claim_path(people[0], tables)
+    statuses = simulate(only: [], () => tasks.map_index(3, i => people[i].put(path, "").status()))
+    expect statuses.sorted() == [200, 200, 409]
+  })
+}
