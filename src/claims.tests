@@ -1,6 +1,8 @@
 import tasks
 import server/scenarios { TestClient, kill, start }
-import ./scenes { book, furnish, id_of, lines, secretary, volunteer, with_server }
+import ./scenes {
+  book, event_json, furnish, id_of, lines, report, secretary, volunteer, with_server,
+}
 
 with scenarios
 
@@ -97,5 +99,37 @@ test "when three people claim a heavy job at once, two get it" {
     path = claim_path(people[0], tables)
     statuses = simulate(only: [], () => tasks.map_index(3, i => people[i].put(path, "").status()))
     expect statuses.sorted() == [200, 200, 409]
+  })
+}
+
+test "a claim outlasts a part of its job being done, but not the whole" {
+  with_server(() => {
+    (sue, ann) = (secretary(), volunteer("ann"))
+    _ = book_supper(sue)
+    for client in [sue, ann] {
+      expect client.put(claim_path(sue, tables), "").status() == 200
+    }
+
+    report(ann, `{"main":{"tables":3,"chairs":20}}`)
+    expect lines(ann.get("/jobs"), "jobs") == ["1 tables storage>main"]
+    expect ann.get("/jobs").json_at("jobs.0.claimed_by") == `["ann","sue"]`
+
+    // The job is finished, and later somebody puts the tables back.
+    report(ann, `{"main":{"tables":4}}`)
+    report(ann, `{"main":{"tables":0}}`)
+    expect lacks_second(ann, tables)
+    expect ann.get("/jobs").json_at("jobs.0.claimed_by") == `[]`
+  })
+}
+
+test "a claim outlasts a new layout, but not a new time" {
+  with_server(() => {
+    sue = secretary()
+    path = "/events/{book_supper(sue)}"
+    expect sue.put(claim_path(sue, tables), "").status() == 200
+    for (starts, claimed_by) in [("19:00", `["sue"]`), ("12:00", `[]`), ("19:00", `[]`)] {
+      expect sue.put(path, event_json("main", starts, "22:00", `{"tables":6}`)).status() == 200
+      expect sue.get("/jobs").json_at("jobs.0.claimed_by") == claimed_by
+    }
   })
 }

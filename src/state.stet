@@ -4,6 +4,7 @@ import server/store
 import ./access
 import ./event { Event }
 import ./names { storage }
+import ./planner
 import ./schedule { Booking, Diary, Schedule }
 import ./stock { Stock }
 
@@ -86,10 +87,33 @@ pub fn State.remove_claims_of(edit self, member_id: Str) {
   for key in @claims.all_with_key(it => it.volunteer, member_id).keys() { @claims.remove(key) }
 }
 
+// A claim ends with its job. If the same job were needed again, it would otherwise be shown as
+// covered by people who have gone home.
+fn State.remove_lapsed_claims(edit self, now: Moment) {
+  if @claims.size() == 0 { return }
+
+  diary = @diary(now)
+  var job_ids = Set<Text>()
+  for kind in Set.of(@claims.all().values().map(row => copy row.kind)) {
+    row = @furniture.get(kind) else continue
+    for planned in planner.plan(diary, kind, row.stock, now).jobs { job_ids.add(planned.id()) }
+  }
+
+  for key in @claims.all().keys() {
+    if not job_ids.has(key.0) { @claims.remove(key) }
+  }
+}
+
 pub const database = saved_state.Database<State>.new()
 
 pub State is saved_state.Stored {
   keeps_members = true
+
+  fn add_to_change(before: State, edit after: State, edit tx: Tx) {
+    same_plans = after.furniture.all_changes(before.furniture, (_, _, _) => false)
+      and after.events.all_changes(before.events, (_, _, _) => false)
+    if not same_plans { after.remove_lapsed_claims(tx.now) }
+  }
 
   // If a change breaks a rule, nothing is saved. A rule with a message is a quota, and gets 409.
   fn rules(before: State, after: State, edit tx: Tx) {

@@ -69,7 +69,10 @@ test "only the secretary changes the events" {
 }
 
 test "a room has one event at a time" {
-  expect not is_allowed(access.secretary_role, state => add_event(edit state, "new", 0))
+  expect not is_allowed(access.secretary_role, state => {
+    state.claims.clear()  // With claims, replanning would stop the change before the rules ran.
+    add_event(edit state, "new", 0)
+  })
 }
 
 test "a hall has at most 1,000 coming events" {
