@@ -12,7 +12,9 @@ import ./stock { Count, Stock }
 pub fn add_routes(edit router: http.Router<Text>) {
   router.read("GET /hall", show)
   router.write("PUT /rooms/:name", add_room)
+  router.write("DELETE /rooms/:name", remove_room)
   router.write("PUT /furniture/:kind", set_furniture)
+  router.write("DELETE /furniture/:kind", remove_furniture)
 }
 
 // `by` is a name, or none if that volunteer has been removed.
@@ -55,6 +57,23 @@ fn add_room(caller: Secretary, request: Request, name: Str) -> Response {
   })
 }
 
+fn remove_room(caller: Secretary, request: Request, name: Str) -> Response {
+  database.write(request, caller, (state, tx) => {
+    _ = error.found(state.rooms.get(name))
+    is_booked = state.unfinished_events(tx.now).any(((_, event)) => event.room == name)
+    if is_booked or not state.is_room_empty(name) {
+      fail error.conflict("That room still has furniture or events.", code: "in_use")
+    }
+
+    for id in state.events.all_by(it => it.room_and_end).under(name).keys() {
+      state.events.remove(id)
+    }
+
+    state.rooms.remove(name)
+    http.empty(204)
+  })
+}
+
 // `heavy` has no default, or a change to the total could leave a piano to one person.
 data Holding is Json { total: Count, heavy: Bool }
 
@@ -68,6 +87,19 @@ fn set_furniture(caller: Secretary, request: Request, kind: Str, holding: Holdin
     }
 
     state.furniture.put(kind, Furniture { is_heavy: holding.heavy, stock })
+    http.empty(204)
+  })
+}
+
+fn remove_furniture(caller: Secretary, request: Request, kind: Str) -> Response {
+  database.write(request, caller, (state, tx) => {
+    stock = error.found(state.furniture.get(kind)).stock
+    is_named = state.unfinished_events(tx.now).any(((_, event)) => event.kinds().has(kind))
+    if is_named or stock.in_storage < stock.total {
+      fail error.conflict("That furniture is out in a room, or an event names it.", code: "in_use")
+    }
+
+    state.furniture.remove(kind)
     http.empty(204)
   })
 }

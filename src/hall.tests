@@ -1,5 +1,5 @@
-import server/scenarios { anonymous, stored_rows }
-import ./scenes { join, secretary, volunteer, with_server }
+import server/scenarios { anonymous, move_clock, stored_rows }
+import ./scenes { book, furnish, join, report, secretary, volunteer, with_server }
 
 with scenarios
 
@@ -40,5 +40,23 @@ test "a hall has at most 50 kinds of furniture" {
     (sue, body) = (secretary(), `{"total":1,"heavy":false}`)
     for number in 0..50 { expect sue.put("/furniture/k{number}", body).status() == 204 }
     expect sue.put("/furniture/extra", body).status() == 409
+  })
+}
+
+test "a room or a kind of furniture can be removed once nothing uses it" {
+  with_server(() => {
+    (sue, path) = (secretary(), each("/rooms/main", "/furniture/chairs"))
+    furnish(sue)
+    _ = book(sue, "main", "10:00", "11:00", `{}`, may_stay: `["chairs"]`)
+    expect sue.delete(path).status() == 409
+
+    move_clock(2h)
+    report(sue, `{"main":{"chairs":1}}`)
+    expect sue.delete(path).status() == 409
+
+    report(sue, `{"main":{"chairs":0}}`)
+    expect sue.delete(path).status() == 204
+    expect sue.delete(path).status() == 404
+    expect sue.get("/board").int_at("events.size") == 0
   })
 }

@@ -75,6 +75,10 @@ pub fn State.clash(self, id: Str, event: Event) -> Event? {
   none
 }
 
+pub fn State.is_room_empty(self, room: Str) -> Bool {
+  @furniture.all().values().all(row => row.stock.in_room(room) == 0)
+}
+
 pub fn State.is_heavy(self, kind: Str) -> Bool {
   @furniture.read(kind, row => row.is_heavy) else panic("a job's kind is one of the hall's")
 }
@@ -137,6 +141,17 @@ pub State is saved_state.Stored {
       furniture.size() <= 50,
       message: "A hall can have 50 kinds of furniture.",
     )
+
+    // A stock's own claim keeps its sum exact, and this keeps every piece where it can be seen.
+    in_real_rooms = rooms.all_changes(
+      before.rooms,
+      (name, _, _) => rooms.has(name) or after.is_room_empty(name),
+    )
+      and furniture.all_changes(before.furniture, (_, _, saved) => {
+        if saved is some(row) { row.stock.rooms().all(name => rooms.has(name)) } else { true }
+      })
+
+    tx.guard_rule("furniture is only in the hall's rooms or in storage", in_real_rooms)
 
     nothing_reported = furniture.all_changes(before.furniture, (_, _, _) => false)
       and rooms.all_changes(before.rooms, (_, _, _) => false)

@@ -115,3 +115,13 @@ test "a volunteer has at most 500 claims" {
 
   expect is_accepted == (count == 500)
 }
+
+test "furniture is only in the hall's rooms or in storage" {
+  (room, is_main_removed) = each(("attic", false), ("main", true))
+  var tables = Furniture { is_heavy: true, stock: stock_of(10) }
+  expect tables.stock.recount(Map.of_pairs([(room, stock.Count(2))]))
+  expect not is_allowed(access.secretary_role, state => {
+    state.furniture.put("tables", tables)
+    if is_main_removed { state.rooms.remove("main") }
+  })
+}

@@ -17,6 +17,9 @@ pub fn Stock.empty() -> Stock { Stock {} }
 
 pub fn Stock.in_room(self, room: Str) -> Count { @in_rooms.get(room) else 0 }
 
+// The rooms that have any.
+pub fn Stock.rooms(self) -> List<Text> { @in_rooms.keys() }
+
 // Pieces that are bought go into storage, and those that are written off come out of it. Returns
 // false if storage has too few for that.
 pub fn Stock.set_total(edit self, total: Count) -> Bool {
