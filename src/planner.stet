@@ -5,7 +5,7 @@
 // a lot that its own room takes never moves, and one that nobody takes is put away.
 import ./job { Job, Load, Route }
 import ./names { storage }
-import ./schedule { Diary, Schedule, distant_future }
+import ./schedule { Diary, Schedule, Window, distant_future }
 import ./sessions { Session, sessions_of }
 import ./stock { Stock }
 
@@ -50,13 +50,16 @@ pub fn open_jobs(diary: Diary, kind: Str, stock: Stock, now: Moment) -> List<Job
 // A room, or storage. `sessions` has those that haven't been planned yet, with the next one last.
 type Place { name: Str, schedule: read Schedule, sessions: List<Session> }
 
-// Pieces that can leave `place` from `first_gap` on. `last_gap` is set once a session has been
-// planned there that doesn't let them stay.
-data Lot { place: Size, count: Int, first_gap: Size, last_gap: Size? = none }
+// Pieces that can leave their place from `first_gap` on.
+data Lot { count: Int, first_gap: Size }
+
+// Lots in one place, oldest first, and how many pieces they have. `last_gap` is set once a session
+// has been planned there that doesn't let them stay. A place has at most one pile without it.
+data Pile { place: Size, lots: Deque<Lot> = Deque(), count: Int = 0, last_gap: Size? = none }
 
 type Planner {
   places: List<Place> = [],
-  lots: List<Lot> = [],
+  piles: List<Pile> = [],
   loads: Map<Route, Load> = Map(),
   expected: Map<Text, Int> = Map(),
   short: Set<Text> = Set(),
@@ -73,9 +76,19 @@ fn Planner.add_place(edit self, name: Str, schedule: Schedule, kind: Str, count:
     if booking.event.ends > now { @expected[booking.id] = count }
   }
 
-  if count > 0 { @lots.push(Lot { place: @places.size, count, first_gap }) }
+  @add_lot(@places.size, Lot { count, first_gap })
   coming = all.filter(session => session.starts > now)
   @places.push(Place { name, schedule, sessions: coming.reversed() })
+}
+
+fn Pile.can_stay_in(self, place: Size) -> Bool { @place == place and @last_gap is none }
+
+fn Planner.add_lot(edit self, place: Size, lot: Lot) {
+  if lot.count == 0 { return }
+  number = @piles.find_where(pile => pile.can_stay_in(place)) else @piles.size
+  if number == @piles.size { @piles.push(Pile { place }) }
+  @piles[number].lots.push_back(lot)
+  @piles[number].count += lot.count
 }
 
 // The place whose next session starts first.
@@ -97,15 +110,12 @@ fn Planner.furnish_next_session(edit self, place: Size) {
   }
 
   if not session.allows_spare {
-    for edit lot in @lots {
-      if lot.place == place and lot.last_gap is none { lot.last_gap = session.gap_before }
+    for edit pile in @piles {
+      if pile.can_stay_in(place) { pile.last_gap = session.gap_before }
     }
   }
 
-  if gathered > 0 {
-    @lots.push(Lot { place, count: gathered, first_gap: session.gap_after })
-  }
-
+  @add_lot(place, Lot { count: gathered, first_gap: session.gap_after })
   for booking in @places[place].schedule.bookings[session.gap_before..session.gap_after] {
     @expected[booking.id] = gathered
     if gathered < session.need { @short.add(booking.id) }
@@ -124,9 +134,9 @@ type Source = same_room | spare_next_door | stored | spare_put_away | spare_in_a
 const brief = 30m
 
 // Of two offers from the same kind of source, the one with more `merit` wins, and then the first
-// place. The order of the lots mustn't decide, since it changes as events go by, and a job that
+// place. The order of the piles mustn't decide, since it changes as events go by, and a job that
 // somebody has claimed would be swapped for another.
-data Offer { lot: Size, place: Size, count: Int, way: Way, source: Source, merit: Duration = 0s }
+data Offer { pile: Size, place: Size, count: Int, way: Way, source: Source, merit: Duration = 0s }
 
 fn Offer.beats(self, other: Offer) -> Bool {
   if @source != other.source { return Int(@source) < Int(other.source) }
@@ -134,10 +144,9 @@ fn Offer.beats(self, other: Offer) -> Bool {
 }
 
 fn Planner.best_offer(self, place: Size, session: Session) -> Offer? {
-  surplus = @surplus()
   var best: Offer? = none
-  for number, lot in @lots {
-    offer = @offer_of(number, surplus[lot.place], place, session) else continue
+  for number in 0..@piles.size {
+    offer = @offer_of(number, place, session) else continue
     if best is some(rival) and not offer.beats(rival) { continue }
     best = offer
   }
@@ -145,34 +154,32 @@ fn Planner.best_offer(self, place: Size, session: Session) -> Offer? {
   best
 }
 
-// For each place, how many more pieces could stay there than its later sessions would use.
-fn Planner.surplus(self) -> List<Int> {
-  var surplus = @places.map(place => -(place.sessions.last()?.worth_keeping else 0))
-  for lot in @lots {
-    if lot.last_gap is none { surplus[lot.place] += lot.count }
+// A pile offers its own room the newest lot, so that older ones can be put away sooner. It offers
+// other rooms the oldest, which has the most gaps to leave in.
+fn Planner.offer_of(self, number: Size, place: Size, session: Session) -> Offer? {
+  pile = @piles[number]
+  if pile.can_stay_in(place) {
+    newest = pile.lots[pile.lots.size - 1]
+    return Offer { pile: number, place, count: newest.count, way: :stays, source: :same_room }
   }
 
-  surplus
-}
+  (lot, home) = (pile.lots[0], @places[pile.place])
+  idle = session.starts - home.schedule.gap(lot.first_gap).opens
+  if idle <= 0s { return none }
 
-fn Planner.offer_of(self, number: Size, surplus: Int, place: Size, session: Session) -> Offer? {
-  lot = @lots[number]
-  way = try @way_to(lot, place, session)
-  home = @places[lot.place]
-  whole = Offer { lot: number, place: lot.place, count: lot.count, way, source: :stored }
+  arrival = @places[place].schedule.gap(session.gap_before)
+  last_gap = pile.last_gap else home.schedule.next_gap(session.starts)
+  way = way_out(home.schedule, lot.first_gap, last_gap, arrival)
+  whole = Offer { pile: number, place: pile.place, count: lot.count, way, source: :stored }
   if home.name == storage { return whole }
 
-  // Using the newest lot lets an older one be put away sooner.
-  idle = session.starts - home.schedule.gap(lot.first_gap).opens
-  if way is :stays { return Offer { ..whole, source: :same_room, merit: -idle } }
-
-  count = if lot.last_gap is none { min(lot.count, surplus) } else { lot.count }
+  kept = if pile.last_gap is none { home.sessions.last()?.worth_keeping else 0 } else { 0 }
+  count = min(lot.count, pile.count - kept)
   if count <= 0 {
     return Offer { ..whole, source: :needed_again, merit: home.next_start() - session.starts }
   }
 
   :direct(gap) = way else return Offer { ..whole, count, source: :spare_put_away, merit: idle }
-  arrival = @places[place].schedule.gap(session.gap_before)
   time = home.schedule.gap(gap).shared_with(arrival).length()
   is_rushed = time < min(brief, arrival.length())
   Offer {
@@ -183,20 +190,12 @@ fn Planner.offer_of(self, number: Size, surplus: Int, place: Size, session: Sess
   }
 }
 
-// Returns none if the lot isn't free before the session starts.
-fn Planner.way_to(self, lot: Lot, place: Size, session: Session) -> Way? {
-  if lot.place == place and lot.last_gap is none { return :stays }
-
-  source = @places[lot.place].schedule
-  if source.gap(lot.first_gap).opens >= session.starts { return none }
-
-  arrival = @places[place].schedule.gap(session.gap_before)
-  last_gap = lot.last_gap else source.next_gap(session.starts)
+// Of the gaps in which a lot can leave, picks the one that shares most time with `arrival`.
+fn way_out(source: Schedule, first_gap: Size, last_gap: Size, arrival: Window) -> Way {
   if source.gap(last_gap).closes <= arrival.opens { return :through_storage }
 
-  // Of the gaps in which it can leave, find the one that shares most time with the session's own.
   var way = Way.through_storage, longest = 0s
-  for gap in max(lot.first_gap, source.next_gap(arrival.opens))..=last_gap {
+  for gap in max(first_gap, source.next_gap(arrival.opens))..=last_gap {
     length = source.gap(gap).shared_with(arrival).length()
     if length > longest {
       way = :direct(gap)
@@ -208,44 +207,52 @@ fn Planner.way_to(self, lot: Lot, place: Size, session: Session) -> Way? {
 }
 
 fn Planner.fetch(edit self, offer: Offer, count: Int, place: Size, session: Session) {
-  lot = @lots[offer.lot]
-  @lots[offer.lot].count -= count
-  if count == lot.count { _ = @lots.remove(offer.lot) }
-
   (to, to_gap) = (@places[place].name, session.gap_before)
-  event_id = @places[place].schedule.bookings[to_gap].id
+  for_events = @waiting_for(@piles[offer.pile]) + [@places[place].schedule.bookings[to_gap].id]
+  first_gap = @piles[offer.pile].take_out(count, is_newest: offer.way is :stays)
+  if @piles[offer.pile].count == 0 { _ = @piles.remove(offer.pile) }
+
+  from = @places[offer.place].name
   match offer.way {
     :stays => {}
-    :direct(from_gap) => {
-      route = Route { from: @places[lot.place].name, from_gap, to, to_gap }
-      @carry(route, count, @waiting_for(lot) + [event_id])
-    }
+    :direct(from_gap) => @carry(Route { from, from_gap, to, to_gap }, count, for_events)
 
     // The two rooms are never free together, so the first job's window closes before the second's
     // opens. That's why jobs that are open at the same time can be done in any order.
     :through_storage => {
-      @carry(@route_to_storage(lot), count, @waiting_for(lot) + [event_id])
-      @carry(Route { from: storage, from_gap: 0, to, to_gap }, count, [event_id])
+      @carry(Route { from, from_gap: first_gap, to: storage, to_gap: 0 }, count, for_events)
+      @carry(Route { from: storage, from_gap: 0, to, to_gap }, count, for_events.last_items(1))
     }
   }
+}
+
+// Takes pieces from the newest lot or the oldest, and returns that lot's `first_gap`.
+fn Pile.take_out(edit self, count: Int, is_newest: Bool) -> Size {
+  number = if is_newest { @lots.size - 1 } else { 0 }
+  @count -= count
+  @lots[number].count -= count
+  lot = @lots[number]
+  if lot.count == 0 {
+    _ = if is_newest { @lots.pop_back() } else { @lots.pop_front() }
+  }
+
+  lot.first_gap
 }
 
 fn Planner.put_away_the_rest(edit self) {
-  for lot in replace(edit @lots, []) {
-    if @places[lot.place].name != storage {
-      @carry(@route_to_storage(lot), lot.count, @waiting_for(lot))
+  for pile in replace(edit @piles, []) {
+    (from, for_events) = (@places[pile.place].name, @waiting_for(pile))
+    if from == storage { continue }
+    for lot in pile.lots {
+      @carry(Route { from, from_gap: lot.first_gap, to: storage, to_gap: 0 }, lot.count, for_events)
     }
   }
 }
 
-fn Planner.route_to_storage(self, lot: Lot) -> Route {
-  Route { from: @places[lot.place].name, from_gap: lot.first_gap, to: storage, to_gap: 0 }
-}
-
-// The id of the event that needs this lot out of its way, if there is one.
-fn Planner.waiting_for(self, lot: Lot) -> List<Text> {
-  gap = lot.last_gap else return []
-  [@places[lot.place].schedule.bookings[gap].id]
+// The id of the event that needs this pile out of its way, if there is one.
+fn Planner.waiting_for(self, pile: Pile) -> List<Text> {
+  gap = pile.last_gap else return []
+  [@places[pile.place].schedule.bookings[gap].id]
 }
 
 fn Planner.carry(edit self, take route: Route, count: Int, for_events: [Text]) {

@@ -88,3 +88,14 @@ test "a choice between two rooms stays the same as their events go by" {
   now = each(0, 30, 60, 120)
   expect jobs(stock_of(2, [("main", 1), ("annex", 1)]), bookings, now).has("1 main>stage 120..180")
 }
+
+test "a thousand lots that were left in one room can all go to another" {
+  var bookings = List<Booking>()
+  for number in 0..1_000 {
+    bookings.push(at_least(stock.Count(1_000 - number), "main", 15 * number + 5, 15 * number + 15))
+  }
+
+  bookings.push(exactly(1_000, "annex", 20_000, 20_060))
+  planned = plan(diary_of(bookings), "chairs", stock_of(1_000), at(0))
+  expect planned.short.is_empty() and planned.expected.get("annex@20000") == 1_000
+}
