@@ -22,12 +22,17 @@ import ./state { database }
 fn add_routes(edit router: http.Router<Text>) {
   accounts.add_routes(edit router)
   people.add_routes(edit router)
-  hall.add_routes(edit router)
-  reports.add_routes(edit router)
-  events.add_routes(edit router)
-  jobs.add_routes(edit router)
-  board.add_routes(edit router)
-  claims.add_routes(edit router)
+
+  // These work out jobs, or replan after a change. At the quotas, the board takes about a second.
+  router.with(http.Options { cpu: 5s }, group => {
+    hall.add_routes(edit group)
+    reports.add_routes(edit group)
+    events.add_routes(edit group)
+    jobs.add_routes(edit group)
+    board.add_routes(edit group)
+    claims.add_routes(edit group)
+  })
+
   router.health("/healthz", () => true)
 }
 

@@ -1,0 +1,111 @@
+#!/usr/bin/env python3
+"""Fills the built server to its quotas, and tries each route that plans on that hall."""
+import json
+import os
+import random
+import subprocess
+import time
+import urllib.error
+import urllib.request
+from datetime import datetime, timedelta, timezone
+
+ROOMS = [f"room-{number}".ljust(40, "x") for number in range(20)]
+KINDS = [f"kind-{number}".ljust(40, "x") for number in range(50)]
+EVENTS = 1000
+TOTAL = 10_000
+SECRETARY = {"name": "sue", "password": "a long password"}
+token = None
+
+
+def start():
+    secretary = {"SECRETARY_NAME": SECRETARY["name"], "SECRETARY_PASSWORD": SECRETARY["password"]}
+    with open("server.log", "a") as log:
+        server = subprocess.Popen(
+            [os.environ["PROGRAM"]], env=os.environ | secretary, stdout=subprocess.PIPE, stderr=log
+        )
+    assert server.stdout.readline(), "the server didn't start"
+    return server
+
+
+def call(method, path, body=None, status=200):
+    headers = {"content-type": "application/json"}
+    if token:
+        headers["authorization"] = f"Bearer {token}"
+    data = None if body is None else json.dumps(body).encode()
+    request = urllib.request.Request(os.environ["URL"] + path, data, headers, method=method)
+    try:
+        reply = urllib.request.urlopen(request, timeout=60)
+    except urllib.error.HTTPError as refusal:
+        reply = refusal
+    text = reply.read()
+    assert reply.status == status, (method, path, reply.status, text[:200])
+    return json.loads(text) if text else None
+
+
+def timed(method, path, body=None, status=200):
+    began = time.monotonic()
+    reply = call(method, path, body, status)
+    print(f"{time.monotonic() - began:.2f} s  {method} {path[:20]}")
+    return reply
+
+
+def event(number, first_start):
+    starts = first_start + timedelta(minutes=15 * number)
+    return {
+        "title": "t" * 200,
+        "room": ROOMS[number % len(ROOMS)],
+        "starts": starts.isoformat(),
+        "ends": (starts + timedelta(minutes=random.randint(30, 290))).isoformat(),
+        "layout": {kind: random.choice([0, random.randint(1, 300)]) for kind in KINDS},
+        "may_stay": random.sample(KINDS, 10),
+    }
+
+
+def report():
+    return {"rooms": {room: {kind: random.randint(0, 400) for kind in KINDS} for room in ROOMS}}
+
+
+def fill():
+    for room in ROOMS:
+        call("PUT", f"/rooms/{room}", status=204)
+    for kind in KINDS:
+        call("PUT", f"/furniture/{kind}", {"total": TOTAL, "heavy": True}, 204)
+    call("POST", "/reports", report(), 204)
+    first_start = datetime.now(timezone.utc) + timedelta(hours=1)
+    for number in range(EVENTS - 1):
+        call("POST", "/events", event(number, first_start), 201)
+
+    # With a claim on every kind, each later change has to plan them all.
+    for job in {job["kind"]: job for job in timed("GET", "/jobs")["jobs"]}.values():
+        call("PUT", f"/jobs/{job['id']}/claim")
+    timed("POST", "/events", event(EVENTS - 1, first_start), 201)
+    timed("POST", "/events", event(EVENTS, first_start), 409)
+    timed("POST", "/reports", report(), 204)
+
+
+def check():
+    assert len(timed("GET", "/events")["events"]) == EVENTS
+    board = timed("GET", "/board")
+    assert len(board["events"]) == EVENTS
+    assert not any(shown["problems"] for shown in board["events"])
+    hall = timed("GET", "/hall")
+    for row in hall["furniture"]:
+        in_rooms = sum(room["furniture"].get(row["kind"], 0) for room in hall["rooms"])
+        assert in_rooms + row["in_storage"] == TOTAL
+    return hall
+
+
+random.seed(1)
+server = start()
+try:
+    token = call("POST", "/login", SECRETARY)["token"]
+    fill()
+    hall = check()
+    server.kill()
+    server.wait()
+    server = start()
+    assert call("GET", "/hall") == hall, "the hall changed in a restart"
+    server.terminate()
+    assert server.wait(timeout=20) == 0, "the server didn't stop cleanly"
+finally:
+    server.kill()
