@@ -45,6 +45,15 @@ pub fn Stock.recount(edit self, counts: Map<Text, Count>) -> Bool {
 
   var in_rooms = copy @in_rooms
   for room, count in counts {
+    invariant every name: Text {
+      (in_rooms.get(name) else 0)
+        == if counts.has(name) and not _rest.has(name) {
+          counts.get(name) else 0
+        } else {
+          @in_room(name)
+        }
+    }
+
     if count > 0 { in_rooms[room] = count } else { _ = in_rooms.swap_remove(room) }
   }
 
