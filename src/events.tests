@@ -53,6 +53,8 @@ test "an event that makes no sense is refused" {
     for body in [
       event_json("main", "12:00", "12:00", `{}`),
       event_json("main", "07:00", "08:00", `{}`),
+      event_json("main", "12:00", "13:00", `{}`).replace("2027", "+019000"),
+      event_json("main", "12:00", "13:00", `{}`).replace(`starts":"2027`, `starts":"-015000`),
       event_json("storage", "12:00", "13:00", `{}`),
       event_json("main", "12:00", "13:00", `{"sofas":1}`),
       event_json("main", "12:00", "13:00", `{"chairs":-1}`),

@@ -1,7 +1,7 @@
 // When each room is free.
 import ./event { Event }
 
-// These stand for no limit. They're far outside the years that an event's time can be written in.
+// These stand for no limit. An event is refused unless it's between them.
 pub const distant_past = Moment.from_seconds(-500_000_000_000)
 pub const distant_future = Moment.from_seconds(500_000_000_000)
 
