@@ -21,3 +21,30 @@ SPEC.md is a short brief. These are the guesses that its owner should check.
 5. We don't put away furniture that's needed again in the same room, if it can stay there.
 6. A heavy job isn't shown as covered until two different people have claimed it.
 7. Only the secretary changes the events, the rooms and what the hall owns, and strangers see nothing.
+
+## Other rules
+- A heavy job takes two people and any other takes one, however many pieces it moves. A further claim
+  gets 409.
+- A claim lasts while its job's count changes, and ends when the job is done, when the volunteer is
+  removed, or when replanning gives it other places or another `due` time. Nobody is told, so volunteers
+  should look at the board. Someone who does part of a job and leaves should give up their claim.
+- Any volunteer may report any room at any time, with or without a claim. Rooms and kinds that a report
+  leaves out stay as they were, and the latest report wins.
+- A report that puts more in the rooms than the hall owns is refused whole, with 409. Pieces that came
+  from another room need that room in the same report.
+- Lost, broken or new pieces are recorded by the secretary, who changes the total. Storage makes up the
+  difference, so the total can't go below what's out in the rooms.
+- Events in one room may touch but not overlap. With no time between them, the room is arranged for the
+  first, and also for the second as far as the first's `may_stay` allows.
+- A new event can't be over already. An existing one can be changed so that it is, to end it early.
+- The service doesn't know how long a job takes, so any gap between events counts as time enough. It
+  moves spare pieces straight from room to room, but uses those in storage first if the two rooms would
+  be free together for under 30 minutes.
+- A room or a kind can be removed only when it's empty or all in storage, and no unfinished event names
+  it. A room's past events go with it.
+- The secretary can't be removed, and no password can be changed. A volunteer who forgets theirs is
+  removed, and joins again.
+- Names of rooms and kinds have 1 to 40 lower-case letters, digits and hyphens, and no room can be called
+  `storage`. A title has up to 200 characters.
+- The quotas are 20 rooms, 50 kinds, 10,000 pieces of a kind, 1,000 unfinished events, and 500 claims
+  for each volunteer.
