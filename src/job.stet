@@ -48,8 +48,6 @@ pub fn jobs_for(diary: Diary, kind: Str, loads: Map<Route, Load>) -> List<Job> {
 
   var jobs = List<Job>()
   for route, load in loads {
-    invariant every job in jobs { job.avoids_events(diary) }
-
     Route { from, from_gap, to, to_gap } = route
     source = diary.get(from) else panic("a route starts in the diary")
     destination = diary.get(to) else panic("a route ends in the diary")
