@@ -1,77 +1,8 @@
 // Rehearses plans for generated halls, by carrying the chairs about one slot of time after another.
 // It calls nothing of the planner's but `plan`.
-import ./diaries { at, at_least, diary_of, exactly, places, stock_of }
+import ./diaries { at, places }
+import ./halls { Hall, Held, carry, event_at, last_slot, plan_for, slot }
 import ./job { Job }
-import ./planner { plan }
-import ./schedule { Booking }
-import ./stock { Count }
-
-const slot = 20  // minutes
-const last_slot = 36
-
-type Few = Int where 0 <= it <= 4
-type Slots = Int where 1 <= it <= 3
-data Use { length: Slots, chairs: Few, allows_spare: Bool }
-
-// After a pause, an event, and perhaps another with no time between them.
-data Run { pause: Slots, first: Use, second: Use? }
-type Runs = List<Run> where it.size <= 4
-data Room { chairs: Few, runs: Runs }
-data Hall { stored: Few, rooms: [Room; 3], now: Few }
-
-// An event. `run` has the first slot of its run, and `most` is the largest need in that.
-data Held { place: Int, starts: Int, ends: Int, use: Use, run: Int, most: Int }
-
-fn Hall.events(self) -> List<Held> {
-  var events = List<Held>()
-  for number, room in @rooms {
-    var time = 0
-    for run in room.runs {
-      time += run.pause
-      (run_starts, most) = (time, max(run.first.chairs, run.second?.chairs else 0))
-      for optional in [some(run.first), run.second] {
-        use = optional else continue
-        ends = time + use.length
-        events.push(Held { place: number + 1, starts: time, ends, use, run: run_starts, most })
-        time = ends
-      }
-    }
-  }
-
-  events
-}
-
-fn Held.booking(self) -> Booking {
-  (room, starts, ends) = (places[@place], @starts * slot, @ends * slot)
-  if @use.allows_spare { return at_least(@use.chairs, room, starts, ends) }
-  exactly(@use.chairs, room, starts, ends)
-}
-
-fn Held.is_suited_by(self, chairs: Int) -> Bool {
-  chairs == @use.chairs or (chairs > @use.chairs and @use.allows_spare)
-}
-
-// The chairs in each of `places`.
-fn Hall.counts(self) -> List<Int> { [Int(@stored)] + @rooms.map(room => Int(room.chairs)) }
-
-fn plan_for(events: [Held], counts: [Int], now: Int) -> planner.Plan {
-  in_rooms = [1, 2, 3].map(place => (places[place], Count(counts[place])))
-  chairs = stock_of(Count(counts.sum()), in_rooms)
-  plan(diary_of(events.map(event => event.booking())), "chairs", chairs, at(now * slot))
-}
-
-fn event_at(events: [Held], place: Int, time: Int) -> Held? {
-  events.first_where(event => event.place == place and event.starts <= time < event.ends)
-}
-
-fn carry(edit counts: List<Int>, move: Job, events: [Held], time: Int) {
-  from = places.find(move.from) else panic("no such place")
-  to = places.find(move.to) else panic("no such place")
-  expect event_at(events, from, time) is none and event_at(events, to, time) is none
-  expect from != to and 0 < move.count <= counts[from]
-  counts[from] -= move.count
-  counts[to] += move.count
-}
 
 // An event that had time for a changeover may only lack chairs, and only if no other could come.
 fn expect_good_reason(event: Held, events: [Held], counts: [Int], now: Int) {

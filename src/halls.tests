@@ -1,0 +1,74 @@
+// Small halls for generated tests. Times are in slots, and places are positions in `places`.
+import ./diaries { at, at_least, diary_of, exactly, places, stock_of }
+import ./job { Job }
+import ./planner { plan }
+import ./schedule { Booking }
+import ./stock { Count }
+
+pub const slot = 20  // minutes
+pub const last_slot = 48
+
+pub type Few = Int where 0 <= it <= 4
+pub type Slots = Int where 1 <= it <= 3
+pub data Use { length: Slots, chairs: Few, allows_spare: Bool }
+
+// After a pause, an event, and perhaps one or two more with no time between them.
+pub data Run { pause: Slots, first: Use, second: Use?, third: Use? }
+pub type Runs = List<Run> where it.size <= 4
+pub data Room { chairs: Few, runs: Runs }
+pub data Hall { stored: Few, rooms: [Room; 3], now: Few }
+
+// An event. `run` has the first slot of its run, and `most` is the largest need in that.
+pub data Held { place: Int, starts: Int, ends: Int, use: Use, run: Int, most: Int }
+
+// Each room's events are in order.
+pub fn Hall.events(self) -> List<Held> {
+  var events = List<Held>()
+  for number, room in @rooms {
+    var time = 0
+    for run in room.runs {
+      time += run.pause
+      uses = [some(run.first), run.second, run.third].filter_map(use => use)
+      (run_starts, most) = (time, uses.map(use => use.chairs).max() else 0)
+      for use in uses {
+        ends = time + use.length
+        events.push(Held { place: number + 1, starts: time, ends, use, run: run_starts, most })
+        time = ends
+      }
+    }
+  }
+
+  events
+}
+
+pub fn Held.booking(self) -> Booking {
+  (room, starts, ends) = (places[@place], @starts * slot, @ends * slot)
+  if @use.allows_spare { return at_least(@use.chairs, room, starts, ends) }
+  exactly(@use.chairs, room, starts, ends)
+}
+
+pub fn Held.is_suited_by(self, chairs: Int) -> Bool {
+  chairs == @use.chairs or (chairs > @use.chairs and @use.allows_spare)
+}
+
+// The chairs in each of `places`.
+pub fn Hall.counts(self) -> List<Int> { [Int(@stored)] + @rooms.map(room => Int(room.chairs)) }
+
+pub fn plan_for(events: [Held], counts: [Int], now: Int) -> planner.Plan {
+  in_rooms = [1, 2, 3].map(place => (places[place], Count(counts[place])))
+  chairs = stock_of(Count(counts.sum()), in_rooms)
+  plan(diary_of(events.map(event => event.booking())), "chairs", chairs, at(now * slot))
+}
+
+pub fn event_at(events: [Held], place: Int, time: Int) -> Held? {
+  events.first_where(event => event.place == place and event.starts <= time < event.ends)
+}
+
+pub fn carry(edit counts: List<Int>, move: Job, events: [Held], time: Int) {
+  from = places.find(move.from) else panic("no such place")
+  to = places.find(move.to) else panic("no such place")
+  expect event_at(events, from, time) is none and event_at(events, to, time) is none
+  expect from != to and 0 < move.count <= counts[from]
+  counts[from] -= move.count
+  counts[to] += move.count
+}
