@@ -133,14 +133,18 @@ type Source = same_room | spare_next_door | stored | spare_put_away | spare_in_a
 
 const brief = 30m
 
-// Of two offers from the same kind of source, the one with more `merit` wins, and then the first
-// place. The order of the piles mustn't decide, since it changes as events go by, and a job that
-// somebody has claimed would be swapped for another.
+// Of two offers from the same kind of source, the one with more `merit` wins, and then their places
+// decide. The order of the piles mustn't, since it changes as events go by, and a job that somebody
+// has claimed would be swapped for another.
 data Offer { pile: Size, place: Size, count: Int, way: Way, source: Source, merit: Duration = 0s }
 
 fn Offer.beats(self, other: Offer) -> Bool {
   if @source != other.source { return Int(@source) < Int(other.source) }
-  if @merit != other.merit { @merit > other.merit } else { @place < other.place }
+  if @merit != other.merit { return @merit > other.merit }
+
+  // Of two rooms whose sessions start together, the first is furnished first. If it lent its
+  // pieces, it would only take the other's to replace them.
+  if @source is :needed_again { @place > other.place } else { @place < other.place }
 }
 
 fn Planner.best_offer(self, place: Size, session: Session) -> Offer? {

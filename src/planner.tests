@@ -71,6 +71,12 @@ test "if it has to take them, it takes those that are needed last" {
   expect jobs(stock_of(20, [("main", 10), ("stage", 10)]), bookings)[0] == "10 {later}>annex ..600"
 }
 
+test "a room doesn't lend chairs that it would have to replace from another room" {
+  bookings = [exactly(2, "main", 20, 40), exactly(1, "annex", 40, 60), exactly(1, "stage", 40, 60)]
+  expect jobs(stock_of(3, [("annex", 1), ("stage", 2)]), bookings)
+    == ["2 stage>main ..20", "2 main>storage 40..", "1 annex>storage 60.."]
+}
+
 test "one job does for two, unless it would have to be rushed" {
   (chairs, later) = (stock_of(20, [("main", 10)]), exactly(10, "annex", 900, 960))
   expect jobs(chairs, [exactly(10, "main", 600, 870), later])[0] == "10 main>annex 870..900"
