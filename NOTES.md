@@ -10,6 +10,9 @@ SPEC.md is a short brief. These are the guesses that its owner should check.
 - **Is furniture put away after its last event?** Assumed yes, by a job that no event waits for.
 - **What if the events can't all be furnished?** Assumed that they're still accepted. The one that
   starts first is served first, and the board says what the other will lack.
+- **May a claimed job be replaced although everyone kept to the plan?** Assumed yes, but only for a
+  kind whose jobs would empty storage. Taking pieces out of a room can then change where the rest are
+  best found, as when putting some away saves a rushed move. Ruling that out would mean storing plans.
 - **Who is a volunteer?** Assumed that a server has one hall, that anyone may ask to join, and that
   the secretary admits them.
 
@@ -28,6 +31,8 @@ SPEC.md is a short brief. These are the guesses that its owner should check.
 - A claim lasts while its job's count changes, and ends when the job is done, when the volunteer is
   removed, or when replanning gives it other places or another `due` time. Nobody is told, so volunteers
   should look at the board. Someone who does part of a job and leaves should give up their claim.
+- Time passing replaces no job until one is missed. Nor does doing a job just as it was offered, apart
+  from the case in the open questions.
 - Any volunteer may report any room at any time, with or without a claim. Rooms and kinds that a report
   leaves out stay as they were, and the latest report wins.
 - A report that puts more in the rooms than the hall owns is refused whole, with 409. Pieces that came

@@ -83,6 +83,18 @@ test "one job does for two, unless it would have to be rushed" {
   expect jobs(chairs, [exactly(10, "main", 600, 871), later])[0] == "10 storage>annex ..900"
 }
 
+test "a rushed job is replaced once other chairs have been put away" {
+  bookings = [
+    exactly(1, "main", 600, 880),
+    exactly(1, "stage", 600, 880),
+    exactly(1, "annex", 900, 960),
+  ]
+  expect jobs(stock_of(2, [("main", 1), ("stage", 1)]), bookings, now: 880)
+    == ["1 main>annex 880..900", "1 stage>storage 880..", "1 annex>storage 960.."]
+  expect jobs(stock_of(2, [("main", 1)]), bookings, now: 880)
+    == ["1 storage>annex ..900", "1 main>storage 880..", "1 annex>storage 960.."]
+}
+
 test "a choice between two rooms stays the same as their events go by" {
   bookings = [
     exactly(1, "main", 60, 120),

@@ -1,8 +1,9 @@
 // Rehearses plans for generated halls, by carrying the chairs about one slot of time after another.
 // It calls nothing of the planner's but `plan`.
 import ./diaries { at, places }
-import ./halls { Hall, Held, carry, event_at, last_slot, plan_for, slot }
+import ./halls { Few, Hall, Held, carry, event_at, last_slot, plan_for, slot }
 import ./job { Job }
+import ./schedule { Window }
 
 // An event that had time for a changeover may only lack chairs, and only if no other could come.
 fn expect_good_reason(event: Held, events: [Held], counts: [Int], now: Int) {
@@ -96,4 +97,46 @@ test "with plenty in storage, a room is brought only the chairs that couldn't ha
 
     expect planned.filter(move => move.to == places[place]).sum(move => move.count) == fewest
   }
+}
+
+// What a volunteer who has claimed one of these jobs relies on, by the job's id.
+fn terms(jobs: [Job]) -> Map<Text, (Int, Window)> {
+  Map.of(jobs, move => (move.id(), (move.count, move.window)))
+}
+
+test "a job keeps its id as time passes, and as other jobs are done" (
+  hall: Hall,
+  extra: [Few; 3],
+  choices: [u8; 7],
+) {
+  events = hall.events()
+  var counts = hall.counts(), turn = 0
+  counts[0] += extra.sum(few => Int(few))
+  var planned = plan_for(events, counts, hall.now).jobs
+  for time in hall.now..=last_slot {
+    expect terms(plan_for(events, counts, time).jobs) == terms(planned)
+
+    // Open jobs are done in any order, and some are put off until their last slot.
+    loop {
+      turn += 1
+      choice = Int(choices[turn % 7])
+      chosen = planned.filter(move => {
+        is_last_chance = time == last_slot or not move.window.has(at((time + 1) * slot))
+        move.window.has(at(time * slot)) and (is_last_chance or choice % 3 > 0)
+      })
+
+      if chosen.is_empty() { break }
+      done = chosen[choice % chosen.size]
+      wanted = planned.filter(move => move.from == "storage").sum(move => move.count)
+      runs_out = wanted >= counts[0]
+      carry(edit counts, done, events, time)
+      others = planned.filter(move => move != done)
+      planned = plan_for(events, counts, time).jobs
+
+      // If storage runs out, taking chairs from a room can change where the others are best found.
+      if done.from == "storage" or not runs_out { expect terms(planned) == terms(others) }
+    }
+  }
+
+  expect planned.is_empty()
 }
