@@ -1,4 +1,5 @@
 // Small halls for generated tests. Times are in slots, and places are positions in `places`.
+import random { Rng }
 import ./diaries { at, at_least, diary_of, exactly, places, stock_of }
 import ./job { Job }
 import ./planner { plan }
@@ -17,6 +18,42 @@ pub data Run { pause: Slots, first: Use, second: Use?, third: Use? }
 pub type Runs = List<Run> where it.size <= 4
 pub data Room { chairs: Few, runs: Runs }
 pub data Hall { stored: Few, rooms: [Room; 3], now: Few }
+
+// A test's own parameter shrinks well, but it's usually a quiet hall, where no two events want the
+// same chairs. So this adds some busy ones.
+pub fn Hall.and_busy_ones(self, seed: u64, count: Int = 20) -> List<Hall> {
+  var rng = random.new(seed), halls: List<Hall> = [self]
+  for _ in 0..count {
+    rooms = [draw_room(edit rng), draw_room(edit rng), draw_room(edit rng)]
+    halls.push(Hall { stored: draw_few(edit rng), rooms, now: draw_few(edit rng) })
+  }
+
+  halls
+}
+
+fn draw_room(edit rng: Rng) -> Room {
+  var runs = List<Run>()
+  for _ in 0..1 + rng.below(4) {
+    runs.push(Run {
+      pause: Slots(1 + rng.below(3)),
+      first: draw_use(edit rng),
+      second: if rng.below(4) == 0 { draw_use(edit rng) } else { none },
+      third: if rng.below(8) == 0 { draw_use(edit rng) } else { none },
+    })
+  }
+
+  Room { chairs: draw_few(edit rng), runs }
+}
+
+fn draw_use(edit rng: Rng) -> Use {
+  Use {
+    length: Slots(1 + rng.below(3)),
+    chairs: draw_few(edit rng),
+    allows_spare: rng.below(2) == 0,
+  }
+}
+
+pub fn draw_few(edit rng: Rng) -> Few { Few(rng.below(5)) }
 
 // An event. `run` has the first slot of its run, and `most` is the largest need in that.
 pub data Held { place: Int, starts: Int, ends: Int, use: Use, run: Int, most: Int }

@@ -16,9 +16,14 @@ fn expect_good_reason(event: Held, events: [Held], counts: [Int], now: Int) {
 }
 
 test "the jobs can be done at any time in their windows, and give each event what's expected" (
-  hall: Hall,
+  first: Hall,
+  seed: u64,
   choices: [u8; 7],
 ) {
+  for hall in first.and_busy_ones(seed) { rehearse(hall, choices) }
+}
+
+fn rehearse(hall: Hall, choices: [u8; 7]) {
   (events, now) = (hall.events(), Int(hall.now))
   var counts = hall.counts()
   planned = plan_for(events, counts, now)
@@ -52,8 +57,13 @@ test "the jobs can be done at any time in their windows, and give each event wha
 }
 
 test "doing each job as it's offered, and reporting it, keeps the first plan's promises" (
-  hall: Hall,
+  first: Hall,
+  seed: u64,
 ) {
+  for hall in first.and_busy_ones(seed) { follow_offers(hall) }
+}
+
+fn follow_offers(hall: Hall) {
   events = hall.events()
   var counts = hall.counts()
   promised = plan_for(events, counts, hall.now).expected
@@ -77,8 +87,13 @@ test "doing each job as it's offered, and reporting it, keeps the first plan's p
 }
 
 test "with plenty in storage, a room is brought only the chairs that couldn't have stayed" (
-  hall: Hall,
+  first: Hall,
+  seed: u64,
 ) {
+  for hall in first.and_busy_ones(seed) { expect_fewest_brought(hall) }
+}
+
+fn expect_fewest_brought(hall: Hall) {
   // This leaves out the events that have no time before them for a changeover.
   events = hall.events().filter(event => event.run == event.starts)
   var counts = hall.counts()
@@ -105,10 +120,15 @@ fn terms(jobs: [Job]) -> Map<Text, (Int, Window)> {
 }
 
 test "a job keeps its id as time passes, and as other jobs are done" (
-  hall: Hall,
+  first: Hall,
+  seed: u64,
   extra: [Few; 3],
   choices: [u8; 7],
 ) {
+  for hall in first.and_busy_ones(seed) { expect_same_ids(hall, extra, choices) }
+}
+
+fn expect_same_ids(hall: Hall, extra: [Few; 3], choices: [u8; 7]) {
   events = hall.events()
   var counts = hall.counts(), turn = 0
   counts[0] += extra.sum(few => Int(few))
