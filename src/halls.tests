@@ -53,7 +53,24 @@ fn draw_use(edit rng: Rng) -> Use {
   }
 }
 
-pub fn draw_few(edit rng: Rng) -> Few { Few(rng.below(5)) }
+fn draw_few(edit rng: Rng) -> Few { Few(rng.below(5)) }
+
+// The same events, with other needs and counts, to stand for a second kind of furniture.
+pub fn Hall.redrawn(self, edit rng: Rng) -> Hall {
+  var hall = Hall { ..self, stored: draw_few(edit rng) }
+  for edit room in hall.rooms {
+    room.chairs = draw_few(edit rng)
+    for edit run in room.runs {
+      run.first.redraw(edit rng)
+      if edit run.second is some(use) { use.redraw(edit rng) }
+      if edit run.third is some(use) { use.redraw(edit rng) }
+    }
+  }
+
+  hall
+}
+
+fn Use.redraw(edit self, edit rng: Rng) { self = Use { ..draw_use(edit rng), length: @length } }
 
 // An event. `run` has the first slot of its run, and `most` is the largest need in that.
 pub data Held { place: Int, starts: Int, ends: Int, use: Use, run: Int, most: Int }
