@@ -4,7 +4,7 @@ import json { Json }
 import server/http { Request, Response }
 import server/verbs { Verbs }
 import ./access { Volunteer }
-import ./state { database, LastReport, State }
+import ./state { database, Furniture, LastReport, State }
 import ./stock { Count }
 
 pub fn add_routes(edit router: http.Router<Text>) { router.write("POST /reports", take_report) }
@@ -20,21 +20,121 @@ fn take_report(volunteer: Volunteer, request: Request, sent: Report) -> Response
   })
 }
 
+// Stores all of a report, or none of it.
 fn record(edit state: State, sent: Report, last_report: LastReport) {
-  // A kind's rooms are counted together, so that pieces can go straight from one to another.
-  var by_kind = Map<Text, Map<Text, Count>>()
+  claim succeeds == (sent.names_real_rooms(old state) and has_pieces_for(old state, sent.by_kind()))
+  claim if fails { identical(state, old state) }
+  claim identical(state.events, old state.events) and identical(state.claims, old state.claims)
+  claim every room: Text { state.rooms.has(room) == (old state).rooms.has(room) }
+  claim every kind: Text { state.furniture.has(kind) == (old state).furniture.has(kind) }
+  claim if succeeds {
+    every kind: Text, room: Text {
+      if (old state).furniture.row(kind) is some(was) and state.furniture.row(kind) is some(row) {
+        row.stock.in_room(room) == (sent.count(room, kind) else was.stock.in_room(room))
+          and row.stock.total == was.stock.total
+          and row.is_heavy == was.is_heavy
+      }
+    }
+  }
+
+  check_rooms(state, sent)
+  rows = recounted(state, sent.by_kind())
+  for kind, row in rows {
+    invariant every name: Text {
+      identical(
+        state.furniture.row(name),
+        if rows.has(name) and not _rest.has(name) {
+          rows.get(name)
+        } else {
+          (old state).furniture.row(name)
+        },
+      )
+    }
+
+    state.furniture.put(kind, row)
+  }
+
+  for room, _ in sent.rooms {
+    _ = state.rooms.update(room, row => { row.last_report = last_report })
+  }
+}
+
+spec fn Report.count(self, room: Str, kind: Str) -> Count? { (try @rooms.get(room)).get(kind) }
+
+spec fn Report.names_real_rooms(self, state: State) -> Bool {
+  @rooms.size > 0
+    and every room, counts in @rooms { state.rooms.row(room) is not none and counts.size > 0 }
+}
+
+fn check_rooms(state: State, sent: Report) {
+  claim succeeds == sent.names_real_rooms(state)
+
+  error.check(not sent.rooms.is_empty(), "Name at least one room.", code: "empty_report")
   for room, counts in sent.rooms {
-    is_known = state.rooms.update(room, row => { row.last_report = last_report })
     error.check(
-      is_known,
+      state.rooms.has(room),
       "That room isn't one of the hall's. Storage needs no report.",
       code: "unknown_room",
     )
     error.check(not counts.is_empty(), "Give a count for each room.", code: "empty_report")
-    for kind, count in counts { by_kind.get_or_insert(kind, Map()).put(room, count) }
+  }
+}
+
+// A report's counts, by kind and then by room.
+type ByKind = Map<Text, Map<Text, Count>>
+
+// A kind's rooms are counted together, so that pieces can go straight from one to another.
+fn Report.by_kind(self) -> ByKind {
+  claim every kind: Text, room: Text { result.get(kind)?.get(room) == @count(room, kind) }
+  claim every _, counts in result { counts.size > 0 }
+
+  var by_kind = ByKind()
+  for room, counts in @rooms {
+    invariant every name: Text, place: Text {
+      by_kind.get(name)?.get(place) == if _rest.has(place) { none } else { @count(place, name) }
+    }
+
+    spec before = by_kind
+    for kind, count in counts {
+      invariant every name: Text, place: Text {
+        by_kind.get(name)?.get(place)
+          == if place == room and counts.has(name) and not _rest.has(name) {
+            counts.get(name)
+          } else {
+            before.get(name)?.get(place)
+          }
+      }
+
+      by_kind.get_or_insert(kind, Map()).put(room, count)
+    }
   }
 
-  error.check(not by_kind.is_empty(), "Name at least one room.", code: "empty_report")
+  by_kind
+}
+
+// Whether the hall has each of these kinds, and storage can make up the difference.
+spec fn has_pieces_for(state: State, by_kind: ByKind) -> Bool {
+  every kind, counts in by_kind {
+    state.furniture.row(kind) is some(row) and row.stock.extra_in(counts) <= row.stock.in_storage
+  }
+}
+
+// The new row for each of these kinds.
+fn recounted(state: State, by_kind: ByKind) -> Map<Text, Furniture> {
+  claim succeeds == has_pieces_for(state, by_kind)
+  claim if succeeds {
+    every kind: Text { result.has(kind) == by_kind.has(kind) }
+  }
+
+  claim if succeeds {
+    every kind, row in result {
+      state.furniture.row(kind) is some(was)
+        and by_kind.get(kind) is some(counts)
+        and is_recount_of(row, was, counts)
+    }
+  }
+
+  var rows = Map<Text, Furniture>()
   for kind, counts in by_kind {
     var row = state.furniture.get(kind)
       else fail error.bad_request("The hall has no such furniture.", code: "unknown_furniture")
@@ -47,6 +147,14 @@ fn record(edit state: State, sent: Report, last_report: LastReport) {
       fail error.with_field(too_many, kind)
     }
 
-    state.furniture.put(kind, row)
+    rows[kind] = row
+  }
+
+  rows
+}
+
+spec fn is_recount_of(row: Furniture, was: Furniture, counts: Map<Text, Count>) -> Bool {
+  row.is_heavy == was.is_heavy and row.stock.total == was.stock.total and every room: Text {
+    row.stock.in_room(room) == (counts.get(room) else was.stock.in_room(room))
   }
 }

@@ -32,9 +32,15 @@ pub fn Stock.set_total(edit self, total: Count) -> Bool {
   true
 }
 
+// How many more pieces these counts put in their rooms than were there.
+pub spec fn Stock.extra_in(self, counts: Map<Text, Count>) -> Int {
+  counts.entry_list().sum(entry => entry.value - @in_room(entry.key))
+}
+
 // Takes new counts for some rooms. Storage makes up the difference. Returns false if the rooms
 // would then have more pieces than there are.
 pub fn Stock.recount(edit self, counts: Map<Text, Count>) -> Bool {
+  claim result == ((old self).extra_in(counts) <= old @in_storage)
   claim @total == old @total
   claim if not result { identical(self, old self) }
   claim if result {
@@ -45,6 +51,9 @@ pub fn Stock.recount(edit self, counts: Map<Text, Count>) -> Bool {
 
   var in_rooms = copy @in_rooms
   for room, count in counts {
+    invariant in_rooms.values().sum()
+        + _rest.entry_list().sum(entry => entry.value - @in_room(entry.key))
+      == @in_rooms.values().sum() + @extra_in(counts)
     invariant every name: Text {
       (in_rooms.get(name) else 0)
         == if counts.has(name) and not _rest.has(name) {
