@@ -52,35 +52,34 @@ fn show(_: Volunteer, request: Request, wanted: Wanted) -> Board {
 // What the plans for all kinds of furniture say about one event.
 data Outlook { jobs: List<Job> = [], problems: List<Problem> = [], is_arranged: Bool = true }
 
+// What the plans say about each event that's shown, by its id, and the other jobs that are shown.
+data Survey { outlooks: Map<Text, Outlook>, putting_away: List<Job> = [], heavy: List<Job> = [] }
+
+spec fn Survey.is_clear(self, state: State, now: Moment) -> Bool {
+  (every planned in @putting_away { state.has_time_for(planned, now) })
+    and (every planned in @heavy { state.has_time_for(planned, now) })
+    and every _, outlook in @outlooks {
+      every planned in outlook.jobs { state.has_time_for(planned, now) }
+    }
+}
+
 fn board(state: State, now: Moment, until: Moment) -> Board {
-  diary = state.diary(now)
-  shown = state.unfinished_events(now).filter(((_, event)) => event.starts < until)
-  var outlooks = Map.of(shown, ((id, _)) => (id, Outlook {}))
-  var putting_away = List<Job>(), heavy = List<Job>()
-  for (kind, row) in state.furniture.all().to_list() {
-    plan = planner.plan(diary, kind, row.stock, now)
-    for planned in plan.jobs {
-      var is_shown = planned.for_events.is_empty() and planned.window.opens < until
-      if is_shown { putting_away.push(planned) }
-      for id in planned.for_events {
-        edit outlook = outlooks.get(id) else continue
-        outlook.jobs.push(planned)
-        is_shown = true
-      }
-
-      if is_shown and row.is_heavy { heavy.push(planned) }
-    }
-
-    for (id, event) in shown {
-      edit outlook = outlooks.get(id) else panic("each event that's shown has an outlook")
-      if not event.is_suited_by(kind, row.stock.in_room(event.room)) { outlook.is_arranged = false }
-      if problem_with(plan, kind, id, event) is some(problem) { outlook.problems.push(problem) }
-    }
+  claim every view in result.putting_away { view.avoids_events(state, now) }
+  claim every view in result.lacking_a_second_person { view.avoids_events(state, now) }
+  claim every shown in result.events {
+    every view in shown.jobs { view.avoids_events(state, now) }
   }
 
-  events = shown.map(((id, event)) => {
-    outlook = outlooks.swap_remove(id) else panic("each event that's shown has an outlook")
-    Changeover {
+  shown = state.unfinished_events(now).filter(((_, event)) => event.starts < until)
+  var survey = survey_of(state, shown, now, until), events = List<Changeover>()
+  for (id, event) in shown {
+    invariant survey.is_clear(state, now)
+    invariant every done in events {
+      every view in done.jobs { view.avoids_events(state, now) }
+    }
+
+    outlook = survey.outlooks.swap_remove(id) else panic("each event that's shown has an outlook")
+    events.push(Changeover {
       id,
       title: event.title,
       room: event.room,
@@ -89,16 +88,53 @@ fn board(state: State, now: Moment, until: Moment) -> Board {
       status: status_of(event, outlook, now),
       jobs: jobs.views(state, outlook.jobs, now),
       problems: outlook.problems,
-    }
-  })
+    })
+  }
 
-  var lacking = jobs.views(state, heavy, now)
+  var lacking = jobs.views(state, survey.heavy, now)
   lacking.retain(view => view.people_missing > 0)
   Board {
     events,
-    putting_away: jobs.views(state, putting_away, now),
+    putting_away: jobs.views(state, survey.putting_away, now),
     lacking_a_second_person: lacking,
   }
+}
+
+fn survey_of(state: State, shown: [(Text, Event)], now: Moment, until: Moment) -> Survey {
+  claim result.is_clear(state, now)
+
+  diary = state.diary(now)
+  var survey = Survey { outlooks: Map.of(shown, ((id, _)) => (id, Outlook {})) }
+  for (kind, row) in state.furniture.all().to_list() {
+    invariant survey.is_clear(state, now)
+
+    plan = planner.plan(diary, kind, row.stock, now)
+    for planned in plan.jobs {
+      invariant survey.is_clear(state, now)
+
+      var is_shown = planned.for_events.is_empty() and planned.window.opens < until
+      if is_shown { survey.putting_away.push(planned) }
+      for id in planned.for_events {
+        invariant survey.is_clear(state, now)
+
+        edit outlook = survey.outlooks.get(id) else continue
+        outlook.jobs.push(planned)
+        is_shown = true
+      }
+
+      if is_shown and row.is_heavy { survey.heavy.push(planned) }
+    }
+
+    for (id, event) in shown {
+      invariant survey.is_clear(state, now)
+
+      edit outlook = survey.outlooks.get(id) else panic("each event that's shown has an outlook")
+      if not event.is_suited_by(kind, row.stock.in_room(event.room)) { outlook.is_arranged = false }
+      if problem_with(plan, kind, id, event) is some(problem) { outlook.problems.push(problem) }
+    }
+  }
+
+  survey
 }
 
 fn problem_with(plan: planner.Plan, kind: Str, id: Str, event: Event) -> Problem? {

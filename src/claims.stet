@@ -32,6 +32,8 @@ fn take_job(volunteer: Volunteer, request: Request, id: Str) -> Response {
 }
 
 fn find_job(state: State, id: Str, now: Moment) -> Job? {
+  claim if result is some(found) { state.has_time_for(found, now) }
+
   kind = job.kind_in_id(id)
   row = try state.furniture.get(kind)
   planned = planner.plan(state.diary(now), kind, row.stock, now).jobs

@@ -1,5 +1,6 @@
 // An event, and how it needs its room arranged.
 import ./names { Name }
+import ./schedule { distant_future, distant_past }
 import ./stock { Count }
 
 pub type Title = Text
@@ -16,6 +17,8 @@ pub data Event {
   layout: Map<Text, Count>,
   may_stay: List<Text> = [],
 } where starts < ends
+
+pub fn Event.is_in_range(self) -> Bool { distant_past < @starts and @ends < distant_future }
 
 pub fn Event.needs(self, kind: Str) -> Count { @layout.get(kind) else 0 }
 

@@ -7,7 +7,6 @@ import server/verbs { Verbs }
 import ./access { Secretary, Volunteer }
 import ./event { Event, Title }
 import ./names { Name }
-import ./schedule
 import ./stock { Count }
 import ./state { database, State }
 
@@ -31,9 +30,9 @@ data Details is Json {
 fn Details.to_event(self) -> Event {
   Details { title, room, starts, ends, layout, may_stay } = self
   error.check(starts < ends, "An event has to end after it starts.", code: "bad_times")
-  is_in_range = schedule.distant_past < starts and ends < schedule.distant_future
-  error.check(is_in_range, "That time is thousands of years away.", code: "bad_times")
-  Event { title, room, starts, ends, layout, may_stay }
+  event = Event { title, room, starts, ends, layout, may_stay }
+  error.check(event.is_in_range(), "That time is thousands of years away.", code: "bad_times")
+  event
 }
 
 data EventView is Json { id: Text, details: format.Flat<Details> }

@@ -33,6 +33,8 @@ pub fn plan(diary: Diary, kind: Str, stock: Stock, now: Moment) -> Plan {
 
 // The jobs that can be done at this moment.
 pub fn open_jobs(diary: Diary, kind: Str, stock: Stock, now: Moment) -> List<Job> {
+  claim every open in result { open.window.has(now) and open.avoids_events(diary) }
+
   // Nobody is sent into a room, or out of one, while an event is on there.
   claim every open in result {
     every room, schedule in diary {

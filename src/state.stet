@@ -3,6 +3,7 @@ import server/saved_state { Tx }
 import server/store
 import ./access
 import ./event { Event }
+import ./job { Job }
 import ./names { storage }
 import ./planner
 import ./schedule { Booking, Diary, Schedule }
@@ -52,16 +53,64 @@ pub fn State.unfinished_events(self, now: Moment) -> List<(Text, Event)> {
 
 // Has each room's unfinished events, and also its last finished one, which opened the present gap.
 pub fn State.diary(self, now: Moment) -> Diary {
+  claim @is_covered_by(result, now)
+
   var diary = Diary()
   diary[storage] = Schedule {}
   for room in @rooms.all().keys() {
-    finished = @events.all_by(it => it.room_and_end).under(room).through((room, now))
-    unfinished = @events.all_by(it => it.room_and_end).under(room).after((room, now))
-    rows = finished.reversed().limit(1).to_list() + unfinished.to_list()
-    diary[room] = Schedule { bookings: rows.map(((id, event)) => Booking { id, event }) }
+    invariant @is_covered_by(diary, now)
+
+    diary[room] = @schedule(room, now)
   }
 
   diary
+}
+
+fn State.schedule(self, room: Text, now: Moment) -> Schedule {
+  claim every id: Text {
+    if @events.row(id) is some(event) and event.ends > now and event.room == room {
+      any booking in result.bookings { identical(booking.event, event) }
+    }
+  }
+
+  finished = @events.all_by(it => it.room_and_end).under(room).through((room, now))
+  unfinished = @events.all_by(it => it.room_and_end).under(room).after((room, now))
+  ids = finished.reversed().limit(1).keys() + unfinished.keys()
+  prove every id: Text {
+    if @events.row(id) is some(event) and event.room == room and event.ends > now { ids.has(id) }
+  }
+
+  Schedule {
+    bookings: ids.map(id => Booking {
+      id,
+      event: @events.get(id) else panic("an index has only stored events"),
+    }),
+  }
+}
+
+// Whether each room's schedule has every unfinished event that's stored for that room.
+pub spec fn State.is_covered_by(self, diary: Diary, now: Moment) -> Bool {
+  every id: Text {
+    if @events.row(id) is some(event)
+        and event.ends > now
+        and event.room != storage
+        and diary.get(event.room) is some(schedule) {
+      any booking in schedule.bookings { identical(booking.event, event) }
+    }
+  }
+}
+
+// Whether no stored event that's unfinished has either of the job's rooms at any time in its
+// window.
+pub spec fn State.has_time_for(self, job: Job, now: Moment) -> Bool {
+  every id: Text {
+    if @events.row(id) is some(event)
+        and event.ends > now
+        and event.room != storage
+        and (event.room == job.from or event.room == job.to) {
+      event.ends <= job.window.opens or job.window.closes <= event.starts
+    }
+  }
 }
 
 // Returns another event that has the room for some of this one's time.
