@@ -53,21 +53,28 @@ fn show(_: Volunteer, request: Request, wanted: Wanted) -> Board {
 data Outlook { jobs: List<Job> = [], problems: List<Problem> = [], is_arranged: Bool = true }
 
 // What the plans say about each event that's shown, by its id, and the other jobs that are shown.
-data Survey { outlooks: Map<Text, Outlook>, putting_away: List<Job> = [], heavy: List<Job> = [] }
+data Survey { outlooks: Map<Text, Outlook>, putting_away: List<Job> = [] }
 
 spec fn Survey.is_clear(self, state: State, now: Moment) -> Bool {
   (every planned in @putting_away { state.has_time_for(planned, now) })
-    and (every planned in @heavy { state.has_time_for(planned, now) })
     and every _, outlook in @outlooks {
       every planned in outlook.jobs { state.has_time_for(planned, now) }
     }
 }
 
 fn board(state: State, now: Moment, until: Moment) -> Board {
-  claim every view in result.putting_away { view.avoids_events(state, now) }
-  claim every view in result.lacking_a_second_person { view.avoids_events(state, now) }
+  claim every view in result.putting_away { view.is_faithful(state, now) }
+  claim every view in result.lacking_a_second_person { view.is_faithful(state, now) }
   claim every shown in result.events {
-    every view in shown.jobs { view.avoids_events(state, now) }
+    every view in shown.jobs { view.is_faithful(state, now) }
+  }
+
+  // A job lacks a second person just when it's on the board, is heavy, and doesn't have two.
+  claim every view: JobView {
+    result.lacking_a_second_person.has(view)
+      == (is_listed(view, result.events, result.putting_away)
+        and state.furniture.row(view.kind)?.is_heavy == true
+        and not state.has_two_people(view.id))
   }
 
   shown = state.unfinished_events(now).filter(((_, event)) => event.starts < until)
@@ -75,7 +82,7 @@ fn board(state: State, now: Moment, until: Moment) -> Board {
   for (id, event) in shown {
     invariant survey.is_clear(state, now)
     invariant every done in events {
-      every view in done.jobs { view.avoids_events(state, now) }
+      every view in done.jobs { view.is_faithful(state, now) }
     }
 
     outlook = survey.outlooks.swap_remove(id) else panic("each event that's shown has an outlook")
@@ -91,13 +98,33 @@ fn board(state: State, now: Moment, until: Moment) -> Board {
     })
   }
 
-  var lacking = jobs.views(state, survey.heavy, now)
-  lacking.retain(view => view.people_missing > 0)
-  Board {
-    events,
-    putting_away: jobs.views(state, survey.putting_away, now),
-    lacking_a_second_person: lacking,
+  putting_away = jobs.views(state, survey.putting_away, now)
+  Board { lacking_a_second_person: short_handed(events, putting_away), events, putting_away }
+}
+
+// Whether the job is shown before one of these events, or among the others.
+spec fn is_listed(view: JobView, events: [Changeover], others: [JobView]) -> Bool {
+  others.has(view) or any shown in events { shown.jobs.has(view) }
+}
+
+// The heavy jobs that lack people, each once, with the most urgent first.
+fn short_handed(events: [Changeover], others: [JobView]) -> List<JobView> {
+  claim every view: JobView {
+    result.has(view) == (is_listed(view, events, others) and view.heavy and view.people_missing > 0)
   }
+
+  var found = others.filter(view => view.lacks_second_person())
+  for done, shown in events {
+    invariant every view: JobView {
+      found.has(view) == (is_listed(view, events[..done], others) and view.lacks_second_person())
+    }
+
+    found.append(shown.jobs.filter(view => view.lacks_second_person()))
+  }
+
+  found.sort_by(view => (view.urgency(), view.id[..]))
+  found.dedup()
+  found
 }
 
 fn survey_of(state: State, shown: [(Text, Event)], now: Moment, until: Moment) -> Survey {
@@ -112,17 +139,16 @@ fn survey_of(state: State, shown: [(Text, Event)], now: Moment, until: Moment) -
     for planned in plan.jobs {
       invariant survey.is_clear(state, now)
 
-      var is_shown = planned.for_events.is_empty() and planned.window.opens < until
-      if is_shown { survey.putting_away.push(planned) }
+      if planned.for_events.is_empty() and planned.window.opens < until {
+        survey.putting_away.push(planned)
+      }
+
       for id in planned.for_events {
         invariant survey.is_clear(state, now)
 
         edit outlook = survey.outlooks.get(id) else continue
         outlook.jobs.push(planned)
-        is_shown = true
       }
-
-      if is_shown and row.is_heavy { survey.heavy.push(planned) }
     }
 
     for (id, event) in shown {

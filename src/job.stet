@@ -23,10 +23,10 @@ pub fn Job.id(self) -> Text {
 
 pub fn kind_in_id(id: Str) -> Str { id.cut('.').0 }
 
-// Puts first what's due first, and then what clears a room before what fills it.
-pub fn sort_by_urgency(edit jobs: List<Job>) {
-  jobs.sort_by(job => (job.window.closes, job.window.opens, job.to != storage))
-}
+// A key that sorts first what's due first, and then what clears a room before what fills it.
+pub type Urgency = (Moment, Moment, Bool)
+
+pub fn urgency(window: Window, to: Str) -> Urgency { (window.closes, window.opens, to != storage) }
 
 // Whether neither of the job's places has an event at any time in its window.
 pub spec fn Job.avoids_events(self, diary: Diary) -> Bool {

@@ -7,7 +7,7 @@ import ./access { Volunteer }
 import ./job { Job }
 import ./names { storage }
 import ./planner
-import ./schedule { distant_future, distant_past }
+import ./schedule { Window, distant_future, distant_past }
 import ./state { database, State }
 
 pub fn add_routes(edit router: http.Router<Text>) { router.read("GET /jobs", list_open) }
@@ -45,26 +45,44 @@ pub spec fn JobView.avoids_events(self, state: State, now: Moment) -> Bool {
   }
 }
 
+// Whether it says that the job is heavy just when its kind is, and then that people are missing
+// just when it doesn't have two.
+pub spec fn JobView.shows_staffing(self, state: State) -> Bool {
+  state.furniture.row(@kind)?.is_heavy == @heavy
+    and if @heavy { (@people_missing > 0) == not state.has_two_people(@id) }
+}
+
+// What's proved of every job that a route sends.
+pub spec fn JobView.is_faithful(self, state: State, now: Moment) -> Bool {
+  @avoids_events(state, now) and @shows_staffing(state)
+}
+
+pub fn JobView.lacks_second_person(self) -> Bool { @heavy and @people_missing > 0 }
+
+pub fn JobView.urgency(self) -> job.Urgency {
+  job.urgency(Window { opens: @opens else distant_past, closes: @due else distant_future }, @to)
+}
+
 // The most urgent job comes first.
 pub fn views(state: State, take planned: List<Job>, now: Moment) -> List<JobView> {
   proved require every next in planned { state.has_time_for(next, now) }
-  claim every shown in result { shown.avoids_events(state, now) }
+  claim every shown in result { shown.is_faithful(state, now) }
   claim if every next in old planned { next.window.has(now) } {
     every shown in result { shown.open_now }
   }
 
-  job.sort_by_urgency(edit planned)
+  planned.sort_by(next => job.urgency(next.window, next.to))
   planned.map(next => view(state, next, now))
 }
 
 pub fn view(state: State, planned: Job, now: Moment) -> JobView {
   proved require state.has_time_for(planned, now)
-  claim result.avoids_events(state, now)
+  claim result.is_faithful(state, now)
   claim result.open_now == (planned.window.opens <= now < planned.window.closes)
 
   Job { kind, count, from, to, window, .. } = planned
   id = planned.id()
-  claimed_by = state.claims.all().under(id).values().map(row => copy row.name).sorted()
+  claimed_by = state.claimants(id)
   JobView {
     id,
     kind,
@@ -88,7 +106,7 @@ fn list_open(_: Volunteer, request: Request) -> JobList {
 }
 
 fn open_views(state: State, now: Moment) -> List<JobView> {
-  claim every shown in result { shown.open_now and shown.avoids_events(state, now) }
+  claim every shown in result { shown.open_now and shown.is_faithful(state, now) }
 
   diary = state.diary(now)
   var open = List<Job>()

@@ -136,6 +136,38 @@ pub fn State.people_needed(self, kind: Str) -> Int {
   if @is_heavy(kind) { 2 } else { 1 }
 }
 
+// Whether two different people have claimed this job.
+pub spec fn State.has_two_people(self, job_id: Text) -> Bool {
+  any first: Text, second: Text {
+    first != second
+      and @claims.row((job_id, first)) is not none
+      and @claims.row((job_id, second)) is not none
+  }
+}
+
+// The names of those who have claimed this job, in order.
+pub fn State.claimants(self, job_id: Text) -> List<Text> {
+  claim (result.size >= 2) == @has_two_people(job_id)
+
+  rows = @claims.all().under(job_id).to_list()
+  prove if rows.size >= 2 {
+    rows[0].0.0 == job_id and rows[1].0.0 == job_id and rows[0].0.1 != rows[1].0.1
+  }
+
+  prove if rows.size >= 2 {
+    @claims.row((job_id, rows[0].0.1)) is not none
+      and @claims.row((job_id, rows[1].0.1)) is not none
+  }
+
+  prove every member_id: Text {
+    if @claims.row((job_id, member_id)) is not none {
+      any row in rows { row.0.1 == member_id }
+    }
+  }
+
+  rows.map(((_, row)) => copy row.name).sorted()
+}
+
 pub fn State.remove_claims_of(edit self, member_id: Str) {
   for key in @claims.all_with_key(it => it.volunteer, member_id).keys() { @claims.remove(key) }
 }
