@@ -94,8 +94,7 @@ fn set_furniture(caller: Secretary, request: Request, kind: Str, holding: Holdin
 fn remove_furniture(caller: Secretary, request: Request, kind: Str) -> Response {
   database.write(request, caller, (state, tx) => {
     stock = error.found(state.furniture.get(kind)).stock
-    is_named = state.unfinished_events(tx.now).any(((_, event)) => event.kinds().has(kind))
-    if is_named or stock.in_storage < stock.total {
+    if state.is_kind_wanted(kind, tx.now) or stock.in_storage < stock.total {
       fail error.conflict("That furniture is out in a room, or an event names it.", code: "in_use")
     }
 

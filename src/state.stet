@@ -128,6 +128,15 @@ pub fn State.is_room_empty(self, room: Str) -> Bool {
   @furniture.all().values().all(row => row.stock.in_room(room) == 0)
 }
 
+// Whether an unfinished event names this kind.
+pub fn State.is_kind_wanted(self, kind: Str, now: Moment) -> Bool {
+  @unfinished_events(now).any(((_, event)) => event.kinds().has(kind))
+}
+
+fn State.can_plan_for(self, event: Event) -> Bool {
+  event.is_in_range() and @rooms.has(event.room) and event.kinds().all(kind => @furniture.has(kind))
+}
+
 pub fn State.is_heavy(self, kind: Str) -> Bool {
   @furniture.read(kind, row => row.is_heavy) else panic("a job's kind is one of the hall's")
 }
@@ -249,6 +258,26 @@ pub State is saved_state.Stored {
     })
 
     tx.guard_rule("a room has one event at a time", no_clash)
+
+    // The planner only sees the hall's rooms and kinds, so it would overlook any other.
+    can_be_planned = events.all_changes(before.events, (_, _, saved) => {
+      if saved is some(event) { after.can_plan_for(event) } else { true }
+    })
+      and rooms.all_changes(before.rooms, (name, _, _) => {
+        if rooms.has(name) {
+          name != storage
+        } else {
+          events.all_by(it => it.room_and_end).under(name).count() == 0
+        }
+      })
+      and furniture.all_changes(before.furniture, (kind, _, _) => {
+        furniture.has(kind) or not after.is_kind_wanted(kind, tx.now)
+      })
+
+    tx.guard_rule(
+      "an event has only rooms, furniture and times that can be planned",
+      can_be_planned,
+    )
 
     fits_diary = same_events or events.all_by(it => it.ends).after(tx.now).count() <= 1_000
     tx.guard_rule(

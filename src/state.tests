@@ -3,7 +3,7 @@
 
 fn small_hall() -> State {
   var state = State {}
-  state.rooms.insert("main", Room {})
+  for room in ["main", "stage"] { state.rooms.insert(room, Room {}) }
   state.furniture.insert("tables", Furniture { is_heavy: true, stock: stock_of(10) })
   add_event(edit state, "talk", 0)
   for member_id in ["bo", "cy"] { add_claim(edit state, "covered", member_id) }
@@ -31,7 +31,7 @@ fn needs_role(role: Int, make_edit: fn(edit State)) -> Bool {
 
 test "only the secretary adds or removes a room" {
   expect needs_role(access.secretary_role, state => state.rooms.insert("annex", Room {}))
-  expect needs_role(access.secretary_role, state => state.rooms.remove("main"))
+  expect needs_role(access.secretary_role, state => state.rooms.remove("stage"))
 }
 
 test "only the secretary changes what the hall owns" {
@@ -73,6 +73,35 @@ test "a room has one event at a time" {
     state.claims.clear()  // With claims, replanning would stop the change before the rules ran.
     add_event(edit state, "new", 0)
   })
+}
+
+fn edit_talk(edit state: State, make_edit: fn(edit Event)) {
+  expect state.events.update("talk", make_edit)
+}
+
+test "an event has only rooms, furniture and times that can be planned" {
+  role = access.secretary_role
+  expect is_allowed(role, state => edit_talk(edit state, talk => talk.layout["tables"] = 1))
+  expect not is_allowed(role, state => edit_talk(edit state, talk => talk.layout["sofas"] = 1))
+  expect not is_allowed(role, state => edit_talk(edit state, talk => talk.may_stay = ["sofas"]))
+  expect not is_allowed(role, state => edit_talk(edit state, talk => talk.room = "attic"))
+  expect not is_allowed(role, state => {
+    edit_talk(edit state, talk => talk.ends = schedule.distant_future)
+  })
+
+  expect not is_allowed(role, state => state.rooms.insert(storage, Room {}))
+  expect not is_allowed(role, state => state.rooms.remove("main"))
+}
+
+test "a kind can't be removed while an unfinished event names it" {
+  var before = small_hall()
+  edit_talk(edit before, talk => talk.layout["tables"] = 1)
+  var after = copy before
+  after.furniture.remove("tables")
+  elapsed = each(59m, 1h)
+  var tx = saved_state.fake_tx("ann", Moment.epoch() + elapsed, access.secretary_role)
+  saved_state.run_rules(before, after, edit tx)
+  expect (tx.broken_rule is none) == (elapsed == 1h)
 }
 
 test "a hall has at most 1,000 coming events" {
@@ -117,11 +146,11 @@ test "a volunteer has at most 500 claims" {
 }
 
 test "furniture is only in the hall's rooms or in storage" {
-  (room, is_main_removed) = each(("attic", false), ("main", true))
+  (room, is_removed) = each(("attic", false), ("stage", true))
   var tables = Furniture { is_heavy: true, stock: stock_of(10) }
   expect tables.stock.recount(Map.of_pairs([(room, stock.Count(2))]))
   expect not is_allowed(access.secretary_role, state => {
     state.furniture.put("tables", tables)
-    if is_main_removed { state.rooms.remove("main") }
+    if is_removed { state.rooms.remove(room) }
   })
 }
