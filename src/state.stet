@@ -124,6 +124,17 @@ pub fn State.clash(self, id: Str, event: Event) -> Event? {
   none
 }
 
+// Whether every piece that's out of storage is in one of the hall's rooms.
+spec fn State.hides_no_furniture(self) -> Bool {
+  every kind: Text, room: Text {
+    if @furniture.row(kind) is some(row) and row.stock.in_room(room) > 0 {
+      @rooms.row(room) is not none
+    }
+  }
+}
+
+pub proof fn new_hall_hides_no_furniture() { claim State {}.hides_no_furniture() }
+
 pub fn State.is_room_empty(self, room: Str) -> Bool {
   @furniture.all().values().all(row => row.stock.in_room(room) == 0)
 }
@@ -184,6 +195,10 @@ pub fn State.remove_claims_of(edit self, member_id: Str) {
 // A claim ends with its job. If the same job were needed again, it would otherwise be shown as
 // covered by people who have gone home.
 fn State.remove_lapsed_claims(edit self, now: Moment) {
+  claim every key: ClaimKey {
+    @claims.row(key) is none or identical(@claims.row(key), (old self).claims.row(key))
+  }
+
   if @claims.size() == 0 { return }
 
   diary = @diary(now)
@@ -242,6 +257,9 @@ pub State is saved_state.Stored {
       })
 
     tx.guard_rule("furniture is only in the hall's rooms or in storage", in_real_rooms)
+    if not tx.skips_proof {
+      proved require if before.hides_no_furniture() { after.hides_no_furniture() }
+    }
 
     nothing_reported = furniture.all_changes(before.furniture, (_, _, _) => false)
       and rooms.all_changes(before.rooms, (_, _, _) => false)
@@ -286,11 +304,15 @@ pub State is saved_state.Stored {
       message: "A hall can have 1,000 coming events.",
     )
 
+    no_new_claims = claims.all_changes(before.claims, (_, _, saved) => saved is none)
+    tx.guard_rule("only a volunteer claims jobs", tx.role >= access.volunteer_role or no_new_claims)
+
     own_claims = claims.all_changes(before.claims, ((_, member_id), _, saved) => {
-      saved is none or (member_id == tx.user_id and tx.role >= access.volunteer_role)
+      saved is none or member_id == tx.user_id
     })
 
-    tx.guard_rule("a volunteer claims jobs only for themselves", own_claims)
+    kept_own_claims = tx.keeps_rule("a volunteer claims jobs only for themselves", own_claims)
+    proved require kept_own_claims
 
     not_crowded = claims.all_changes(before.claims, ((job_id, _), _, saved) => {
       if saved is some(row) {
@@ -300,7 +322,8 @@ pub State is saved_state.Stored {
       }
     })
 
-    tx.guard_rule("nobody joins a job that has enough people", not_crowded)
+    kept_not_crowded = tx.keeps_rule("nobody joins a job that has enough people", not_crowded)
+    proved require kept_not_crowded
     tx.guard_rule(
       "at most 500 claims each",
       claims.count_by(it => it.volunteer, tx.user_id) <= 500,
