@@ -33,6 +33,8 @@ SPEC.md is a short brief. These are the guesses that its owner should check.
   should look at the board. Someone who does part of a job and leaves should give up their claim.
 - Time passing replaces no job until one is missed. Nor does doing a job just as it was offered, apart
   from the case in the open questions.
+- When a job is missed, those that depended on it leave the board. Their claims end at the next change
+  to the furniture or the events, unless that change brings them back, as a late report does.
 - Any volunteer may report any room at any time, with or without a claim. Rooms and kinds that a report
   leaves out stay as they were, and the latest report wins.
 - A report that puts more in the rooms than the hall owns is refused whole, with 409. Pieces that came

@@ -1,5 +1,5 @@
 import tasks
-import server/scenarios { TestClient, kill, start }
+import server/scenarios { TestClient, kill, move_clock, start }
 import ./scenes {
   book, event_json, furnish, id_of, lines, report, secretary, volunteer, with_server,
 }
@@ -119,6 +119,24 @@ test "a claim outlasts a part of its job being done, but not the whole" {
     report(ann, `{"main":{"tables":0}}`)
     expect lacks_second(ann, tables)
     expect ann.get("/jobs").json_at("jobs.0.claimed_by") == `[]`
+  })
+}
+
+test "a claim outlasts a late report, unless another change came first" {
+  with_server(() => {
+    (sue, is_next) = (secretary(), each(true, false))
+    _ = book_supper(sue)
+    board = sue.get("/board")
+    expect lines(board, "putting_away")[1] == "4 tables main>storage"
+    expect sue.put("/jobs/{board.text_at("putting_away.1.id")}/claim", "").status() == 200
+
+    // As far as anyone has said, the supper has begun without its tables.
+    move_clock(10h)
+    expect lines(sue.get("/board"), "putting_away") == []
+    if not is_next { report(sue, `{"annex":{"mats":1}}`) }
+    report(sue, `{"main":{"tables":4}}`)
+    claimed_by = sue.get("/board").json_at("lacking_a_second_person.0.claimed_by")
+    expect claimed_by == if is_next { `["sue"]` } else { `[]` }
   })
 }
 

@@ -1,0 +1,266 @@
+// Runs a random day at the hall on the real server, and on plain lists of what it has been told.
+// The model doesn't plan. It checks that whatever jobs the server sends agree with those lists.
+import json { Json }
+import random { Rng }
+import server/scenarios { TestClient, kill, move_clock, start }
+import ./scenes { id_of, secretary, volunteer, with_server }
+
+const rooms: List<Text> = ["annex", "main", "stage"]
+const kinds: List<Text> = ["chairs", "tables"]
+const names: List<Text> = ["ann", "bo", "cy", "sue"]
+
+// The JSON that's sent and received.
+data Holding is Json { total: Int, heavy: Bool }
+data Report is Json { rooms: Map<Text, Map<Text, Int>> }
+
+data Event is Json {
+  title: Text = "Talk",
+  room: Text,
+  starts: Moment,
+  ends: Moment,
+  layout: Map<Text, Int>,
+  may_stay: List<Text>,
+}
+
+data Job {
+  id: Text,
+  kind: Text,
+  count: Int,
+  from: Text,
+  to: Text,
+  opens: Moment?,
+  due: Moment?,
+  open_now: Bool,
+  heavy: Bool,
+  claimed_by: List<Text>,
+  people_missing: Int,
+}
+
+data Problem { kind: Text }
+data Changeover { id: Text, jobs: List<Job>, problems: List<Problem> }
+
+data Board is Json {
+  events: List<Changeover>,
+  putting_away: List<Job>,
+  lacking_a_second_person: List<Job>,
+}
+
+data JobList is Json { jobs: List<Job> }
+
+fn Board.jobs(self) -> List<Job> {
+  var jobs = @putting_away + @events.flat_map(shown => copy shown.jobs)
+  jobs.sort_by(job => job.id[..])
+  jobs.dedup()
+  jobs
+}
+
+// `counts` is by room and kind, and `claims` has a job's id and a name. `people` has those who
+// haven't been removed.
+type Day {
+  rng: Rng,
+  sue: TestClient,
+  people: Map<Text, TestClient>,
+  now: Moment,
+  holdings: Map<Text, Holding> = Map(),
+  counts: Map<(Text, Text), Int> = Map(),
+  events: Map<Text, Event> = Map(),
+  claims: Set<(Text, Text)> = Set(),
+}
+
+fn Day.pick(edit self, words: [Text]) -> Text { words[@rng.below(words.size)] }
+
+fn Day.count(self, room: Text, kind: Text) -> Int { @counts.get((room, kind)) else 0 }
+
+fn Day.out(self, kind: Text) -> Int { rooms.sum(room => @count(room, kind)) }
+
+fn Day.board(self) -> Board { json.decode<Board>(@sue.get("/board").body) }
+
+fn Day.claimants(self, job: Job) -> List<Text> { names.filter(name => @claims.has((job.id, name))) }
+
+fn Day.people_needed(self, job: Job) -> Int {
+  if @holdings[job.kind].heavy { 2 } else { 1 }
+}
+
+fn Day.set_furniture(edit self, kind: Text) {
+  holding = Holding { total: 2 + @rng.below(6), heavy: @rng.below(3) > 0 }
+  status = @sue.put("/furniture/{kind}", json.encode(holding)).status()
+  expect status == if holding.total >= @out(kind) { 204 } else { 409 }
+  if status == 204 { @holdings[kind] = holding }
+}
+
+// Adds an event, or replaces the one with this id. It may have begun, or be over.
+fn Day.book(edit self, id: Text?) {
+  starts = @now + 20m * (@rng.below(14) - 2)
+  var event = Event {
+    room: @pick(rooms),
+    starts,
+    ends: starts + 20m * (1 + @rng.below(3)),
+    layout: Map(),
+    may_stay: [],
+  }
+
+  for kind in kinds {
+    if @rng.below(4) > 0 { event.layout[kind] = @rng.below(5) }
+    if @rng.below(2) == 0 { event.may_stay.push(kind) }
+  }
+
+  clashes = @events.any((key, other) => {
+    id != key and other.room == event.room and other.starts < event.ends and starts < other.ends
+  })
+
+  if id is some(known) {
+    expect @sue.put("/events/{known}", json.encode(event)).status()
+      == if clashes { 409 } else { 200 }
+    if not clashes { @events[known] = event }
+    return
+  }
+
+  reply = @sue.post("/events", json.encode(event))
+  expect reply.status() == if event.ends <= @now { 400 } else if clashes { 409 } else { 201 }
+  if reply.status() == 201 { @events[reply.text_at("id")] = event }
+}
+
+fn Day.report(edit self, counts: [(Text, Text, Int)]) {
+  var sent = Report { rooms: Map() }
+  before = copy @counts
+  for (room, kind, count) in counts {
+    sent.rooms.get_or_insert(room, Map()).put(kind, count)
+    if count > 0 { @counts[(room, kind)] = count } else { _ = @counts.swap_remove((room, kind)) }
+  }
+
+  do_exist = kinds.all(kind => @out(kind) <= @holdings[kind].total)
+  name = @pick(@people.keys())
+  expect @people[name].post("/reports", json.encode(sent)).status()
+    == if do_exist { 204 } else { 409 }
+  if not do_exist { @counts = before }
+}
+
+fn Day.do_job(edit self, job: Job) {
+  changes = [(job.from, -job.count), (job.to, job.count)].filter(((place, _)) => place != "storage")
+  @report(changes.map(((room, change)) => (room, job.kind, @count(room, job.kind) + change)))
+}
+
+fn Day.claim(edit self, job: Job) {
+  name = @pick(@people.keys())
+  has_place = @claims.has((job.id, name)) or @claimants(job).size < @people_needed(job)
+  expect @people[name].put("/jobs/{job.id}/claim", "").status() == if has_place { 200 } else { 409 }
+  if has_place { @claims.add((job.id, name)) }
+}
+
+fn Day.give_up(edit self, job: Job) {
+  name = @pick(@people.keys())
+  status = @people[name].delete("/jobs/{job.id}/claim").status()
+  expect status == if @claims.swap_remove((job.id, name)) { 204 } else { 404 }
+}
+
+fn Day.act(edit self, jobs: [Job]) {
+  open = jobs.filter(job => job.open_now)
+  match @rng.below(40) {
+    0..=7 => @book(none)
+    8..=9 => if not @events.is_empty() { @book(@pick(@events.keys())) }
+    10 => if not @events.is_empty() {
+      id = @pick(@events.keys())
+      expect @sue.delete("/events/{id}").status() == 204
+      _ = @events.swap_remove(id)
+    }
+    11..=14 =>
+      @report(List.filled_by(1 + @rng.below(4), _ => (@pick(rooms), @pick(kinds), @rng.below(4))))
+    15..=18 => if @rng.choice(open) is some(job) { @do_job(job) }
+    19..=29 => if @rng.choice(jobs.first_items(4)) is some(job) { @claim(job) }
+    30..=31 => if @rng.choice(jobs.first_items(4)) is some(job) { @give_up(job) }
+    32..=33 => @set_furniture(@pick(kinds))
+    34..=37 => {
+      elapsed = 20m * (1 + @rng.below(2))
+      move_clock(elapsed)
+      @now += elapsed
+    }
+    38 => if @people.swap_remove("cy") is not none {
+      expect @sue.delete("/people/{id_of("cy")}").status() == 204
+      @claims.retain(((_, name)) => name != "cy")
+    }
+    else => {
+      kill()
+      start([])
+    }
+  }
+}
+
+fn Day.check_hall(self) {
+  hall = json.parse(@sue.get("/hall").body)
+  for number, kind in kinds {
+    row = hall.at("furniture").item(number)
+    expect row.at("total").int() == @holdings[kind].total
+    expect row.at("in_storage").int() == @holdings[kind].total - @out(kind)
+    for position, room in rooms {
+      shown = hall.at("rooms").item(position).at("furniture").at(kind).opt_int()
+      expect (shown else 0) == @count(room, kind)
+    }
+  }
+}
+
+// What a room will have once these jobs are done.
+fn Day.count_after(self, jobs: [Job], room: Text, kind: Text) -> Int {
+  @count(room, kind)
+    + jobs.filter(job => job.kind == kind and job.to == room).sum(job => job.count)
+    - jobs.filter(job => job.kind == kind and job.from == room).sum(job => job.count)
+}
+
+fn Day.check_jobs(self, board: Board) {
+  jobs = board.jobs()
+  for job in jobs {
+    (opens, due) = (job.opens else Moment.epoch(), job.due else @now + 24h)
+    expect due > @now and job.open_now == (opens <= @now)
+    for _, event in @events {
+      if [job.from, job.to].has(event.room) { expect event.ends <= opens or due <= event.starts }
+    }
+
+    expect job.heavy == @holdings[job.kind].heavy and job.claimed_by == @claimants(job)
+    expect job.people_missing == max(@people_needed(job) - @claimants(job).size, 0)
+  }
+
+  offered = json.decode<JobList>(@sue.get("/jobs").body).jobs
+  expect offered.sorted_by(job => job.id[..]) == jobs.filter(job => job.open_now)
+  expect board.lacking_a_second_person.sorted_by(job => job.id[..])
+    == jobs.filter(job => @holdings[job.kind].heavy and @claimants(job).size < 2)
+
+  // From the rooms as they were reported, the jobs lead to each layout, and at last to empty rooms.
+  expect board.events.size == @events.count((_, event) => event.ends > @now)
+  for kind in kinds {
+    expect rooms.all(room => @count_after(jobs, room, kind) == 0)
+    for shown in board.events {
+      event = @events[shown.id]
+      done = jobs.filter(job => job.due is some(due) and due <= event.starts)
+      spare = @count_after(done, event.room, kind) - (event.layout.get(kind) else 0)
+      is_suited = spare == 0 or (spare > 0 and event.may_stay.has(kind))
+      expect is_suited == not shown.problems.has(Problem { kind })
+    }
+  }
+}
+
+fn open_hall(seed: u64) -> Day {
+  sue = secretary()
+  for room in rooms { expect sue.put("/rooms/{room}", "").status() == 204 }
+  people = Map.of(names, name => (name, if name == "sue" { sue } else { volunteer(name) }))
+  var day = Day { rng: random.new(seed), sue, people, now: Clock.now() }
+  for kind in kinds { day.set_furniture(kind) }
+  day
+}
+
+test "the server agrees with what it has been told, all day" (seed: u64) with scenarios {
+  set_time_limit(5m)
+  with_server(() => {
+    var day = open_hall(seed), board = day.board()
+    for _ in 0..60 {
+      before = (copy day.holdings, copy day.counts, copy day.events)
+      day.act(board.jobs())
+      board = day.board()
+      if before != (day.holdings, day.counts, day.events) {
+        ids = board.jobs().map(job => copy job.id)
+        day.claims.retain(((id, _)) => ids.has(id))
+      }
+
+      day.check_hall()
+      day.check_jobs(board)
+    }
+  })
+}
