@@ -1,17 +1,28 @@
 // Tests of the server as a whole. They find each route by themselves.
 import server/access_test { Customer }
 import server/request_search
-import server/scenarios
-import ./scenes { book, id_of, join, report, secretary, volunteer, with_server }
+import server/scenarios { anonymous }
+import server/two_worlds
+import ./scenes {
+  book, event_json, furnish, id_of, join, report, secretary, volunteer, with_server,
+}
 
 with scenarios
 
 fn set_up_hall(name: Str) -> Customer {
   sue = secretary()
-  expect sue.put("/rooms/{name}", "").status() == 204
-  expect sue.put("/furniture/{name}-chairs", `{"total":2,"heavy":true}`).status() == 204
-  report(sue, "\{\"{name}\":\{\"{name}-chairs\":1\}\}")
-  _ = book(sue, name, "19:00", "21:00", "\{\"{name}-chairs\":2\}")
+  (annex, chairs, mats) = ("{name}-annex", "{name}-chairs", "{name}-mats")
+  for room in [Text(name), annex] { expect sue.put("/rooms/{room}", "").status() == 204 }
+  expect sue.put("/furniture/{chairs}", `{"total":2,"heavy":true}`).status() == 204
+  expect sue.put("/furniture/{mats}", `{"total":2,"heavy":false}`).status() == 204
+  report(sue, "\{\"{name}\":\{\"{chairs}\":1,\"{mats}\":1\},\"{annex}\":\{\"{mats}\":1\}\}")
+  (layout, may_stay) = ("\{\"{chairs}\":2,\"{mats}\":1\}", "[\"{chairs}\",\"{mats}\"]")
+  id = book(sue, name, "19:00", "21:00", layout, may_stay)
+  expect sue.put("/events/{id}", event_json(name, "19:00", "22:00", layout, may_stay)).status()
+    == 200
+
+  removed = volunteer("{name}-removed")
+  expect sue.delete("/people/{id_of("{name}-removed")}").status() == 204
   (helper, stranger, spare) = (volunteer(name), join("{name}-stranger"), volunteer("{name}-spare"))
   path = "/jobs/{helper.get("/jobs").text_at("jobs.0.id")}/claim"
   expect helper.put(path, "").status() == 200 and helper.delete(path).status() == 204
@@ -20,6 +31,7 @@ fn set_up_hall(name: Str) -> Customer {
     people: [sue, helper],
     refused: [
       (stranger, "/* except /join /login /logout /healthz"),
+      (removed, "/* except /join /login /healthz"),
       (helper, "/* except /join /login /logout /healthz /hall /reports /events /board /jobs/*"),
       (helper, "POST /events"),
     ],
@@ -30,6 +42,30 @@ fn set_up_hall(name: Str) -> Customer {
 test "each route refuses those whose role is too low" {
   set_time_limit(5m)
   access_test.run(with_server, set_up_hall, [:shared("/*")])
+}
+
+test "a stranger can't tell what's on at the hall, or what's in it" {
+  set_time_limit(5m)
+  (path, body) = each(
+    ("/events", event_json("main", "19:00", "21:00", `{"chairs":60}`)),
+    ("/reports", `{"rooms":{"main":{"chairs":60}}}`),
+  )
+
+  two_worlds.run(with_server, worlds => {
+    (sue, stranger) = (secretary(), join("ann"))
+    furnish(sue)
+    known = book(sue, "annex", "10:00", "11:00", `{}`)
+    outsiders = [stranger, anonymous()]
+    _ = worlds.secretly(owner: sue, outsiders: outsiders, () => sue.post(path, body))
+
+    // A 409 for any of these would give the secret away.
+    clashing = event_json("main", "20:00", "22:00", `{}`)
+    for outsider in outsiders {
+      _ = outsider.post("/events", clashing)
+      _ = outsider.put("/events/{known}", clashing)
+      _ = outsider.delete("/rooms/main")
+    }
+  })
 }
 
 // This sends thousands of generated requests, and fails if one breaks a rule in state.stet, causes
