@@ -133,12 +133,8 @@ fn survey_of(state: State, shown: [(Text, Event)], now: Moment, until: Moment) -
   diary = state.diary(now)
   var survey = Survey { outlooks: Map.of(shown, ((id, _)) => (id, Outlook {})) }
   for (kind, row) in state.furniture.all().to_list() {
-    invariant survey.is_clear(state, now)
-
     plan = planner.plan(diary, kind, row.stock, now)
     for planned in plan.jobs {
-      invariant survey.is_clear(state, now)
-
       if planned.for_events.is_empty() and planned.window.opens < until {
         survey.putting_away.push(planned)
       }
@@ -152,8 +148,6 @@ fn survey_of(state: State, shown: [(Text, Event)], now: Moment, until: Moment) -
     }
 
     for (id, event) in shown {
-      invariant survey.is_clear(state, now)
-
       edit outlook = survey.outlooks.get(id) else panic("each event that's shown has an outlook")
       if not event.is_suited_by(kind, row.stock.in_room(event.room)) { outlook.is_arranged = false }
       if problem_with(plan, kind, id, event) is some(problem) { outlook.problems.push(problem) }

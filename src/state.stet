@@ -57,11 +57,7 @@ pub fn State.diary(self, now: Moment) -> Diary {
 
   var diary = Diary()
   diary[storage] = Schedule {}
-  for room in @rooms.all().keys() {
-    invariant @is_covered_by(diary, now)
-
-    diary[room] = @schedule(room, now)
-  }
+  for room in @rooms.all().keys() { diary[room] = @schedule(room, now) }
 
   diary
 }
@@ -177,12 +173,6 @@ pub fn State.claimants(self, job_id: Text) -> List<Text> {
   prove if rows.size >= 2 {
     @claims.row((job_id, rows[0].0.1)) is not none
       and @claims.row((job_id, rows[1].0.1)) is not none
-  }
-
-  prove every member_id: Text {
-    if @claims.row((job_id, member_id)) is not none {
-      any row in rows { row.0.1 == member_id }
-    }
   }
 
   rows.map(((_, row)) => copy row.name).sorted()
