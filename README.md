@@ -58,22 +58,42 @@ call GET '/board?days=5000'                             # 15 chairs to go, and t
 
 ## What's proved, and what's tested
 
-Proved, for every input:
-- No planned job's window overlaps an event in the room that it leaves or enters, and no job that's
-  open now involves a room in use. That's for the diary that the planner is given. Reading the diary
-  from the store, and writing the jobs as JSON, are only tested.
-- For each kind, the counts in the rooms and in storage add up to the total, and none is negative.
-- An accepted recount of a kind sets the rooms that it names, and changes no other room and no total.
-  That it's accepted whenever the pieces exist is only tested.
+The numbers are those of the rules in NOTES.md.
 
-Checked on every change, which is refused otherwise: the role that may make it, that a room has one
-event at a time, that furniture is only in rooms that exist, and that people claim only for themselves
-and never join a full job.
+Proved, for every input:
+- **No job during an event (1).** No job on the board, in `GET /jobs` or in the reply to a claim has
+  any time between its `opens` and `due` when a stored event that's unfinished has one of its rooms,
+  and none is `open_now` while such an event is on. Every job in `GET /jobs` is `open_now`. That covers
+  the events that the server accepts, whose rooms and times are checked as they're saved.
+- **Exact counts (3).** For each kind, the counts in the rooms and in storage add up to the total, and
+  none is negative. Starting from a new hall, no route leaves pieces in a room that doesn't exist.
+- **Reports (2, 3).** A report is recorded just when it names at least one room, gives a count for each,
+  has only the hall's rooms and kinds, and storage can make up the difference for every kind. It then
+  sets the counts that it gives, and changes no other count and no total. Otherwise it changes nothing.
+- **Heavy jobs (6).** `lacking_a_second_person` has every heavy job on the board that doesn't have
+  claims from two different people, and no other. A heavy job's `people_missing` is above 0 just then.
+  No route makes a claim for someone else, or adds one to a job that has enough people.
+
+The proofs start from the parsed request and the stored rows, and stop before the reply is written as
+JSON. They take the store's word for its tables and indexes, and say nothing of a call that panics.
+They'd also hold of a board with jobs missing: that the jobs are the right ones is only tested.
+
+Checked on every change, which is refused otherwise: the role that may make it (7), that a room has one
+event at a time, that an event has only the hall's rooms and kinds and times that can be planned, and
+the quotas.
 
 Only tested:
-- On generated halls: the jobs can be carried out, each event gets its layout unless there's a good
-  reason, and with enough in storage no room is brought pieces that could have stayed there. The plan
-  doesn't always have the fewest possible jobs.
-- Through the server: jobs follow the reports, the board's statuses and heavy jobs, when claims end, who
-  may read what, races, and crashes. test/largest.py runs the built server with its most rooms, kinds
-  and events.
+- **Plans, for generated halls of three rooms.** The jobs can be done at any time in their windows, and
+  each event gets its layout unless there's a good reason (4). A room gives up pieces that it needs again
+  only for an event that could get no others, however few there are (5). Jobs keep their ids as time
+  passes and as others are done, apart from the case in NOTES.md. The plan doesn't always have the
+  fewest possible jobs.
+- **The board, for the same halls with two kinds.** Doing its jobs gives each event just the problems
+  that it showed, for the reasons shown (4). Also its statuses, its order, which jobs come before which
+  event, and what `days` leaves out.
+- **The server, on random days.** After each booking, report, claim, wait or crash, its JSON agrees with
+  plain lists of what it was told: the jobs start from the last reports (2), valid requests are
+  accepted, and claims last and end as NOTES.md says.
+- **Fixed scenes.** Races, power cuts, who may call each route, and that a stranger can't tell that an
+  event or a report was made (7). test/largest.py runs the built server with its most rooms, kinds and
+  events.
