@@ -122,6 +122,26 @@ test "a claim outlasts a part of its job being done, but not the whole" {
   })
 }
 
+test "a claim ends when its job is done, even if replanning brings another just like it" {
+  with_server(() => {
+    (sue, ann) = (secretary(), volunteer("ann"))
+    furnish(sue)
+    report(ann, `{"main":{"tables":6}}`)
+    _ = book(sue, "main", "09:00", "10:00", `{"tables":6}`)
+    _ = book(sue, "annex", "10:20", "12:00", `{"tables":4}`)
+    move_clock(1h)
+    offered = ann.get("/jobs")
+    expect lines(offered, "jobs") == ["4 tables main>annex", "2 tables main>storage"]
+    for client in [sue, ann] {
+      expect client.put("/jobs/{offered.text_at("jobs.1.id")}/claim", "").status() == 200
+    }
+
+    // The two that are now in storage will go to the annex, which leaves two more to put away.
+    report(ann, `{"main":{"tables":4}}`)
+    expect lacks_second(ann, "2 tables main>storage")
+  })
+}
+
 test "a claim outlasts a late report, unless another change came first" {
   with_server(() => {
     (sue, is_next) = (secretary(), each(true, false))
