@@ -184,7 +184,7 @@ pub fn State.remove_claims_of(edit self, member_id: Str) {
 
 // A claim ends with its job. If the same job were needed again, it would otherwise be shown as
 // covered by people who have gone home.
-fn State.remove_lapsed_claims(edit self, now: Moment) {
+pub fn State.remove_lapsed_claims(edit self, now: Moment) {
   claim every key: ClaimKey {
     @claims.row(key) is none or identical(@claims.row(key), (old self).claims.row(key))
   }
