@@ -36,7 +36,7 @@ fn still_claimed(was: Scene, changed: Scene, now: Int) -> List<Job> {
     after.claims.insert((move.id(), "ann"), Claim { kind: "chairs", name: "ann" })
   }
 
-  after.remove_lapsed_claims(at(now * slot))
+  after.remove_lapsed_claims(was.state(), at(now * slot))
   claimed = changed.jobs(now).filter(move => after.claims.has((move.id(), "ann")))
   expect after.claims.size() == claimed.size
   claimed

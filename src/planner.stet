@@ -18,8 +18,7 @@ pub fn plan(diary: Diary, kind: Str, stock: Stock, now: Moment) -> Plan {
 
   var planner = Planner {}
   for name, schedule in diary {
-    count = if name == storage { stock.in_storage } else { stock.in_room(name) }
-    planner.add_place(name, schedule, kind, count, now)
+    planner.add_place(name, schedule, kind, stock.in_place(name), now)
   }
 
   while planner.next_place() is some(place) { planner.furnish_next_session(place) }

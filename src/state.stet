@@ -184,7 +184,7 @@ pub fn State.remove_claims_of(edit self, member_id: Str) {
 
 // A claim ends with its job. If the same job were needed again, it would otherwise be shown as
 // covered by people who have gone home.
-pub fn State.remove_lapsed_claims(edit self, now: Moment) {
+pub fn State.remove_lapsed_claims(edit self, before: State, now: Moment) {
   claim every key: ClaimKey {
     @claims.row(key) is none or identical(@claims.row(key), (old self).claims.row(key))
   }
@@ -196,6 +196,16 @@ pub fn State.remove_lapsed_claims(edit self, now: Moment) {
   for kind in Set.of(@claims.all().values().map(row => copy row.kind)) {
     row = @furniture.get(kind) else continue
     for planned in planner.plan(diary, kind, row.stock, now).jobs { job_ids.add(planned.id()) }
+
+    // Once a job is done, replanning may find more to carry the same way. That's a new job, though
+    // it has the same id.
+    was = before.furniture.get(kind) else continue
+    if was.stock == row.stock { continue }
+    for open in planner.open_jobs(diary, kind, was.stock, now) {
+      if row.stock.carried_since(was.stock, open.from, open.to) >= open.count {
+        _ = job_ids.swap_remove(open.id())
+      }
+    }
   }
 
   for key in @claims.all().keys() {
@@ -211,7 +221,7 @@ pub State is saved_state.Stored {
   fn add_to_change(before: State, edit after: State, edit tx: Tx) {
     same_plans = after.furniture.all_changes(before.furniture, (_, _, _) => false)
       and after.events.all_changes(before.events, (_, _, _) => false)
-    if not same_plans { after.remove_lapsed_claims(tx.now) }
+    if not same_plans { after.remove_lapsed_claims(before, tx.now) }
   }
 
   // If a change breaks a rule, nothing is saved. A rule with a message is a quota, and gets 409.

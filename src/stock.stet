@@ -1,5 +1,6 @@
 // Where the pieces of one kind of furniture were last reported to be.
 import server/store
+import ./names { storage }
 
 pub type Count = Int where 0 <= it <= 10_000
 
@@ -19,6 +20,19 @@ pub fn Stock.in_room(self, room: Str) -> Count { @in_rooms.get(room) else 0 }
 
 // The rooms that have any.
 pub fn Stock.rooms(self) -> List<Text> { @in_rooms.keys() }
+
+pub fn Stock.in_place(self, place: Str) -> Count {
+  if place == storage { @in_storage } else { @in_room(place) }
+}
+
+// How many pieces must have gone from one place to another, to get from the earlier counts to
+// these. Any that could have gone to a third place, or been written off, don't count.
+pub fn Stock.carried_since(self, earlier: Stock, from: Str, to: Str) -> Int {
+  gains = (@rooms() + [storage]).sum(place => max(@in_place(place) - earlier.in_place(place), 0))
+  arrived = max(@in_place(to) - earlier.in_place(to), 0)
+  left = earlier.in_place(from) - @in_place(from)
+  (left - (gains - arrived)).clamp(0, arrived)
+}
 
 // Pieces that are bought go into storage, and those that are written off come out of it. Returns
 // false if storage has too few for that.
@@ -84,4 +98,15 @@ test "a recount is accepted just when the pieces exist" {
   is_accepted = chairs.recount(Map.of_pairs([("annex", Count(annex)), ("main", Count(main))]))
   expect is_accepted == (main + annex <= 4)
   expect chairs.in_storage == if is_accepted { 4 - main - annex } else { 0 }
+}
+
+test "pieces count as carried only if they can't have gone anywhere else" {
+  earlier = Stock { total: 9, in_storage: 2, in_rooms: Map.of_pairs([("main", 5), ("stage", 2)]) }
+  var chairs = copy earlier
+  expect chairs.set_total(7) and chairs.carried_since(earlier, storage, "main") == 0
+
+  chairs = Stock { total: 9, in_storage: 4, in_rooms: Map.of_pairs([("annex", 5)]) }
+  expect chairs.carried_since(earlier, "main", "annex") == 3
+  expect chairs.carried_since(earlier, "main", storage) == 0
+  expect chairs.carried_since(earlier, "annex", "main") == 0
 }
