@@ -46,6 +46,21 @@ test "a job that clears one room and fills another is shown before both events" 
   })
 }
 
+test "the job that clears a room is shown before its event, whenever the other room's is"
+    with scenarios {
+  with_server(() => {
+    (sue, starts) = (secretary(), each("12:00", "19:00", "20:00"))
+    furnish(sue)
+    _ = book(sue, "main", "10:00", "11:00", `{"mats":12}`)
+    _ = book(sue, "annex", starts, "22:00", `{"mats":12}`)
+    dance = book(sue, "main", "19:00", "21:00", `{}`)
+    shown = sue.get("/board")
+    path = if shown.text_at("events.1.id") == dance { "events.1" } else { "events.2" }
+    expect lines(shown, "{path}.jobs") == ["12 mats main>annex"]
+    expect shown.text_at("{path}.status") == "jobs_remain"
+  })
+}
+
 test "furniture that has to go through storage shows both jobs before its event" with scenarios {
   with_server(() => {
     sue = secretary()
