@@ -253,6 +253,25 @@ test "an event needs no job but those that are listed before it or an earlier on
   })
 }
 
+test "a room is right for an event after just the jobs that its own events list" (
+  first: Hall,
+  seed: u64,
+) {
+  for_each_trial(first, seed, (trial, _) => {
+    events = trial.board().events
+    for shown in events {
+      own = events.filter(other => other.room == shown.room and other.starts <= shown.starts)
+      for kind in trial.kinds {
+        if shown.problems.any(problem => problem.kind == kind.name) { continue }
+        (held, jobs) = (kind.held(shown), jobs_of(own).filter(view => view.kind == kind.name))
+        brought = jobs.filter(view => view.to == shown.room).sum(view => view.count)
+        taken = jobs.filter(view => view.from == shown.room).sum(view => view.count)
+        expect held.is_suited_by(kind.counts[held.place] + brought - taken)
+      }
+    }
+  })
+}
+
 test "an event lists the jobs that fill its room, and none that's nothing to do with it" (
   first: Hall,
   seed: u64,
