@@ -254,10 +254,13 @@ fn Planner.put_away_the_rest(edit self) {
   }
 }
 
-// The id of the event that needs this pile out of its way, if there is one.
+// The id of the event that needs this pile out of its way, if there is one. Its session may not
+// have been planned yet.
 fn Planner.waiting_for(self, pile: Pile) -> List<Text> {
-  gap = pile.last_gap else return []
-  [@places[pile.place].schedule.bookings[gap].id]
+  home = @places[pile.place]
+  next_exact = home.sessions.last_where(session => not session.allows_spare)
+  gap = pile.last_gap else next_exact?.gap_before else return []
+  [home.schedule.bookings[gap].id]
 }
 
 fn Planner.carry(edit self, take route: Route, count: Int, for_events: [Text]) {
