@@ -171,3 +171,25 @@ test "a claim outlasts a new layout, but not a new time" {
     }
   })
 }
+
+test "a claim to put things away outlasts its event ending early or late, but not being put off" {
+  with_server(() => {
+    sue = secretary()
+    path = "/events/{book_supper(sue)}"
+    report(sue, `{"main":{"tables":4}}`)
+    first = sue.get("/board")
+    expect lines(first, "putting_away")[1] == "4 tables main>storage"
+    expect sue.put("/jobs/{first.text_at("putting_away.1.id")}/claim", "").status() == 200
+    move_clock(11h)
+    for (starts, ends, claimed_by) in [
+      ("19:00", "21:15", `["sue"]`),
+      ("19:00", "20:00", `["sue"]`),
+      ("22:00", "23:00", `[]`),
+    ] {
+      expect sue.put(path, event_json("main", starts, ends, `{"tables":4}`)).status() == 200
+      board = sue.get("/board")
+      expect lines(board, "putting_away") == ["4 tables main>storage"]
+      expect board.json_at("putting_away.0.claimed_by") == claimed_by
+    }
+  })
+}
