@@ -2,9 +2,10 @@
 // by their places and times, and only uses a job's id to look up its claims.
 import random { Rng }
 import ./diaries { at, places, stock_of }
-import ./halls { Hall, Held, carry, last_slot, slot }
+import ./halls { Hall, Held, carry, event_at, last_slot, slot }
 import ./job { Job }
 import ./planner
+import ./schedule { distant_future }
 import ./state { Claim, Furniture, Room, State }
 import ./stock { Count }
 
@@ -72,6 +73,51 @@ fn work_through(hall: Hall, edit rng: Rng) {
 
       expect still_claimed(was, scene, now)
         == scene.jobs(now).filter(move => unfinished.any(other => is_same_job(move, other)))
+    }
+  }
+}
+
+type Change = ends_early | runs_late | starts_late | canceled | put_off | repeated
+
+// Returns none if the event is too short for that, or would run into the next.
+fn Scene.changed(self, number: Size, change: Change) -> Scene? {
+  var scene = copy self
+  held = @events[number]
+  later = Held { ..held, starts: held.starts + last_slot, ends: held.ends + last_slot }
+  if change is :ends_early | :starts_late and held.use.length == 1 { return none }
+  if change is :runs_late and event_at(@events, held.place, held.ends) is not none { return none }
+  match change {
+    :ends_early => scene.events[number].ends -= 1
+    :runs_late => scene.events[number].ends += 1
+    :starts_late => scene.events[number].starts += 1
+    :canceled => _ = scene.events.remove(number)
+    :put_off => scene.events[number] = later
+    :repeated => scene.events.push(later)
+  }
+
+  scene
+}
+
+test "a change to an event ends a claim just when its job is for another place or occasion" (
+  first: Hall,
+  seed: u64,
+) {
+  var rng = random.new(~seed)
+  for hall in first.and_busy_ones(seed) {
+    (was, now) = (Scene { events: hall.events(), counts: hall.counts() }, rng.below(16))
+    if was.events.is_empty() { continue }
+    (number, claimed) = (rng.below(was.events.size), was.jobs(now))
+    held = was.events[number]
+    is_last = not was.events.any(other => other.place == held.place and other.starts > held.starts)
+    for change in Change.all {
+      scene = was.changed(number, change) else continue
+
+      // A job with no due time clears up after its room's last event.
+      has_other_last = change is :put_off | :repeated or (change is :canceled and is_last)
+      expect still_claimed(was, scene, now) == scene.jobs(now).filter(move => {
+        follows_it = move.from == places[held.place] and move.window.closes == distant_future
+        claimed.any(other => is_same_job(move, other)) and not (follows_it and has_other_last)
+      })
     }
   }
 }
