@@ -31,6 +31,8 @@ SPEC.md is a short brief. These are the guesses that its owner should check.
 - A claim lasts while its job's count changes, and ends when the job is done, when the volunteer is
   removed, or when replanning gives it other places or another `due` time. Nobody is told, so volunteers
   should look at the board. Someone who does part of a job and leaves should give up their claim.
+- A job with no `due` time clears up after its room's last event. Its claims outlast that event ending
+  early or late. They end if it's canceled, keeps none of its time, or is no longer the last.
 - Time passing replaces no job until one is missed. Nor does doing a job just as it was offered, apart
   from the case in the open questions.
 - When a job is missed, those that depended on it leave the board. Their claims end at the next change

@@ -13,11 +13,12 @@ pub data Job {
   for_events: List<Text>,
 }
 
-// A job keeps its id when its count changes, but not if it's wanted at another time. The windows
-// between two places never overlap, so no two jobs have the same id.
+pub fn Job.is_due(self) -> Bool { @window.closes < distant_future }
+
+// A job keeps its id when its count changes or it opens at another time, but not if it's due at
+// another. The windows between two places never overlap, so no two jobs have the same id.
 pub fn Job.id(self) -> Text {
-  is_due = @window.closes < distant_future
-  time = if is_due { "by{@window.closes.micros()}" } else { "after{@window.opens.micros()}" }
+  time: Text = if @is_due() { "by{@window.closes.micros()}" } else { "last" }
   "{@kind}.{@from}.{@to}.{time}"
 }
 

@@ -185,6 +185,20 @@ fn Day.act(edit self, jobs: [Job]) {
   }
 }
 
+fn Day.last_event(self, room: Text) -> Event? {
+  @events.values().filter(event => event.room == room).sorted_by(event => event.starts).last()
+}
+
+fn Day.follows_another_event(self, was: Day, job: Job) -> Bool {
+  if job.due is not none { return false }
+  (earlier, latest) = (was.last_event(job.from), @last_event(job.from))
+  if earlier is some(one) and latest is some(other) {
+    return min(one.ends, other.ends) <= max(one.starts, other.starts)
+  }
+
+  earlier != latest
+}
+
 fn Day.check_hall(self) {
   hall = json.parse(@sue.get("/hall").body)
   for number, kind in kinds {
@@ -251,12 +265,12 @@ test "the server agrees with what it has been told, all day" (seed: u64) with sc
   with_server(() => {
     var day = open_hall(seed), board = day.board()
     for _ in 0..60 {
-      before = (copy day.holdings, copy day.counts, copy day.events)
+      was = copy day
       day.act(board.jobs())
       board = day.board()
-      if before != (day.holdings, day.counts, day.events) {
-        ids = board.jobs().map(job => copy job.id)
-        day.claims.retain(((id, _)) => ids.has(id))
+      if (was.holdings, was.counts, was.events) != (day.holdings, day.counts, day.events) {
+        lasting = board.jobs().filter(job => not day.follows_another_event(was, job))
+        day.claims.retain(((id, _)) => lasting.any(job => job.id == id))
       }
 
       day.check_hall()

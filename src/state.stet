@@ -182,6 +182,21 @@ pub fn State.remove_claims_of(edit self, member_id: Str) {
   for key in @claims.all_with_key(it => it.volunteer, member_id).keys() { @claims.remove(key) }
 }
 
+fn State.last_event(self, room: Text) -> Event? {
+  id = try @events.all_by(it => it.room_and_end).under(room).reversed().limit(1).keys().first()
+  @events.get(id)
+}
+
+// A job with no due time clears up after its room's last event. That's still the same one if it has
+// kept some of its time, as when it ends early or runs late.
+fn State.has_same_last_event(self, before: State, room: Text) -> Bool {
+  match (before.last_event(room), @last_event(room)) {
+    (some(was), some(event)) => was.starts < event.ends and event.starts < was.ends
+    (none, none) => true
+    else => false
+  }
+}
+
 // A claim ends with its job. If the same job were needed again, it would otherwise be shown as
 // covered by people who have gone home.
 pub fn State.remove_lapsed_claims(edit self, before: State, now: Moment) {
@@ -195,7 +210,11 @@ pub fn State.remove_lapsed_claims(edit self, before: State, now: Moment) {
   var job_ids = Set<Text>()
   for kind in Set.of(@claims.all().values().map(row => copy row.kind)) {
     row = @furniture.get(kind) else continue
-    for planned in planner.plan(diary, kind, row.stock, now).jobs { job_ids.add(planned.id()) }
+    for planned in planner.plan(diary, kind, row.stock, now).jobs {
+      if planned.is_due() or @has_same_last_event(before, planned.from) {
+        job_ids.add(planned.id())
+      }
+    }
 
     // Once a job is done, replanning may find more to carry the same way. That's a new job, though
     // it has the same id.
