@@ -185,6 +185,21 @@ fn Day.act(edit self, jobs: [Job]) {
   }
 }
 
+fn Day.count_in(self, place: Text, kind: Text) -> Int {
+  if place == "storage" { @holdings[kind].total - @out(kind) } else { @count(place, kind) }
+}
+
+// Whether the job's pieces arrived, and are more than any other place could have given.
+fn Day.shows_done(self, was: Day, job: Job) -> Bool {
+  var arrived = 0, from_others = 0
+  for place in rooms + ["storage"] {
+    gain = @count_in(place, job.kind) - was.count_in(place, job.kind)
+    if place == job.to { arrived = gain } else if place != job.from { from_others += max(-gain, 0) }
+  }
+
+  @holdings == was.holdings and arrived - from_others >= job.count
+}
+
 fn Day.last_event(self, room: Text) -> Event? {
   @events.values().filter(event => event.room == room).sorted_by(event => event.starts).last()
 }
@@ -265,12 +280,15 @@ test "the server agrees with what it has been told, all day" (seed: u64) with sc
   with_server(() => {
     var day = open_hall(seed), board = day.board()
     for _ in 0..60 {
-      was = copy day
-      day.act(board.jobs())
+      (was, offered) = (copy day, board.jobs())
+      day.act(offered)
       board = day.board()
       if (was.holdings, was.counts, was.events) != (day.holdings, day.counts, day.events) {
         lasting = board.jobs().filter(job => not day.follows_another_event(was, job))
-        day.claims.retain(((id, _)) => lasting.any(job => job.id == id))
+        done = offered.filter(job => job.open_now and day.shows_done(was, job))
+        day.claims.retain(((id, _)) => {
+          lasting.any(job => job.id == id) and not done.any(job => job.id == id)
+        })
       }
 
       day.check_hall()
