@@ -9,10 +9,22 @@ SPEC.md is a short brief. These are the guesses that its owner should check.
   leave, unless the secretary says that spare pieces of that kind may stay through the event.
 - **Is furniture put away after its last event?** Assumed yes, by a job that no event waits for.
 - **What if the events can't all be furnished?** Assumed that they're still accepted. The one that
-  starts first is served first, and the board says what the other will lack.
+  starts first is served first, and the board says what the other will lack. Events that touch in one
+  room are served together, at the first's start. So a lecture that directly follows an all-day fair
+  can take chairs from a morning talk in another room.
 - **May a claimed job be replaced although everyone kept to the plan?** Assumed yes, but only for a
   kind whose jobs would empty storage. Taking pieces out of a room can then change where the rest are
   best found, as when putting some away saves a rushed move. Ruling that out would mean storing plans.
+- **Is it worth extra jobs to avoid a rush?** Assumed yes (the 30 minutes below), but it can go badly.
+  If 11 of a room's 12 mats are to be rushed next door, and the spare one is put away first, the plan
+  fetches that one from storage and asks for another to be put away, and so on. Always moving pieces
+  straight across would end most of that, and most replaced jobs, but some windows would be very short.
+- **Should volunteers be told when a claim ends?** Assumed no. Yet a routine booking can end one: the
+  next event in a room gives the job of clearing up there a `due` time, even if it's weeks away.
+- **Should `lacking_a_second_person` have jobs for events beyond the board's `days`?** Assumed no, even
+  if they can be done now. `GET /jobs` has those, with their `people_missing`.
+- **Should a secretary be replaceable?** Assumed no. A restart with a new `SECRETARY_NAME` adds another,
+  but the old one keeps every right.
 - **Who is a volunteer?** Assumed that a server has one hall, that anyone may ask to join, and that
   the secretary admits them.
 
@@ -31,6 +43,8 @@ SPEC.md is a short brief. These are the guesses that its owner should check.
 - A claim lasts while its job's count changes, and ends when the job is done, when the volunteer is
   removed, or when replanning gives it other places or another `due` time. Nobody is told, so volunteers
   should look at the board. Someone who does part of a job and leaves should give up their claim.
+- A report can finish a job and leave more to carry the same way. That's a new job, with no claims,
+  unless the counts leave it in doubt that the first one's pieces went where it said.
 - A job with no `due` time clears up after its room's last event. Its claims outlast that event ending
   early or late. They end if it's canceled, keeps none of its time, or is no longer the last.
 - Time passing replaces no job until one is missed. Nor does doing a job just as it was offered, apart
@@ -48,7 +62,7 @@ SPEC.md is a short brief. These are the guesses that its owner should check.
 - A new event can't be over already. An existing one can be changed so that it is, to end it early.
 - The service doesn't know how long a job takes, so any gap between events counts as time enough. It
   moves spare pieces straight from room to room, but uses those in storage first if the two rooms would
-  be free together for under 30 minutes.
+  be free together for under 30 minutes, and fetching from storage would leave more time.
 - A room or a kind can be removed only when it's empty or all in storage, and no unfinished event names
   it. A room's past events go with it.
 - The secretary can't be removed, and no password can be changed. A volunteer who forgets theirs is

@@ -51,9 +51,11 @@ call GET '/board?days=5000'                             # 15 chairs to go, and t
   then stay out through it.
 - **A job** moves `count` pieces of a `kind` `from` one place `to` another, between `opens` and `due`.
   Either time is null if there's no such limit. Jobs that are open together can be done in any order.
-  Only a report finishes a job.
-- **A status** is `jobs_remain`, `ready`, `waiting` (for an earlier event's jobs), `under_way` or
-  `at_risk`. Each problem gives a kind, the number `needed` and `expected`, and a `reason`:
+  Only a report finishes a job. The board lists a job before the event that it furnishes, and before
+  the one whose room it clears. For events that touch, it lists them all before the first.
+- **A status** is `under_way`, `at_risk`, `jobs_remain`, `waiting` (for an earlier event's jobs) or
+  `ready`. That last means that the event has no jobs and its room suits it now, though an earlier event
+  may yet change the room. Each problem gives a kind, the number `needed` and `expected`, and a `reason`:
   `not_enough` pieces can be had, or there's `no_time` to change the room.
 
 ## What's proved, and what's tested
@@ -76,7 +78,8 @@ Proved, for every input:
 
 The proofs start from the parsed request and the stored rows, and stop before the reply is written as
 JSON. They take the store's word for its tables and indexes, and say nothing of a call that panics.
-They'd also hold of a board with jobs missing: that the jobs are the right ones is only tested.
+They'd also hold of a board with jobs missing, or with claims that should have ended. That the jobs are
+the right ones, and that claims end when they should, is only tested.
 
 Checked on every change, which is refused otherwise: the role that may make it (7), that a room has one
 event at a time, that an event has only the hall's rooms and kinds and times that can be planned, and
@@ -91,6 +94,8 @@ Only tested:
 - **The board, for the same halls with two kinds.** Doing its jobs gives each event just the problems
   that it showed, for the reasons shown (4). Also its statuses, its order, which jobs come before which
   event, and what `days` leaves out.
+- **Claims, for the same halls.** A report ends those on the jobs that it finishes, and a change to an
+  event ends just those that NOTES.md says.
 - **The server, on random days.** After each booking, report, claim, wait or crash, its JSON agrees with
   plain lists of what it was told: the jobs start from the last reports (2), valid requests are
   accepted, and claims last and end as NOTES.md says.
