@@ -63,6 +63,32 @@ pub fn book(
   reply.text_at("id")
 }
 
+// Two rooms, with only heavy mats in storage.
+pub fn stock_mats(sue: TestClient, total: Int = 12) {
+  for room in ["main", "annex"] { expect sue.put("/rooms/{room}", "").status() == 204 }
+  expect sue.put("/furniture/mats", "\{\"total\":{total},\"heavy\":true\}").status() == 204
+}
+
+// An event that needs only mats, this many days after the scene's first.
+pub fn mats_json(room: Str, day: Int, starts: Str, ends: Str, mats: Int = 0) -> Text {
+  date = "{Clock.now() + 24h * day}"
+  event_json(room, starts, ends, "\{\"mats\":{mats}\}").replace("2027-03-01", date.cut('T').0)
+}
+
+// Adds such an event, and returns its path.
+pub fn book_mats(
+  sue: TestClient,
+  room: Str,
+  day: Int,
+  starts: Str,
+  ends: Str,
+  mats: Int = 0,
+) -> Text {
+  reply = sue.post("/events", mats_json(room, day, starts, ends, mats))
+  expect reply.status() == 201
+  "/events/{reply.text_at("id")}"
+}
+
 // Each job in a reply's list, as in "60 chairs storage>main".
 pub fn lines(reply: Reply, path: Str) -> List<Text> {
   List.filled_by(reply.int_at("{path}.size"), number => {
