@@ -4,6 +4,7 @@ import ./diaries { at, at_least, diary_of, exactly, places, stock_of }
 import ./job { Job }
 import ./planner { plan }
 import ./schedule { Booking }
+import ./state { Furniture, State }
 import ./stock { Count }
 
 pub const slot = 20  // minutes
@@ -108,10 +109,31 @@ pub fn Held.is_suited_by(self, chairs: Int) -> Bool {
 // The chairs in each of `places`.
 pub fn Hall.counts(self) -> List<Int> { [Int(@stored)] + @rooms.map(room => Int(room.chairs)) }
 
-pub fn plan_for(events: [Held], counts: [Int], now: Int) -> planner.Plan {
+// The chairs are heavy.
+pub fn chairs_of(counts: [Int]) -> Furniture {
   in_rooms = [1, 2, 3].map(place => (places[place], Count(counts[place])))
-  chairs = stock_of(Count(counts.sum()), in_rooms)
-  plan(diary_of(events.map(event => event.booking())), "chairs", chairs, at(now * slot))
+  Furniture { is_heavy: true, stock: stock_of(Count(counts.sum()), in_rooms) }
+}
+
+pub fn plan_for(events: [Held], counts: [Int], now: Int) -> planner.Plan {
+  diary = diary_of(events.map(event => event.booking()))
+  plan(diary, "chairs", chairs_of(counts).stock, at(now * slot))
+}
+
+pub fn state_of(events: [Held], counts: [Int]) -> State {
+  var stored = State {}
+  for room in places[1..] { stored.rooms.insert(room, state.Room {}) }
+  stored.furniture.insert("chairs", chairs_of(counts))
+  for booking in events.map(held => held.booking()) {
+    stored.events.insert(booking.id, booking.event)
+  }
+
+  stored
+}
+
+pub fn jobs_in(stored: State, now: Int) -> List<Job> {
+  chairs = stored.furniture.get("chairs") else panic("the hall has chairs")
+  plan(stored.diary(at(now * slot)), "chairs", chairs.stock, at(now * slot)).jobs
 }
 
 pub fn event_at(events: [Held], place: Int, time: Int) -> Held? {

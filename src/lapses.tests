@@ -1,34 +1,17 @@
 // Checks on generated halls which claims a change ends. It tells jobs apart as a volunteer would,
 // by their places and times, and only uses a job's id to look up its claims.
 import random { Rng }
-import ./diaries { at, places, stock_of }
-import ./halls { Hall, Held, carry, event_at, last_slot, slot }
+import ./diaries { at, places }
+import ./halls { Hall, Held, carry, event_at, jobs_in, last_slot, slot, state_of }
 import ./job { Job }
-import ./planner
 import ./schedule { distant_future }
-import ./state { Claim, Furniture, Room, State }
-import ./stock { Count }
+import ./state { Claim, State }
 
 data Scene { events: List<Held>, counts: List<Int> }
 
-fn Scene.state(self) -> State {
-  var state = State {}
-  for room in places[1..] { state.rooms.insert(room, Room {}) }
-  in_rooms = [1, 2, 3].map(place => (places[place], Count(@counts[place])))
-  stock = stock_of(Count(@counts.sum()), in_rooms)
-  state.furniture.insert("chairs", Furniture { is_heavy: true, stock })
-  for booking in @events.map(held => held.booking()) {
-    state.events.insert(booking.id, booking.event)
-  }
+fn Scene.state(self) -> State { state_of(@events, @counts) }
 
-  state
-}
-
-fn Scene.jobs(self, now: Int) -> List<Job> {
-  state = @state()
-  chairs = state.furniture.get("chairs") else panic("the hall has chairs")
-  planner.plan(state.diary(at(now * slot)), "chairs", chairs.stock, at(now * slot)).jobs
-}
+fn Scene.jobs(self, now: Int) -> List<Job> { jobs_in(@state(), now) }
 
 // Has Ann claim every job, and then makes the change. Returns the jobs that are hers after it.
 fn still_claimed(was: Scene, changed: Scene, now: Int) -> List<Job> {

@@ -1,5 +1,9 @@
 // Checks that a job that's done doesn't come back to avoid a rush, and who is spared one.
+import random { Rng }
 import server/scenarios { TestClient, kill, move_clock, start }
+import ./diaries { at, places }
+import ./halls { Hall, Held, carry, chairs_of, event_at, jobs_in, last_slot, slot, state_of }
+import ./job { Job }
 import ./scenes { book_mats, lines, report, secretary, stock_mats, with_server }
 
 // Does and reports what's offered, with any job to storage first, until nothing is. Returns the
@@ -67,4 +71,104 @@ test "a hall with plenty in storage is spared the rush" with scenarios {
     expect board.json_at("events.1.jobs.0.open_now") == "true"
     expect board.text_at("events.1.jobs.0.due") == "2027-03-02T11:00:00.000Z"
   })
+}
+
+// The rest of this file works through generated halls, and goes by the jobs and the events alone.
+
+// One report. `left` has the jobs that it should have left to do, and `planned` those that it did.
+data Step {
+  events: List<Held>,
+  counts: List<Int>,
+  done: List<Job>,
+  left: List<Job>,
+  planned: List<Job>,
+}
+
+// Does each job just as it's offered, at some time in its window. A report may be of several.
+fn work_through(hall: Hall, stored: Int, edit rng: Rng, check: fn(Step)) {
+  events = hall.events()
+  var counts = hall.counts(), done = List<Job>()
+  counts[0] = stored
+  var state = state_of(events, counts)
+  for now in hall.now..=last_slot {
+    loop {
+      var left = jobs_in(state, now)
+      open = left.filter(move => move.window.has(at(now * slot)))
+      can_wait = now < last_slot and open.all(move => move.window.has(at((now + 1) * slot)))
+      if open.is_empty() or (can_wait and rng.below(3) == 0) { break }
+
+      chosen = open[rng.below(open.size)]
+      for move in open.filter(move => move == chosen or rng.below(5) == 0) {
+        carry(edit counts, move, events, now)
+        left.retain(other => other != move)
+        done.push(move)
+      }
+
+      before = copy state
+      state.furniture.put("chairs", chairs_of(counts))
+      state.remove_lapsed_claims(before, at(now * slot))
+      check(Step { events, counts, done, left, planned: jobs_in(state, now) })
+    }
+  }
+}
+
+// How many chairs these jobs carry in the same way as this one.
+fn count_like(move: Job, jobs: [Job]) -> Int {
+  alike =
+    jobs.filter(other => (other.from, other.to, other.window) == (move.from, move.to, move.window))
+  alike.sum(other => other.count)
+}
+
+fn Step.brings_a_job_back(self) -> Bool {
+  @done.any(move => count_like(move, @left) == 0 and count_like(move, @planned) > 0)
+}
+
+// Whether it goes from room to room in a single slot, though the second room is free for longer.
+fn Step.is_rushed(self, move: Job) -> Bool {
+  if move.from == "storage" or move.to == "storage" or move.window.length() > 1m * slot {
+    return false
+  }
+
+  to = places.find(move.to) else panic("no such place")
+  time = move.window.opens.seconds() / 60 / slot
+  event_at(@events, to, time - 1) is none or event_at(@events, to, time + 1) is none
+}
+
+// Whether its room is left with fewer chairs than could have stayed there for later events. Rule 5
+// then has storage used first, however long the window.
+fn Step.is_loan(self, move: Job) -> Bool {
+  from = places.find(move.from) else panic("no such place")
+  later =
+    @events.filter(held => held.place == from and at(held.starts * slot) >= move.window.closes)
+  next = later.first() else return false
+  brought =
+    @left.filter(other => other.to == move.from and other.window.closes <= move.window.opens)
+  taken =
+    @left.filter(other => other.from == move.from and other.window.closes <= at(next.starts * slot))
+  kept = @counts[from] + brought.sum(other => other.count) - taken.sum(other => other.count)
+  exact = later.find_where(held => not held.use.allows_spare) else later.size
+  later.first_items(exact + 1).any(held => held.use.chairs > kept)
+}
+
+test "a job that's done never comes back so that fewer spare chairs are rushed" (
+  first: Hall,
+  seed: u64,
+) {
+  var rng = random.new(~seed)
+  for hall in first.and_busy_ones(seed) {
+    work_through(hall, hall.stored, edit rng, step => {
+      for move in step.left.filter(move => step.is_rushed(move) and not step.is_loan(move)) {
+        expect count_like(move, step.planned) >= move.count or not step.brings_a_job_back()
+      }
+    })
+  }
+}
+
+test "with plenty in storage, nothing is rushed and no job comes back" (first: Hall, seed: u64) {
+  var rng = random.new(~seed)
+  for hall in first.and_busy_ones(seed, 5) {
+    work_through(hall, 100, edit rng, step => {
+      expect not step.planned.any(move => step.is_rushed(move)) and not step.brings_a_job_back()
+    })
+  }
 }
