@@ -14,11 +14,7 @@ SPEC.md is a short brief. These are the guesses that its owner should check.
   can take chairs from a morning talk in another room.
 - **May a claimed job be replaced although everyone kept to the plan?** Assumed yes, but only for a
   kind whose jobs would empty storage. Taking pieces out of a room can then change where the rest are
-  best found, as when putting some away saves a rushed move. Ruling that out would mean storing plans.
-- **Is it worth extra jobs to avoid a rush?** Assumed yes (the 30 minutes below), but it can go badly.
-  If 11 of a room's 12 mats are to be rushed next door, and the spare one is put away first, the plan
-  fetches that one from storage and asks for another to be put away, and so on. Always moving pieces
-  straight across would end most of that, and most replaced jobs, but some windows would be very short.
+  best found. Ruling that out would mean storing plans.
 - **Should volunteers be told when a claim ends?** Assumed no. Yet a routine booking can end one: the
   next event in a room gives the job of clearing up there a `due` time, even if it's weeks away.
 - **Should `lacking_a_second_person` have jobs for events beyond the board's `days`?** Assumed no, even
@@ -36,6 +32,7 @@ SPEC.md is a short brief. These are the guesses that its owner should check.
 5. We don't put away furniture that's needed again in the same room, if it can stay there.
 6. A heavy job isn't shown as covered until two different people have claimed it.
 7. Only the secretary changes the events, the rooms and what the hall owns, and strangers see nothing.
+8. A job that I've done as offered isn't asked for again to avoid a rush.
 
 ## Other rules
 - A heavy job takes two people and any other takes one, however many pieces it moves. A further claim
@@ -61,8 +58,13 @@ SPEC.md is a short brief. These are the guesses that its owner should check.
   first, and also for the second as far as the first's `may_stay` allows.
 - A new event can't be over already. An existing one can be changed so that it is, to end it early.
 - The service doesn't know how long a job takes, so any gap between events counts as time enough. It
-  moves spare pieces straight from room to room, but uses those in storage first if the two rooms would
-  be free together for under 30 minutes, and fetching from storage would leave more time.
+  moves spare pieces straight from room to room. That's a rush if the two rooms are free together for
+  under 30 minutes, and fetching from storage would leave more time.
+- An event is spared a rush if storage and unhurried moves can give it all that it needs of that kind.
+  If they can't, the spare pieces that have to be rushed come first.
+- A rush is kept once work on it has begun, even if storage could now do instead. It has begun when a
+  report changes that kind's count in the event's room while it's the next there, or in a room whose
+  reported pieces could be rushed to it.
 - A room or a kind can be removed only when it's empty or all in storage, and no unfinished event names
   it. A room's past events go with it.
 - The secretary can't be removed, and no password can be changed. A volunteer who forgets theirs is

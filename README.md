@@ -58,6 +58,12 @@ call GET '/board?days=5000'                             # 15 chairs to go, and t
   may yet change the room. Each problem gives a kind, the number `needed` and `expected`, and a `reason`:
   `not_enough` pieces can be had, or there's `no_time` to change the room.
 
+**A limit: a finished job can still come back,** though never to avoid a rush. It takes a kind whose
+jobs would empty storage. Pieces that have been carried then count where they now are, and may be given
+to another event than was planned. That's nearly always when a room has to lend pieces that it needs
+again: those that it sent to storage for a later event go to an earlier one, and it's asked for more.
+This can happen several times over, until the earlier event has all that it needs.
+
 ## What's proved, and what's tested
 
 The numbers are those of the rules in NOTES.md.
@@ -91,6 +97,8 @@ Only tested:
   only for an event that could get no others, however few there are (5). Jobs keep their ids as time
   passes and as others are done, apart from the case in NOTES.md. The plan doesn't always have the
   fewest possible jobs.
+- **Rushes, for the same halls.** No finished job comes back so that fewer spare pieces are rushed (8).
+  With plenty in storage, nothing is rushed and no job comes back.
 - **The board, for the same halls with two kinds.** Doing its jobs gives each event just the problems
   that it showed, for the reasons shown (4). Also its statuses, its order, which jobs come before which
   event, and what `days` leaves out.

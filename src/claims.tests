@@ -127,16 +127,18 @@ test "a claim ends when its job is done, even if replanning brings another just 
     (sue, ann) = (secretary(), volunteer("ann"))
     furnish(sue)
     report(ann, `{"main":{"tables":6}}`)
-    _ = book(sue, "main", "09:00", "10:00", `{"tables":6}`)
-    _ = book(sue, "annex", "10:20", "12:00", `{"tables":4}`)
-    move_clock(1h)
+    _ = book(sue, "annex", "10:00", "11:00", `{"tables":2}`)
+    _ = book(sue, "main", "11:00", "18:00", `{}`, may_stay: `["tables"]`)
+    _ = book(sue, "annex", "12:00", "13:00", `{"tables":4}`)
+    _ = book(sue, "main", "20:00", "21:00", `{"tables":6}`)
     offered = ann.get("/jobs")
-    expect lines(offered, "jobs") == ["4 tables main>annex", "2 tables main>storage"]
+    expect lines(offered, "jobs") == ["2 tables main>annex", "2 tables main>storage"]
     for client in [sue, ann] {
       expect client.put("/jobs/{offered.text_at("jobs.1.id")}/claim", "").status() == 200
     }
 
-    // The two that are now in storage will go to the annex, which leaves two more to put away.
+    // The two that are now in storage will go to the annex's first event, so its second needs two
+    // more to be put away.
     report(ann, `{"main":{"tables":4}}`)
     expect lacks_second(ann, "2 tables main>storage")
   })

@@ -13,17 +13,19 @@ fn Scene.state(self) -> State { state_of(@events, @counts) }
 
 fn Scene.jobs(self, now: Int) -> List<Job> { jobs_in(@state(), now) }
 
-// Has Ann claim every job, and then makes the change. Returns the jobs that are hers after it.
-fn still_claimed(was: Scene, changed: Scene, now: Int) -> List<Job> {
+// Has Ann claim every job, and then makes the change. Returns the jobs that there are after it, and
+// those of them that are hers.
+fn claims_after(was: Scene, changed: Scene, now: Int) -> (List<Job>, List<Job>) {
   var after = changed.state()
   for move in was.jobs(now) {
     after.claims.insert((move.id(), "ann"), Claim { kind: "chairs", name: "ann" })
   }
 
-  after.remove_lapsed_claims(was.state(), at(now * slot))
-  claimed = changed.jobs(now).filter(move => after.claims.has((move.id(), "ann")))
+  after.follow_change(was.state(), at(now * slot))
+  jobs = jobs_in(after, now)
+  claimed = jobs.filter(move => after.claims.has((move.id(), "ann")))
   expect after.claims.size() == claimed.size
-  claimed
+  (jobs, claimed)
 }
 
 fn is_same_job(one: Job, other: Job) -> Bool {
@@ -54,8 +56,8 @@ fn work_through(hall: Hall, edit rng: Rng) {
         if count == move.count { unfinished.retain(other => other != move) }
       }
 
-      expect still_claimed(was, scene, now)
-        == scene.jobs(now).filter(move => unfinished.any(other => is_same_job(move, other)))
+      (planned, claimed) = claims_after(was, scene, now)
+      expect claimed == planned.filter(move => unfinished.any(other => is_same_job(move, other)))
     }
   }
 }
@@ -97,7 +99,8 @@ test "a change to an event ends a claim just when its job is for another place o
 
       // A job with no due time clears up after its room's last event.
       has_other_last = change is :put_off | :repeated or (change is :canceled and is_last)
-      expect still_claimed(was, scene, now) == scene.jobs(now).filter(move => {
+      (planned, kept) = claims_after(was, scene, now)
+      expect kept == planned.filter(move => {
         follows_it = move.from == places[held.place] and move.window.closes == distant_future
         claimed.any(other => is_same_job(move, other)) and not (follows_it and has_other_last)
       })

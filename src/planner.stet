@@ -11,7 +11,11 @@ import ./stock { Stock }
 
 // `expected` is how many pieces each unfinished event will have, by its id, not counting any that
 // are left spare for a later one. `short` has the events whose sessions ran out of pieces.
-pub data Plan { jobs: List<Job>, expected: Map<Text, Int>, short: Set<Text> }
+pub data Plan { jobs: List<Job>, expected: Map<Text, Int>, short: Set<Text>, rushes: List<Rush> }
+
+// An event to which spare pieces are rushed, and a room where work on that can begin. Once it has,
+// the rush has to be kept, or pieces that were put away would be fetched in its place.
+pub data Rush { event: Text, room: Text }
 
 pub fn plan(diary: Diary, kind: Str, stock: Stock, now: Moment) -> Plan {
   claim every planned in result.jobs { planned.avoids_events(diary) }
@@ -27,6 +31,7 @@ pub fn plan(diary: Diary, kind: Str, stock: Stock, now: Moment) -> Plan {
     jobs: job.jobs_for(diary, kind, planner.loads),
     expected: planner.expected,
     short: planner.short,
+    rushes: planner.rushes,
   }
 }
 
@@ -49,7 +54,8 @@ pub fn open_jobs(diary: Diary, kind: Str, stock: Stock, now: Moment) -> List<Job
 }
 
 // A room, or storage. `sessions` has those that haven't been planned yet, with the next one last.
-type Place { name: Str, schedule: read Schedule, sessions: List<Session> }
+// `first_gap` is the first in which its reported pieces can be moved.
+type Place { name: Str, schedule: read Schedule, first_gap: Size, sessions: List<Session> }
 
 // Pieces that can leave their place from `first_gap` on.
 data Lot { count: Int, first_gap: Size }
@@ -64,6 +70,7 @@ type Planner {
   loads: Map<Route, Load> = Map(),
   expected: Map<Text, Int> = Map(),
   short: Set<Text> = Set(),
+  rushes: List<Rush> = [],
 }
 
 fn Planner.add_place(edit self, name: Str, schedule: Schedule, kind: Str, count: Int, now: Moment) {
@@ -79,7 +86,7 @@ fn Planner.add_place(edit self, name: Str, schedule: Schedule, kind: Str, count:
 
   @add_lot(@places.size, Lot { count, first_gap })
   coming = all.filter(session => session.starts > now)
-  @places.push(Place { name, schedule, sessions: coming.reversed() })
+  @places.push(Place { name, schedule, first_gap, sessions: coming.reversed() })
 }
 
 fn Pile.can_stay_in(self, place: Size) -> Bool { @place == place and @last_gap is none }
@@ -102,12 +109,20 @@ fn Place.next_start(self) -> Moment { @sessions.last()?.starts else distant_futu
 
 fn Planner.furnish_next_session(edit self, place: Size) {
   session = @places[place].sessions.pop() else panic("the place has a session to plan")
-  var gathered = 0
+  must_rush = session.keeps_rush or not @can_avoid_rush(place, session)
+  at_stake = if must_rush { @rooms_at_stake(place, session) } else { [] }
+  var gathered = 0, is_rushed = false
   while gathered < session.need {
-    offer = @best_offer(place, session) else break
+    offer = @best_offer(place, session, must_rush) else break
     count = min(offer.count, session.need - gathered)
     @fetch(offer, count, place, session)
     gathered += count
+    if offer.source is :spare_in_a_rush { is_rushed = true }
+  }
+
+  if is_rushed {
+    event = @places[place].schedule.bookings[session.gap_before].id
+    for room in at_stake { @rushes.push(Rush { event, room: @places[room].name }) }
   }
 
   if not session.allows_spare {
@@ -123,14 +138,54 @@ fn Planner.furnish_next_session(edit self, place: Size) {
   }
 }
 
+// Whether the session can have all that it needs from its own room, from storage, and from spare
+// lots that have time to come. Avoiding only part of a rush would add jobs and leave the window as
+// short.
+fn Planner.can_avoid_rush(self, place: Size, session: Session) -> Bool {
+  var found = 0
+  for pile in @piles {
+    if found >= session.need { break }
+    if pile.can_stay_in(place) {
+      found += pile.count
+      continue
+    }
+
+    // An older lot has all the time that a newer one has.
+    unhurried = pile.lots.size.partition_point(number => {
+      @trip(pile, pile.lots[number], place, session) is some(trip) and not trip.is_rushed
+    })
+
+    var count = 0
+    for number in 0..unhurried { count += pile.lots[number].count }
+    found += min(count, @spare_in(pile))
+  }
+
+  found >= session.need
+}
+
+// The rooms where work on a rush for this session can begin: its own if it's next there, and those
+// whose reported pieces could be rushed to it.
+fn Planner.rooms_at_stake(self, place: Size, session: Session) -> List<Size> {
+  var rooms = List<Size>()
+  if session.gap_before == @places[place].first_gap { rooms.push(place) }
+  for pile in @piles {
+    oldest = pile.lots[0]
+    if pile.can_stay_in(place) or oldest.first_gap != @places[pile.place].first_gap { continue }
+    if @trip(pile, oldest, place, session)?.is_rushed == true { rooms.push(pile.place) }
+  }
+
+  rooms
+}
+
 // How a lot would reach a session. `direct` has the gap in which it would leave.
 type Way = stays | direct(Size) | through_storage
 
 // Where a session would rather get its pieces, best first.
-// - `spare_next_door`: pieces that would be put away otherwise, so that one job does for two.
-// - `spare_in_a_rush`: the same, but the two rooms are free together only briefly.
+// - `spare_in_a_rush`: pieces that would be put away otherwise, from a room that's free together
+//   with this one only briefly. They're offered only to a session that can't avoid a rush.
+// - `spare_next_door`: the same, with more time. One job then does for two.
 // - `needed_again`: pieces that could have stayed out for a later event in their own room.
-type Source = same_room | spare_next_door | stored | spare_put_away | spare_in_a_rush | needed_again
+type Source = same_room | spare_in_a_rush | spare_next_door | stored | spare_put_away | needed_again
 
 const brief = 30m
 
@@ -148,10 +203,11 @@ fn Offer.beats(self, other: Offer) -> Bool {
   if @source is :needed_again { @place > other.place } else { @place < other.place }
 }
 
-fn Planner.best_offer(self, place: Size, session: Session) -> Offer? {
+fn Planner.best_offer(self, place: Size, session: Session, must_rush: Bool) -> Offer? {
   var best: Offer? = none
   for number in 0..@piles.size {
     offer = @offer_of(number, place, session) else continue
+    if offer.source is :spare_in_a_rush and not must_rush { continue }
     if best is some(rival) and not offer.beats(rival) { continue }
     best = offer
   }
@@ -169,30 +225,48 @@ fn Planner.offer_of(self, number: Size, place: Size, session: Session) -> Offer?
   }
 
   (lot, home) = (pile.lots[0], @places[pile.place])
-  idle = session.starts - home.schedule.gap(lot.first_gap).opens
-  if idle <= 0s { return none }
-
-  arrival = @places[place].schedule.gap(session.gap_before)
-  last_gap = pile.last_gap else home.schedule.next_gap(session.starts)
-  way = way_out(home.schedule, lot.first_gap, last_gap, arrival)
+  Trip { way, time, is_rushed } = try @trip(pile, lot, place, session)
   whole = Offer { pile: number, place: pile.place, count: lot.count, way, source: :stored }
   if home.name == storage { return whole }
 
-  kept = if pile.last_gap is none { home.sessions.last()?.worth_keeping else 0 } else { 0 }
-  count = min(lot.count, pile.count - kept)
-  if count <= 0 {
+  count = min(lot.count, @spare_in(pile))
+  if count == 0 {
     return Offer { ..whole, source: :needed_again, merit: home.next_start() - session.starts }
   }
 
-  :direct(gap) = way else return Offer { ..whole, count, source: :spare_put_away, merit: idle }
-  time = home.schedule.gap(gap).shared_with(arrival).length()
-  is_rushed = time < min(brief, arrival.length())
+  if way is :through_storage {
+    return Offer { ..whole, count, source: :spare_put_away, merit: time }
+  }
+
   Offer {
     ..whole,
     count,
     source: if is_rushed { :spare_in_a_rush } else { :spare_next_door },
     merit: time,
   }
+}
+
+// How many of a pile's pieces its own room won't need again.
+fn Planner.spare_in(self, pile: Pile) -> Int {
+  if pile.last_gap is not none { return pile.count }
+  max(pile.count - (@places[pile.place].sessions.last()?.worth_keeping else 0), 0)
+}
+
+// `time` is how long there is for the move, or for both if it's through storage.
+data Trip { way: Way, time: Duration, is_rushed: Bool = false }
+
+// Returns none if the lot isn't free before the session starts.
+fn Planner.trip(self, pile: Pile, lot: Lot, place: Size, session: Session) -> Trip? {
+  home = @places[pile.place].schedule
+  idle = session.starts - home.gap(lot.first_gap).opens
+  if idle <= 0s { return none }
+
+  arrival = @places[place].schedule.gap(session.gap_before)
+  last_gap = pile.last_gap else home.next_gap(session.starts)
+  way = way_out(home, lot.first_gap, last_gap, arrival)
+  :direct(gap) = way else return Trip { way, time: idle }
+  time = home.gap(gap).shared_with(arrival).length()
+  Trip { way, time, is_rushed: time < min(brief, arrival.length()) }
 }
 
 // Of the gaps in which a lot can leave, picks the one that shares most time with `arrival`.

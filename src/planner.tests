@@ -83,8 +83,16 @@ test "one job does for two, unless it would have to be rushed" {
   expect jobs(chairs, [exactly(10, "main", 600, 871), later])[0] == "10 storage>annex ..900"
 }
 
-test "a rushed job is replaced once other chairs have been put away" {
-  bookings = [
+test "storage is used to avoid a rush only if it avoids all of it" {
+  bookings = [exactly(10, "main", 600, 880), exactly(8, "annex", 900, 960)]
+  expect jobs(stock_of(18, [("main", 10)]), bookings)[..2]
+    == ["8 storage>annex ..900", "10 main>storage 880.."]
+  expect jobs(stock_of(17, [("main", 10)]), bookings)[..2]
+    == ["8 main>annex 880..900", "2 main>storage 880.."]
+}
+
+test "a rushed job is replaced by chairs in storage, unless work on it has begun" {
+  var bookings = [
     exactly(1, "main", 600, 880),
     exactly(1, "stage", 600, 880),
     exactly(1, "annex", 900, 960),
@@ -93,6 +101,10 @@ test "a rushed job is replaced once other chairs have been put away" {
     == ["1 main>annex 880..900", "1 stage>storage 880..", "1 annex>storage 960.."]
   expect jobs(stock_of(2, [("main", 1)]), bookings, now: 880)
     == ["1 storage>annex ..900", "1 main>storage 880..", "1 annex>storage 960.."]
+
+  bookings[2].rushed = ["chairs"]
+  expect jobs(stock_of(2, [("main", 1)]), bookings, now: 880)
+    == ["1 main>annex 880..900", "1 annex>storage 960.."]
 }
 
 test "a choice between two rooms stays the same as their events go by" {

@@ -4,7 +4,7 @@ import server/scenarios { TestClient, kill, move_clock, start }
 import ./diaries { at, places }
 import ./halls { Hall, Held, carry, chairs_of, event_at, jobs_in, last_slot, slot, state_of }
 import ./job { Job }
-import ./scenes { book_mats, lines, report, secretary, stock_mats, with_server }
+import ./scenes { book_mats, lines, mats_json, report, secretary, stock_mats, with_server }
 
 // Does and reports what's offered, with any job to storage first, until nothing is. Returns the
 // jobs in the order that they were done. The main room starts with 12 mats.
@@ -73,6 +73,23 @@ test "a hall with plenty in storage is spared the rush" with scenarios {
   })
 }
 
+test "a rush that nobody has begun on goes when storage can do instead" with scenarios {
+  with_server(() => {
+    sue = secretary()
+    stock_mats(sue, total: 40)
+    report(sue, `{"main":{"mats":3}}`)
+    _ = book_mats(sue, "annex", 1, "10:00", "11:00")
+    _ = book_mats(sue, "main", 1, "10:00", "11:00")
+    gym = book_mats(sue, "main", 9, "10:00", "10:50", mats: 40)
+    _ = book_mats(sue, "annex", 9, "11:00", "12:00", mats: 11)
+    report(sue, `{"main":{"mats":0}}`)
+    expect lines(sue.get("/board"), "events.3.jobs") == ["11 mats main>annex"]
+
+    expect sue.put(gym, mats_json("main", 9, "10:00", "10:50", mats: 12)).status() == 200
+    expect lines(sue.get("/board"), "events.3.jobs") == ["11 mats storage>annex"]
+  })
+}
+
 // The rest of this file works through generated halls, and goes by the jobs and the events alone.
 
 // One report. `left` has the jobs that it should have left to do, and `planned` those that it did.
@@ -106,7 +123,7 @@ fn work_through(hall: Hall, stored: Int, edit rng: Rng, check: fn(Step)) {
 
       before = copy state
       state.furniture.put("chairs", chairs_of(counts))
-      state.remove_lapsed_claims(before, at(now * slot))
+      state.follow_change(before, at(now * slot))
       check(Step { events, counts, done, left, planned: jobs_in(state, now) })
     }
   }

@@ -18,7 +18,8 @@ pub fn Window.shared_with(self, other: Window) -> Window {
   Window { opens: max(@opens, other.opens), closes: min(@closes, other.closes) }
 }
 
-pub data Booking { id: Text, event: Event }
+// `rushed` has the kinds for which volunteers have begun on a plan that rushes pieces to the event.
+pub data Booking { id: Text, event: Event, rushed: List<Text> = [] }
 
 // One room's events, in order. Its gaps are numbered too: gap 0 comes before the first event, and
 // gap n follows the last of n.

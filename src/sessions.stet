@@ -11,6 +11,7 @@ pub data Session {
   need: Int = 0,
   allows_spare: Bool = true,
   worth_keeping: Int = 0,
+  keeps_rush: Bool = false,
 }
 
 // The earlier event gets its way. A later one's furniture is set out with it if that may stand
@@ -25,6 +26,7 @@ pub fn sessions_of(schedule: Schedule, kind: Str) -> List<Session> {
 
     edit session = sessions[sessions.size - 1]
     session.gap_after = number + 1
+    if booking.rushed.any(rushed => rushed == kind) { session.keeps_rush = true }
     if session.allows_spare {
       session.need = max(session.need, event.needs(kind))
       session.allows_spare = event.allows_spare(kind)

@@ -37,11 +37,16 @@ pub ClaimIndexes is store.Indexes<ClaimKey, Claim> {
   fn add_keys(edit self, key: ClaimKey, _row: Claim) { @volunteer.add(key.1) }
 }
 
+// The kinds for which volunteers have begun on a plan that rushes pieces to an event. The counts
+// alone can't tell pieces that they've just put away from those that were in storage all along.
+pub data Rushed { kinds: List<Text> = [] }
+
 pub type State {
   pub rooms: store.Table<Text, Room> = store.Table(),  // by name
   pub furniture: store.Table<Text, Furniture> = store.Table(),  // by the kind's name
   pub events: store.Table<Text, Event, store.InMemory, EventIndexes> = store.Table(),  // by id
   pub claims: store.Table<ClaimKey, Claim, store.InMemory, ClaimIndexes> = store.Table(),
+  pub rushes: store.Table<Text, Rushed> = store.Table(),  // by the event's id
 }
 
 pub State is store.Tables
@@ -80,6 +85,7 @@ fn State.schedule(self, room: Text, now: Moment) -> Schedule {
     bookings: ids.map(id => Booking {
       id,
       event: @events.get(id) else panic("an index has only stored events"),
+      rushed: @rushes.get(id)?.kinds else [],
     }),
   }
 }
@@ -197,9 +203,59 @@ fn State.has_same_last_event(self, before: State, room: Text) -> Bool {
   }
 }
 
+// Brings the rushes and the claims up to date with a change to the furniture or the events.
+pub fn State.follow_change(edit self, before: State, now: Moment) {
+  progress = progress_between(before, self, now)
+  @keep_rushes(progress.rushes, now)
+  @remove_lapsed_claims(before, progress.finished, now)
+}
+
+// The ids of the jobs that new counts show to be done, and the event and kind of each rush on which
+// they show that work has begun.
+data Progress { finished: Set<Text> = Set(), rushes: Set<(Text, Text)> = Set() }
+
+fn progress_between(before: State, after: State, now: Moment) -> Progress {
+  var progress = Progress {}
+  if after.furniture.all_changes(before.furniture, (_, _, _) => false) { return progress }
+
+  diary = before.diary(now)
+  for (kind, was) in before.furniture.all().to_list() {
+    stock = after.furniture.get(kind)?.stock else continue
+    if stock == was.stock { continue }
+
+    plan = planner.plan(diary, kind, was.stock, now)
+    for open in plan.jobs.filter(planned => planned.window.has(now)) {
+      if stock.carried_since(was.stock, open.from, open.to) >= open.count {
+        progress.finished.add(open.id())
+      }
+    }
+
+    for rush in plan.rushes {
+      if stock.in_room(rush.room) != was.stock.in_room(rush.room) {
+        progress.rushes.add((rush.event, kind))
+      }
+    }
+  }
+
+  progress
+}
+
+// A rush that has been begun is kept until its event is over or canceled.
+fn State.keep_rushes(edit self, begun: Set<(Text, Text)>, now: Moment) {
+  for (id, kind) in begun {
+    var row = @rushes.get(id) else Rushed {}
+    row.kinds.push_unique(kind)
+    @rushes.put(id, row)
+  }
+
+  for id in @rushes.all().keys() {
+    if @events.read(id, event => event.ends > now) != true { @rushes.remove(id) }
+  }
+}
+
 // A claim ends with its job. If the same job were needed again, it would otherwise be shown as
 // covered by people who have gone home.
-pub fn State.remove_lapsed_claims(edit self, before: State, now: Moment) {
+fn State.remove_lapsed_claims(edit self, before: State, finished: Set<Text>, now: Moment) {
   claim every key: ClaimKey {
     @claims.row(key) is none or identical(@claims.row(key), (old self).claims.row(key))
   }
@@ -215,20 +271,12 @@ pub fn State.remove_lapsed_claims(edit self, before: State, now: Moment) {
         job_ids.add(planned.id())
       }
     }
-
-    // Once a job is done, replanning may find more to carry the same way. That's a new job, though
-    // it has the same id.
-    was = before.furniture.get(kind) else continue
-    if was.stock == row.stock { continue }
-    for open in planner.open_jobs(diary, kind, was.stock, now) {
-      if row.stock.carried_since(was.stock, open.from, open.to) >= open.count {
-        _ = job_ids.swap_remove(open.id())
-      }
-    }
   }
 
+  // Once a job is done, replanning may find more to carry the same way. That's a new job, though it
+  // has the same id.
   for key in @claims.all().keys() {
-    if not job_ids.has(key.0) { @claims.remove(key) }
+    if not job_ids.has(key.0) or finished.has(key.0) { @claims.remove(key) }
   }
 }
 
@@ -240,13 +288,13 @@ pub State is saved_state.Stored {
   fn add_to_change(before: State, edit after: State, edit tx: Tx) {
     same_plans = after.furniture.all_changes(before.furniture, (_, _, _) => false)
       and after.events.all_changes(before.events, (_, _, _) => false)
-    if not same_plans { after.remove_lapsed_claims(before, tx.now) }
+    if not same_plans { after.follow_change(before, tx.now) }
   }
 
   // If a change breaks a rule, nothing is saved. A rule with a message is a quota, and gets 409.
   fn rules(before: State, after: State, edit tx: Tx) {
     // A new table won't compile until it's listed here.
-    State { rooms, furniture, events, claims } = after
+    State { rooms, furniture, events, claims, rushes } = after
     is_secretary = tx.role >= access.secretary_role
 
     same_rooms =
@@ -282,6 +330,7 @@ pub State is saved_state.Stored {
 
     nothing_reported = furniture.all_changes(before.furniture, (_, _, _) => false)
       and rooms.all_changes(before.rooms, (_, _, _) => false)
+      and rushes.all_changes(before.rushes, (_, _, _) => false)
     tx.guard_rule(
       "only a volunteer reports on the rooms",
       tx.role >= access.volunteer_role or nothing_reported,

@@ -50,6 +50,9 @@ test "only a volunteer reports on the rooms" {
 
   room = Room { last_report: LastReport { by: "ann", at: Moment.epoch() } }
   expect needs_role(access.volunteer_role, state => state.rooms.put("main", room))
+
+  rushed = Rushed { kinds: ["tables"] }
+  expect needs_role(access.volunteer_role, state => state.rushes.put("talk", rushed))
 }
 
 fn add_event(edit state: State, id: Str, hour: Int) {
