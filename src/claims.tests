@@ -1,7 +1,8 @@
 import tasks
 import server/scenarios { TestClient, kill, move_clock, start }
 import ./scenes {
-  book, event_json, furnish, id_of, lines, report, secretary, volunteer, with_server,
+  book, book_mats, event_json, furnish, id_of, lines, mats_json, report, secretary, stock_mats,
+  volunteer, with_server,
 }
 
 with scenarios
@@ -193,5 +194,123 @@ test "a claim to put things away outlasts its event ending early or late, but no
       expect lines(board, "putting_away") == ["4 tables main>storage"]
       expect board.json_at("putting_away.0.claimed_by") == claimed_by
     }
+  })
+}
+
+// Each job that puts mats away, in order, as in "12 from 03-02T11:00 ["ann"]". Also its claim's
+// path.
+fn clearing_up(client: TestClient) -> List<(Text, Text)> {
+  board = client.get("/board?days=365")
+  lists = List.filled_by(board.int_at("events.size"), number => "events.{number}.jobs")
+  (lists + ["putting_away"]).flat_map(list => {
+    paths = List.filled_by(board.int_at("{list}.size"), number => "{list}.{number}")
+    paths.filter(path => board.text_at("{path}.to") == "storage").map(path => {
+      (count, opens) = (board.int_at("{path}.count"), board.text_at("{path}.opens"))
+      line = "{count} from {opens[5..16]} {board.json_at("{path}.claimed_by")}"
+      (line, "/jobs/{board.text_at("{path}.id")}/claim")
+    })
+  })
+}
+
+fn crews(client: TestClient) -> List<Text> { clearing_up(client).map(((line, _)) => copy line) }
+
+// Books tomorrow's gym, and has Ann and Bob claim putting its mats away. Returns Sue and Bob.
+fn claim_after_gym() -> (TestClient, TestClient) {
+  (sue, ann, bob) = (secretary(), volunteer("ann"), volunteer("bob"))
+  stock_mats(sue)
+  _ = book_mats(sue, "main", 1, "10:00", "11:00", mats: 12)
+  for client in [ann, bob] { expect client.put(clearing_up(sue)[0].1, "").status() == 200 }
+
+  (sue, bob)
+}
+
+const covered = `12 from 03-02T11:00 ["ann","bob"]`
+
+test "the claims to put things away outlast a later event being booked, moved and canceled" {
+  with_server(() => {
+    (sue, bob) = claim_after_gym()
+    talk = book_mats(sue, "main", 21, "19:00", "20:00")
+    expect crews(sue) == [covered]
+    kill()
+    start([])
+    expect crews(sue) == [covered]
+
+    expect sue.put(talk, mats_json("main", 30, "19:00", "20:00")).status() == 200
+    expect crews(sue) == [covered]
+    expect sue.delete(talk).status() == 204
+    expect crews(sue) == [covered] and lines(sue.get("/board"), "putting_away").size == 1
+
+    expect bob.delete(clearing_up(bob)[0].1).status() == 204
+    board = sue.get("/board")
+    expect lines(board, "lacking_a_second_person")[1] == "12 mats main>storage"
+    expect board.json_at("lacking_a_second_person.1.claimed_by") == `["ann"]`
+  })
+}
+
+test "they end if the job is now due sooner, and within 24 hours of when it can first be done" {
+  with_server(() => {
+    (sue, _) = claim_after_gym()
+    talk = book_mats(sue, "main", 2, "11:00", "12:00")
+    expect crews(sue) == [covered]
+    expect sue.put(talk, mats_json("main", 2, "10:59", "12:00")).status() == 200
+    expect crews(sue) == ["12 from 03-02T11:00 []"]
+  })
+}
+
+test "those 24 hours count from now, once the job is open" {
+  with_server(() => {
+    (sue, _) = claim_after_gym()
+    report(sue, `{"main":{"mats":12}}`)
+    move_clock(72h)
+    (starts, expected) = each(("09:30", covered), ("08:30", "12 from 03-02T11:00 []"))
+    _ = book_mats(sue, "main", 1, starts, "12:00")
+    expect crews(sue) == [expected]
+  })
+}
+
+test "they end if a later event keeps the mats out" {
+  with_server(() => {
+    (sue, _) = claim_after_gym()
+    _ = book_mats(sue, "main", 21, "10:00", "11:00", mats: 12)
+    expect crews(sue) == ["12 from 03-22T11:00 []"]
+  })
+}
+
+test "they follow their job when it's split, and give way when it joins one that's claimed" {
+  with_server(() => {
+    ((sue, _), is_claimed) = (claim_after_gym(), each(true, false))
+    _ = book_mats(sue, "main", 21, "19:00", "20:00")
+    yoga = book_mats(sue, "main", 11, "10:00", "11:00", mats: 5)
+    expect crews(sue) == [`7 from 03-02T11:00 ["ann","bob"]`, "5 from 03-12T11:00 []"]
+
+    if is_claimed { expect sue.put(clearing_up(sue)[1].1, "").status() == 200 }
+    expect sue.delete(yoga).status() == 204
+    expect crews(sue) == [if is_claimed { `12 from 03-02T11:00 ["sue"]` } else { covered }]
+  })
+}
+
+test "both people stay on such a job, though its kind is no longer heavy" {
+  with_server(() => {
+    (sue, _) = claim_after_gym()
+    expect sue.put("/furniture/mats", `{"total":12,"heavy":false}`).status() == 204
+    _ = book_mats(sue, "main", 21, "19:00", "20:00")
+    expect crews(sue) == [covered]
+  })
+}
+
+test "a claim that races with a later booking is kept, or is refused" {
+  with_server(() => {
+    (sue, bob) = claim_after_gym()
+    path = clearing_up(bob)[0].1
+    expect bob.delete(path).status() == 204
+    (status, _) = simulate(only: [], () => {
+      tasks.all(
+        () => bob.put(path, "").status(),
+        () => book_mats(sue, "main", 21, "19:00", "20:00"),
+      )
+    })
+
+    expect (status, crews(sue)) == (200, [covered])
+      or (status, crews(sue)) == (404, [`12 from 03-02T11:00 ["ann"]`])
   })
 }
