@@ -2,9 +2,9 @@
 // by their places and times, and only uses a job's id to look up its claims.
 import random { Rng }
 import ./diaries { at, places }
-import ./halls { Hall, Held, carry, event_at, jobs_in, last_slot, slot, state_of }
+import ./halls { Hall, Held, carry, jobs_in, last_slot, slot, state_of }
 import ./job { Job }
-import ./schedule { distant_future }
+import ./schedule { Window, distant_future, distant_past }
 import ./state { Claim, State }
 
 data Scene { events: List<Held>, counts: List<Int> }
@@ -13,19 +13,23 @@ fn Scene.state(self) -> State { state_of(@events, @counts) }
 
 fn Scene.jobs(self, now: Int) -> List<Job> { jobs_in(@state(), now) }
 
-// Has Ann claim every job, and then makes the change. Returns the jobs that there are after it, and
-// those of them that are hers.
-fn claims_after(was: Scene, changed: Scene, now: Int) -> (List<Job>, List<Job>) {
-  var after = changed.state()
-  for move in was.jobs(now) {
-    after.claims.insert((move.id(), "ann"), Claim { kind: "chairs", name: "ann" })
+// Has a different person claim each of these jobs, and then makes the change. Returns the jobs that
+// there are after it, each with the job that its claimant had signed up for.
+fn claims_after(was: Scene, claimed: [Job], changed: Scene, now: Int) -> List<(Job, Job?)> {
+  var before = was.state(), after = changed.state()
+  for number, move in claimed {
+    before.claims.insert((move.id(), "{number}"), Claim { kind: "chairs", name: "{number}" })
   }
 
-  after.follow_change(was.state(), at(now * slot))
-  jobs = jobs_in(after, now)
-  claimed = jobs.filter(move => after.claims.has((move.id(), "ann")))
-  expect after.claims.size() == claimed.size
-  (jobs, claimed)
+  after.claims = copy before.claims
+  after.follow_change(before, at(now * slot))
+  jobs = jobs_in(after, now).map(move => {
+    number = after.claimants(move.id()).first()?.to_int()
+    (copy move, number.map(n => copy claimed[n]))
+  })
+
+  expect after.claims.size() == jobs.count(((_, signed_up)) => signed_up is not none)
+  jobs
 }
 
 fn is_same_job(one: Job, other: Job) -> Bool {
@@ -56,54 +60,110 @@ fn work_through(hall: Hall, edit rng: Rng) {
         if count == move.count { unfinished.retain(other => other != move) }
       }
 
-      (planned, claimed) = claims_after(was, scene, now)
-      expect claimed == planned.filter(move => unfinished.any(other => is_same_job(move, other)))
+      for (move, signed_up) in claims_after(was, jobs, scene, now) {
+        expect signed_up == unfinished.first_where(other => is_same_job(move, other))
+      }
     }
   }
 }
 
-type Change = ends_early | runs_late | starts_late | canceled | put_off | repeated
+const day = 24 * 60 / slot
 
-// Returns none if the event is too short for that, or would run into the next.
-fn Scene.changed(self, number: Size, change: Change) -> Scene? {
+type Change = ends_early | runs_late | starts_early | starts_late | canceled | put_off | repeated
+
+// Returns none if the event is too short for that, or would run into another. One that's put off or
+// repeated is `delay` slots later.
+fn Scene.changed(self, number: Size, change: Change, delay: Int) -> Scene? {
   var scene = copy self
-  held = @events[number]
-  later = Held { ..held, starts: held.starts + last_slot, ends: held.ends + last_slot }
-  if change is :ends_early | :starts_late and held.use.length == 1 { return none }
-  if change is :runs_late and event_at(@events, held.place, held.ends) is not none { return none }
+  var held = if change is :repeated { @events[number] } else { scene.events.remove(number) }
   match change {
-    :ends_early => scene.events[number].ends -= 1
-    :runs_late => scene.events[number].ends += 1
-    :starts_late => scene.events[number].starts += 1
-    :canceled => _ = scene.events.remove(number)
-    :put_off => scene.events[number] = later
-    :repeated => scene.events.push(later)
+    :ends_early => held.ends -= 1
+    :runs_late => held.ends += 1
+    :starts_early => held.starts -= 1
+    :starts_late => held.starts += 1
+    :canceled => return scene
+    :put_off | :repeated => held = Held {
+      ..held,
+      starts: held.starts + delay,
+      ends: held.ends + delay,
+    }
   }
 
+  if held.starts == held.ends or scene.events.any(other => overlap(held, other)) { return none }
+  scene.events.push(held)
   scene
 }
 
-test "a change to an event ends a claim just when its job is for another place or occasion" (
+fn overlap(one: Held, other: Held) -> Bool {
+  one.place == other.place and one.starts < other.ends and other.starts < one.ends
+}
+
+// A job with no due time clears up after its room's last event.
+fn follows_another_event(move: Job, was: Scene, scene: Scene) -> Bool {
+  [earlier, latest] = [was, scene].map(it => {
+    it.events.filter(held => places[held.place] == move.from).sorted_by(held => held.starts).last()
+  }) else panic("there are two scenes")
+
+  is_same = if earlier is some(one) and latest is some(other) {
+    overlap(one, other)
+  } else {
+    earlier == latest
+  }
+
+  move.window.closes == distant_future and not is_same
+}
+
+// Whether both put things away from the same room, once the same event is over.
+fn clear_up_alike(one: Job, other: Job) -> Bool {
+  (one.from, one.to, one.window.opens) == (other.from, "storage", other.window.opens)
+    and other.to == "storage"
+    and one.window.opens > distant_past
+}
+
+// Which of the claimed jobs should hand its people on to this one of the `planned`.
+fn forerunner(
+  move: Job,
+  claimed: [Job],
+  planned: [Job],
+  is_other_occasion: Bool,
+  now: Int,
+) -> Job? {
+  if claimed.first_where(old_job => is_same_job(old_job, move)) is some(due_alike) {
+    goes_elsewhere = planned.any(other => other != move and clear_up_alike(other, due_alike))
+    if not goes_elsewhere and not is_other_occasion { return due_alike }
+  }
+
+  redated = try claimed.first_where(old_job => clear_up_alike(old_job, move))
+  Window { opens, closes } = move.window
+  is_short_notice = closes < redated.window.closes and closes < max(opens, at(now * slot)) + 24h
+  if is_short_notice { none } else { redated }
+}
+
+test "a change to an event ends a claim just when its job is another, or is at short notice" (
   first: Hall,
   seed: u64,
 ) {
   var rng = random.new(~seed)
   for hall in first.and_busy_ones(seed) {
-    (was, now) = (Scene { events: hall.events(), counts: hall.counts() }, rng.below(16))
+    var was = Scene { events: hall.events(), counts: hall.counts() }
     if was.events.is_empty() { continue }
-    (number, claimed) = (rng.below(was.events.size), was.jobs(now))
-    held = was.events[number]
-    is_last = not was.events.any(other => other.place == held.place and other.starts > held.starts)
-    for change in Change.all {
-      scene = was.changed(number, change) else continue
 
-      // A job with no due time clears up after its room's last event.
-      has_other_last = change is :put_off | :repeated or (change is :canceled and is_last)
-      (planned, kept) = claims_after(was, scene, now)
-      expect kept == planned.filter(move => {
-        follows_it = move.from == places[held.place] and move.window.closes == distant_future
-        claimed.any(other => is_same_job(move, other)) and not (follows_it and has_other_last)
-      })
+    // Some events happen again about a day after they end.
+    for _ in 0..rng.below(3) {
+      number = rng.below(was.events.size)
+      was = was.changed(number, :repeated, day + rng.below(8)) else continue
+    }
+
+    (number, now) = (rng.below(was.events.size), rng.below(16))
+    claimed = was.jobs(now).filter(_ => rng.below(4) > 0)
+    for change in Change.all {
+      delay = if rng.below(2) == 0 { last_slot } else { day + rng.below(8) }
+      scene = was.changed(number, change, delay) else continue
+      planned = scene.jobs(now)
+      for (move, signed_up) in claims_after(was, claimed, scene, now) {
+        is_other_occasion = follows_another_event(move, was, scene)
+        expect signed_up == forerunner(move, claimed, planned, is_other_occasion, now)
+      }
     }
   }
 }

@@ -55,7 +55,7 @@ fn Board.jobs(self) -> List<Job> {
 }
 
 // `counts` is by room and kind, and `claims` has a job's id and a name. `people` has those who
-// haven't been removed.
+// haven't been removed. `seen` has each job as the board last showed it, by its id.
 type Day {
   rng: Rng,
   sue: TestClient,
@@ -65,6 +65,7 @@ type Day {
   counts: Map<(Text, Text), Int> = Map(),
   events: Map<Text, Event> = Map(),
   claims: Set<(Text, Text)> = Set(),
+  seen: Map<Text, Job> = Map(),
 }
 
 fn Day.pick(edit self, words: [Text]) -> Text { words[@rng.below(words.size)] }
@@ -90,7 +91,7 @@ fn Day.set_furniture(edit self, kind: Text) {
 
 // Adds an event, or replaces the one with this id. It may have begun, or be over.
 fn Day.book(edit self, id: Text?) {
-  starts = @now + 20m * (@rng.below(14) - 2)
+  starts = @now + 20m * (@rng.below(14) - 2) + if @rng.below(6) == 0 { 24h } else { 0s }
   var event = Event {
     room: @pick(rooms),
     starts,
@@ -214,6 +215,36 @@ fn Day.follows_another_event(self, was: Day, job: Job) -> Bool {
   earlier != latest
 }
 
+// Ends or moves the claims after a change to the furniture or the events.
+fn Day.settle_claims(edit self, was: Day, offered: [Job], jobs: [Job]) {
+  lasting = jobs.filter(job => not @follows_another_event(was, job))
+  done = offered.filter(job => job.open_now and @shows_done(was, job))
+  var kept = Set<(Text, Text)>(), moved = List<(Text, Text)>()
+  for (id, name) in @claims {
+    claimed = @seen[id]
+    same = jobs.first_where(job => {
+      (job.kind, job.from, job.to, job.opens)
+        == (claimed.kind, claimed.from, claimed.to, claimed.opens)
+    })
+
+    if same is some(job)
+        and job.to == "storage"
+        and job.opens is some(opens)
+        and job.due != claimed.due {
+      never_due = @now + 1000h
+      is_short_notice =
+        (job.due else never_due) < min(claimed.due else never_due, max(opens, @now) + 24h)
+      if not is_short_notice { moved.push((job.id, name)) }
+    } else if lasting.any(job => job.id == id) and not done.any(job => job.id == id) {
+      kept.add((id, name))
+    }
+  }
+
+  moved.retain(((id, _)) => not kept.any(((other, _)) => other == id))
+  kept.extend(moved)
+  @claims = kept
+}
+
 fn Day.check_hall(self) {
   hall = json.parse(@sue.get("/hall").body)
   for number, kind in kinds {
@@ -237,7 +268,7 @@ fn Day.count_after(self, jobs: [Job], room: Text, kind: Text) -> Int {
 fn Day.check_jobs(self, board: Board) {
   jobs = board.jobs()
   for job in jobs {
-    (opens, due) = (job.opens else Moment.epoch(), job.due else @now + 24h)
+    (opens, due) = (job.opens else Moment.epoch(), job.due else @now + 1000h)
     expect due > @now and job.open_now == (opens <= @now)
     for _, event in @events {
       if [job.from, job.to].has(event.room) { expect event.ends <= opens or due <= event.starts }
@@ -281,14 +312,12 @@ test "the server agrees with what it has been told, all day" (seed: u64) with sc
     var day = open_hall(seed), board = day.board()
     for _ in 0..60 {
       (was, offered) = (copy day, board.jobs())
+      for job in offered { day.seen[job.id] = job }
+
       day.act(offered)
       board = day.board()
       if (was.holdings, was.counts, was.events) != (day.holdings, day.counts, day.events) {
-        lasting = board.jobs().filter(job => not day.follows_another_event(was, job))
-        done = offered.filter(job => job.open_now and day.shows_done(was, job))
-        day.claims.retain(((id, _)) => {
-          lasting.any(job => job.id == id) and not done.any(job => job.id == id)
-        })
+        day.settle_claims(was, offered, board.jobs())
       }
 
       day.check_hall()
