@@ -15,8 +15,9 @@ SPEC.md is a short brief. These are the guesses that its owner should check.
 - **May a claimed job be replaced although everyone kept to the plan?** Assumed yes, but only for a
   kind whose jobs would empty storage. Taking pieces out of a room can then change where the rest are
   best found. Ruling that out would mean storing plans.
-- **Should volunteers be told when a claim ends?** Assumed no. Yet a routine booking can end one: the
-  next event in a room gives the job of clearing up there a `due` time, even if it's weeks away.
+- **Whose claims last when a room's last event is canceled, and the job after it merges into the one
+  before it?** Assumed the earlier job's. The later one had no `due` time to keep, and its event is gone.
+- **Should volunteers be told when a claim ends?** Assumed no.
 - **Should `lacking_a_second_person` have jobs for events beyond the board's `days`?** Assumed no, even
   if they can be done now. `GET /jobs` has those, with their `people_missing`.
 - **Should a secretary be replaceable?** Assumed no. A restart with a new `SECRETARY_NAME` adds another,
@@ -38,12 +39,21 @@ SPEC.md is a short brief. These are the guesses that its owner should check.
 - A heavy job takes two people and any other takes one, however many pieces it moves. A further claim
   gets 409.
 - A claim lasts while its job's count changes, and ends when the job is done, when the volunteer is
-  removed, or when replanning gives it other places or another `due` time. Nobody is told, so volunteers
-  should look at the board. Someone who does part of a job and leaves should give up their claim.
+  removed, or when replanning gives it other places or, except as below, another `due` time. Nobody is
+  told, so volunteers should look at the board. Someone who does part of a job and leaves should give up
+  their claim.
+- A job that takes pieces to storage after an event is the same job while its kind, places and `opens`
+  are. It keeps its claims when a later event gives it a `due` time, moves that or removes it. Its id
+  then changes, and a claim is given up by the new one. A job whose `opens` is null follows no event.
+- Those claims end if the job is now due sooner than it was, and less than 24 hours after it can first
+  be done, which is its `opens`, or now if that's later.
+- If such a job is split, its claims go with the part that opens when it did. If two claimed jobs become
+  one, the one whose `due` time is unchanged keeps its claims, and the other's end.
 - A report can finish a job and leave more to carry the same way. That's a new job, with no claims,
   unless the counts leave it in doubt that the first one's pieces went where it said.
 - A job with no `due` time clears up after its room's last event. Its claims outlast that event ending
-  early or late. They end if it's canceled, keeps none of its time, or is no longer the last.
+  early or late. They end if it's canceled or keeps none of its time, and never pass to a later
+  event's job.
 - Time passing replaces no job until one is missed. Nor does doing a job just as it was offered, apart
   from the case in the open questions.
 - When a job is missed, those that depended on it leave the board. Their claims end at the next change

@@ -51,7 +51,8 @@ call GET '/board?days=5000'                             # 15 chairs to go, and t
   then stay out through it.
 - **A job** moves `count` pieces of a `kind` `from` one place `to` another, between `opens` and `due`.
   Either time is null if there's no such limit. Jobs that are open together can be done in any order.
-  Only a report finishes a job. The board lists a job before the event that it furnishes, and before
+  Only a report finishes a job. Its `id` changes with its `due` time, even when it keeps its claims.
+  The board lists a job before the event that it furnishes, and before
   the one whose room it clears. For events that touch, it lists them all before the first.
 - **A status** is `under_way`, `at_risk`, `jobs_remain`, `waiting` (for an earlier event's jobs) or
   `ready`. That last means that the event has no jobs and its room suits it now, though an earlier event
@@ -80,7 +81,8 @@ Proved, for every input:
   sets the counts that it gives, and changes no other count and no total. Otherwise it changes nothing.
 - **Heavy jobs (6).** `lacking_a_second_person` has every heavy job on the board that doesn't have
   claims from two different people, and no other. A heavy job's `people_missing` is above 0 just then.
-  No route makes a claim for someone else, or adds one to a job that has enough people.
+  No route makes a claim for someone else, or adds one to a job that has enough people, unless all the
+  claims on that job were on one and the same job before, as when its id changes.
 
 The proofs start from the parsed request and the stored rows, and stop before the reply is written as
 JSON. They take the store's word for its tables and indexes, and say nothing of a call that panics.
@@ -89,7 +91,8 @@ the right ones, and that claims end when they should, is only tested.
 
 Checked on every change, which is refused otherwise: the role that may make it (7), that a room has one
 event at a time, that an event has only the hall's rooms and kinds and times that can be planned, and
-the quotas.
+the quotas. Also that someone else's claim moves only when the events change, to a job with the same
+kind and places, and leaves its old job.
 
 Only tested:
 - **Plans, for generated halls of three rooms.** The jobs can be done at any time in their windows, and
@@ -103,7 +106,7 @@ Only tested:
   that it showed, for the reasons shown (4). Also its statuses, its order, which jobs come before which
   event, and what `days` leaves out.
 - **Claims, for the same halls.** A report ends those on the jobs that it finishes, and a change to an
-  event ends just those that NOTES.md says.
+  event ends or moves just those that NOTES.md says.
 - **The server, on random days.** After each booking, report, claim, wait or crash, its JSON agrees with
   plain lists of what it was told: the jobs start from the last reports (2), valid requests are
   accepted, and claims last and end as NOTES.md says.

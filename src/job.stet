@@ -15,6 +15,11 @@ pub data Job {
 
 pub fn Job.is_due(self) -> Bool { @window.closes < distant_future }
 
+// Whether it's due less than a day after it can first be done.
+pub fn Job.is_at_short_notice(self, now: Moment) -> Bool {
+  @window.closes - max(@window.opens, now) < 24h
+}
+
 // A job keeps its id when its count changes or it opens at another time, but not if it's due at
 // another. The windows between two places never overlap, so no two jobs have the same id.
 pub fn Job.id(self) -> Text {
@@ -23,6 +28,9 @@ pub fn Job.id(self) -> Text {
 }
 
 pub fn kind_in_id(id: Str) -> Str { id.cut('.').0 }
+
+// The part that has the kind and the places.
+pub fn move_in_id(id: Str) -> Str { id.cut_last('.').0 }
 
 // A key that sorts first what's due first, and then what clears a room before what fills it.
 pub type Urgency = (Moment, Moment, Bool)

@@ -6,7 +6,7 @@ import ./event { Event }
 import ./job { Job }
 import ./names { storage }
 import ./planner
-import ./schedule { Booking, Diary, Schedule }
+import ./schedule { Booking, Diary, Schedule, Window, distant_future }
 import ./stock { Stock }
 
 // `by` is a member's id.
@@ -207,7 +207,11 @@ fn State.has_same_last_event(self, before: State, room: Text) -> Bool {
 pub fn State.follow_change(edit self, before: State, now: Moment) {
   progress = progress_between(before, self, now)
   @keep_rushes(progress.rushes, now)
-  @remove_lapsed_claims(before, progress.finished, now)
+  if @claims.size() == 0 { return }
+
+  fates = @fates_of_claims(before, progress.finished, now)
+  @keep_only_claims_on(fates.lasting)
+  @move_claims(before, fates.moving)
 }
 
 // The ids of the jobs that new counts show to be done, and the event and kind of each rush on which
@@ -253,31 +257,136 @@ fn State.keep_rushes(edit self, begun: Set<(Text, Text)>, now: Moment) {
   }
 }
 
-// A claim ends with its job. If the same job were needed again, it would otherwise be shown as
-// covered by people who have gone home.
-fn State.remove_lapsed_claims(edit self, before: State, finished: Set<Text>, now: Moment) {
-  claim every key: ClaimKey {
-    @claims.row(key) is none or identical(@claims.row(key), (old self).claims.row(key))
+// Each gap after an event that now closes at another time, as it was before, by its room and when
+// it opens.
+fn changed_gaps(before: State, diary: Diary) -> Map<(Text, Moment), Window> {
+  var gaps = Map<(Text, Moment), Window>()
+  for room, schedule in diary {
+    for number in 1..=schedule.bookings.size {
+      gap = schedule.gap(number)
+      was = before.gap_from(room, gap.opens) else continue
+      if was != gap { gaps[(room, gap.opens)] = was }
+    }
   }
 
-  if @claims.size() == 0 { return }
+  gaps
+}
 
+// The room's gap that opens at this moment, if one of its events ends then.
+fn State.gap_from(self, room: Text, opens: Moment) -> Window? {
+  times = @events
+    .all_by(it => it.room_and_end)
+    .under(room)
+    .from((room, opens))
+    .limit(2)
+    .map(row => (row.value().starts, row.value().ends))
+  if times.first()?.1 != opens { return none }
+  Window { opens, closes: times.get(1)?.0 else distant_future }
+}
+
+// `lasting` has the ids of the jobs that keep the claims that they have. `moving` has the old and
+// the new id of each job whose claims go with it.
+data Fates { lasting: Set<Text> = Set(), moving: List<(Text, Text)> = [] }
+
+// A claim ends with its job. If the same job were needed again, it would otherwise be shown as
+// covered by people who have gone home.
+fn State.fates_of_claims(self, before: State, finished: Set<Text>, now: Moment) -> Fates {
   diary = @diary(now)
-  var job_ids = Set<Text>()
+  old_gaps = changed_gaps(before, diary)
+  var fates = Fates {}, outdated = copy finished
   for kind in Set.of(@claims.all().values().map(row => copy row.kind)) {
     row = @furniture.get(kind) else continue
     for planned in planner.plan(diary, kind, row.stock, now).jobs {
       if planned.is_due() or @has_same_last_event(before, planned.from) {
-        job_ids.add(planned.id())
+        fates.lasting.add(planned.id())
+      }
+
+      // Storage is always free, so a job that goes there has its room's whole gap.
+      if planned.to != storage { continue }
+      window = old_gaps.get((planned.from, planned.window.opens)) else continue
+      old_id = Job { ..planned, window }.id()
+      outdated.add(old_id)
+      if planned.window.closes > window.closes or not planned.is_at_short_notice(now) {
+        fates.moving.push((old_id, planned.id()))
       }
     }
   }
 
-  // Once a job is done, replanning may find more to carry the same way. That's a new job, though it
-  // has the same id.
-  for key in @claims.all().keys() {
-    if not job_ids.has(key.0) or finished.has(key.0) { @claims.remove(key) }
+  // Another job may now have the id of one that's done, or of one that's due at another time.
+  for id in outdated { _ = fates.lasting.swap_remove(id) }
+
+  fates
+}
+
+fn State.keep_only_claims_on(edit self, job_ids: Set<Text>) {
+  claim every key: ClaimKey {
+    @claims.row(key) is none or identical(@claims.row(key), (old self).claims.row(key))
   }
+
+  for key in @claims.all().keys() {
+    if not job_ids.has(key.0) { @claims.remove(key) }
+  }
+}
+
+// Whether every claim on this job was on that one before.
+spec fn State.has_claims_from(self, before: State, id: Text, old_id: Text) -> Bool {
+  every member_id: Text {
+    @claims.row((id, member_id)) is none
+      or identical(@claims.row((id, member_id)), before.claims.row((old_id, member_id)))
+  }
+}
+
+fn State.move_claims(edit self, before: State, moving: [(Text, Text)]) {
+  claim every key: ClaimKey {
+    identical(@claims.row(key), (old self).claims.row(key))
+      or any (old_id, _) in moving { @has_claims_from(before, key.0, old_id) }
+  }
+
+  for (old_id, id) in moving {
+    invariant every key: ClaimKey {
+      identical(@claims.row(key), (old self).claims.row(key))
+        or any (source, _) in moving { @has_claims_from(before, key.0, source) }
+    }
+
+    // If two claimed jobs have become one, it keeps the people whose due time is unchanged.
+    if @claims.count_under(id) == 0 { @copy_claims(before, old_id, id) }
+  }
+}
+
+fn State.copy_claims(edit self, before: State, old_id: Text, id: Text) {
+  claim every key: ClaimKey {
+    identical(@claims.row(key), (old self).claims.row(key))
+      or (key.0 == id and identical(@claims.row(key), before.claims.row((old_id, key.1))))
+  }
+
+  for ((_, member_id), row) in before.claims.all().under(old_id).to_list() {
+    @claims.insert((id, member_id), row)
+  }
+}
+
+// Whether this claim, and every other on its job, was on one and the same job before.
+fn State.has_moved_claims(self, before: State, key: ClaimKey) -> Bool {
+  claim every old_id: Text {
+    if @claims.row(key) is not none and @has_claims_from(before, key.0, old_id) { result }
+  }
+
+  crew = @claims.all().under(key.0).keys()
+  earlier = before.claims.all_with_key(it => it.volunteer, key.1).keys()
+  prove every held in crew { held.0 == key.0 and @claims.row((key.0, held.1)) is not none }
+  prove every old_id: Text {
+    if before.claims.row((old_id, key.1)) is not none { earlier.has((old_id, key.1)) }
+  }
+
+  earlier.any(((old_id, _)) => {
+    crew.all(held => @claims.get(held) == before.claims.get((old_id, held.1)))
+  })
+}
+
+// Whether the same person has lost a claim to carry that kind between the same places.
+fn State.replaces_a_claim(self, before: State, key: ClaimKey) -> Bool {
+  before.claims.all_with_key(it => it.volunteer, key.1).keys().any(old_key => {
+    not @claims.has(old_key) and job.move_in_id(old_key.0) == job.move_in_id(key.0)
+  })
 }
 
 pub const database = saved_state.Database<State>.new()
@@ -375,16 +484,18 @@ pub State is saved_state.Stored {
     no_new_claims = claims.all_changes(before.claims, (_, _, saved) => saved is none)
     tx.guard_rule("only a volunteer claims jobs", tx.role >= access.volunteer_role or no_new_claims)
 
-    own_claims = claims.all_changes(before.claims, ((_, member_id), _, saved) => {
-      saved is none or member_id == tx.user_id
+    // A change to the events may give a job a new id, and its claims then move there together.
+    own_claims = claims.all_changes(before.claims, (key, _, saved) => {
+      saved is none or key.1 == tx.user_id or after.has_moved_claims(before, key)
     })
 
     kept_own_claims = tx.keeps_rule("a volunteer claims jobs only for themselves", own_claims)
     proved require kept_own_claims
 
-    not_crowded = claims.all_changes(before.claims, ((job_id, _), _, saved) => {
+    not_crowded = claims.all_changes(before.claims, (key, _, saved) => {
       if saved is some(row) {
-        claims.count_under(job_id) <= after.people_needed(row.kind)
+        claims.count_under(key.0) <= after.people_needed(row.kind)
+          or after.has_moved_claims(before, key)
       } else {
         true
       }
@@ -392,6 +503,14 @@ pub State is saved_state.Stored {
 
     kept_not_crowded = tx.keeps_rule("nobody joins a job that has enough people", not_crowded)
     proved require kept_not_crowded
+
+    truly_moved = claims.all_changes(before.claims, (key, _, saved) => {
+      saved is none
+        or key.1 == tx.user_id
+        or (not same_events and after.replaces_a_claim(before, key))
+    })
+
+    tx.guard_rule("a claim moves only when the events change, and keeps its places", truly_moved)
     tx.guard_rule(
       "at most 500 claims each",
       claims.count_by(it => it.volunteer, tx.user_id) <= 500,

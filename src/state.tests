@@ -139,6 +139,35 @@ test "nobody joins a job that has enough people" {
   expect not is_allowed(access.volunteer_role, state => add_claim(edit state, "covered", "ann"))
 }
 
+// Returns whether the rules let the secretary put these people on the job of clearing the stage,
+// when Bo and Cy had claimed `old_id`, and Di a job like it.
+fn may_move(old_id: Str, member_ids: [Str], is_booking: Bool = true) -> Bool {
+  var before = small_hall(), tables = Furniture { is_heavy: false, stock: stock_of(10) }
+  expect tables.stock.recount(Map.of_pairs([("stage", stock.Count(2))]))
+  before.furniture.put("tables", tables)
+  for member_id in ["bo", "cy"] { add_claim(edit before, old_id, member_id) }
+  add_claim(edit before, "tables.stage.storage.by2", "di")
+
+  var after = copy before, tx = saved_state.fake_tx("ann", Moment.epoch(), access.secretary_role)
+  after.claims.clear()
+  for member_id in member_ids {
+    add_claim(edit after, "tables.stage.storage.last", member_id)
+  }
+
+  if is_booking { add_event(edit after, "later", 5) }
+  saved_state.run_rules(before, after, edit tx)
+  tx.broken_rule is none
+}
+
+test "other people's claims only move together, to a job like theirs, when the events change" {
+  alike = "tables.stage.storage.by1"
+  expect may_move(alike, ["bo", "cy"])
+  expect not may_move(alike, ["bo"], is_booking: false)
+  expect not may_move(alike, ["bo", each("ann", "di")])
+  expect not may_move(alike, ["ed"])
+  expect not may_move("tables.main.storage.by1", ["bo"])
+}
+
 test "a volunteer has at most 500 claims" {
   count = each(500, 501)
   is_accepted = is_allowed(access.volunteer_role, state => {
