@@ -1,4 +1,6 @@
 // The stored data, and the rules that every change has to follow.
+part replanning
+
 import server/saved_state { Tx }
 import server/store
 import ./access
@@ -186,182 +188,6 @@ pub fn State.claimants(self, job_id: Text) -> List<Text> {
 
 pub fn State.remove_claims_of(edit self, member_id: Str) {
   for key in @claims.all_with_key(it => it.volunteer, member_id).keys() { @claims.remove(key) }
-}
-
-fn State.last_event(self, room: Text) -> Event? {
-  id = try @events.all_by(it => it.room_and_end).under(room).reversed().limit(1).keys().first()
-  @events.get(id)
-}
-
-// A job with no due time clears up after its room's last event. That's still the same one if it has
-// kept some of its time, as when it ends early or runs late.
-fn State.has_same_last_event(self, before: State, room: Text) -> Bool {
-  match (before.last_event(room), @last_event(room)) {
-    (some(was), some(event)) => was.starts < event.ends and event.starts < was.ends
-    (none, none) => true
-    else => false
-  }
-}
-
-// Brings the rushes and the claims up to date with a change to the furniture or the events.
-pub fn State.follow_change(edit self, before: State, now: Moment) {
-  progress = progress_between(before, self, now)
-  @keep_rushes(progress.rushes, now)
-  if @claims.size() == 0 { return }
-
-  fates = @fates_of_claims(before, progress.finished, now)
-  @keep_only_claims_on(fates.lasting)
-  @move_claims(before, fates.moving)
-}
-
-// The ids of the jobs that new counts show to be done, and the event and kind of each rush on which
-// they show that work has begun.
-data Progress { finished: Set<Text> = Set(), rushes: Set<(Text, Text)> = Set() }
-
-fn progress_between(before: State, after: State, now: Moment) -> Progress {
-  var progress = Progress {}
-  if after.furniture.all_changes(before.furniture, (_, _, _) => false) { return progress }
-
-  diary = before.diary(now)
-  for (kind, was) in before.furniture.all().to_list() {
-    stock = after.furniture.get(kind)?.stock else continue
-    if stock == was.stock { continue }
-
-    plan = planner.plan(diary, kind, was.stock, now)
-    for open in plan.jobs.filter(planned => planned.window.has(now)) {
-      if stock.carried_since(was.stock, open.from, open.to) >= open.count {
-        progress.finished.add(open.id())
-      }
-    }
-
-    for rush in plan.rushes {
-      if stock.in_room(rush.room) != was.stock.in_room(rush.room) {
-        progress.rushes.add((rush.event, kind))
-      }
-    }
-  }
-
-  progress
-}
-
-// A rush that has been begun is kept until its event is over or canceled.
-fn State.keep_rushes(edit self, begun: Set<(Text, Text)>, now: Moment) {
-  for (id, kind) in begun {
-    var row = @rushes.get(id) else Rushed {}
-    row.kinds.push_unique(kind)
-    @rushes.put(id, row)
-  }
-
-  for id in @rushes.all().keys() {
-    if @events.read(id, event => event.ends > now) != true { @rushes.remove(id) }
-  }
-}
-
-// Each gap after an event that now closes at another time, as it was before, by its room and when
-// it opens.
-fn changed_gaps(before: State, diary: Diary) -> Map<(Text, Moment), Window> {
-  var gaps = Map<(Text, Moment), Window>()
-  for room, schedule in diary {
-    for number in 1..=schedule.bookings.size {
-      gap = schedule.gap(number)
-      was = before.gap_from(room, gap.opens) else continue
-      if was != gap { gaps[(room, gap.opens)] = was }
-    }
-  }
-
-  gaps
-}
-
-// The room's gap that opens at this moment, if one of its events ends then.
-fn State.gap_from(self, room: Text, opens: Moment) -> Window? {
-  times = @events
-    .all_by(it => it.room_and_end)
-    .under(room)
-    .from((room, opens))
-    .limit(2)
-    .map(row => (row.value().starts, row.value().ends))
-  if times.first()?.1 != opens { return none }
-  Window { opens, closes: times.get(1)?.0 else distant_future }
-}
-
-// `lasting` has the ids of the jobs that keep the claims that they have. `moving` has the old and
-// the new id of each job whose claims go with it.
-data Fates { lasting: Set<Text> = Set(), moving: List<(Text, Text)> = [] }
-
-// A claim ends with its job. If the same job were needed again, it would otherwise be shown as
-// covered by people who have gone home.
-fn State.fates_of_claims(self, before: State, finished: Set<Text>, now: Moment) -> Fates {
-  diary = @diary(now)
-  old_gaps = changed_gaps(before, diary)
-  var fates = Fates {}, outdated = copy finished
-  for kind in Set.of(@claims.all().values().map(row => copy row.kind)) {
-    row = @furniture.get(kind) else continue
-    for planned in planner.plan(diary, kind, row.stock, now).jobs {
-      if planned.is_due() or @has_same_last_event(before, planned.from) {
-        fates.lasting.add(planned.id())
-      }
-
-      // Storage is always free, so a job that goes there has its room's whole gap.
-      if planned.to != storage { continue }
-      window = old_gaps.get((planned.from, planned.window.opens)) else continue
-      old_id = Job { ..planned, window }.id()
-      outdated.add(old_id)
-      if planned.window.closes > window.closes or not planned.is_at_short_notice(now) {
-        fates.moving.push((old_id, planned.id()))
-      }
-    }
-  }
-
-  // Another job may now have the id of one that's done, or of one that's due at another time.
-  for id in outdated { _ = fates.lasting.swap_remove(id) }
-
-  fates
-}
-
-fn State.keep_only_claims_on(edit self, job_ids: Set<Text>) {
-  claim every key: ClaimKey {
-    @claims.row(key) is none or identical(@claims.row(key), (old self).claims.row(key))
-  }
-
-  for key in @claims.all().keys() {
-    if not job_ids.has(key.0) { @claims.remove(key) }
-  }
-}
-
-// Whether every claim on this job was on that one before.
-spec fn State.has_claims_from(self, before: State, id: Text, old_id: Text) -> Bool {
-  every member_id: Text {
-    @claims.row((id, member_id)) is none
-      or identical(@claims.row((id, member_id)), before.claims.row((old_id, member_id)))
-  }
-}
-
-fn State.move_claims(edit self, before: State, moving: [(Text, Text)]) {
-  claim every key: ClaimKey {
-    identical(@claims.row(key), (old self).claims.row(key))
-      or any (old_id, _) in moving { @has_claims_from(before, key.0, old_id) }
-  }
-
-  for (old_id, id) in moving {
-    invariant every key: ClaimKey {
-      identical(@claims.row(key), (old self).claims.row(key))
-        or any (source, _) in moving { @has_claims_from(before, key.0, source) }
-    }
-
-    // If two claimed jobs have become one, it keeps the people whose due time is unchanged.
-    if @claims.count_under(id) == 0 { @copy_claims(before, old_id, id) }
-  }
-}
-
-fn State.copy_claims(edit self, before: State, old_id: Text, id: Text) {
-  claim every key: ClaimKey {
-    identical(@claims.row(key), (old self).claims.row(key))
-      or (key.0 == id and identical(@claims.row(key), before.claims.row((old_id, key.1))))
-  }
-
-  for ((_, member_id), row) in before.claims.all().under(old_id).to_list() {
-    @claims.insert((id, member_id), row)
-  }
 }
 
 // Whether this claim, and every other on its job, was on one and the same job before.
