@@ -5,7 +5,9 @@ import ./halls { Hall, Held, carry, event_at, last_slot, slot }
 import ./schedule { Window, distant_future, distant_past }
 import ./state { Claim, Furniture, Room }
 import ./stock { Count }
-import ./scenes { book, event_json, furnish, lines, report, secretary, with_server }
+import ./scenes {
+  book, book_mats, event_json, furnish, lines, report, secretary, stock_mats, with_server,
+}
 
 fn statuses(reply: Reply) -> List<Text> {
   List.filled_by(reply.int_at("events.size"), number => reply.text_at("events.{number}.status"))
@@ -108,6 +110,21 @@ test "furniture stays out for an event that's too far off to be shown" with scen
     expect statuses(sue.get("/board")) == [] and lines(sue.get("/board"), "putting_away") == []
     expect statuses(sue.get("/board?days=400")) == ["ready"]
     expect sue.get("/board?days=0").status() == 400
+  })
+}
+
+test "a job that's open now is on the board, though its event is too far off" with scenarios {
+  with_server(() => {
+    sue = secretary()
+    stock_mats(sue)
+    _ = book_mats(sue, "annex", 200, "11:00", "12:00", mats: 11)
+    (shown, job) = (sue.get("/board"), "11 mats storage>annex")
+    expect statuses(shown) == [] and lines(shown, "putting_away") == []
+    expect lines(shown, "lacking_a_second_person") == [job]
+    expect shown.json_at("for_later_events") == sue.get("/jobs").json_at("jobs")
+
+    year = sue.get("/board?days=365")
+    expect lines(year, "events.0.jobs") == [job] and year.json_at("for_later_events") == "[]"
   })
 }
 

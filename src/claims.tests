@@ -247,6 +247,23 @@ test "the claims to put things away outlast a later event being booked, moved an
   })
 }
 
+test "the board shows them while the later event is too far off to be shown" {
+  with_server(() => {
+    (sue, _) = claim_after_gym()
+    _ = book_mats(sue, "main", 21, "19:00", "20:00")
+    for _ in 0..2 {
+      (board, job) = (sue.get("/board"), "for_later_events.0")
+      expect lines(board, "for_later_events") == ["12 mats main>storage"]
+      expect board.text_at("{job}.opens") == "2027-03-02T11:00:00.000Z"
+      expect board.text_at("{job}.due") == "2027-03-22T19:00:00.000Z"
+      expect board.json_at("{job}.claimed_by") == `["ann","bob"]`
+      expect board.int_at("{job}.people_missing") == 0
+      kill()
+      start([])
+    }
+  })
+}
+
 test "they end if the job is now due sooner, and within 24 hours of when it can first be done" {
   with_server(() => {
     (sue, _) = claim_after_gym()
