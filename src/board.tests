@@ -365,6 +365,19 @@ test "a shorter board only leaves out what comes later" (first: Hall, seed: u64)
   })
 }
 
+test "every job that's open, or opens in time, is somewhere on a shorter board" (
+  first: Hall,
+  seed: u64,
+) {
+  for_each_trial(first, seed, (trial, rng) => {
+    until = trial.now + 1 + rng.below(16)
+    (whole, sent) = (trial.board(), json.encode(trial.board(until)))
+    for view in jobs_of(whole.events, whole.putting_away) {
+      expect sent.contains(json.encode(view)) == (window_of(view).opens < at(until * slot))
+    }
+  })
+}
+
 test "a heavy job on the board lacks a second person until two have claimed it" (
   first: Hall,
   seed: u64,
