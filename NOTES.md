@@ -18,8 +18,6 @@ SPEC.md is a short brief. These are the guesses that its owner should check.
 - **Whose claims last when a room's last event is canceled, and the job after it merges into the one
   before it?** Assumed the earlier job's. The later one had no `due` time to keep, and its event is gone.
 - **Should volunteers be told when a claim ends?** Assumed no.
-- **Should `lacking_a_second_person` have jobs for events beyond the board's `days`?** Assumed no, even
-  if they can be done now. `GET /jobs` has those, with their `people_missing`.
 - **Should a secretary be replaceable?** Assumed no. A restart with a new `SECRETARY_NAME` adds another,
   but the old one keeps every right.
 - **Who is a volunteer?** Assumed that a server has one hall, that anyone may ask to join, and that
@@ -34,6 +32,7 @@ SPEC.md is a short brief. These are the guesses that its owner should check.
 6. A heavy job isn't shown as covered until two different people have claimed it.
 7. Only the secretary changes the events, the rooms and what the hall owns, and strangers see nothing.
 8. A job that I've done as offered isn't asked for again to avoid a rush.
+9. Every job that can be done now is somewhere on the board, whatever its `days`.
 
 ## Other rules
 - A heavy job takes two people and any other takes one, however many pieces it moves. A further claim

@@ -42,7 +42,7 @@ call GET '/board?days=5000'                             # 15 chairs to go, and t
 | | `POST /events`, `PUT`, `DELETE /events/:id` | Add, replace or cancel an event |
 | Volunteers and secretary | `GET /hall`, `GET /events` | Where everything was last reported, and the unfinished events |
 | | `GET /jobs` | The jobs that can be done now, most urgent first |
-| | `GET /board?days=14` | Each event's `status`, `jobs` and `problems`, then `putting_away` and `lacking_a_second_person` |
+| | `GET /board?days=14` | Each event's `status`, `jobs` and `problems`, then `putting_away`, `for_later_events` and `lacking_a_second_person` |
 | | `PUT`, `DELETE /jobs/:id/claim` | Claim a job from either list, or give it up |
 | | `POST /reports` | Give the counts that are now in some rooms. Storage makes up the difference |
 
@@ -54,6 +54,8 @@ call GET '/board?days=5000'                             # 15 chairs to go, and t
   Only a report finishes a job. Its `id` changes with its `due` time, even when it keeps its claims.
   The board lists a job before the event that it furnishes, and before
   the one whose room it clears. For events that touch, it lists them all before the first.
+- **The board's other lists** have jobs that are open now or open within `days`. No event waits for those
+  in `putting_away`, and only events beyond `days` wait for those in `for_later_events`.
 - **A status** is `under_way`, `at_risk`, `jobs_remain`, `waiting` (for an earlier event's jobs) or
   `ready`. That last means that the event has no jobs and its room suits it now, though an earlier event
   may yet change the room. Each problem gives a kind, the number `needed` and `expected`, and a `reason`:
@@ -104,7 +106,7 @@ Only tested:
   With plenty in storage, nothing is rushed and no job comes back.
 - **The board, for the same halls with two kinds.** Doing its jobs gives each event just the problems
   that it showed, for the reasons shown (4). Also its statuses, its order, which jobs come before which
-  event, and what `days` leaves out.
+  event, and that `days` leaves out no job that's open or opens in time (9).
 - **Claims, for the same halls.** A report ends those on the jobs that it finishes, and a change to an
   event ends or moves just those that NOTES.md says.
 - **The server, on random days.** After each booking, report, claim, wait or crash, its JSON agrees with

@@ -32,11 +32,13 @@ data Changeover {
   problems: List<Problem>,
 }
 
-// `putting_away` has the jobs that no event waits for. `lacking_a_second_person` repeats the heavy
-// jobs, from anywhere on the board, that fewer than two people have claimed.
+// `putting_away` has the jobs that no event waits for, and `for_later_events` those that only
+// events beyond the board's last day do. `lacking_a_second_person` repeats the heavy jobs, from
+// anywhere on the board, that fewer than two people have claimed.
 data Board is Json {
   events: List<Changeover>,
   putting_away: List<JobView>,
+  for_later_events: List<JobView>,
   lacking_a_second_person: List<JobView>,
 }
 
@@ -53,10 +55,15 @@ fn show(_: Volunteer, request: Request, wanted: Wanted) -> Board {
 data Outlook { jobs: List<Job> = [], problems: List<Problem> = [], is_arranged: Bool = true }
 
 // What the plans say about each event that's shown, by its id, and the other jobs that are shown.
-data Survey { outlooks: Map<Text, Outlook>, putting_away: List<Job> = [] }
+data Survey {
+  outlooks: Map<Text, Outlook>,
+  putting_away: List<Job> = [],
+  for_later_events: List<Job> = [],
+}
 
 spec fn Survey.is_clear(self, state: State, now: Moment) -> Bool {
   (every planned in @putting_away { state.has_time_for(planned, now) })
+    and (every planned in @for_later_events { state.has_time_for(planned, now) })
     and every _, outlook in @outlooks {
       every planned in outlook.jobs { state.has_time_for(planned, now) }
     }
@@ -64,6 +71,7 @@ spec fn Survey.is_clear(self, state: State, now: Moment) -> Bool {
 
 fn board(state: State, now: Moment, until: Moment) -> Board {
   claim every view in result.putting_away { view.is_faithful(state, now) }
+  claim every view in result.for_later_events { view.is_faithful(state, now) }
   claim every view in result.lacking_a_second_person { view.is_faithful(state, now) }
   claim every shown in result.events {
     every view in shown.jobs { view.is_faithful(state, now) }
@@ -72,7 +80,7 @@ fn board(state: State, now: Moment, until: Moment) -> Board {
   // A job lacks a second person just when it's on the board, is heavy, and doesn't have two.
   claim every view: JobView {
     result.lacking_a_second_person.has(view)
-      == (is_listed(view, result.events, result.putting_away)
+      == (is_listed(view, result.events, result.putting_away + result.for_later_events)
         and state.furniture.row(view.kind)?.is_heavy == true
         and not state.has_two_people(view.id))
   }
@@ -99,7 +107,9 @@ fn board(state: State, now: Moment, until: Moment) -> Board {
   }
 
   putting_away = jobs.views(state, survey.putting_away, now)
-  Board { lacking_a_second_person: short_handed(events, putting_away), events, putting_away }
+  for_later_events = jobs.views(state, survey.for_later_events, now)
+  lacking_a_second_person = short_handed(events, putting_away + for_later_events)
+  Board { events, putting_away, for_later_events, lacking_a_second_person }
 }
 
 // Whether the job is shown before one of these events, or among the others.
@@ -135,8 +145,12 @@ fn survey_of(state: State, shown: [(Text, Event)], now: Moment, until: Moment) -
   for (kind, row) in state.furniture.all().to_list() {
     plan = planner.plan(diary, kind, row.stock, now)
     for planned in plan.jobs {
-      if planned.for_events.is_empty() and planned.window.opens < until {
-        survey.putting_away.push(planned)
+      if planned.window.opens < until {
+        if planned.for_events.is_empty() {
+          survey.putting_away.push(planned)
+        } else if not planned.for_events.any(id => survey.outlooks.has(id)) {
+          survey.for_later_events.push(planned)
+        }
       }
 
       for id in planned.for_events {

@@ -362,6 +362,16 @@ test "a shorter board only leaves out what comes later" (first: Hall, seed: u64)
     (whole, part, end) = (trial.board(), trial.board(until), at(until * slot))
     expect part.events == whole.events.filter(shown => shown.starts < end)
     expect part.putting_away == whole.putting_away.filter(view => window_of(view).opens < end)
+
+    later = jobs_of(whole.events).filter(view => {
+      window_of(view).opens < end and not jobs_of(part.events).has(view)
+    })
+
+    expect part.for_later_events.sorted_by(view => view.id) == later.sorted_by(view => view.id)
+    expect part.for_later_events
+      .map(view => (window_of(view).closes, window_of(view).opens, view.to != "storage"))
+      .is_sorted()
+    expect whole.for_later_events.is_empty()
   })
 }
 
@@ -393,7 +403,7 @@ test "a heavy job on the board lacks a second person until two have claimed it" 
     }
 
     part = trial.board(trial.now + 1 + rng.below(last_slot))
-    jobs = jobs_of(part.events, part.putting_away)
+    jobs = jobs_of(part.events, part.putting_away + part.for_later_events)
     for view in jobs {
       expect view.claimed_by == names[view.id] and view.heavy == (view.kind == "tables")
     }
