@@ -1,5 +1,7 @@
-import server/scenarios
-import ./scenes { id_of, join, secretary, with_server }
+import server/scenarios { TestClient, start }
+import ./scenes {
+  book_mats, id_of, join, log_in, report, secretary, stock_mats, volunteer, with_server,
+}
 
 with scenarios
 
@@ -24,5 +26,37 @@ test "the secretary can't be demoted or removed" {
     (sue, path) = (secretary(), "/people/{id_of("sue")}")
     expect sue.post("{path}/admit", "").status() == 403
     expect sue.delete(path).status() == 403
+  })
+}
+
+fn restart_with_secretary(name: Str) {
+  start(["SECRETARY_NAME={name}", "SECRETARY_PASSWORD={name} password"])
+}
+
+test "a new secretary removes the old one, and takes over the hall" {
+  with_server(() => {
+    sue = secretary()
+    stock_mats(sue)
+    _ = book_mats(sue, "main", 1, "10:00", "11:00", mats: 12)
+    report(sue, `{"main":{"mats":2}}`)
+    expect sue.put("/jobs/{sue.get("/jobs").text_at("jobs.0.id")}/claim", "").status() == 200
+    events = sue.get("/events").body
+
+    restart_with_secretary("tom")
+    tom = log_in("tom")
+    for client in [sue, tom] {
+      expect client.delete("/people/{id_of("tom")}").status() == 403
+    }
+
+    expect tom.delete("/people/{id_of("sue")}").status() == 204
+    expect sue.get("/board").status() == 401
+    expect tom.get("/jobs").json_at("jobs.0.claimed_by") == "[]"
+    expect tom.get("/events").body == events
+    expect tom.get("/hall").json_at("rooms.1.furniture") == `{"mats":2}`
+
+    _ = book_mats(tom, "annex", 1, "10:00", "11:00")
+    ann = join("ann")
+    expect tom.post("/people/{id_of("ann")}/admit", "").status() == 204
+    expect ann.get("/board").status() == 200
   })
 }
