@@ -1,3 +1,4 @@
+import random
 import server/scenarios { TestClient, start }
 import ./scenes {
   book_mats, id_of, join, log_in, report, secretary, stock_mats, volunteer, with_server,
@@ -58,5 +59,43 @@ test "a new secretary removes the old one, and takes over the hall" {
     ann = join("ann")
     expect tom.post("/people/{id_of("ann")}/admit", "").status() == 204
     expect ann.get("/board").status() == 200
+  })
+}
+
+const names: List<Text> = ["sue", "tom", "una", "al", "bea"]
+
+test "a secretary can remove just those who came before them, and can demote none" (seed: u64) {
+  set_time_limit(5m)
+  with_server(() => {
+    // `accounts` has everyone who has been a secretary, in order, and `serving` those who still
+    // are.
+    var rng = random.new(seed), accounts: List<(TestClient, Text)> = [(secretary(), id_of("sue"))]
+    var serving = Set.of([0])
+    for _ in 0..60 {
+      // The server restarts with the next name, or with one that it has had.
+      if rng.below(4) == 0 {
+        number = rng.below(min(accounts.size + 1, names.size))
+        restart_with_secretary(names[number])
+        if number < accounts.size { continue }
+        accounts.push((log_in(names[number]), id_of(names[number])))
+        serving.add(number)
+      }
+
+      (caller, other, removes) =
+        (rng.below(accounts.size), rng.below(accounts.size), rng.below(2) == 0)
+      (client, path) = (accounts[caller].0, "/people/{accounts[other].1}")
+      reply = if removes { client.delete(path) } else { client.post("{path}/admit", "") }
+      expected = match (serving.has(caller), serving.has(other)) {
+        (false, _) => 401
+        (true, false) => 404
+        (true, true) => if removes and other < caller { 204 } else { 403 }
+      }
+
+      expect reply.status() == expected
+      if expected == 204 { _ = serving.swap_remove(other) }
+    }
+
+    newest = accounts[accounts.size - 1].0
+    expect newest.get("/people").body.count(`"role":"secretary"`) == serving.size
   })
 }
