@@ -18,8 +18,6 @@ SPEC.md is a short brief. These are the guesses that its owner should check.
 - **Whose claims last when a room's last event is canceled, and the job after it merges into the one
   before it?** Assumed the earlier job's. The later one had no `due` time to keep, and its event is gone.
 - **Should volunteers be told when a claim ends?** Assumed no.
-- **Should a secretary be replaceable?** Assumed no. A restart with a new `SECRETARY_NAME` adds another,
-  but the old one keeps every right.
 - **Who is a volunteer?** Assumed that a server has one hall, that anyone may ask to join, and that
   the secretary admits them.
 
@@ -33,6 +31,7 @@ SPEC.md is a short brief. These are the guesses that its owner should check.
 7. Only the secretary changes the events, the rooms and what the hall owns, and strangers see nothing.
 8. A job that I've done as offered isn't asked for again to avoid a rush.
 9. Every job that can be done now is somewhere on the board, whatever its `days`.
+10. The hall always has a secretary, and nobody can remove one who came after them.
 
 ## Other rules
 - A heavy job takes two people and any other takes one, however many pieces it moves. A further claim
@@ -76,8 +75,8 @@ SPEC.md is a short brief. These are the guesses that its owner should check.
   reported pieces could be rushed to it.
 - A room or a kind can be removed only when it's empty or all in storage, and no unfinished event names
   it. A room's past events go with it.
-- The secretary can't be removed, and no password can be changed. A volunteer who forgets theirs is
-  removed, and joins again.
+- No password can be changed. A volunteer who forgets theirs is removed, and joins again. A secretary
+  who does hands over to a new name. Admitting a secretary as a volunteer gets 403.
 - Names of rooms and kinds have 1 to 40 lower-case letters, digits and hyphens, and no room can be called
   `storage`. A title has up to 200 characters.
 - The quotas are 20 rooms, 50 kinds, 10,000 pieces of a kind, 1,000 unfinished events, and 500 claims

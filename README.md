@@ -30,13 +30,25 @@ call POST /reports '{"rooms":{"main":{"chairs":45}}}'
 call GET '/board?days=5000'                             # 15 chairs to go, and the mats lack a second person
 ```
 
+## Hand over to a new secretary
+
+1. Restart the server with the new secretary's `SECRETARY_NAME` and `SECRETARY_PASSWORD`. Each name is
+   tried only once, and no secretary is made if someone has it. So if a volunteer is to take over under
+   their own name, remove them before the restart.
+2. The new secretary logs in, and finds the old one's `id` in `GET /people`.
+3. They call `DELETE /people/:id`. That ends the old one's sessions and claims, and leaves the events,
+   rooms and counts. Until then, both are secretaries.
+
+A secretary can remove only those who were made before them. Those who were made before the service kept
+that order count as equals, whom only a newer one can remove.
+
 ## Routes
 
 | Who | Route | What it does |
 |-|-|-|
 | Anyone | `POST /join`, `POST /login` | Take a `name` and a `password`, and return a bearer `token`. `POST /logout` ends it |
 | Secretary | `GET /people` | Lists who has joined. Pass a page's `next` as `?from=` |
-| | `POST /people/:id/admit`, `DELETE /people/:id` | Make someone a volunteer, or remove them |
+| | `POST /people/:id/admit`, `DELETE /people/:id` | Make someone a volunteer, or remove them or an earlier secretary |
 | | `PUT`, `DELETE /rooms/:name` | Add or remove a room |
 | | `PUT`, `DELETE /furniture/:kind` | Set a kind's `total` and whether it's `heavy`, or remove it |
 | | `POST /events`, `PUT`, `DELETE /events/:id` | Add, replace or cancel an event |
@@ -112,6 +124,8 @@ Only tested:
 - **The server, on random days.** After each booking, report, claim, wait or crash, its JSON agrees with
   plain lists of what it was told: the jobs start from the last reports (2), valid requests are
   accepted, and claims last and end as NOTES.md says.
+- **Secretaries, as they come and go at random.** Each can remove just those before them, and the newest
+  is always left (10).
 - **Fixed scenes.** Races, power cuts, who may call each route, and that a stranger can't tell that an
   event or a report was made (7). test/largest.py runs the built server with its most rooms, kinds and
   events.

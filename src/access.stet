@@ -5,7 +5,15 @@ import server/members
 import server/verbs
 
 pub const volunteer_role = 1
+
+// The first secretary's role. Each later one's is higher, so that they can remove those before
+// them.
 pub const secretary_role = 2
+
+pub fn next_secretary_role(people: members.Members) -> Int {
+  highest = people.list().items.map(member => member.role).max() else 0
+  max(highest + 1, secretary_role)
+}
 
 pub type Secretary = http.Staff<Text>
 

@@ -41,7 +41,8 @@ fn sign_in(request: http.SignInRequest) -> auth.SignIn<Text> {
 }
 
 // HOSTS lists the names that the server answers to, and DATA is the folder for its data.
-// SECRETARY_NAME and SECRETARY_PASSWORD make the secretary's account, the first time they're given.
+// SECRETARY_NAME and SECRETARY_PASSWORD make a secretary's account, the first time that name is
+// given.
 pub fn main() {
   system.private_file_modes()  // so that this machine's other users can't read what it saves
   host = settings.host("HOST") else "127.0.0.1"
@@ -60,7 +61,7 @@ pub fn main() {
       "SECRETARY_NAME",
       "SECRETARY_PASSWORD",
       database,
-      access.secretary_role,
+      access.next_secretary_role(database.members()),
     )
     cores.each(config.core_count(port), _ => {
       http.serve(

@@ -1,4 +1,4 @@
-// The secretary's routes for admitting and removing volunteers.
+// The secretary's routes for admitting volunteers, and for removing them or an earlier secretary.
 import error
 import json { Json }
 import server/http { Request, Response }
@@ -28,11 +28,12 @@ fn list(_: Secretary, wanted: Wanted) -> People {
   People { people, next: page.next }
 }
 
-// `as_staff` doesn't cover a secretary's own account, so neither route can leave the hall without
-// one.
+// `as_staff` covers only those whose role is below the caller's, so neither route can touch the
+// newest secretary.
 fn admit(caller: Secretary, request: Request, id: Str) -> Response {
   database.write(request, caller, (_, tx) => {
-    _ = error.found(tx.members.get(id))
+    member = error.found(tx.members.get(id))
+    if access.role_of(member) is :secretary { fail error.forbidden(code: "outranked") }
     members.set_role(edit tx, id, access.volunteer_role, members.as_staff(caller), database)
     http.empty(204)
   })

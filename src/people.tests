@@ -1,4 +1,5 @@
 import random
+import tasks
 import server/scenarios { TestClient, start }
 import ./scenes {
   book_mats, id_of, join, log_in, report, secretary, stock_mats, volunteer, with_server,
@@ -59,6 +60,22 @@ test "a new secretary removes the old one, and takes over the hall" {
     ann = join("ann")
     expect tom.post("/people/{id_of("ann")}/admit", "").status() == 204
     expect ann.get("/board").status() == 200
+  })
+}
+
+test "when three secretaries all try to remove one another at once, the newest is left" {
+  with_server(() => {
+    var accounts: List<(TestClient, Text)> = [(secretary(), id_of("sue"))]
+    for name in ["tom", "una"] {
+      restart_with_secretary(name)
+      accounts.push((log_in(name), id_of(name)))
+    }
+
+    _ = simulate(only: [], () => {
+      tasks.map_index(9, i => accounts[i / 3].0.delete("/people/{accounts[i % 3].1}").status())
+    })
+
+    expect accounts.map(((client, _)) => client.get("/people").status()) == [401, 401, 200]
   })
 }
 
