@@ -91,9 +91,14 @@ fn Planner.add_place(edit self, name: Str, schedule: Schedule, kind: Str, count:
 
 fn Pile.can_stay_in(self, place: Size) -> Bool { @place == place and @last_gap is none }
 
+// The pile that can stay in this place. It's usually one of the newest.
+fn Planner.own_pile(self, place: Size) -> Size? {
+  @piles.find_last_where(pile => pile.can_stay_in(place))
+}
+
 fn Planner.add_lot(edit self, place: Size, lot: Lot) {
   if lot.count == 0 { return }
-  number = @piles.find_where(pile => pile.can_stay_in(place)) else @piles.size
+  number = @own_pile(place) else @piles.size
   if number == @piles.size { @piles.push(Pile { place }) }
   @piles[number].lots.push_back(lot)
   @piles[number].count += lot.count
@@ -142,13 +147,10 @@ fn Planner.furnish_next_session(edit self, place: Size) {
 // lots that have time to come. Avoiding only part of a rush would add jobs and leave the window as
 // short.
 fn Planner.can_avoid_rush(self, place: Size, session: Session) -> Bool {
-  var found = 0
+  var found = if @own_pile(place) is some(own) { @piles[own].count } else { 0 }
   for pile in @piles {
     if found >= session.need { break }
-    if pile.can_stay_in(place) {
-      found += pile.count
-      continue
-    }
+    if pile.can_stay_in(place) { continue }
 
     // An older lot has all the time that a newer one has.
     unhurried = pile.lots.size.partition_point(number => {
@@ -203,7 +205,13 @@ fn Offer.beats(self, other: Offer) -> Bool {
   if @source is :needed_again { @place > other.place } else { @place < other.place }
 }
 
+// A pile offers its own room the newest lot, so that older ones can be put away sooner.
 fn Planner.best_offer(self, place: Size, session: Session, must_rush: Bool) -> Offer? {
+  if @own_pile(place) is some(own) {
+    newest = @piles[own].lots[@piles[own].lots.size - 1]
+    return Offer { pile: own, place, count: newest.count, way: :stays, source: :same_room }
+  }
+
   var best: Offer? = none
   for number in 0..@piles.size {
     offer = @offer_of(number, place, session) else continue
@@ -215,15 +223,9 @@ fn Planner.best_offer(self, place: Size, session: Session, must_rush: Bool) -> O
   best
 }
 
-// A pile offers its own room the newest lot, so that older ones can be put away sooner. It offers
-// other rooms the oldest, which has the most gaps to leave in.
+// A pile offers other rooms its oldest lot, which has the most gaps to leave in.
 fn Planner.offer_of(self, number: Size, place: Size, session: Session) -> Offer? {
   pile = @piles[number]
-  if pile.can_stay_in(place) {
-    newest = pile.lots[pile.lots.size - 1]
-    return Offer { pile: number, place, count: newest.count, way: :stays, source: :same_room }
-  }
-
   (lot, home) = (pile.lots[0], @places[pile.place])
   Trip { way, time, is_rushed } = try @trip(pile, lot, place, session)
   whole = Offer { pile: number, place: pile.place, count: lot.count, way, source: :stored }
