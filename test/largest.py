@@ -12,6 +12,7 @@ from datetime import datetime, timedelta, timezone
 ROOMS = [f"room-{number}".ljust(40, "x") for number in range(20)]
 KINDS = [f"kind-{number}".ljust(40, "x") for number in range(50)]
 EVENTS = 1000
+CLAIMS = 500
 TOTAL = 10_000
 SECRETARY = {"name": "sue", "password": "a long password"}
 token = None
@@ -78,9 +79,35 @@ def fill():
     # With a claim on every kind, each later change has to plan them all.
     for job in {job["kind"]: job for job in timed("GET", "/jobs")["jobs"]}.values():
         call("PUT", f"/jobs/{job['id']}/claim")
-    timed("POST", "/events", event(EVENTS - 1, first_start), 201)
+    last = timed("POST", "/events", event(EVENTS - 1, first_start), 201)
     timed("POST", "/events", event(EVENTS, first_start), 409)
     timed("POST", "/reports", report(), 204)
+    return last
+
+
+def put_off(last):
+    """Puts the last event off by a month, with as many claims as one person may have."""
+    board = call("GET", "/board")
+    away = [job for shown in board["events"] for job in shown["jobs"] if job["to"] == "storage"]
+    ids = list(dict.fromkeys(job["id"] for job in reversed(away)))
+    for job_id in ids[: CLAIMS - len(KINDS)]:
+        call("PUT", f"/jobs/{job_id}/claim")
+
+    def claimed(jobs):
+        mine = [job for job in jobs if job["from"] == last["room"] and job["claimed_by"]]
+        return {(job["kind"], job["opens"]) for job in mine if job["to"] == "storage"}
+
+    before = claimed(call("GET", "/board")["events"][-1]["jobs"])
+    later = {name: value for name, value in last.items() if name != "id"}
+    for name in ["starts", "ends"]:
+        moment = datetime.fromisoformat(last[name].replace("Z", "+00:00"))
+        later[name] = (moment + timedelta(days=30)).isoformat()
+    timed("PUT", f"/events/{last['id']}", later)
+    board = timed("GET", "/board")
+
+    # Some of those jobs also take pieces on their way to an event that's still shown.
+    shared = claimed(job for shown in board["events"] for job in shown["jobs"])
+    assert before - shared and claimed(board["for_later_events"]) == before - shared
 
 
 def check():
@@ -99,8 +126,9 @@ random.seed(1)
 server = start()
 try:
     token = call("POST", "/login", SECRETARY)["token"]
-    fill()
+    last = fill()
     hall = check()
+    put_off(last)
     server.kill()
     server.wait()
     server = start()
