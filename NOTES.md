@@ -1,25 +1,8 @@
 # Notes
 
 ## Open questions
-SPEC.md is a short brief. These are the guesses that its owner should check.
-- **May a job be claimed ahead of time, while its room is in use?** Assumed yes. Every job has a window
-  that overlaps no event in either of its rooms. It's offered for doing only in that window, but the
-  board shows it beforehand, so that a second person can be found in time.
-- **When can furniture stay out?** Assumed that a layout is exact, so whatever it doesn't list has to
-  leave, unless the secretary says that spare pieces of that kind may stay through the event.
-- **Is furniture put away after its last event?** Assumed yes, by a job that no event waits for.
-- **What if the events can't all be furnished?** Assumed that they're still accepted. The one that
-  starts first is served first, and the board says what the other will lack. Events that touch in one
-  room are served together, at the first's start. So a lecture that directly follows an all-day fair
-  can take chairs from a morning talk in another room.
-- **May a claimed job be replaced although everyone kept to the plan?** Assumed yes, but only for a
-  kind whose jobs would empty storage. Taking pieces out of a room can then change where the rest are
-  best found. Ruling that out would mean storing plans.
 - **Whose claims last when a room's last event is canceled, and the job after it merges into the one
   before it?** Assumed the earlier job's. The later one had no `due` time to keep, and its event is gone.
-- **Should volunteers be told when a claim ends?** Assumed no.
-- **Who is a volunteer?** Assumed that a server has one hall, that anyone may ask to join, and that
-  the secretary admits them.
 
 ## Rules that must always hold
 1. I'm never offered a job in a room while an event is on there.
@@ -34,6 +17,15 @@ SPEC.md is a short brief. These are the guesses that its owner should check.
 10. The hall always has a secretary, and nobody can remove one who came after them.
 
 ## Other rules
+- A server has one hall. Anyone may ask to join, and a secretary admits them.
+- A layout is exact, so whatever it doesn't list has to leave, unless the secretary says that spare
+  pieces of that kind may stay through the event.
+- Furniture is put away after its last event, by a job that no event waits for.
+- Events are accepted even if they can't all be furnished. The one that starts first is served first,
+  and the board says what the other will lack. Events that touch in one room are served together, at the
+  first's start. So a lecture that directly follows an all-day fair can take chairs from a morning talk.
+- A job is offered for doing only in its window, but the board shows it beforehand, and it may be claimed
+  then, even while its room is in use.
 - A heavy job takes two people and any other takes one, however many pieces it moves. A further claim
   gets 409.
 - A claim lasts while its job's count changes, and ends when the job is done, when the volunteer is
@@ -52,8 +44,9 @@ SPEC.md is a short brief. These are the guesses that its owner should check.
 - A job with no `due` time clears up after its room's last event. Its claims outlast that event ending
   early or late. They end if it's canceled or keeps none of its time, and never pass to a later
   event's job.
-- Time passing replaces no job until one is missed. Nor does doing a job just as it was offered, apart
-  from the case in the open questions.
+- Time passing replaces no job until one is missed. Nor does doing a job just as it was offered, except
+  for a kind whose jobs would empty storage. Taking pieces out of a room can then change where the rest
+  are best found, so other jobs may be replaced, claimed or not.
 - When a job is missed, those that depended on it leave the board. Their claims end at the next change
   to the furniture or the events, unless that change brings them back, as a late report does.
 - Any volunteer may report any room at any time, with or without a claim. Rooms and kinds that a report

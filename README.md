@@ -112,7 +112,7 @@ Only tested:
 - **Plans, for generated halls of three rooms.** The jobs can be done at any time in their windows, and
   each event gets its layout unless there's a good reason (4). A room gives up pieces that it needs again
   only for an event that could get no others, however few there are (5). Jobs keep their ids as time
-  passes and as others are done, apart from the case in NOTES.md. The plan doesn't always have the
+  passes and as others are done, unless storage runs out. The plan doesn't always have the
   fewest possible jobs.
 - **Rushes, for the same halls.** No finished job comes back so that fewer spare pieces are rushed (8).
   With plenty in storage, nothing is rushed and no job comes back.
