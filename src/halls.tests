@@ -110,7 +110,7 @@ pub fn Held.is_suited_by(self, chairs: Int) -> Bool {
 pub fn Hall.counts(self) -> List<Int> { [Int(@stored)] + @rooms.map(room => Int(room.chairs)) }
 
 // The chairs are heavy.
-pub fn chairs_of(counts: [Int]) -> Furniture {
+fn chairs_of(counts: [Int]) -> Furniture {
   in_rooms = [1, 2, 3].map(place => (places[place], Count(counts[place])))
   Furniture { is_heavy: true, stock: stock_of(Count(counts.sum()), in_rooms) }
 }
@@ -129,6 +129,13 @@ pub fn state_of(events: [Held], counts: [Int]) -> State {
   }
 
   stored
+}
+
+// Stores new counts as a report does.
+pub fn report_counts(edit stored: State, counts: [Int], now: Int) {
+  before = copy stored
+  stored.furniture.put("chairs", chairs_of(counts))
+  stored.follow_change(before, at(now * slot))
 }
 
 pub fn jobs_in(stored: State, now: Int) -> List<Job> {

@@ -1,7 +1,9 @@
 // Rehearses plans for generated halls, by carrying the chairs about one slot of time after another.
-// It calls nothing of the planner's but `plan`.
+// It calls nothing of the planner's but `plan`, and the last test stores its reports.
 import ./diaries { at, places }
-import ./halls { Few, Hall, Held, carry, event_at, last_slot, plan_for, slot }
+import ./halls {
+  Few, Hall, Held, carry, event_at, jobs_in, last_slot, plan_for, report_counts, slot, state_of,
+}
 import ./job { Job }
 import ./schedule { Window }
 
@@ -132,9 +134,10 @@ fn expect_same_ids(hall: Hall, extra: [Few; 3], choices: [u8; 7]) {
   events = hall.events()
   var counts = hall.counts(), turn = 0
   counts[0] += extra.sum(few => Int(few))
-  var planned = plan_for(events, counts, hall.now).jobs
+  var stored = state_of(events, counts)
+  var planned = jobs_in(stored, hall.now)
   for time in hall.now..=last_slot {
-    expect terms(plan_for(events, counts, time).jobs) == terms(planned)
+    expect terms(jobs_in(stored, time)) == terms(planned)
 
     // Open jobs are done in any order, and some are put off until their last slot.
     loop {
@@ -151,7 +154,8 @@ fn expect_same_ids(hall: Hall, extra: [Few; 3], choices: [u8; 7]) {
       runs_out = wanted >= counts[0]
       carry(edit counts, done, events, time)
       others = planned.filter(move => move != done)
-      planned = plan_for(events, counts, time).jobs
+      report_counts(edit stored, counts, time)
+      planned = jobs_in(stored, time)
 
       // If storage runs out, taking chairs from a room can change where the others are best found.
       if done.from == "storage" or not runs_out { expect terms(planned) == terms(others) }

@@ -2,7 +2,7 @@
 import random { Rng }
 import server/scenarios { TestClient, kill, move_clock, start }
 import ./diaries { at, places }
-import ./halls { Hall, Held, carry, chairs_of, event_at, jobs_in, last_slot, slot, state_of }
+import ./halls { Hall, Held, carry, event_at, jobs_in, last_slot, report_counts, slot, state_of }
 import ./job { Job }
 import ./scenes { book_mats, lines, mats_json, report, secretary, stock_mats, with_server }
 
@@ -121,9 +121,7 @@ fn work_through(hall: Hall, stored: Int, edit rng: Rng, check: fn(Step)) {
         done.push(move)
       }
 
-      before = copy state
-      state.furniture.put("chairs", chairs_of(counts))
-      state.follow_change(before, at(now * slot))
+      report_counts(edit state, counts, now)
       check(Step { events, counts, done, left, planned: jobs_in(state, now) })
     }
   }
