@@ -55,7 +55,7 @@ that order count as equals, whom only a newer one can remove.
 | Volunteers and secretary | `GET /hall`, `GET /events` | Where everything was last reported, and the unfinished events |
 | | `GET /jobs` | The jobs that can be done now, most urgent first |
 | | `GET /board?days=14` | Each event's `status`, `jobs` and `problems`, then `putting_away`, `for_later_events` and `lacking_a_second_person` |
-| | `PUT`, `DELETE /jobs/:id/claim` | Claim a job from either list, or give it up |
+| | `PUT`, `DELETE /jobs/:id/claim` | Claim a job from any list, or give it up |
 | | `POST /reports` | Give the counts that are now in some rooms. Storage makes up the difference |
 
 - **An event** has one room. Its `layout` is exact, so anything else has to leave, unless the event
@@ -64,8 +64,8 @@ that order count as equals, whom only a newer one can remove.
 - **A job** moves `count` pieces of a `kind` `from` one place `to` another, between `opens` and `due`.
   Either time is null if there's no such limit. Jobs that are open together can be done in any order.
   Only a report finishes a job. Its `id` changes with its `due` time, even when it keeps its claims.
-  The board lists a job before the event that it furnishes, and before
-  the one whose room it clears. For events that touch, it lists them all before the first.
+  The board lists a job before the event that it furnishes, and before the one whose room it clears.
+  For events that touch, it lists them all before the first.
 - **The board's other lists** have jobs that are open now or open within `days`. No event waits for those
   in `putting_away`, and only events beyond `days` wait for those in `for_later_events`.
 - **A status** is `under_way`, `at_risk`, `jobs_remain`, `waiting` (for an earlier event's jobs) or
@@ -77,7 +77,8 @@ that order count as equals, whom only a newer one can remove.
 jobs would empty storage. Pieces that have been carried then count where they now are, and may be given
 to another event than was planned. That's nearly always when a room has to lend pieces that it needs
 again: those that it sent to storage for a later event go to an earlier one, and it's asked for more.
-This can happen several times over, until the earlier event has all that it needs.
+Storage is used before a loan however long or short the loan's window is, so this can happen several
+times over, until the earlier event has all that it needs.
 
 ## What's proved, and what's tested
 
@@ -101,7 +102,7 @@ Proved, for every input:
 The proofs start from the parsed request and the stored rows, and stop before the reply is written as
 JSON. They take the store's word for its tables and indexes, and say nothing of a call that panics.
 They'd also hold of a board with jobs missing, or with claims that should have ended. That the jobs are
-the right ones, and that claims end when they should, is only tested.
+the right ones, and that claims end or move when they should, is only tested.
 
 Checked on every change, which is refused otherwise: the role that may make it (7), that a room has one
 event at a time, that an event has only the hall's rooms and kinds and times that can be planned, and
@@ -112,8 +113,8 @@ Only tested:
 - **Plans, for generated halls of three rooms.** The jobs can be done at any time in their windows, and
   each event gets its layout unless there's a good reason (4). A room gives up pieces that it needs again
   only for an event that could get no others, however few there are (5). Jobs keep their ids as time
-  passes and as others are done, unless storage runs out. The plan doesn't always have the
-  fewest possible jobs.
+  passes and as others are done, unless storage runs out. The plan doesn't always have the fewest
+  possible jobs.
 - **Rushes, for the same halls.** No finished job comes back so that fewer spare pieces are rushed (8).
   With plenty in storage, nothing is rushed and no job comes back.
 - **The board, for the same halls with two kinds.** Doing its jobs gives each event just the problems
