@@ -1,8 +1,7 @@
 # Notes
 
 ## Open questions
-- **Whose claims last when a room's last event is canceled, and the job after it merges into the one
-  before it?** Assumed the earlier job's. The later one had no `due` time to keep, and its event is gone.
+None.
 
 ## Rules that must always hold
 1. I'm never offered a job in a room while an event is on there.
@@ -10,11 +9,16 @@
 3. No furniture appears or vanishes. For each kind, the rooms and storage add up to what the hall owns.
 4. If we do the jobs in their windows, each event gets its layout, or the board has said why it won't.
 5. We don't put away furniture that's needed again in the same room, if it can stay there.
-6. A heavy job isn't shown as covered until two different people have claimed it.
+6. A heavy job needs two different people at least, and isn't shown as covered until they've claimed it.
 7. Only the secretary changes the events, the rooms and what the hall owns, and strangers see nothing.
 8. A job that I've done as offered isn't asked for again to avoid a rush.
 9. Every job that can be done now is somewhere on the board, whatever its `days`.
 10. The hall always has a secretary, and nobody can remove one who came after them.
+11. A job is never shown with nobody missing unless it has as many different claimants as it needs, each
+    with time for it.
+12. A claim that's accepted never makes me overbooked.
+13. Carrying times never change which jobs there are, or their ids, counts or windows, and never end a
+    claim.
 
 ## Other rules
 - A server has one hall. Anyone may ask to join, and a secretary admits them.
@@ -26,8 +30,21 @@
   first's start. So a lecture that directly follows an all-day fair can take chairs from a morning talk.
 - A job is offered for doing only in its window, but the board shows it beforehand, and it may be claimed
   then, even while its room is in use.
-- A heavy job takes two people and any other takes one, however many pieces it moves. A further claim
-  gets 409.
+- A kind's `seconds_each`, from 0 to 3600, is how long one team takes to carry one piece anywhere. A team
+  is two people for a heavy kind, and otherwise one. It starts at 0, and stays as it was if it's left
+  out. A null gets 400.
+- A job's time runs from its `opens`, or now if that's later, to its `due`. It needs the fewest teams
+  that finish within that, carrying whole pieces side by side, or one team if it has no `due`. It can use
+  six people at most, and no more teams than pieces. If even they can't finish, it needs them all and
+  doesn't fit, and an event that lists it is `at_risk` until it begins.
+- A job takes its `seconds` of each claimant's time, or its whole time if it doesn't fit. If someone's
+  jobs that lie wholly inside a stretch of time add up to more than it, they're overbooked for each of
+  those. They keep the claims, but don't count as cover.
+- All of someone's jobs count toward that, however far off, except those that have no `due`, take no time
+  or have been missed. Nobody is overbooked for those.
+- A new claim gets 409 `taken` if no people are missing, and otherwise 409 `too_busy` if the caller would
+  be overbooked for that job. Repeating a claim gets 200. A job that comes to need fewer people keeps all
+  its claims.
 - A claim lasts while its job's count changes, and ends when the job is done, when the volunteer is
   removed, or when replanning gives it other places or, except as below, another `due` time. Nobody is
   told, so volunteers should look at the board. Someone who does part of a job and leaves should give up
@@ -38,7 +55,8 @@
 - Those claims end if the job is now due sooner than it was, and less than 24 hours after it can first
   be done, which is its `opens`, or now if that's later.
 - If such a job is split, its claims go with the part that opens when it did. If two claimed jobs become
-  one, the one whose `due` time is unchanged keeps its claims, and the other's end.
+  one, the one whose `due` time is unchanged keeps its claims, and the other's end. If that's because a
+  room's last event is canceled, the earlier job keeps its claims.
 - A report can finish a job and leave more to carry the same way. That's a new job, with no claims,
   unless the counts leave it in doubt that the first one's pieces went where it said.
 - A job with no `due` time clears up after its room's last event. Its claims outlast that event ending
@@ -47,8 +65,9 @@
 - Time passing replaces no job until one is missed. Nor does doing a job just as it was offered, except
   for a kind whose jobs would empty storage. Taking pieces out of a room can then change where the rest
   are best found, so other jobs may be replaced, claimed or not.
-- When a job is missed, those that depended on it leave the board. Their claims end at the next change
-  to the furniture or the events, unless that change brings them back, as a late report does.
+- When a job is missed, those that depended on it leave the board and `GET /my-jobs`, and take nobody's
+  time. Their claims end at the next change to the furniture or the events, unless that change brings
+  them back, as a late report does. A new carrying time alone isn't such a change.
 - Any volunteer may report any room at any time, with or without a claim. Rooms and kinds that a report
   leaves out stay as they were, and the latest report wins.
 - A report that puts more in the rooms than the hall owns is refused whole, with 409. Pieces that came
@@ -58,7 +77,7 @@
 - Events in one room may touch but not overlap. With no time between them, the room is arranged for the
   first, and also for the second as far as the first's `may_stay` allows.
 - A new event can't be over already. An existing one can be changed so that it is, to end it early.
-- The service doesn't know how long a job takes, so any gap between events counts as time enough. It
+- Jobs are planned without their carrying times, so any gap between events may be given jobs. The plan
   moves spare pieces straight from room to room. That's a rush if the two rooms are free together for
   under 30 minutes, and fetching from storage would leave more time.
 - An event is spared a rush if storage and unhurried moves can give it all that it needs of that kind.
