@@ -1,8 +1,8 @@
 import tasks
 import server/scenarios { TestClient, kill, move_clock, start }
 import ./scenes {
-  book, book_mats, event_json, furnish, id_of, lines, mats_json, report, secretary, stock_mats,
-  volunteer, with_server,
+  book, book_mats, event_json, furnish, id_of, lines, mats_json, report, secretary,
+  set_carrying_time, stock_mats, volunteer, with_server,
 }
 
 with scenarios
@@ -160,6 +160,20 @@ test "a claim outlasts a late report, unless another change came first" {
     report(sue, `{"main":{"tables":4}}`)
     claimed_by = sue.get("/board").json_at("lacking_a_second_person.0.claimed_by")
     expect claimed_by == if is_next { `["sue"]` } else { `[]` }
+  })
+}
+
+test "a new carrying time doesn't end a claim that waits for a late report" {
+  with_server(() => {
+    sue = secretary()
+    _ = book_supper(sue)
+    expect sue.put("/jobs/tables.main.storage.last/claim", "").status() == 200
+    move_clock(10h)
+    expect lines(sue.get("/board"), "putting_away") == []
+
+    set_carrying_time(sue, each("tables", "mats"), 60)
+    report(sue, `{"main":{"tables":4}}`)
+    expect sue.get("/board").json_at("putting_away.0.claimed_by") == `["sue"]`
   })
 }
 

@@ -5,6 +5,7 @@ import server/http { Request, Response }
 import server/members
 import server/verbs { Verbs }
 import ./access { Secretary, Volunteer }
+import ./effort { CarryingTime }
 import ./names { Name, storage }
 import ./state { database, Furniture, Room, State }
 import ./stock { Count, Stock }
@@ -20,7 +21,7 @@ pub fn add_routes(edit router: http.Router<Text>) {
 // `by` is a name, or none if that volunteer has been removed.
 data ReportView { by: Text?, at: Moment }
 data RoomView { name: Text, furniture: Map<Text, Int>, last_report: ReportView? }
-data FurnitureView { kind: Text, heavy: Bool, total: Int, in_storage: Int }
+data FurnitureView { kind: Text, heavy: Bool, total: Int, in_storage: Int, seconds_each: Int }
 data HallView is Json { rooms: List<RoomView>, furniture: List<FurnitureView> }
 
 fn show(_: Volunteer, request: Request) -> HallView {
@@ -43,6 +44,7 @@ fn view(state: State, people: members.Members) -> HallView {
     heavy: row.is_heavy,
     total: row.stock.total,
     in_storage: row.stock.in_storage,
+    seconds_each: row.seconds_each,
   })
 
   HallView { rooms, furniture }
@@ -75,7 +77,8 @@ fn remove_room(caller: Secretary, request: Request, name: Str) -> Response {
 }
 
 // `heavy` has no default, or a change to the total could leave a piano to one person.
-data Holding is Json { total: Count, heavy: Bool }
+data Holding { total: Count, heavy: Bool, seconds_each: CarryingTime? }
+Holding is Json { null_is_none = false }
 
 fn set_furniture(caller: Secretary, request: Request, kind: Str, holding: Holding) -> Response {
   check_name(kind)
@@ -86,7 +89,8 @@ fn set_furniture(caller: Secretary, request: Request, kind: Str, holding: Holdin
       fail error.conflict("{out} are out in the rooms. Report those rooms first.", code: "in_use")
     }
 
-    state.furniture.put(kind, Furniture { is_heavy: holding.heavy, stock })
+    seconds_each = holding.seconds_each else state.furniture.get(kind)?.seconds_each else 0
+    state.furniture.put(kind, Furniture { is_heavy: holding.heavy, stock, seconds_each })
     http.empty(204)
   })
 }

@@ -1,5 +1,7 @@
 import server/scenarios { anonymous, move_clock, stored_rows }
-import ./scenes { book, furnish, join, report, secretary, volunteer, with_server }
+import ./scenes {
+  book, furnish, join, report, secretary, set_carrying_time, volunteer, with_server,
+}
 
 with scenarios
 
@@ -27,11 +29,32 @@ test "new furniture starts in storage, where a volunteer sees it" {
     (sue, ann) = (secretary(), volunteer("ann"))
     expect sue.put("/furniture/chairs", `{"total":80,"heavy":false}`).status() == 204
     expect ann.get("/hall").json_at("furniture")
-      == `[{"kind":"chairs","heavy":false,"total":80,"in_storage":80}]`
+      == `[{"kind":"chairs","heavy":false,"total":80,"in_storage":80,"seconds_each":0}]`
 
     for body in [`{"total":-1,"heavy":false}`, `{"total":10001,"heavy":false}`, `{"total":1}`] {
       expect sue.put("/furniture/chairs", body).status() == 400
     }
+  })
+}
+
+test "a carrying time is a whole number of seconds up to an hour, and stays if it's left out" {
+  with_server(() => {
+    sue = secretary()
+    furnish(sue)
+    for seconds in [3_600, 0, 20] {
+      set_carrying_time(sue, "chairs", seconds)
+      expect sue.get("/hall").int_at("furniture.0.seconds_each") == seconds
+    }
+
+    for seconds in ["-1", "3601", "1.5", "null"] {
+      body = "\{\"total\":80,\"heavy\":false,\"seconds_each\":{seconds}\}"
+      expect sue.put("/furniture/chairs", body).status() == 400
+    }
+
+    expect sue.put("/furniture/chairs", `{"total":90,"heavy":false}`).status() == 204
+    report(sue, `{"main":{"chairs":1}}`)
+    expect sue.get("/hall").json_at("furniture.0")
+      == `{"kind":"chairs","heavy":false,"total":90,"in_storage":89,"seconds_each":20}`
   })
 }
 

@@ -33,6 +33,7 @@ fn record(edit state: State, sent: Report, last_report: LastReport) {
         row.stock.in_room(room) == (sent.count(room, kind) else was.stock.in_room(room))
           and row.stock.total == was.stock.total
           and row.is_heavy == was.is_heavy
+          and row.seconds_each == was.seconds_each
       }
     }
   }
@@ -154,7 +155,10 @@ fn recounted(state: State, by_kind: ByKind) -> Map<Text, Furniture> {
 }
 
 spec fn is_recount_of(row: Furniture, was: Furniture, counts: Map<Text, Count>) -> Bool {
-  row.is_heavy == was.is_heavy and row.stock.total == was.stock.total and every room: Text {
-    row.stock.in_room(room) == (counts.get(room) else was.stock.in_room(room))
-  }
+  row.is_heavy == was.is_heavy
+    and row.seconds_each == was.seconds_each
+    and row.stock.total == was.stock.total
+    and every room: Text {
+      row.stock.in_room(room) == (counts.get(room) else was.stock.in_room(room))
+    }
 }

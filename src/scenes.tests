@@ -1,4 +1,5 @@
 // Helpers for the tests that run the real server on a simulated network, disk and clock.
+import json
 import server/scenarios { Reply, TestClient, anonymous, as_user }
 import ./main
 
@@ -35,6 +36,19 @@ pub fn furnish(sue: TestClient) {
   expect sue.put("/furniture/chairs", `{"total":80,"heavy":false}`).status() == 204
   expect sue.put("/furniture/mats", `{"total":12,"heavy":false}`).status() == 204
   expect sue.put("/furniture/tables", `{"total":6,"heavy":true}`).status() == 204
+}
+
+// Changes nothing else about the kind.
+pub fn set_carrying_time(sue: TestClient, kind: Str, seconds: Int) {
+  hall = json.parse(sue.get("/hall").body)
+  for row in hall.at("furniture").items() {
+    if row.at("kind").text() != kind { continue }
+    body = json.object().put("total", row.at("total").int()).put("heavy", row.at("heavy").bool())
+    expect sue.put("/furniture/{kind}", body.put("seconds_each", seconds).finish()).status() == 204
+    return
+  }
+
+  panic("no such kind")
 }
 
 pub fn report(client: TestClient, rooms: Str) {

@@ -4,6 +4,7 @@ part replanning
 import server/saved_state { Tx }
 import server/store
 import ./access
+import ./effort { CarryingTime }
 import ./event { Event }
 import ./job { Job }
 import ./names { storage }
@@ -16,7 +17,7 @@ pub data LastReport { by: Text, at: Moment }
 
 pub data Room { last_report: LastReport? = none }
 
-pub data Furniture { is_heavy: Bool, stock: Stock }
+pub data Furniture { is_heavy: Bool, stock: Stock, seconds_each: CarryingTime = 0 }
 
 pub data EventIndexes { ends: store.Index<Moment>, room_and_end: store.Index<(Text, Moment)> }
 
@@ -221,8 +222,12 @@ pub State is saved_state.Stored {
   keeps_members = true
 
   fn add_to_change(before: State, edit after: State, edit tx: Tx) {
-    same_plans = after.furniture.all_changes(before.furniture, (_, _, _) => false)
-      and after.events.all_changes(before.events, (_, _, _) => false)
+    // A new carrying time isn't followed, or it would end the claims that wait for a late report.
+    only_retimed = after.furniture.all_changes(before.furniture, (_, was, is_now) => {
+      was?.stock == is_now?.stock and was?.is_heavy == is_now?.is_heavy
+    })
+
+    same_plans = only_retimed and after.events.all_changes(before.events, (_, _, _) => false)
     if not same_plans { after.follow_change(before, tx.now) }
   }
 
@@ -239,7 +244,9 @@ pub State is saved_state.Stored {
     tx.guard_rule("at most 20 rooms", rooms.size() <= 20, message: "A hall can have 20 rooms.")
 
     same_totals = furniture.all_changes(before.furniture, (_, was, is_now) => {
-      was?.stock.total == is_now?.stock.total and was?.is_heavy == is_now?.is_heavy
+      was?.stock.total == is_now?.stock.total
+        and was?.is_heavy == is_now?.is_heavy
+        and was?.seconds_each == is_now?.seconds_each
     })
 
     tx.guard_rule("only the secretary changes what the hall owns", is_secretary or same_totals)

@@ -40,6 +40,8 @@ test "only the secretary changes what the hall owns" {
     expect needs_role(access.secretary_role, state => state.furniture.put(kind, row))
   }
 
+  slower = Furniture { is_heavy: true, stock: stock_of(10), seconds_each: 1 }
+  expect needs_role(access.secretary_role, state => state.furniture.put("tables", slower))
   expect needs_role(access.secretary_role, state => state.furniture.remove("tables"))
 }
 
