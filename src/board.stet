@@ -11,7 +11,7 @@ import ./state { database, State }
 
 pub fn add_routes(edit router: http.Router<Text>) { router.read("GET /board", show) }
 
-// - `at_risk`: it won't get its layout, even if every job is done.
+// - `at_risk`: it won't get its layout, even if every job is done, or one of its jobs doesn't fit.
 // - `waiting`: it has no jobs of its own, and the room will be right once earlier ones are done.
 // - `ready`: it has no jobs, and the room was last reported as it needs it.
 type Status = under_way | at_risk | jobs_remain | waiting | ready
@@ -34,7 +34,7 @@ data Changeover {
 
 // `putting_away` has the jobs that no event waits for, and `for_later_events` those that only
 // events beyond the board's last day do. `lacking_a_second_person` repeats the heavy jobs, from
-// anywhere on the board, that fewer than two people have claimed.
+// anywhere on the board, that have people missing.
 data Board is Json {
   events: List<Changeover>,
   putting_away: List<JobView>,
@@ -77,12 +77,12 @@ fn board(state: State, now: Moment, until: Moment) -> Board {
     every view in shown.jobs { view.is_faithful(state, now) }
   }
 
-  // A job lacks a second person just when it's on the board, is heavy, and doesn't have two.
+  // A job lacks a second person just when it's on the board, is heavy, and has people missing.
   claim every view: JobView {
     result.lacking_a_second_person.has(view)
       == (is_listed(view, result.events, result.putting_away + result.for_later_events)
         and state.furniture.row(view.kind)?.is_heavy == true
-        and not state.has_two_people(view.id))
+        and view.people_missing > 0)
   }
 
   shown = state.unfinished_events(now).filter(((_, event)) => event.starts < until)
@@ -94,14 +94,15 @@ fn board(state: State, now: Moment, until: Moment) -> Board {
     }
 
     outlook = survey.outlooks.swap_remove(id) else panic("each event that's shown has an outlook")
+    views = jobs.views(state, outlook.jobs, now)
     events.push(Changeover {
       id,
       title: event.title,
       room: event.room,
       starts: event.starts,
       ends: event.ends,
-      status: status_of(event, outlook, now),
-      jobs: jobs.views(state, outlook.jobs, now),
+      status: status_of(event, outlook, views, now),
+      jobs: views,
       problems: outlook.problems,
     })
   }
@@ -180,9 +181,9 @@ fn problem_with(plan: planner.Plan, kind: Str, id: Str, event: Event) -> Problem
   Problem { kind, needed, expected, reason }
 }
 
-fn status_of(event: Event, outlook: Outlook, now: Moment) -> Status {
+fn status_of(event: Event, outlook: Outlook, views: [JobView], now: Moment) -> Status {
   if event.starts <= now { return :under_way }
-  if not outlook.problems.is_empty() { return :at_risk }
-  if not outlook.jobs.is_empty() { return :jobs_remain }
+  if not outlook.problems.is_empty() or views.any(view => not view.fits) { return :at_risk }
+  if not views.is_empty() { return :jobs_remain }
   if outlook.is_arranged { :ready } else { :waiting }
 }

@@ -19,7 +19,7 @@ fn take_job(volunteer: Volunteer, request: Request, id: Str) -> Response {
     wanted = find_job(state, id, tx.now)
       else fail error.not_found("There's no such job now. It may have been done or replanned.")
     if not state.claims.has((id, tx.user_id)) {
-      if state.claims.count_under(id) >= state.people_needed(wanted.kind) {
+      if state.claims.count_under(id) >= state.effort_for(wanted, tx.now).people {
         fail error.conflict("That job has enough people.", code: "taken")
       }
 

@@ -15,6 +15,15 @@ pub data Job {
 
 pub fn Job.is_due(self) -> Bool { @window.closes < distant_future }
 
+// The time that there is for it, or none if it's never due.
+pub fn Job.time(self, now: Moment) -> Window? {
+  if @is_due() {
+    Window { opens: max(@window.opens, now), closes: @window.closes }
+  } else {
+    none
+  }
+}
+
 // Whether it's due less than a day after it can first be done.
 pub fn Job.is_at_short_notice(self, now: Moment) -> Bool {
   @window.closes - max(@window.opens, now) < 24h

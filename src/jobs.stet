@@ -23,6 +23,9 @@ pub data JobView {
   due: Moment?,
   open_now: Bool,
   heavy: Bool,
+  people_needed: Int,
+  seconds: Int,
+  fits: Bool,
   claimed_by: List<Text>,
   people_missing: Int,
 }
@@ -46,10 +49,12 @@ pub spec fn JobView.avoids_events(self, state: State, now: Moment) -> Bool {
 }
 
 // Whether it says that the job is heavy just when its kind is, and then that people are missing
-// just when it doesn't have two.
+// unless it has two. Two are enough if its kind takes no time.
 pub spec fn JobView.shows_staffing(self, state: State) -> Bool {
-  state.furniture.row(@kind)?.is_heavy == @heavy
-    and if @heavy { (@people_missing > 0) == not state.has_two_people(@id) }
+  state.furniture.row(@kind) is some(row)
+    and row.is_heavy == @heavy
+    and (if @heavy and not state.has_two_people(@id) { @people_missing > 0 })
+    and if row.seconds_each == 0 and state.has_two_people(@id) { @people_missing == 0 }
 }
 
 // What's proved of every job that a route sends.
@@ -82,6 +87,7 @@ pub fn view(state: State, planned: Job, now: Moment) -> JobView {
 
   Job { kind, count, from, to, window, .. } = planned
   id = planned.id()
+  needed = state.effort_for(planned, now)
   claimed_by = state.claimants(id)
   JobView {
     id,
@@ -93,8 +99,11 @@ pub fn view(state: State, planned: Job, now: Moment) -> JobView {
     due: if window.closes < distant_future { window.closes } else { none },
     open_now: window.has(now),
     heavy: state.is_heavy(kind),
+    people_needed: needed.people,
+    seconds: needed.seconds,
+    fits: needed.fits,
     claimed_by,
-    people_missing: max(state.people_needed(kind) - claimed_by.size, 0),
+    people_missing: max(needed.people - claimed_by.size, 0),
   }
 }
 

@@ -3,7 +3,7 @@
 import json { Json }
 import random { Rng }
 import server/scenarios { TestClient, kill, move_clock, start }
-import ./scenes { id_of, secretary, volunteer, with_server }
+import ./scenes { id_of, secretary, set_carrying_time, volunteer, with_server }
 
 const rooms: List<Text> = ["annex", "main", "stage"]
 const kinds: List<Text> = ["chairs", "tables"]
@@ -32,12 +32,15 @@ data Job {
   due: Moment?,
   open_now: Bool,
   heavy: Bool,
+  people_needed: Int,
+  seconds: Int,
+  fits: Bool,
   claimed_by: List<Text>,
   people_missing: Int,
 }
 
 data Problem { kind: Text }
-data Changeover { id: Text, jobs: List<Job>, problems: List<Problem> }
+data Changeover { id: Text, status: Text, jobs: List<Job>, problems: List<Problem> }
 
 data Board is Json {
   events: List<Changeover>,
@@ -62,6 +65,7 @@ type Day {
   people: Map<Text, TestClient>,
   now: Moment,
   holdings: Map<Text, Holding> = Map(),
+  seconds_each: Map<Text, Int> = Map(),
   counts: Map<(Text, Text), Int> = Map(),
   events: Map<Text, Event> = Map(),
   claims: Set<(Text, Text)> = Set(),
@@ -78,8 +82,34 @@ fn Day.board(self) -> Board { json.decode<Board>(@sue.get("/board").body) }
 
 fn Day.claimants(self, job: Job) -> List<Text> { names.filter(name => @claims.has((job.id, name))) }
 
-fn Day.people_needed(self, job: Job) -> Int {
-  if @holdings[job.kind].heavy { 2 } else { 1 }
+// When the job's time begins and ends.
+fn Job.time(self) -> (Moment, Moment)? { (max(@opens else Moment.epoch(), Clock.now()), try @due) }
+
+data Crew { people: Int, seconds: Int, fits: Bool }
+
+// Tries each number of teams, dealing the pieces out to them in turn.
+fn Day.crew_for(self, job: Job) -> Crew {
+  (team, choices) = if @holdings[job.kind].heavy { (2, 3) } else { (1, 6) }
+  var crews = List<Crew>()
+  for teams in 1..=min(choices, job.count) {
+    var busy = List.filled(teams, 0)
+    for piece in 0..job.count { busy[piece % teams] += @seconds_each[job.kind] }
+
+    seconds = busy.max() else panic("there's a team")
+    is_late = job.time() is some((begins, ends)) and begins + 1s * seconds > ends
+    crews.push(Crew { people: teams * team, seconds, fits: not is_late })
+  }
+
+  crews.first_where(crew => crew.fits) else crews[crews.size - 1]
+}
+
+fn Day.people_missing(self, job: Job) -> Int {
+  max(@crew_for(job).people - @claimants(job).size, 0)
+}
+
+fn Day.set_carrying_time(edit self, kind: Text) {
+  @seconds_each[kind] = [0, 0, 300, 600, 1_200, 3_600][@rng.below(6)]
+  set_carrying_time(@sue, kind, @seconds_each[kind])
 }
 
 fn Day.set_furniture(edit self, kind: Text) {
@@ -143,7 +173,7 @@ fn Day.do_job(edit self, job: Job) {
 
 fn Day.claim(edit self, job: Job) {
   name = @pick(@people.keys())
-  has_place = @claims.has((job.id, name)) or @claimants(job).size < @people_needed(job)
+  has_place = @claims.has((job.id, name)) or @people_missing(job) > 0
   expect @people[name].put("/jobs/{job.id}/claim", "").status() == if has_place { 200 } else { 409 }
   if has_place { @claims.add((job.id, name)) }
 }
@@ -156,7 +186,7 @@ fn Day.give_up(edit self, job: Job) {
 
 fn Day.act(edit self, jobs: [Job]) {
   open = jobs.filter(job => job.open_now)
-  match @rng.below(40) {
+  match @rng.below(42) {
     0..=7 => @book(none)
     8..=9 => if not @events.is_empty() { @book(@pick(@events.keys())) }
     10 => if not @events.is_empty() {
@@ -179,6 +209,7 @@ fn Day.act(edit self, jobs: [Job]) {
       expect @sue.delete("/people/{id_of("cy")}").status() == 204
       @claims.retain(((_, name)) => name != "cy")
     }
+    39..=40 => @set_carrying_time(@pick(kinds))
     else => {
       kill()
       start([])
@@ -275,13 +306,20 @@ fn Day.check_jobs(self, board: Board) {
     }
 
     expect job.heavy == @holdings[job.kind].heavy and job.claimed_by == @claimants(job)
-    expect job.people_missing == max(@people_needed(job) - @claimants(job).size, 0)
+    expect Crew { people: job.people_needed, seconds: job.seconds, fits: job.fits }
+      == @crew_for(job)
+    expect job.people_missing == @people_missing(job)
+  }
+
+  for shown in board.events.filter(shown => @events[shown.id].starts > @now) {
+    is_doomed = not shown.problems.is_empty() or shown.jobs.any(job => not @crew_for(job).fits)
+    expect (shown.status == "at_risk") == is_doomed
   }
 
   offered = json.decode<JobList>(@sue.get("/jobs").body).jobs
   expect offered.sorted_by(job => job.id[..]) == jobs.filter(job => job.open_now)
   expect board.lacking_a_second_person.sorted_by(job => job.id[..])
-    == jobs.filter(job => @holdings[job.kind].heavy and @claimants(job).size < 2)
+    == jobs.filter(job => @holdings[job.kind].heavy and @people_missing(job) > 0)
 
   // From the rooms as they were reported, the jobs lead to each layout, and at last to empty rooms.
   expect board.events.size == @events.count((_, event) => event.ends > @now)
@@ -302,7 +340,11 @@ fn open_hall(seed: u64) -> Day {
   for room in rooms { expect sue.put("/rooms/{room}", "").status() == 204 }
   people = Map.of(names, name => (name, if name == "sue" { sue } else { volunteer(name) }))
   var day = Day { rng: random.new(seed), sue, people, now: Clock.now() }
-  for kind in kinds { day.set_furniture(kind) }
+  for kind in kinds {
+    day.set_furniture(kind)
+    day.set_carrying_time(kind)
+  }
+
   day
 }
 

@@ -1,10 +1,10 @@
 // The stored data, and the rules that every change has to follow.
-part replanning
+part replanning, staffing
 
 import server/saved_state { Tx }
 import server/store
 import ./access
-import ./effort { CarryingTime }
+import ./effort { CarryingTime, Effort }
 import ./event { Event }
 import ./job { Job }
 import ./names { storage }
@@ -155,10 +155,6 @@ fn State.can_plan_for(self, event: Event) -> Bool {
 
 pub fn State.is_heavy(self, kind: Str) -> Bool {
   @furniture.read(kind, row => row.is_heavy) else panic("a job's kind is one of the hall's")
-}
-
-pub fn State.people_needed(self, kind: Str) -> Int {
-  if @is_heavy(kind) { 2 } else { 1 }
 }
 
 // Whether two different people have claimed this job.
@@ -325,9 +321,11 @@ pub State is saved_state.Stored {
     kept_own_claims = tx.keeps_rule("a volunteer claims jobs only for themselves", own_claims)
     proved require kept_own_claims
 
+    // A job that takes no time needs one team. It takes a plan to tell what another needs.
     not_crowded = claims.all_changes(before.claims, (key, _, saved) => {
       if saved is some(row) {
-        claims.count_under(key.0) <= after.people_needed(row.kind)
+        after.is_timed(row.kind)
+          or claims.count_under(key.0) <= effort.team_size(after.is_heavy(row.kind))
           or after.has_moved_claims(before, key)
       } else {
         true
