@@ -85,6 +85,7 @@ fn board(state: State, now: Moment, until: Moment) -> Board {
         and view.people_missing > 0)
   }
 
+  overbookings = state.all_overbookings(now)
   shown = state.unfinished_events(now).filter(((_, event)) => event.starts < until)
   var survey = survey_of(state, shown, now, until), events = List<Changeover>()
   for (id, event) in shown {
@@ -94,7 +95,7 @@ fn board(state: State, now: Moment, until: Moment) -> Board {
     }
 
     outlook = survey.outlooks.swap_remove(id) else panic("each event that's shown has an outlook")
-    views = jobs.views(state, outlook.jobs, now)
+    views = jobs.views(state, outlook.jobs, overbookings, now)
     events.push(Changeover {
       id,
       title: event.title,
@@ -107,8 +108,8 @@ fn board(state: State, now: Moment, until: Moment) -> Board {
     })
   }
 
-  putting_away = jobs.views(state, survey.putting_away, now)
-  for_later_events = jobs.views(state, survey.for_later_events, now)
+  putting_away = jobs.views(state, survey.putting_away, overbookings, now)
+  for_later_events = jobs.views(state, survey.for_later_events, overbookings, now)
   lacking_a_second_person = short_handed(events, putting_away + for_later_events)
   Board { events, putting_away, for_later_events, lacking_a_second_person }
 }

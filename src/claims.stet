@@ -4,7 +4,7 @@ import server/http { Request, Response }
 import server/verbs { Verbs }
 import ./access { Volunteer }
 import ./job { Job }
-import ./jobs
+import ./jobs { JobView }
 import ./planner
 import ./state { Claim, database, State }
 
@@ -18,17 +18,32 @@ fn take_job(volunteer: Volunteer, request: Request, id: Str) -> Response {
   database.write(request, volunteer.caller, (state, tx) => {
     wanted = find_job(state, id, tx.now)
       else fail error.not_found("There's no such job now. It may have been done or replanned.")
-    if not state.claims.has((id, tx.user_id)) {
-      if state.claims.count_under(id) >= state.effort_for(wanted, tx.now).people {
-        fail error.conflict("That job has enough people.", code: "taken")
-      }
 
+    // A new claim is weighed with the caller's others once it's stored. Refusing it undoes that.
+    key = (Text(id), tx.user_id)
+    is_new = not state.claims.has(key)
+    if is_new {
       name = tx.members.get(tx.user_id)?.name else panic("the caller is a member")
-      state.claims.insert((id, tx.user_id), Claim { kind: wanted.kind, name })
+      state.claims.insert(key, Claim { kind: wanted.kind, name })
     }
 
-    http.json_of(200, jobs.view(state, wanted, tx.now))
+    overbookings = state.overbookings_on([wanted], tx.now)
+    shown = jobs.view(state, wanted, overbookings, tx.now)
+    if is_new { check_new_claim(shown, is_too_busy: overbookings.has(key)) }
+    http.json_of(200, shown)
   })
+}
+
+// `shown` is the job as it would be with the new claim.
+fn check_new_claim(shown: JobView, is_too_busy: Bool) {
+  others = shown.claimed_by.size - shown.overbooked.size - if is_too_busy { 0 } else { 1 }
+  if others >= shown.people_needed {
+    fail error.conflict("That job has enough people.", code: "taken")
+  }
+
+  if is_too_busy {
+    fail error.conflict("Your other jobs leave you no time for that one.", code: "too_busy")
+  }
 }
 
 fn find_job(state: State, id: Str, now: Moment) -> Job? {

@@ -8,11 +8,12 @@ import ./job { Job }
 import ./names { storage }
 import ./planner
 import ./schedule { Window, distant_future, distant_past }
-import ./state { database, State }
+import ./state { database, Overbookings, State }
 
 pub fn add_routes(edit router: http.Router<Text>) { router.read("GET /jobs", list_open) }
 
 // `opens` is none if nothing has ever stood in the job's way, and `due` if nothing will.
+// `overbooked` has those of `claimed_by` who have no time for it, and so don't count as cover.
 pub data JobView {
   id: Text,
   kind: Text,
@@ -27,6 +28,7 @@ pub data JobView {
   seconds: Int,
   fits: Bool,
   claimed_by: List<Text>,
+  overbooked: List<Text>,
   people_missing: Int,
 }
 
@@ -69,7 +71,12 @@ pub fn JobView.urgency(self) -> job.Urgency {
 }
 
 // The most urgent job comes first.
-pub fn views(state: State, take planned: List<Job>, now: Moment) -> List<JobView> {
+pub fn views(
+  state: State,
+  take planned: List<Job>,
+  overbookings: Overbookings,
+  now: Moment,
+) -> List<JobView> {
   proved require every next in planned { state.has_time_for(next, now) }
   claim every shown in result { shown.is_faithful(state, now) }
   claim if every next in old planned { next.window.has(now) } {
@@ -77,10 +84,10 @@ pub fn views(state: State, take planned: List<Job>, now: Moment) -> List<JobView
   }
 
   planned.sort_by(next => job.urgency(next.window, next.to))
-  planned.map(next => view(state, next, now))
+  planned.map(next => view(state, next, overbookings, now))
 }
 
-pub fn view(state: State, planned: Job, now: Moment) -> JobView {
+pub fn view(state: State, planned: Job, overbookings: Overbookings, now: Moment) -> JobView {
   proved require state.has_time_for(planned, now)
   claim result.is_faithful(state, now)
   claim result.open_now == (planned.window.opens <= now < planned.window.closes)
@@ -88,7 +95,8 @@ pub fn view(state: State, planned: Job, now: Moment) -> JobView {
   Job { kind, count, from, to, window, .. } = planned
   id = planned.id()
   needed = state.effort_for(planned, now)
-  claimed_by = state.claimants(id)
+  (claimed_by, overbooked) = (state.claimants(id), state.overbooked_for(planned, overbookings))
+  cover = claimed_by.size - overbooked.size
   JobView {
     id,
     kind,
@@ -103,7 +111,8 @@ pub fn view(state: State, planned: Job, now: Moment) -> JobView {
     seconds: needed.seconds,
     fits: needed.fits,
     claimed_by,
-    people_missing: max(needed.people - claimed_by.size, 0),
+    overbooked,
+    people_missing: max(needed.people - cover, 0),
   }
 }
 
@@ -125,5 +134,6 @@ fn open_views(state: State, now: Moment) -> List<JobView> {
     open.append(planner.open_jobs(diary, kind, row.stock, now))
   }
 
-  views(state, open, now)
+  overbookings = state.overbookings_on(open, now)
+  views(state, open, overbookings, now)
 }

@@ -22,7 +22,7 @@ data Event is Json {
   may_stay: List<Text>,
 }
 
-data Job {
+data Job is Json {
   id: Text,
   kind: Text,
   count: Int,
@@ -36,6 +36,7 @@ data Job {
   seconds: Int,
   fits: Bool,
   claimed_by: List<Text>,
+  overbooked: List<Text>,
   people_missing: Int,
 }
 
@@ -103,8 +104,36 @@ fn Day.crew_for(self, job: Job) -> Crew {
   crews.first_where(crew => crew.fits) else crews[crews.size - 1]
 }
 
-fn Day.people_missing(self, job: Job) -> Int {
-  max(@crew_for(job).people - @claimants(job).size, 0)
+data Task { id: Text, begins: Moment, ends: Moment, takes: Duration }
+
+// Tries each stretch from when one of the person's jobs begins until one ends.
+fn Day.is_overbooked(self, name: Text, job: Job, jobs: [Job]) -> Bool {
+  var tasks = List<Task>()
+  for held in jobs.filter(other => @claims.has((other.id, name))) {
+    (begins, ends) = held.time() else continue
+    crew = @crew_for(held)
+    takes = if crew.fits { 1s * crew.seconds } else { ends - begins }
+    if crew.seconds > 0 { tasks.push(Task { id: held.id, begins, ends, takes }) }
+  }
+
+  for first in tasks {
+    for last in tasks {
+      inside = tasks.filter(task => first.begins <= task.begins and task.ends <= last.ends)
+      is_overloaded = inside.sum(task => task.takes.micros()) > (last.ends - first.begins).micros()
+      if is_overloaded and inside.any(task => task.id == job.id) { return true }
+    }
+  }
+
+  false
+}
+
+fn Day.overbooked(self, job: Job, jobs: [Job]) -> List<Text> {
+  @claimants(job).filter(name => @is_overbooked(name, job, jobs))
+}
+
+fn Day.people_missing(self, job: Job, jobs: [Job]) -> Int {
+  with_time = @claimants(job).count(name => not @is_overbooked(name, job, jobs))
+  max(@crew_for(job).people - with_time, 0)
 }
 
 fn Day.set_carrying_time(edit self, kind: Text) {
@@ -171,11 +200,25 @@ fn Day.do_job(edit self, job: Job) {
   @report(changes.map(((room, change)) => (room, job.kind, @count(room, job.kind) + change)))
 }
 
-fn Day.claim(edit self, job: Job) {
-  name = @pick(@people.keys())
-  has_place = @claims.has((job.id, name)) or @people_missing(job) > 0
-  expect @people[name].put("/jobs/{job.id}/claim", "").status() == if has_place { 200 } else { 409 }
-  if has_place { @claims.add((job.id, name)) }
+fn Day.claim(edit self, job: Job, jobs: [Job]) {
+  (name, was) = (@pick(@people.keys()), copy self)
+  reply = @people[name].put("/jobs/{job.id}/claim", "")
+  @claims.add((job.id, name))
+  is_new = @claims != was.claims
+  is_taken = was.people_missing(job, jobs) == 0
+  if is_new and (is_taken or @is_overbooked(name, job, jobs)) {
+    expect reply.status() == 409
+    expect reply.text_at("error") == if is_taken { "taken" } else { "too_busy" }
+    @claims = was.claims
+    return
+  }
+
+  shown = json.decode<Job>(reply.body)
+  expect reply.status() == 200 and shown.overbooked == @overbooked(job, jobs)
+  expect shown.people_missing == @people_missing(job, jobs)
+
+  // An accepted claim overbooks nobody, for any job.
+  expect jobs.all(other => @overbooked(other, jobs) == was.overbooked(other, jobs))
 }
 
 fn Day.give_up(edit self, job: Job) {
@@ -197,7 +240,7 @@ fn Day.act(edit self, jobs: [Job]) {
     11..=14 =>
       @report(List.filled_by(1 + @rng.below(4), _ => (@pick(rooms), @pick(kinds), @rng.below(4))))
     15..=18 => if @rng.choice(open) is some(job) { @do_job(job) }
-    19..=29 => if @rng.choice(jobs.first_items(4)) is some(job) { @claim(job) }
+    19..=29 => if @rng.choice(jobs.first_items(4)) is some(job) { @claim(job, jobs) }
     30..=31 => if @rng.choice(jobs.first_items(4)) is some(job) { @give_up(job) }
     32..=33 => @set_furniture(@pick(kinds))
     34..=37 => {
@@ -308,7 +351,8 @@ fn Day.check_jobs(self, board: Board) {
     expect job.heavy == @holdings[job.kind].heavy and job.claimed_by == @claimants(job)
     expect Crew { people: job.people_needed, seconds: job.seconds, fits: job.fits }
       == @crew_for(job)
-    expect job.people_missing == @people_missing(job)
+    expect job.overbooked == @overbooked(job, jobs)
+    expect job.people_missing == @people_missing(job, jobs)
   }
 
   for shown in board.events.filter(shown => @events[shown.id].starts > @now) {
@@ -319,7 +363,7 @@ fn Day.check_jobs(self, board: Board) {
   offered = json.decode<JobList>(@sue.get("/jobs").body).jobs
   expect offered.sorted_by(job => job.id[..]) == jobs.filter(job => job.open_now)
   expect board.lacking_a_second_person.sorted_by(job => job.id[..])
-    == jobs.filter(job => @holdings[job.kind].heavy and @people_missing(job) > 0)
+    == jobs.filter(job => @holdings[job.kind].heavy and @people_missing(job, jobs) > 0)
 
   // From the rooms as they were reported, the jobs lead to each layout, and at last to empty rooms.
   expect board.events.size == @events.count((_, event) => event.ends > @now)
@@ -348,22 +392,44 @@ fn open_hall(seed: u64) -> Day {
   day
 }
 
+// Checks the server's answers after each of 60 steps.
+fn Day.run(edit self, step: fn(edit Day, [Job])) {
+  var board = @board()
+  for _ in 0..60 {
+    (was, offered) = (copy self, board.jobs())
+    for job in offered { @seen[job.id] = job }
+
+    step(edit self, offered)
+    board = @board()
+    if (was.holdings, was.counts, was.events) != (@holdings, @counts, @events) {
+      @settle_claims(was, offered, board.jobs())
+    }
+
+    @check_hall()
+    @check_jobs(board)
+  }
+}
+
 test "the server agrees with what it has been told, all day" (seed: u64) with scenarios {
   set_time_limit(5m)
   with_server(() => {
-    var day = open_hall(seed), board = day.board()
-    for _ in 0..60 {
-      (was, offered) = (copy day, board.jobs())
-      for job in offered { day.seen[job.id] = job }
+    var day = open_hall(seed)
+    day.run((today, jobs) => today.act(jobs))
+  })
+}
 
-      day.act(offered)
-      board = day.board()
-      if (was.holdings, was.counts, was.events) != (day.holdings, day.counts, day.events) {
-        day.settle_claims(was, offered, board.jobs())
-      }
+// Hardly anyone is overbooked on an ordinary day.
+test "and on a day when two people try to do everything" (seed: u64) with scenarios {
+  set_time_limit(5m)
+  with_server(() => {
+    var day = open_hall(seed)
+    day.people.retain((name, _) => name == "ann" or name == "sue")
+    for _ in 0..16 { day.book(none) }
 
-      day.check_hall()
-      day.check_jobs(board)
-    }
+    day.run((today, jobs) => match today.rng.below(6) {
+      0 => today.set_carrying_time(today.pick(kinds))
+      1 => today.act(jobs)
+      else => if today.rng.choice(jobs) is some(job) { today.claim(job, jobs) }
+    })
   })
 }

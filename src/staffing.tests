@@ -1,5 +1,6 @@
 // Scenes in which furniture takes time to carry. Their times are on the scene's second day.
-import server/scenarios { Reply, TestClient }
+import tasks
+import server/scenarios { Reply, TestClient, kill, move_clock, start }
 import ./scenes { event_json, lines, report, secretary, set_carrying_time, volunteer, with_server }
 
 with scenarios
@@ -101,6 +102,7 @@ test "with all day for it, each job takes one team" {
     expect needs(sue, mats) == "2 for 720 s" and needs(sue, chairs) == "1 for 1200 s"
     expect offer(ann, chairs) == "ok" and offer(ann, mats) == "ok"
     expect offer(bob, chairs) == "taken"
+    for move in [mats, chairs] { expect field_of(sue, move, "overbooked") == "[]" }
   })
 }
 
@@ -128,7 +130,7 @@ test "an event is at risk while one of its jobs doesn't fit" {
     expect needs(sue, chairs) == "6 for 200 s, too long"
     expect needs(sue, mats) == "6 for 240 s, too long"
     expect hall.status() == "at_risk" and sue.get("/board").json_at("events.1.problems") == "[]"
-    expect offer(ann, chairs) == "ok"
+    expect offer(ann, chairs) == "ok" and offer(ann, mats) == "too_busy"
 
     hall.change_lecture("11:04", `{"chairs":60}`)
     expect needs(sue, chairs) == "5 for 240 s" and needs(sue, mats) == "6 for 240 s"
@@ -163,5 +165,122 @@ test "with no carrying times, one team is enough for the shortest changeover" {
     expect hall.status() == "jobs_remain"
     expect needs(sue, chairs) == "1 for 0 s" and needs(sue, mats) == "2 for 0 s"
     expect offer(ann, chairs) == "ok" and offer(ann, mats) == "ok"
+  })
+}
+
+// Who is overbooked for the job and how many are missing, as in `["ann"] 1`.
+fn cover(client: TestClient, move: Str) -> Text {
+  "{field_of(client, move, "overbooked")} {field_of(client, move, "people_missing")}"
+}
+
+test "a claim is refused while the caller has no time for it" {
+  with_server(() => {
+    (sue, ann) = (lecture_at("11:31").sue, volunteer("ann"))
+    expect offer(ann, chairs) == "ok" and offer(ann, mats) == "too_busy"
+    expect field_of(sue, mats, "claimed_by") == "[]"
+    expect offer(ann, "chairs.main.storage.last") == "ok"
+
+    expect ann.delete(claim_path(ann, chairs)).status() == 204
+    expect offer(ann, mats) == "ok"
+
+    // She has no time for the chairs now, but the first reason is that they're covered.
+    expect offer(sue, chairs) == "ok" and offer(ann, chairs) == "taken"
+  })
+}
+
+test "someone who comes to be overbooked keeps their claims, but isn't cover" {
+  with_server(() => {
+    hall = lecture_at("11:32")
+    (sue, ann, bob, cy) = (hall.sue, volunteer("ann"), volunteer("bob"), volunteer("cy"))
+    expect offer(ann, chairs) == "ok" and offer(ann, mats) == "ok" and offer(bob, mats) == "ok"
+    expect cover(sue, chairs) == "[] 0" and cover(sue, mats) == "[] 0"
+
+    hall.change_lecture("11:32", `{"chairs":61}`)
+    for _ in 0..2 {
+      expect field_of(sue, chairs, "claimed_by") == `["ann"]`
+      expect field_of(sue, mats, "claimed_by") == `["ann","bob"]`
+      expect cover(sue, chairs) == `["ann"] 1` and cover(sue, mats) == `["ann"] 1`
+      expect mats_lack_people(sue)
+      kill()
+      start([])
+    }
+
+    for move in [chairs, mats] {
+      repeated = ann.put(claim_path(ann, move), "")
+      expect repeated.status() == 200 and repeated.json_at("overbooked") == `["ann"]`
+    }
+
+    expect offer(cy, chairs) == "ok" and cover(sue, chairs) == `["ann"] 0`
+    expect ann.delete(claim_path(ann, chairs)).status() == 204
+    expect cover(sue, mats) == "[] 0"
+  })
+}
+
+test "a person can break off one job for another, until a carrying time leaves no room" {
+  with_server(() => {
+    (sue, ann, piano) = (lecture_at("11:30").sue, volunteer("ann"), "piano.storage.annex")
+    _ = book(sue, tomorrow("annex", "09:00", "11:05", `{}`))
+    _ = book(sue, tomorrow("annex", "11:25", "12:00", `{"piano":1}`))
+    expect offer(ann, chairs) == "ok" and offer(ann, piano) == "ok"
+    for (seconds, expected) in [(601, `["ann"]`), (600, "[]")] {
+      set_carrying_time(sue, "piano", seconds)
+      for move in [chairs, piano] { expect field_of(sue, move, "overbooked") == expected }
+    }
+  })
+}
+
+test "time passing overbooks someone, until one of their jobs is missed" {
+  with_server(() => {
+    (sue, ann, piano) = (open_hall(), volunteer("ann"), "piano.storage.annex")
+    _ = book(sue, event_json("annex", "09:35", "12:00", `{"piano":1}`))
+    _ = book(sue, event_json("main", "09:40", "12:00", `{"chairs":45}`))
+    expect offer(ann, chairs) == "ok" and offer(ann, piano) == "ok"
+
+    move_clock(20m)
+    expect cover(sue, chairs) == `["ann"] 1` and cover(sue, piano) == `["ann"] 2`
+    expect sue.get("/jobs").json_at("jobs.0.overbooked") == `["ann"]`
+
+    move_clock(15m)
+    expect field_of(sue, chairs, "overbooked") == "[]"
+  })
+}
+
+test "a job that the board doesn't show still takes its claimant's time" {
+  with_server(() => {
+    (sue, ann) = (open_hall(), volunteer("ann"))
+    _ = book(sue, event_json("main", "19:00", "21:00", `{"chairs":50}`).replace("03-01", "03-03"))
+    _ = book(sue, tomorrow("annex", "09:30", "10:00", `{}`))
+    _ = book(sue, tomorrow("annex", "19:00", "21:00", `{"mats":12}`))
+    expect offer(ann, chairs) == "ok" and offer(ann, "mats.storage.annex") == "ok"
+
+    // The chairs now take 50 of the 58 hours at most that she has, and the mats take 9.
+    set_carrying_time(sue, "mats", 2_700)
+    set_carrying_time(sue, "chairs", 3_600)
+    board = sue.get("/board?days=1")
+    expect lines(board, "for_later_events") == ["50 chairs storage>main"]
+    expect board.json_at("for_later_events.0.overbooked") == `["ann"]`
+    expect sue.get("/jobs").json_at("jobs.0.overbooked") == `["ann"]`
+  })
+}
+
+test "when one person claims two jobs at once, and has time for either, they get one" {
+  with_server(() => {
+    (_, ann) = (lecture_at("11:31"), volunteer("ann"))
+    paths = [claim_path(ann, chairs), claim_path(ann, mats)]
+    outcomes = simulate(only: [], () => tasks.map_index(2, i => outcome_of(ann.put(paths[i], ""))))
+    expect outcomes.sorted() == ["ok", "too_busy"]
+  })
+}
+
+test "when two people offer at once to stand in for one who's overbooked, one does" {
+  with_server(() => {
+    hall = lecture_at("11:32")
+    (ann, others) = (volunteer("ann"), [hall.sue, volunteer("bob")])
+    expect offer(ann, chairs) == "ok" and offer(ann, mats) == "ok"
+    hall.change_lecture("11:32", `{"chairs":61}`)
+    path = claim_path(ann, chairs)
+    outcomes =
+      simulate(only: [], () => tasks.map_index(2, i => outcome_of(others[i].put(path, ""))))
+    expect outcomes.sorted() == ["ok", "taken"]
   })
 }

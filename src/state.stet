@@ -11,6 +11,7 @@ import ./names { storage }
 import ./planner
 import ./schedule { Booking, Diary, Schedule, Window, distant_future }
 import ./stock { Stock }
+import ./workload { Task }
 
 // `by` is a member's id.
 pub data LastReport { by: Text, at: Moment }
