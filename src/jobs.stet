@@ -10,7 +10,10 @@ import ./planner
 import ./schedule { Window, distant_future, distant_past }
 import ./state { database, Overbookings, State }
 
-pub fn add_routes(edit router: http.Router<Text>) { router.read("GET /jobs", list_open) }
+pub fn add_routes(edit router: http.Router<Text>) {
+  router.read("GET /jobs", list_open)
+  router.read("GET /my-jobs", list_claimed)
+}
 
 // `opens` is none if nothing has ever stood in the job's way, and `due` if nothing will.
 // `overbooked` has those of `claimed_by` who have no time for it, and so don't count as cover.
@@ -136,4 +139,28 @@ fn open_views(state: State, now: Moment) -> List<JobView> {
 
   overbookings = state.overbookings_on(open, now)
   views(state, open, overbookings, now)
+}
+
+fn list_claimed(volunteer: Volunteer, request: Request) -> JobList {
+  now = Clock.now()
+  database.read(request, state => JobList { jobs: claimed_views(state, volunteer.caller.id, now) })
+}
+
+fn claimed_views(state: State, member_id: Text, now: Moment) -> List<JobView> {
+  claim every shown in result { shown.is_faithful(state, now) }
+
+  ids = Set.of(state.claims_of(member_id).map(key => copy key.0))
+  (diary, kinds) = (state.diary(now), job.kinds_in_ids(ids))
+  var claimed = List<Job>()
+  for (kind, row) in state.furniture.all().to_list() {
+    invariant every next in claimed { state.has_time_for(next, now) }
+
+    if not kinds.has(kind) { continue }
+    claimed.append(
+      planner.plan(diary, kind, row.stock, now).jobs.filter(next => ids.has(next.id()))
+    )
+  }
+
+  overbookings = state.overbookings_on(claimed, now)
+  views(state, claimed, overbookings, now)
 }

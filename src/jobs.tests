@@ -1,5 +1,7 @@
-import server/scenarios { TestClient, move_clock }
-import ./scenes { book, furnish, lines, report, secretary, volunteer, with_server }
+import server/scenarios { TestClient, anonymous, move_clock }
+import ./scenes {
+  book, event_json, furnish, join, lines, report, secretary, volunteer, with_server,
+}
 
 with scenarios
 
@@ -31,5 +33,35 @@ test "between the gym and the lecture, the mats go away and sixty chairs come ou
     // What's left undone isn't offered during the lecture.
     move_clock(8h)
     expect offered(ann) == ["12 mats annex>storage"]
+  })
+}
+
+test "my jobs are those that I've claimed, however far off, until they're missed" {
+  with_server(() => {
+    (sue, ann) = (secretary(), volunteer("ann"))
+    furnish(sue)
+    far_off = event_json("annex", "10:00", "11:00", `{"chairs":60}`).replace("2027", "2527")
+    expect sue.post("/events", far_off).status() == 201
+    _ = book(sue, "main", "10:00", "11:00", `{"tables":2,"mats":12}`)
+    open = ann.get("/jobs")
+    for number in reverse 0..3 {
+      expect ann.put("/jobs/{open.text_at("jobs.{number}.id")}/claim", "").status() == 200
+    }
+
+    expect ann.get("/my-jobs").body == ann.get("/jobs").body
+    expect ann.put("/jobs/mats.main.storage.last/claim", "").status() == 200
+    expect lines(ann.get("/my-jobs"), "jobs") == offered(ann) + ["12 mats main>storage"]
+    expect lines(sue.get("/my-jobs"), "jobs") == []
+
+    // The mats never came out, so there are none to put away either.
+    move_clock(1h)
+    expect lines(ann.get("/my-jobs"), "jobs") == ["60 chairs storage>annex"]
+  })
+}
+
+test "only someone who's been admitted has jobs" {
+  with_server(() => {
+    expect anonymous().get("/my-jobs").status() == 401
+    expect join("ann").get("/my-jobs").status() == 403
   })
 }

@@ -32,7 +32,10 @@ fn set_up_hall(name: Str) -> Customer {
     refused: [
       (stranger, "/* except /join /login /logout /healthz"),
       (removed, "/* except /join /login /healthz"),
-      (helper, "/* except /join /login /logout /healthz /hall /reports /events /board /jobs/*"),
+      (
+        helper,
+        "/* except /join /login /logout /healthz /hall /reports /events /board /jobs/* /my-jobs",
+      ),
       (helper, "POST /events"),
     ],
     leavers: [(spare, sue.new_request("DELETE", "/people/{id_of("{name}-spare")}", ""))],

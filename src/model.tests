@@ -332,6 +332,13 @@ fn Day.check_hall(self) {
   }
 }
 
+fn Day.check_own_jobs(edit self, jobs: [Job]) {
+  name = @pick(@people.keys())
+  own = json.decode<JobList>(@people[name].get("/my-jobs").body).jobs
+  expect own.sorted_by(job => job.id[..]) == jobs.filter(job => @claims.has((job.id, name)))
+  expect own.map(job => job.due else @now + 1000h).is_sorted()
+}
+
 // What a room will have once these jobs are done.
 fn Day.count_after(self, jobs: [Job], room: Text, kind: Text) -> Int {
   @count(room, kind)
@@ -407,6 +414,7 @@ fn Day.run(edit self, step: fn(edit Day, [Job])) {
 
     @check_hall()
     @check_jobs(board)
+    @check_own_jobs(board.jobs())
   }
 }
 

@@ -23,7 +23,7 @@ fn State.task_for(self, planned: Job, now: Moment) -> Task? {
 // The tasks of these jobs, by id. A job that's been missed is in no plan, and so has none.
 fn State.tasks_for(self, job_ids: Set<Text>, now: Moment) -> Map<Text, Task> {
   var tasks = Map<Text, Task>()
-  kinds = Set.of(job_ids.map(id => Text(job.kind_in_id(id)))).keys().filter(kind => @is_timed(kind))
+  kinds = job.kinds_in_ids(job_ids).keys().filter(kind => @is_timed(kind))
   if kinds.is_empty() { return tasks }
 
   diary = @diary(now)
@@ -43,7 +43,7 @@ pub type Overbookings = Set<ClaimKey>
 
 // This plans each kind that these people have claimed, so call it once in a request.
 fn State.overbookings_of(self, member_ids: Set<Text>, now: Moment) -> Overbookings {
-  held = member_ids.map(id => @claims.all_with_key(it => it.volunteer, id).keys())
+  held = member_ids.map(id => @claims_of(id))
   tasks = @tasks_for(Set.of(held.flat_map(keys => keys.map(key => copy key.0))), now)
   var found = Overbookings()
   for keys in held {

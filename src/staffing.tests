@@ -103,6 +103,9 @@ test "with all day for it, each job takes one team" {
     expect offer(ann, chairs) == "ok" and offer(ann, mats) == "ok"
     expect offer(bob, chairs) == "taken"
     for move in [mats, chairs] { expect field_of(sue, move, "overbooked") == "[]" }
+
+    expect lines(ann.get("/my-jobs"), "jobs") == ["12 mats main>storage", "60 chairs storage>main"]
+    expect bob.get("/my-jobs").body == `{"jobs":[]}`
   })
 }
 

@@ -184,8 +184,12 @@ pub fn State.claimants(self, job_id: Text) -> List<Text> {
   rows.map(((_, row)) => copy row.name).sorted()
 }
 
+pub fn State.claims_of(self, member_id: Str) -> List<ClaimKey> {
+  @claims.all_with_key(it => it.volunteer, member_id).keys()
+}
+
 pub fn State.remove_claims_of(edit self, member_id: Str) {
-  for key in @claims.all_with_key(it => it.volunteer, member_id).keys() { @claims.remove(key) }
+  for key in @claims_of(member_id) { @claims.remove(key) }
 }
 
 // Whether this claim, and every other on its job, was on one and the same job before.
