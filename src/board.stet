@@ -7,7 +7,7 @@ import ./event { Event }
 import ./job { Job }
 import ./jobs { JobView }
 import ./planner
-import ./state { database, State }
+import ./state { database, State, Tasks }
 
 pub fn add_routes(edit router: http.Router<Text>) { router.read("GET /board", show) }
 
@@ -55,10 +55,12 @@ fn show(_: Volunteer, request: Request, wanted: Wanted) -> Board {
 data Outlook { jobs: List<Job> = [], problems: List<Problem> = [], is_arranged: Bool = true }
 
 // What the plans say about each event that's shown, by its id, and the other jobs that are shown.
+// `tasks` is for all the claimed jobs, shown or not.
 data Survey {
   outlooks: Map<Text, Outlook>,
   putting_away: List<Job> = [],
   for_later_events: List<Job> = [],
+  tasks: Tasks = Tasks(),
 }
 
 spec fn Survey.is_clear(self, state: State, now: Moment) -> Bool {
@@ -85,9 +87,9 @@ fn board(state: State, now: Moment, until: Moment) -> Board {
         and view.people_missing > 0)
   }
 
-  overbookings = state.all_overbookings(now)
   shown = state.unfinished_events(now).filter(((_, event)) => event.starts < until)
   var survey = survey_of(state, shown, now, until), events = List<Changeover>()
+  overbookings = state.overbookings_on(survey.tasks.keys(), survey.tasks)
   for (id, event) in shown {
     invariant survey.is_clear(state, now)
     invariant every done in events {
@@ -146,6 +148,7 @@ fn survey_of(state: State, shown: [(Text, Event)], now: Moment, until: Moment) -
   var survey = Survey { outlooks: Map.of(shown, ((id, _)) => (id, Outlook {})) }
   for (kind, row) in state.furniture.all().to_list() {
     plan = planner.plan(diary, kind, row.stock, now)
+    state.add_tasks(edit survey.tasks, kind, plan, now)
     for planned in plan.jobs {
       if planned.window.opens < until {
         if planned.for_events.is_empty() {

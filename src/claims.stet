@@ -27,7 +27,7 @@ fn take_job(volunteer: Volunteer, request: Request, id: Str) -> Response {
       state.claims.insert(key, Claim { kind: wanted.kind, name })
     }
 
-    overbookings = state.overbookings_on([wanted], tx.now)
+    overbookings = state.overbookings_on([key.0], state.tasks_around(wanted, tx.now))
     shown = jobs.view(state, wanted, overbookings, tx.now)
     if is_new { check_new_claim(shown, is_too_busy: overbookings.has(key)) }
     http.json_of(200, shown)

@@ -38,8 +38,6 @@ pub fn Job.id(self) -> Text {
 
 pub fn kind_in_id(id: Str) -> Str { id.cut('.').0 }
 
-pub fn kinds_in_ids(ids: Set<Text>) -> Set<Text> { Set.of(ids.map(id => Text(kind_in_id(id)))) }
-
 // The part that has the kind and the places.
 pub fn move_in_id(id: Str) -> Str { id.cut_last('.').0 }
 

@@ -8,7 +8,7 @@ import ./job { Job }
 import ./names { storage }
 import ./planner
 import ./schedule { Window, distant_future, distant_past }
-import ./state { database, Overbookings, State }
+import ./state { database, kinds_in, Overbookings, State, Tasks }
 
 pub fn add_routes(edit router: http.Router<Text>) {
   router.read("GET /jobs", list_open)
@@ -130,14 +130,16 @@ fn open_views(state: State, now: Moment) -> List<JobView> {
   claim every shown in result { shown.open_now and shown.is_faithful(state, now) }
 
   diary = state.diary(now)
-  var open = List<Job>()
+  var open = List<Job>(), tasks = Tasks()
   for (kind, row) in state.furniture.all().to_list() {
     invariant every next in open { next.window.has(now) and state.has_time_for(next, now) }
 
-    open.append(planner.open_jobs(diary, kind, row.stock, now))
+    plan = planner.plan(diary, kind, row.stock, now)
+    open.append(plan.open_jobs(diary, now))
+    state.add_tasks(edit tasks, kind, plan, now)
   }
 
-  overbookings = state.overbookings_on(open, now)
+  overbookings = state.overbookings_on(open.map(next => next.id()), tasks)
   views(state, open, overbookings, now)
 }
 
@@ -149,18 +151,18 @@ fn list_claimed(volunteer: Volunteer, request: Request) -> JobList {
 fn claimed_views(state: State, member_id: Text, now: Moment) -> List<JobView> {
   claim every shown in result { shown.is_faithful(state, now) }
 
-  ids = Set.of(state.claims_of(member_id).map(key => copy key.0))
-  (diary, kinds) = (state.diary(now), job.kinds_in_ids(ids))
-  var claimed = List<Job>()
+  (diary, kinds) = (state.diary(now), kinds_in(state.claims_of(member_id)))
+  var claimed = List<Job>(), tasks = Tasks()
   for (kind, row) in state.furniture.all().to_list() {
     invariant every next in claimed { state.has_time_for(next, now) }
 
-    if not kinds.has(kind) { continue }
-    claimed.append(
-      planner.plan(diary, kind, row.stock, now).jobs.filter(next => ids.has(next.id()))
-    )
+    // A partner may be overbooked by jobs of any kind that takes time.
+    if not kinds.has(kind) and not state.is_timed(kind) { continue }
+    plan = planner.plan(diary, kind, row.stock, now)
+    claimed.append(plan.jobs.filter(next => state.claims.has((next.id(), member_id))))
+    state.add_tasks(edit tasks, kind, plan, now)
   }
 
-  overbookings = state.overbookings_on(claimed, now)
+  overbookings = state.overbookings_on(claimed.map(next => next.id()), tasks)
   views(state, claimed, overbookings, now)
 }

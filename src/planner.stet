@@ -35,8 +35,9 @@ pub fn plan(diary: Diary, kind: Str, stock: Stock, now: Moment) -> Plan {
   }
 }
 
-// The jobs that can be done at this moment.
-pub fn open_jobs(diary: Diary, kind: Str, stock: Stock, now: Moment) -> List<Job> {
+// The jobs that can be done at this moment, in a plan for this diary.
+pub fn Plan.open_jobs(self, diary: Diary, now: Moment) -> List<Job> {
+  proved require every planned in @jobs { planned.avoids_events(diary) }
   claim every open in result { open.window.has(now) and open.avoids_events(diary) }
 
   // Nobody is sent into a room, or out of one, while an event is on there.
@@ -50,7 +51,7 @@ pub fn open_jobs(diary: Diary, kind: Str, stock: Stock, now: Moment) -> List<Job
     }
   }
 
-  plan(diary, kind, stock, now).jobs.filter(planned => planned.window.has(now))
+  @jobs.filter(planned => planned.window.has(now))
 }
 
 // A room, or storage. `sessions` has those that haven't been planned yet, with the next one last.

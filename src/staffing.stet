@@ -8,7 +8,7 @@ pub fn State.effort_for(self, planned: Job, now: Moment) -> Effort {
 }
 
 // Whether the hall has this kind, and it takes any time to carry.
-fn State.is_timed(self, kind: Str) -> Bool {
+pub fn State.is_timed(self, kind: Str) -> Bool {
   @furniture.read(kind, row => row.seconds_each > 0) == true
 }
 
@@ -20,55 +20,57 @@ fn State.task_for(self, planned: Job, now: Moment) -> Task? {
   Task { time, takes: min(Duration.from_seconds(seconds), time.length()) }
 }
 
-// The tasks of these jobs, by id. A job that's been missed is in no plan, and so has none.
-fn State.tasks_for(self, job_ids: Set<Text>, now: Moment) -> Map<Text, Task> {
-  var tasks = Map<Text, Task>()
-  kinds = job.kinds_in_ids(job_ids).keys().filter(kind => @is_timed(kind))
-  if kinds.is_empty() { return tasks }
+// What claimed jobs ask of each claimant, by the jobs' ids. A job that's been missed is in no plan,
+// and so isn't here.
+pub type Tasks = Map<Text, Task>
 
+// Takes a kind's whole plan, so that a route that has made one needn't make it again.
+pub fn State.add_tasks(self, edit tasks: Tasks, kind: Str, plan: planner.Plan, now: Moment) {
+  if not @is_timed(kind) { return }
+  for planned in plan.jobs {
+    id = planned.id()
+    if @claims.count_under(id) > 0 and @task_for(planned, now) is some(task) { tasks[id] = task }
+  }
+}
+
+// Has all the tasks that bear on this job, and plans no kind that its claimants have no claim on.
+pub fn State.tasks_around(self, planned: Job, now: Moment) -> Tasks {
+  var tasks = Tasks()
+  if @task_for(planned, now) is none { return tasks }
+
+  held = @claims.all().under(planned.id()).keys().flat_map(key => @claims_of(key.1))
   diary = @diary(now)
-  for kind in kinds {
+  for kind in kinds_in(held).keys().filter(kind => @is_timed(kind)) {
     row = @furniture.get(kind) else panic("a timed kind is one of the hall's")
-    for planned in planner.plan(diary, kind, row.stock, now).jobs {
-      id = planned.id()
-      if job_ids.has(id) and @task_for(planned, now) is some(task) { tasks[id] = task }
-    }
+    @add_tasks(edit tasks, kind, planner.plan(diary, kind, row.stock, now), now)
   }
 
   tasks
 }
 
+pub fn kinds_in(keys: [ClaimKey]) -> Set<Text> {
+  Set.of(keys.map(key => Text(job.kind_in_id(key.0))))
+}
+
 // Claims whose holders are overbooked for their jobs.
 pub type Overbookings = Set<ClaimKey>
 
-// This plans each kind that these people have claimed, so call it once in a request.
-fn State.overbookings_of(self, member_ids: Set<Text>, now: Moment) -> Overbookings {
-  held = member_ids.map(id => @claims_of(id))
-  tasks = @tasks_for(Set.of(held.flat_map(keys => keys.map(key => copy key.0))), now)
-  var found = Overbookings()
-  for keys in held {
-    own = keys.filter(key => tasks.has(key.0)).sorted_by(key => tasks[key.0].time.closes)
+// Has at least those that are on these jobs, if `tasks` has all of their claimants'.
+pub fn State.overbookings_on(self, job_ids: [Text], tasks: Tasks) -> Overbookings {
+  var member_ids = Set<Text>(), found = Overbookings()
+  for id in job_ids.filter(id => tasks.has(id)) {
+    for key in @claims.all().under(id).keys() { member_ids.add(key.1) }
+  }
+
+  for member_id in member_ids {
+    var own = @claims_of(member_id).filter(key => tasks.has(key.0))
+    own.sort_by(key => tasks[key.0].time.closes)
     for number, is_overbooked in workload.overbooked(own.map(key => tasks[key.0])) {
       if is_overbooked { found.add(own[number]) }
     }
   }
 
   found
-}
-
-pub fn State.all_overbookings(self, now: Moment) -> Overbookings {
-  @overbookings_of(Set.of(@claims.all().map(row => copy row.key().1)), now)
-}
-
-// Has at least those that are on these jobs.
-pub fn State.overbookings_on(self, jobs: [Job], now: Moment) -> Overbookings {
-  var member_ids = Set<Text>()
-  for planned in jobs {
-    if @task_for(planned, now) is none { continue }
-    for key in @claims.all().under(planned.id()).keys() { member_ids.add(key.1) }
-  }
-
-  @overbookings_of(member_ids, now)
 }
 
 // The names of those who are overbooked for this job, in order.
