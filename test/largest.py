@@ -28,10 +28,10 @@ def start():
     return server
 
 
-def call(method, path, body=None, status=200):
+def call(method, path, body=None, status=200, caller=None):
     headers = {"content-type": "application/json"}
     if token:
-        headers["authorization"] = f"Bearer {token}"
+        headers["authorization"] = f"Bearer {caller or token}"
     data = None if body is None else json.dumps(body).encode()
     request = urllib.request.Request(os.environ["URL"] + path, data, headers, method=method)
     try:
@@ -43,9 +43,9 @@ def call(method, path, body=None, status=200):
     return json.loads(text) if text else None
 
 
-def timed(method, path, body=None, status=200):
+def timed(method, path, body=None, status=200, caller=None):
     began = time.monotonic()
-    reply = call(method, path, body, status)
+    reply = call(method, path, body, status, caller)
     print(f"{time.monotonic() - began:.2f} s  {method} {path[:20]}")
     return reply
 
@@ -110,6 +110,45 @@ def put_off(last):
     assert before - shared and claimed(board["for_later_events"]) == before - shared
 
 
+def set_carrying_times(seconds):
+    for kind in KINDS:
+        body = {"total": TOTAL, "heavy": True, "seconds_each": seconds}
+        call("PUT", f"/furniture/{kind}", body, 204)
+
+
+def admit(name):
+    joined = call("POST", "/join", {"name": name, "password": SECRETARY["password"]})
+    call("POST", f"/people/{joined['id']}/admit", status=204)
+    return joined["token"]
+
+
+def overbook():
+    """Has two volunteers fill their quotas on the same jobs, which then all come to take time."""
+    board = call("GET", "/board")
+    due = (job for shown in board["events"] for job in shown["jobs"] if not job["claimed_by"])
+    ids = list(dict.fromkeys(job["id"] for job in due))[:CLAIMS]
+    assert len({job_id.split(".")[0] for job_id in ids}) == len(KINDS)
+    ann, bob, cy = [admit(name) for name in ["ann", "bob", "cy"]]
+    for job_id in ids:
+        for person in [ann, bob]:
+            call("PUT", f"/jobs/{job_id}/claim", caller=person)
+
+    set_carrying_times(3600)
+    own = timed("GET", "/my-jobs", caller=ann)["jobs"]
+    assert {job["id"] for job in own} == set(ids)
+    assert all(job["overbooked"] == ["ann", "bob"] for job in own)
+    path = f"/jobs/{ids[0]}/claim"
+    assert timed("PUT", path, caller=cy)["claimed_by"] == ["ann", "bob", "cy"]
+    call("DELETE", path, status=204, caller=ann)
+    assert timed("PUT", path, status=409, caller=ann)["error"] == "too_busy"
+    timed("GET", "/jobs")
+    lacking = timed("GET", "/board")["lacking_a_second_person"]
+    assert {job["id"] for job in lacking if "bob" in job["overbooked"]} == set(ids)
+
+    set_carrying_times(0)
+    assert timed("PUT", path, status=409, caller=ann)["error"] == "taken"
+
+
 def check():
     assert len(timed("GET", "/events")["events"]) == EVENTS
     board = timed("GET", "/board")
@@ -119,7 +158,6 @@ def check():
     for row in hall["furniture"]:
         in_rooms = sum(room["furniture"].get(row["kind"], 0) for room in hall["rooms"])
         assert in_rooms + row["in_storage"] == TOTAL
-    return hall
 
 
 random.seed(1)
@@ -127,8 +165,10 @@ server = start()
 try:
     token = call("POST", "/login", SECRETARY)["token"]
     last = fill()
-    hall = check()
+    check()
     put_off(last)
+    overbook()
+    hall = call("GET", "/hall")
     server.kill()
     server.wait()
     server = start()
