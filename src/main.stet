@@ -29,8 +29,10 @@ fn add_routes(edit router: http.Router<Text>) {
     reports.add_routes(edit group)
     events.add_routes(edit group)
     jobs.add_routes(edit group)
-    board.add_routes(edit group)
     claims.add_routes(edit group)
+
+    // At the quotas, a board whose rooms keep lending to each other is over 150 MB of JSON.
+    group.with(http.Options { memory: 1 << 30 }, roomy => board.add_routes(edit roomy))
   })
 
   router.health("/healthz", () => true)

@@ -66,11 +66,15 @@ def report():
     return {"rooms": {room: {kind: random.randint(0, 400) for kind in KINDS} for room in ROOMS}}
 
 
-def fill():
+def furnish():
     for room in ROOMS:
         call("PUT", f"/rooms/{room}", status=204)
     for kind in KINDS:
         call("PUT", f"/furniture/{kind}", {"total": TOTAL, "heavy": True}, 204)
+
+
+def fill():
+    furnish()
     call("POST", "/reports", report(), 204)
     first_start = datetime.now(timezone.utc) + timedelta(hours=1)
     for number in range(EVENTS - 1):
@@ -149,6 +153,22 @@ def overbook():
     assert timed("PUT", path, status=409, caller=ann)["error"] == "taken"
 
 
+def lend():
+    """Has each half of the rooms in turn need all that the hall owns, for the longest board."""
+    first_start = datetime.now(timezone.utc) + timedelta(hours=1)
+    for number in range(EVENTS):
+        starts = first_start + timedelta(hours=number // 10)
+        details = {
+            "title": "t" * 200,
+            "room": ROOMS[number % len(ROOMS)],
+            "starts": starts.isoformat(),
+            "ends": (starts + timedelta(minutes=30)).isoformat(),
+            "layout": {kind: random.randint(1, TOTAL // 5) for kind in KINDS},
+        }
+        call("POST", "/events", details, 201)
+    assert len(timed("GET", "/board")["events"]) == EVENTS
+
+
 def check():
     assert len(timed("GET", "/events")["events"]) == EVENTS
     board = timed("GET", "/board")
@@ -175,5 +195,12 @@ try:
     assert call("GET", "/hall") == hall, "the hall changed in a restart"
     server.terminate()
     assert server.wait(timeout=20) == 0, "the server didn't stop cleanly"
+
+    os.environ["DATA"] = "another-hall"
+    server, token = start(), None
+    token = call("POST", "/login", SECRETARY)["token"]
+    furnish()
+    set_carrying_times(20)
+    lend()
 finally:
     server.kill()
