@@ -2,6 +2,12 @@
 part of state
 
 pub fn State.effort_for(self, planned: Job, now: Moment) -> Effort {
+  claim @furniture.row(planned.kind) is some(row)
+    and result.people >= (if row.is_heavy { 2 } else { 1 })
+    and if row.seconds_each == 0 {
+      result.people == if row.is_heavy { 2 } else { 1 }
+    }
+
   (is_heavy, seconds_each) = @furniture.read(planned.kind, row => (row.is_heavy, row.seconds_each))
     else panic("a job's kind is one of the hall's")
   effort.effort_of(planned.count, is_heavy, seconds_each, planned.time(now).map(it => it.length()))
