@@ -18,24 +18,36 @@ fn take_job(volunteer: Volunteer, request: Request, id: Str) -> Response {
   database.write(request, volunteer.caller, (state, tx) => {
     wanted = find_job(state, id, tx.now)
       else fail error.not_found("There's no such job now. It may have been done or replanned.")
-
-    // A new claim is weighed with the caller's others once it's stored. Refusing it undoes that.
-    key = (Text(id), tx.user_id)
-    is_new = not state.claims.has(key)
-    if is_new {
-      name = tx.members.get(tx.user_id)?.name else panic("the caller is a member")
-      state.claims.insert(key, Claim { kind: wanted.kind, name })
-    }
-
-    overbookings = state.overbookings_on([key.0], state.tasks_around(wanted, tx.now))
-    shown = jobs.view(state, wanted, overbookings, tx.now)
-    if is_new { check_new_claim(shown, is_too_busy: overbookings.has(key)) }
-    http.json_of(200, shown)
+    name = tx.members.get(tx.user_id)?.name else panic("the caller is a member")
+    http.json_of(200, join(edit state, wanted, tx.user_id, name, tx.now))
   })
 }
 
-// `shown` is the job as it would be with the new claim.
-fn check_new_claim(shown: JobView, is_too_busy: Bool) {
+// A new claim is stored first, so that it's weighed with the member's others. The change has to be
+// dropped if this fails.
+fn join(edit state: State, wanted: Job, member_id: Text, name: Text, now: Moment) -> JobView {
+  proved require state.has_time_for(wanted, now)
+  claim if succeeds { result.is_faithful(state, now) }
+
+  // A new claim is accepted just when its holder has time for the job, and is needed on it.
+  claim succeeds
+    == ((old state).claims.row((wanted.id(), member_id)) is not none or {
+      overbookings = state.overbookings_around(wanted, now)
+      idle = state.claims.all().under(wanted.id()).keys().count(key => overbookings.has(key))
+      not overbookings.has((wanted.id(), member_id))
+        and state.claims.count_in(:under(wanted.id())) - idle
+          <= state.effort_for(wanted, now).people
+    })
+
+  key = (wanted.id(), member_id)
+  is_new = not state.claims.has(key)
+  if is_new { state.claims.insert(key, Claim { kind: wanted.kind, name }) }
+
+  overbookings = state.overbookings_around(wanted, now)
+  shown = jobs.view(state, wanted, overbookings, now)
+  if not is_new { return shown }
+
+  is_too_busy = overbookings.has(key)
   others = shown.claimed_by.size - shown.overbooked.size - if is_too_busy { 0 } else { 1 }
   if others >= shown.people_needed {
     fail error.conflict("That job has enough people.", code: "taken")
@@ -44,6 +56,8 @@ fn check_new_claim(shown: JobView, is_too_busy: Bool) {
   if is_too_busy {
     fail error.conflict("Your other jobs leave you no time for that one.", code: "too_busy")
   }
+
+  shown
 }
 
 fn find_job(state: State, id: Str, now: Moment) -> Job? {

@@ -53,11 +53,15 @@ pub spec fn JobView.avoids_events(self, state: State, now: Moment) -> Bool {
   }
 }
 
-// Whether it says that the job is heavy just when its kind is, and then that people are missing
-// unless it has two. Two are enough if its kind takes no time.
+// Whether it says that the job is heavy just when its kind is, and counts as cover just the
+// claimants that it doesn't show as overbooked. A heavy job needs two, who are enough if its kind
+// takes no time.
 pub spec fn JobView.shows_staffing(self, state: State) -> Bool {
   state.furniture.row(@kind) is some(row)
     and row.is_heavy == @heavy
+    and @claimed_by.size == state.claims.count_in(:under(@id))
+    and @people_missing == max(@people_needed - (@claimed_by.size - @overbooked.size), 0)
+    and @people_needed >= (if @heavy { 2 } else { 1 })
     and (if @heavy and not state.has_two_people(@id) { @people_missing > 0 })
     and if row.seconds_each == 0 and state.has_two_people(@id) { @people_missing == 0 }
 }
@@ -94,11 +98,19 @@ pub fn view(state: State, planned: Job, overbookings: Overbookings, now: Moment)
   proved require state.has_time_for(planned, now)
   claim result.is_faithful(state, now)
   claim result.open_now == (planned.window.opens <= now < planned.window.closes)
+  claim result.id == planned.id() and result.people_needed == state.effort_for(planned, now).people
+  claim result.overbooked.size
+    == if state.is_timed(planned.kind) {
+      state.claims.all().under(result.id).keys().count(key => overbookings.has(key))
+    } else {
+      0
+    }
 
   Job { kind, count, from, to, window, .. } = planned
   id = planned.id()
   needed = state.effort_for(planned, now)
-  (claimed_by, overbooked) = (state.claimants(id), state.overbooked_for(planned, overbookings))
+  claimed_by = state.claimants(id)
+  overbooked = if state.is_timed(kind) { state.overbooked_for(id, overbookings) } else { [] }
   cover = claimed_by.size - overbooked.size
   JobView {
     id,

@@ -39,11 +39,13 @@ pub fn State.add_tasks(self, edit tasks: Tasks, kind: Str, plan: planner.Plan, n
   }
 }
 
-// Has all the tasks that bear on this job, and plans no kind that its claimants have no claim on.
-pub fn State.tasks_around(self, planned: Job, now: Moment) -> Tasks {
-  var tasks = Tasks()
-  if @task_for(planned, now) is none { return tasks }
+// Has at least those that are on this job. It plans only the kinds that its claimants have claimed.
+pub fn State.overbookings_around(self, planned: Job, now: Moment) -> Overbookings {
+  claim if not @is_timed(planned.kind) { result.is_empty() }
 
+  if @task_for(planned, now) is none { return Overbookings() }
+
+  var tasks = Tasks()
   held = @claims.all().under(planned.id()).keys().flat_map(key => @claims_of(key.1))
   diary = @diary(now)
   for kind in kinds_in(held).keys().filter(kind => @is_timed(kind)) {
@@ -51,7 +53,7 @@ pub fn State.tasks_around(self, planned: Job, now: Moment) -> Tasks {
     @add_tasks(edit tasks, kind, planner.plan(diary, kind, row.stock, now), now)
   }
 
-  tasks
+  @overbookings_on([planned.id()], tasks)
 }
 
 pub fn kinds_in(keys: [ClaimKey]) -> Set<Text> {
@@ -80,9 +82,11 @@ pub fn State.overbookings_on(self, job_ids: [Text], tasks: Tasks) -> Overbooking
 }
 
 // The names of those who are overbooked for this job, in order.
-pub fn State.overbooked_for(self, planned: Job, overbookings: Overbookings) -> List<Text> {
-  if not @is_timed(planned.kind) { return [] }
+pub fn State.overbooked_for(self, job_id: Text, overbookings: Overbookings) -> List<Text> {
+  claim result.size == @claims.all().under(job_id).keys().count(key => overbookings.has(key))
+  claim result.size <= @claims.count_in(:under(job_id))
+  claim if overbookings.is_empty() { result.is_empty() }
 
-  rows = @claims.all().under(planned.id()).to_list()
-  rows.filter(((key, _)) => overbookings.has(key)).map(((_, row)) => copy row.name).sorted()
+  keys = @claims.all().under(job_id).keys().filter(key => overbookings.has(key))
+  keys.map(key => @claims.get(key)?.name else panic("a walk has only stored claims")).sorted()
 }

@@ -169,6 +169,7 @@ pub spec fn State.has_two_people(self, job_id: Text) -> Bool {
 
 // The names of those who have claimed this job, in order.
 pub fn State.claimants(self, job_id: Text) -> List<Text> {
+  claim result.size == @claims.count_in(:under(job_id))
   claim (result.size >= 2) == @has_two_people(job_id)
 
   rows = @claims.all().under(job_id).to_list()
@@ -326,7 +327,8 @@ pub State is saved_state.Stored {
     kept_own_claims = tx.keeps_rule("a volunteer claims jobs only for themselves", own_claims)
     proved require kept_own_claims
 
-    // A job that takes no time needs one team. It takes a plan to tell what another needs.
+    // A job that takes no time needs one team. It takes a plan to tell what another needs, so
+    // that's left to `claims.join`.
     not_crowded = claims.all_changes(before.claims, (key, _, saved) => {
       if saved is some(row) {
         after.is_timed(row.kind)
