@@ -71,11 +71,41 @@ pub fn State.overbookings_on(self, job_ids: [Text], tasks: Tasks) -> Overbooking
   }
 
   for member_id in member_ids {
-    var own = @claims_of(member_id).filter(key => tasks.has(key.0))
-    own.sort_by(key => tasks[key.0].time.closes)
-    for number, is_overbooked in workload.overbooked(own.map(key => tasks[key.0])) {
-      if is_overbooked { found.add(own[number]) }
+    held = @claims_of(member_id).filter_map(key => (copy key, try tasks.get(key.0)))
+    found.extend(overbooked_among(held))
+  }
+
+  found
+}
+
+// Takes each of one person's claims that has a task.
+fn overbooked_among(held: [(ClaimKey, Task)]) -> List<ClaimKey> {
+  spec all = held.map(it => it.1)
+  claim every key: ClaimKey {
+    result.has(key) == any it in held { it.0 == key and workload.is_overbooked(all, it.1) }
+  }
+
+  in_order = held.sorted_by(it => it.1.time.closes)
+  tasks = in_order.map(it => it.1)
+  prove every stretch: Window {
+    workload.demand(tasks, stretch) == workload.demand(all, stretch)
+  } by {
+    permutation_sum(in_order, held, it => if it.1.is_inside(stretch) {
+      it.1.takes.micros()
+    } else {
+      0
+    })
+  }
+
+  flags = workload.overbooked(tasks)
+  prove every i, it in in_order { flags[i] == workload.is_overbooked(all, it.1) }
+  var found = List<ClaimKey>()
+  for number, (key, _) in in_order {
+    invariant every other: ClaimKey {
+      found.has(other) == any i in 0..number { in_order[i].0 == other and flags[i] }
     }
+
+    if flags[number] { found.push(key) }
   }
 
   found

@@ -4,12 +4,12 @@ import ./schedule { Window }
 // A job that takes this much of the person, at any point in its time.
 pub data Task { time: Window, takes: Duration } where takes >= 0s
 
-spec fn Task.is_inside(self, stretch: Window) -> Bool {
+pub spec fn Task.is_inside(self, stretch: Window) -> Bool {
   stretch.opens <= @time.opens and @time.closes <= stretch.closes
 }
 
 // How many microseconds the tasks inside the stretch take.
-spec fn demand(tasks: [Task], stretch: Window) -> Int {
+pub spec fn demand(tasks: [Task], stretch: Window) -> Int {
   tasks.sum(task => if task.is_inside(stretch) { task.takes.micros() } else { 0 })
 }
 
