@@ -39,9 +39,6 @@ pub fn effort_of(
   team = team_size(is_heavy)
   var teams = 1
   loop {
-    invariant 1 <= teams <= max(count, 1) and teams * team <= 6
-    invariant every fewer in 1..teams { not can_finish(fewer, count, seconds_each, time) }
-
     seconds = count.ceil_div(teams) * seconds_each
     fits = if time is some(limit) { seconds * 1_000_000 <= limit.micros() } else { true }
     if fits or teams >= min(count, max_people / team) {

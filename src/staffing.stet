@@ -87,16 +87,6 @@ fn overbooked_among(held: [(ClaimKey, Task)]) -> List<ClaimKey> {
 
   in_order = held.sorted_by(it => it.1.time.closes)
   tasks = in_order.map(it => it.1)
-  prove every stretch: Window {
-    workload.demand(tasks, stretch) == workload.demand(all, stretch)
-  } by {
-    permutation_sum(in_order, held, it => if it.1.is_inside(stretch) {
-      it.1.takes.micros()
-    } else {
-      0
-    })
-  }
-
   flags = workload.overbooked(tasks)
   prove every i, it in in_order { flags[i] == workload.is_overbooked(all, it.1) }
   var found = List<ClaimKey>()

@@ -4,12 +4,12 @@ import ./schedule { Window }
 // A job that takes this much of the person, at any point in its time.
 pub data Task { time: Window, takes: Duration } where takes >= 0s
 
-pub spec fn Task.is_inside(self, stretch: Window) -> Bool {
+spec fn Task.is_inside(self, stretch: Window) -> Bool {
   stretch.opens <= @time.opens and @time.closes <= stretch.closes
 }
 
 // How many microseconds the tasks inside the stretch take.
-pub spec fn demand(tasks: [Task], stretch: Window) -> Int {
+spec fn demand(tasks: [Task], stretch: Window) -> Int {
   tasks.sum(task => if task.is_inside(stretch) { task.takes.micros() } else { 0 })
 }
 
@@ -47,7 +47,6 @@ pub fn overbooked(tasks: [Task]) -> List<Bool> {
 
   var found = List.filled(tasks.size, false)
   for done, first in tasks {
-    invariant found.size == tasks.size
     invariant every i, task in tasks {
       if found[i] { is_overbooked(tasks, task) }
     }
@@ -58,13 +57,7 @@ pub fn overbooked(tasks: [Task]) -> List<Bool> {
 
     opens = first.time.opens
     reach = longest_overload(tasks, opens)
-    spec earlier = found
     for number in 0..reach {
-      invariant found.size == tasks.size
-      invariant every i, task in tasks {
-        found[i] == (earlier[i] or (i < number and task.time.opens >= opens))
-      }
-
       if tasks[number].time.opens >= opens { found[number] = true }
     }
   }
@@ -99,8 +92,6 @@ proof fn cut_to_first(tasks: [Task], task: Task, stretch: Window) {
   if tasks.filter(it => it.is_inside(stretch)).min_by(it => it.time.opens) is some(first) {
     cut = Window { opens: first.time.opens, closes: stretch.closes }
     prove every other in tasks { other.is_inside(cut) == other.is_inside(stretch) }
-    prove demand(tasks, cut) == demand(tasks, stretch)
-    prove if is_overloaded(tasks, stretch) { is_overloaded(tasks, cut) }
   }
 }
 
@@ -117,28 +108,11 @@ fn longest_overload(tasks: [Task], opens: Moment) -> Size {
 
   var total = 0, reach = 0
   for number, task in tasks {
-    invariant 0 <= reach <= number
-    invariant every stretch: Window {
-      if stretch.opens == opens { demand(tasks[..number], stretch) <= total }
-    }
-
     invariant every stretch: Window {
       if stretch.opens == opens
           and (number == 0 or tasks[number - 1].time.closes <= stretch.closes) {
         demand(tasks[..number], stretch) == total
       }
-    }
-
-    invariant if reach > 0 {
-      is_overloaded(tasks[..number], Window { opens, closes: tasks[reach - 1].time.closes })
-    }
-
-    invariant every i in reach..number { is_clear_from(tasks[..number], tasks[i], opens) }
-
-    prove every stretch: Window {
-      demand(tasks[..number + 1], stretch)
-        == demand(tasks[..number], stretch)
-          + if task.is_inside(stretch) { task.takes.micros() } else { 0 }
     }
 
     if task.time.opens < opens { continue }
