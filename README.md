@@ -50,10 +50,11 @@ that order count as equals, whom only a newer one can remove.
 | Secretary | `GET /people` | Lists who has joined. Pass a page's `next` as `?from=` |
 | | `POST /people/:id/admit`, `DELETE /people/:id` | Make someone a volunteer, or remove them or an earlier secretary |
 | | `PUT`, `DELETE /rooms/:name` | Add or remove a room |
-| | `PUT`, `DELETE /furniture/:kind` | Set a kind's `total` and whether it's `heavy`, or remove it |
+| | `PUT`, `DELETE /furniture/:kind` | Set a kind's `total`, whether it's `heavy` and optionally its `seconds_each`, or remove it |
 | | `POST /events`, `PUT`, `DELETE /events/:id` | Add, replace or cancel an event |
 | Volunteers and secretary | `GET /hall`, `GET /events` | Where everything was last reported, and the unfinished events |
 | | `GET /jobs` | The jobs that can be done now, most urgent first |
+| | `GET /my-jobs` | The jobs that the caller has claimed, however far off, in the same form and order |
 | | `GET /board?days=14` | Each event's `status`, `jobs` and `problems`, then `putting_away`, `for_later_events` and `lacking_a_second_person` |
 | | `PUT`, `DELETE /jobs/:id/claim` | Claim a job from any list, or give it up |
 | | `POST /reports` | Give the counts that are now in some rooms. Storage makes up the difference |
@@ -66,12 +67,25 @@ that order count as equals, whom only a newer one can remove.
   Only a report finishes a job. Its `id` changes with its `due` time, even when it keeps its claims.
   The board lists a job before the event that it furnishes, and before the one whose room it clears.
   For events that touch, it lists them all before the first.
+- **What a job needs** comes from its kind's `seconds_each`, the time that one team takes to carry one
+  piece. A team is two people for a heavy kind, and otherwise one. `people_needed` is the people in the
+  fewest teams that finish between `opens`, or now, and `due`. It's six at most. They take `seconds`, and
+  `fits` says whether that's in time.
+- **Who has time.** A job's `overbooked` has those in its `claimed_by` whose jobs add up to more than some
+  stretch of time that has this one inside. They keep their claims, but `people_missing` doesn't count
+  them as cover. A new claim gets 409 `taken` if nobody is missing, or else 409 `too_busy` if the caller
+  would be overbooked for the job.
 - **The board's other lists** have jobs that are open now or open within `days`. No event waits for those
   in `putting_away`, and only events beyond `days` wait for those in `for_later_events`.
+  `lacking_a_second_person` repeats the board's heavy jobs that have people missing.
 - **A status** is `under_way`, `at_risk`, `jobs_remain`, `waiting` (for an earlier event's jobs) or
   `ready`. That last means that the event has no jobs and its room suits it now, though an earlier event
   may yet change the room. Each problem gives a kind, the number `needed` and `expected`, and a `reason`:
-  `not_enough` pieces can be had, or there's `no_time` to change the room.
+  `not_enough` pieces can be had, or there's `no_time` to change the room. An event is `at_risk` if it has
+  a problem, or lists a job that doesn't fit.
+
+**A limit: partners may not be free at the same moment.** Each person's time is checked by itself. So a
+heavy job can be shown as covered by two people who each have time for it, but never together.
 
 **A limit: a finished job can still come back,** though never to avoid a rush. It takes a kind whose
 jobs would empty storage. Pieces that have been carried then count where they now are, and may be given
@@ -85,19 +99,32 @@ times over, until the earlier event has all that it needs.
 The numbers are those of the rules in NOTES.md.
 
 Proved, for every input:
-- **No job during an event (1).** No job on the board, in `GET /jobs` or in the reply to a claim has
-  any time between its `opens` and `due` when a stored event that's unfinished has one of its rooms,
-  and none is `open_now` while such an event is on. Every job in `GET /jobs` is `open_now`. That covers
-  the events that the server accepts, whose rooms and times are checked as they're saved.
+- **No job during an event (1).** No job on the board, in `GET /jobs` or `GET /my-jobs`, or in the reply to
+  a claim has any time between its `opens` and `due` when a stored event that's unfinished has one of its
+  rooms, and none is `open_now` while such an event is on. Every job in `GET /jobs` is `open_now`. That
+  covers the events that the server accepts, whose rooms and times are checked as they're saved.
 - **Exact counts (3).** For each kind, the counts in the rooms and in storage add up to the total, and
   none is negative. Starting from a new hall, no route leaves pieces in a room that doesn't exist.
 - **Reports (2, 3).** A report is recorded just when it names at least one room, gives a count for each,
   has only the hall's rooms and kinds, and storage can make up the difference for every kind. It then
-  sets the counts that it gives, and changes no other count and no total. Otherwise it changes nothing.
-- **Heavy jobs (6).** `lacking_a_second_person` has every heavy job on the board that doesn't have
-  claims from two different people, and no other. A heavy job's `people_missing` is above 0 just then.
-  No route makes a claim for someone else, or adds one to a job that has enough people, unless all the
-  claims on that job were on one and the same job before, as when its id changes.
+  sets the counts that it gives, and changes no other count, total or carrying time. Otherwise it changes
+  nothing.
+- **Heavy jobs (6).** A heavy job needs two people at least, and has people missing unless two different
+  people have claimed it. Two are enough if its kind takes no time. `lacking_a_second_person` has every
+  heavy job on the board that has people missing, and no other.
+- **What a job needs.** Given its count, its kind and its time, the people, `seconds` and `fits` are as
+  NOTES.md says. That those three are the job's own is only tested.
+- **Cover (11).** A job's `people_missing` is its `people_needed` less the different people who have
+  claimed it and weren't found to be overbooked, and never below 0.
+- **Who has time (11, 12).** Given one person's jobs and the time that each takes, they're found to be
+  overbooked for just those that lie inside an overloaded stretch. Adding a job for which they aren't
+  overbooked changes that for no other. Gathering each person's jobs and times from the plans, and
+  getting the answer to each job that's shown, are only tested.
+- **New claims (12).** `PUT /jobs/:id/claim` accepts a new claim on a job that it has found just when the
+  caller isn't found to be overbooked for it, and the job's cover is then no more than it needs. The
+  quota may still refuse it. No route makes a claim for someone else, or adds one to a job whose kind
+  takes no time and that has a team, unless all the claims on that job were on one and the same job
+  before, as when its id changes.
 
 The proofs start from the parsed request and the stored rows, and stop before the reply is written as
 JSON. They take the store's word for its tables and indexes, and say nothing of a call that panics.
@@ -124,9 +151,13 @@ Only tested:
   event ends or moves just those that NOTES.md says.
 - **The server, on random days.** After each booking, report, claim, wait or crash, its JSON agrees with
   plain lists of what it was told: the jobs start from the last reports (2), valid requests are
-  accepted, and claims last and end as NOTES.md says.
+  accepted, and claims last and end as NOTES.md says, whatever the carrying times (13). So do what each
+  job needs, who's overbooked (11), which claims are refused (12), which events are `at_risk`, and
+  `GET /my-jobs`.
+- **One person's time, for generated jobs.** They can do all those for which they aren't overbooked, and
+  are overbooked only if they can't do them all.
 - **Secretaries, as they come and go at random.** Each can remove just those before them, and the newest
   is always left (10).
 - **Fixed scenes.** Races, power cuts, who may call each route, and that a stranger can't tell that an
   event or a report was made (7). test/largest.py runs the built server with its most rooms, kinds and
-  events.
+  events, and with volunteers who have 500 claims each.
