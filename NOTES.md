@@ -1,7 +1,9 @@
 # Notes
 
 ## Open questions
-None.
+- **What if a tick takes more pieces than were last reported in the job's `from`?** Assumed that it's
+  refused, with 409 `too_many`, as no report could give those counts (3, 14). Taking the rest from storage
+  would be a guess. So a job whose pieces haven't arrived yet can't be ticked until they have.
 
 ## Rules that must always hold
 1. I'm never offered a job in a room while an event is on there.
@@ -19,6 +21,8 @@ None.
 12. A claim that's accepted never makes me overbooked.
 13. Carrying times never change which jobs there are, or their ids, counts or windows, and never end a
     claim.
+14. Ticking a job off leaves the hall and the board just as reporting its rooms' new counts would.
+15. A tick that's refused changes nothing.
 
 ## Other rules
 - A server has one hall. Anyone may ask to join, and a secretary admits them.
@@ -72,6 +76,11 @@ None.
   leaves out stay as they were, and the latest report wins.
 - A report that puts more in the rooms than the hall owns is refused whole, with 409. Pieces that came
   from another room need that room in the same report.
+- A tick says that from 1 to 10,000 pieces have gone from a job's `from` to its `to`, whatever the job's
+  own count. It's the caller's report of that kind in the job's room, or in both if it has two, so every
+  rule about reports holds for it.
+- Whoever may report may tick any job that could be claimed, open or not. Any other id gets 404, so a job
+  that's been missed takes a report.
 - Lost, broken or new pieces are recorded by the secretary, who changes the total. Storage makes up the
   difference, so the total can't go below what's out in the rooms.
 - Events in one room may touch but not overlap. With no time between them, the room is arranged for the
