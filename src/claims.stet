@@ -5,7 +5,6 @@ import server/verbs { Verbs }
 import ./access { Volunteer }
 import ./job { Job }
 import ./jobs { JobView }
-import ./planner
 import ./state { Claim, database, State }
 
 pub fn add_routes(edit router: http.Router<Text>) {
@@ -16,8 +15,7 @@ pub fn add_routes(edit router: http.Router<Text>) {
 // A job can be claimed before its window opens, so that a second person can be found in time.
 fn take_job(volunteer: Volunteer, request: Request, id: Str) -> Response {
   database.write(request, volunteer.caller, (state, tx) => {
-    wanted = find_job(state, id, tx.now)
-      else fail error.not_found("There's no such job now. It may have been done or replanned.")
+    wanted = jobs.with_id(state, id, tx.now)
     name = tx.members.get(tx.user_id)?.name else panic("the caller is a member")
     http.json_of(200, join(edit state, wanted, tx.user_id, name, tx.now))
   })
@@ -58,15 +56,6 @@ fn join(edit state: State, wanted: Job, member_id: Text, name: Text, now: Moment
   }
 
   shown
-}
-
-fn find_job(state: State, id: Str, now: Moment) -> Job? {
-  claim if result is some(found) { state.has_time_for(found, now) }
-
-  kind = job.kind_in_id(id)
-  row = try state.furniture.get(kind)
-  planned = planner.plan(state.diary(now), kind, row.stock, now).jobs
-  planned.first_where(candidate => candidate.id() == id)
 }
 
 fn give_up(volunteer: Volunteer, request: Request, id: Str) -> Response {

@@ -1,5 +1,6 @@
 // The routes for jobs. No job is stored: each request works them out from the reports and the
 // diary.
+import error
 import json { Json }
 import server/http { Request }
 import server/verbs { Verbs }
@@ -129,6 +130,23 @@ pub fn view(state: State, planned: Job, overbookings: Overbookings, now: Moment)
     overbooked,
     people_missing: max(needed.people - cover, 0),
   }
+}
+
+// The job that a route's path names, open or not. Fails with 404 if there isn't one.
+pub fn with_id(state: State, id: Str, now: Moment) -> Job {
+  claim if succeeds { state.has_time_for(result, now) }
+
+  find_job(state, id, now)
+    else fail error.not_found("There's no such job now. It may have been done or replanned.")
+}
+
+fn find_job(state: State, id: Str, now: Moment) -> Job? {
+  claim if result is some(found) { state.has_time_for(found, now) }
+
+  kind = job.kind_in_id(id)
+  row = try state.furniture.get(kind)
+  planned = planner.plan(state.diary(now), kind, row.stock, now).jobs
+  planned.first_where(candidate => candidate.id() == id)
 }
 
 data JobList is Json { jobs: List<JobView> }
