@@ -13,10 +13,12 @@ fn set_up_hall(name: Str) -> Customer {
   sue = secretary()
   (annex, chairs, mats) = ("{name}-annex", "{name}-chairs", "{name}-mats")
   for room in [Text(name), annex] { expect sue.put("/rooms/{room}", "").status() == 204 }
-  expect sue.put("/furniture/{chairs}", `{"total":2,"heavy":true}`).status() == 204
+  expect sue.put("/furniture/{chairs}", `{"total":80,"heavy":true}`).status() == 204
   expect sue.put("/furniture/{mats}", `{"total":2,"heavy":false}`).status() == 204
   report(sue, "\{\"{name}\":\{\"{chairs}\":1,\"{mats}\":1\},\"{annex}\":\{\"{mats}\":1\}\}")
-  (layout, may_stay) = ("\{\"{chairs}\":2,\"{mats}\":1\}", "[\"{chairs}\",\"{mats}\"]")
+
+  // The job needs many chairs, so that ticking a few off leaves it there for the other routes.
+  (layout, may_stay) = ("\{\"{chairs}\":80,\"{mats}\":1\}", "[\"{chairs}\",\"{mats}\"]")
   id = book(sue, name, "19:00", "21:00", layout, may_stay)
   expect sue.put("/events/{id}", event_json(name, "19:00", "22:00", layout, may_stay)).status()
     == 200
@@ -24,7 +26,9 @@ fn set_up_hall(name: Str) -> Customer {
   removed = volunteer("{name}-removed")
   expect sue.delete("/people/{id_of("{name}-removed")}").status() == 204
   (helper, stranger, spare) = (volunteer(name), join("{name}-stranger"), volunteer("{name}-spare"))
-  path = "/jobs/{helper.get("/jobs").text_at("jobs.0.id")}/claim"
+  job = "/jobs/{helper.get("/jobs").text_at("jobs.0.id")}"
+  expect helper.post("{job}/done", `{"count":1}`).status() == 204
+  path = "{job}/claim"
   expect helper.put(path, "").status() == 200 and helper.delete(path).status() == 204
   expect spare.put(path, "").status() == 200
   Customer {

@@ -1,13 +1,20 @@
-// The route by which a volunteer says how they left the rooms. Nothing else moves furniture.
+// The routes by which a volunteer says how they left the rooms, or what they carried. Nothing else
+// moves furniture.
 import error
 import json { Json }
 import server/http { Request, Response }
 import server/verbs { Verbs }
 import ./access { Volunteer }
+import ./job { Job }
+import ./jobs
+import ./names { storage }
 import ./state { database, Furniture, LastReport, State }
 import ./stock { Count }
 
-pub fn add_routes(edit router: http.Router<Text>) { router.write("POST /reports", take_report) }
+pub fn add_routes(edit router: http.Router<Text>) {
+  router.write("POST /reports", take_report)
+  router.write("POST /jobs/:id/done", take_tick)
+}
 
 // How many pieces are now in each room, by room and then by kind. What it leaves out stays as it
 // was, so two people who work on different kinds in one room don't undo each other's reports.
@@ -18,6 +25,39 @@ fn take_report(volunteer: Volunteer, request: Request, sent: Report) -> Response
     record(edit state, sent, LastReport { by: tx.user_id, at: tx.now })
     http.empty(204)
   })
+}
+
+// How many pieces have gone from a job's `from` to its `to`. It needn't be the job's own count.
+type Carried = Int where 1 <= it <= 10_000
+data Tick is Json { count: Carried }
+
+fn take_tick(volunteer: Volunteer, request: Request, id: Str, sent: Tick) -> Response {
+  database.write(request, volunteer.caller, (state, tx) => {
+    done = jobs.with_id(state, id, tx.now)
+    tick_off(edit state, done, sent.count, LastReport { by: tx.user_id, at: tx.now })
+    http.empty(204)
+  })
+}
+
+// Reports what the job's rooms have, now that this many pieces have been carried.
+fn tick_off(edit state: State, done: Job, count: Carried, last_report: LastReport) {
+  Job { kind, from, to, .. } = done
+  stock = state.furniture.get(kind)?.stock else panic("a job's kind is one of the hall's")
+  had = stock.in_place(from)
+  if count > had {
+    fail error.conflict(
+      "The last reports leave only {had} in the place that they came from. Report the rooms instead.",
+      code: "too_many",
+    )
+  }
+
+  var rooms = Map<Text, Map<Text, Count>>()
+  if from != storage { rooms[from] = Map.of_pairs([(kind, Count(had - count))]) }
+  if to != storage {
+    rooms[to] = Map.of_pairs([(kind, Count(stock.in_room(to) + count))])
+  }
+
+  record(edit state, Report { rooms }, last_report)
 }
 
 // Stores all of a report, or none of it.

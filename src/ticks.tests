@@ -1,0 +1,182 @@
+// Scenes in which jobs are ticked off. Their times are on the scene's second day.
+import server/scenarios { Reply, TestClient, anonymous, kill, move_clock, start }
+import ./scenes { event_json, join, lines, report, secretary, volunteer, with_server }
+
+with scenarios
+
+// Returns the secretary.
+fn open_hall() -> TestClient {
+  sue = secretary()
+  for room in ["main", "annex"] { expect sue.put("/rooms/{room}", "").status() == 204 }
+  expect sue.put("/furniture/chairs", `{"total":80,"heavy":false,"seconds_each":20}`).status()
+    == 204
+  expect sue.put("/furniture/mats", `{"total":12,"heavy":true}`).status() == 204
+  sue
+}
+
+fn book(sue: TestClient, room: Str, starts: Str, ends: Str, layout: Str, may_stay: Str = "[]") {
+  event = event_json(room, starts, ends, layout, may_stay).replace("2027-03-01", "2027-03-02")
+  expect sue.post("/events", event).status() == 201
+}
+
+// Books the lecture in a new hall, and returns the id of the job that sets out its chairs.
+fn book_lecture() -> Text {
+  sue = open_hall()
+  book(sue, "main", "19:00", "21:00", `{"chairs":60}`)
+  only_open_job(sue, "60 chairs storage>main")
+}
+
+// Books whist in a new hall whose main room has 30 chairs and the mats, and returns its job's id.
+fn book_whist() -> Text {
+  sue = open_hall()
+  report(sue, `{"main":{"chairs":30,"mats":12}}`)
+  book(sue, "annex", "14:00", "16:00", `{"chairs":24}`)
+  board = sue.get("/board")
+  expect lines(board, "events.0.jobs") == ["24 chairs main>annex"]
+  board.text_at("events.0.jobs.0.id")
+}
+
+fn only_open_job(client: TestClient, line: Str) -> Text {
+  offered = client.get("/jobs")
+  expect lines(offered, "jobs") == [line]
+  offered.text_at("jobs.0.id")
+}
+
+fn tick(client: TestClient, id: Str, count: Int) -> Reply {
+  client.post("/jobs/{id}/done", "\{\"count\":{count}\}")
+}
+
+// The annex and the main room, as in `{"chairs":60} by ann`, and the chairs in storage.
+fn hall(client: TestClient) -> (Text, Text, Int) {
+  shown = client.get("/hall")
+  (room_in(shown, 0), room_in(shown, 1), shown.int_at("furniture.0.in_storage"))
+}
+
+fn room_in(shown: Reply, number: Int) -> Text {
+  furniture = shown.json_at("rooms.{number}.furniture")
+  if not shown.json_at("rooms.{number}").contains("last_report") { return furniture }
+  "{furniture} by {shown.text_at("rooms.{number}.last_report.by")}"
+}
+
+fn statuses(client: TestClient) -> List<Text> {
+  board = client.get("/board")
+  List.filled_by(board.int_at("events.size"), number => board.text_at("events.{number}.status"))
+}
+
+test "a tick reports the job's room, and finishes the job and its claim" {
+  with_server(() => {
+    (id, ann, bob) = (book_lecture(), volunteer("ann"), volunteer("bob"))
+    expect ann.put("/jobs/{id}/claim", "").status() == 200
+    expect tick(ann, id, 60).status() == 204
+    for _ in 0..2 {
+      expect hall(ann) == (`{}`, `{"chairs":60} by ann`, 20)
+      expect statuses(ann) == ["ready"] and lines(ann.get("/my-jobs"), "jobs") == []
+      expect tick(bob, id, 60).status() == 404
+      expect hall(ann) == (`{}`, `{"chairs":60} by ann`, 20)
+      kill()
+      start([])
+    }
+  })
+}
+
+test "anyone may tick a part of a job, which keeps its id and its claim" {
+  with_server(() => {
+    (id, ann, bob) = (book_lecture(), volunteer("ann"), volunteer("bob"))
+    expect ann.put("/jobs/{id}/claim", "").status() == 200
+    expect tick(bob, id, 25).status() == 204
+    expect only_open_job(ann, "35 chairs storage>main") == id
+    rest = ann.get("/jobs")
+    expect rest.json_at("jobs.0.claimed_by") == `["ann"]` and rest.int_at("jobs.0.seconds") == 700
+    expect hall(ann) == (`{}`, `{"chairs":25} by bob`, 55)
+
+    expect tick(ann, id, 35).status() == 204
+    expect hall(ann) == (`{}`, `{"chairs":60} by ann`, 20) and statuses(ann) == ["ready"]
+  })
+}
+
+test "a tick on a job between two rooms reports both, and leaves their other kinds" {
+  with_server(() => {
+    (id, ann) = (book_whist(), volunteer("ann"))
+    expect tick(ann, id, 24).status() == 204
+    expect hall(ann) == (`{"chairs":24} by ann`, `{"chairs":6,"mats":12} by ann`, 50)
+    expect statuses(ann) == ["ready"]
+  })
+}
+
+test "extra pieces are counted, and become a job to put them away, which can be ticked too" {
+  with_server(() => {
+    (id, ann, bob) = (book_lecture(), volunteer("ann"), volunteer("bob"))
+    expect tick(ann, id, 64).status() == 204
+    expect hall(ann) == (`{}`, `{"chairs":64} by ann`, 16) and statuses(ann) == ["jobs_remain"]
+    expect lines(ann.get("/board"), "events.0.jobs") == ["4 chairs main>storage"]
+
+    expect tick(bob, only_open_job(bob, "4 chairs main>storage"), 4).status() == 204
+    expect hall(ann) == (`{}`, `{"chairs":60} by bob`, 20) and statuses(ann) == ["ready"]
+  })
+}
+
+test "a job can be ticked before it opens" {
+  with_server(() => {
+    (id, ann) = (book_lecture(), volunteer("ann"))
+    book(secretary(), "main", "10:00", "11:00", `{}`, may_stay: `["chairs"]`)
+    board = ann.get("/board")
+    expect board.text_at("events.1.jobs.0.id") == id
+    expect board.text_at("events.1.jobs.0.opens") == "2027-03-02T11:00:00.000Z"
+
+    expect tick(ann, id, 60).status() == 204
+    expect hall(ann) == (`{}`, `{"chairs":60} by ann`, 20) and statuses(ann) == ["ready", "ready"]
+  })
+}
+
+test "a tick with a bad count, id or caller is refused, and changes nothing" {
+  with_server(() => {
+    (id, ann) = (book_lecture(), volunteer("ann"))
+    for count in ["0", "10001", "1.5", "-1", "null", `"60"`] {
+      expect ann.post("/jobs/{id}/done", "\{\"count\":{count}\}").status() == 400
+    }
+
+    expect ann.post("/jobs/{id}/done", `{}`).status() == 400
+    for other in ["x", "chairs", "chairs.storage.main.by1", "chairs.storage.main.last"] {
+      expect tick(ann, other, 60).status() == 404
+    }
+
+    expect tick(anonymous(), id, 60).status() == 401 and tick(join("cy"), id, 60).status() == 403
+    expect hall(ann) == (`{}`, `{}`, 80)
+  })
+}
+
+test "a job that's been missed takes a report" {
+  with_server(() => {
+    (id, ann) = (book_lecture(), volunteer("ann"))
+    move_clock(34h)
+    expect tick(ann, id, 60).status() == 404 and hall(ann) == (`{}`, `{}`, 80)
+    report(ann, `{"main":{"chairs":60}}`)
+    expect hall(ann) == (`{}`, `{"chairs":60} by ann`, 20)
+  })
+}
+
+test "a tick may take all that's in the job's `from`, but no more" {
+  with_server(() => {
+    (id, most) = if each(true, false) { (book_lecture(), 80) } else { (book_whist(), 30) }
+    ann = volunteer("ann")
+    expect ann.put("/jobs/{id}/claim", "").status() == 200
+    before = (ann.get("/hall").body, ann.get("/board").body)
+    for count in [most + 1, 10_000] {
+      refusal = tick(ann, id, count)
+      expect refusal.status() == 409 and refusal.text_at("error") == "too_many"
+    }
+
+    expect (ann.get("/hall").body, ann.get("/board").body) == before
+    expect tick(ann, id, most).status() == 204
+  })
+}
+
+test "pieces can't be put away before they've been set out" {
+  with_server(() => {
+    (id, ann) = (book_lecture(), volunteer("ann"))
+    away = ann.get("/board").text_at("putting_away.0.id")
+    expect tick(ann, away, 60).status() == 409 and hall(ann) == (`{}`, `{}`, 80)
+    expect tick(ann, id, 60).status() == 204 and tick(ann, away, 60).status() == 204
+    expect hall(ann) == (`{}`, `{} by ann`, 80)
+  })
+}
