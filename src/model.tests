@@ -12,6 +12,7 @@ const names: List<Text> = ["ann", "bo", "cy", "sue"]
 // The JSON that's sent and received.
 data Holding is Json { total: Int, heavy: Bool }
 data Report is Json { rooms: Map<Text, Map<Text, Int>> }
+data Tick is Json { count: Int }
 
 data Event is Json {
   title: Text = "Talk",
@@ -59,7 +60,8 @@ fn Board.jobs(self) -> List<Job> {
 }
 
 // `counts` is by room and kind, and `claims` has a job's id and a name. `people` has those who
-// haven't been removed. `seen` has each job as the board last showed it, by its id.
+// haven't been removed. `seen` has each job as the board last showed it, by its id. `reporters` has
+// who last reported each room.
 type Day {
   rng: Rng,
   sue: TestClient,
@@ -68,6 +70,7 @@ type Day {
   holdings: Map<Text, Holding> = Map(),
   seconds_each: Map<Text, Int> = Map(),
   counts: Map<(Text, Text), Int> = Map(),
+  reporters: Map<Text, Text> = Map(),
   events: Map<Text, Event> = Map(),
   claims: Set<(Text, Text)> = Set(),
   seen: Map<Text, Job> = Map(),
@@ -192,12 +195,35 @@ fn Day.report(edit self, counts: [(Text, Text, Int)]) {
   name = @pick(@people.keys())
   expect @people[name].post("/reports", json.encode(sent)).status()
     == if do_exist { 204 } else { 409 }
-  if not do_exist { @counts = before }
+  if not do_exist {
+    @counts = before
+    return
+  }
+
+  for room, _ in sent.rooms { @reporters[room] = name }
 }
 
 fn Day.do_job(edit self, job: Job) {
   changes = [(job.from, -job.count), (job.to, job.count)].filter(((place, _)) => place != "storage")
   @report(changes.map(((room, change)) => (room, job.kind, @count(room, job.kind) + change)))
+}
+
+// Ticks off the whole job, or a few pieces, which may be more than it has.
+fn Day.tick(edit self, job: Job) {
+  (name, count) =
+    (@pick(@people.keys()), if @rng.below(2) == 0 { job.count } else { 1 + @rng.below(4) })
+  do_exist = count <= @count_in(job.from, job.kind)
+  reply = @people[name].post("/jobs/{job.id}/done", json.encode(Tick { count }))
+  expect reply.status() == if do_exist { 204 } else { 409 }
+  if not do_exist { return }
+
+  for (room, change) in [(job.from, -count), (job.to, count)] {
+    if room == "storage" { continue }
+    @counts.get_or_insert((room, job.kind), 0) += change
+    @reporters[room] = name
+  }
+
+  @counts.retain((_, left) => left > 0)
 }
 
 fn Day.claim(edit self, job: Job, jobs: [Job]) {
@@ -229,7 +255,7 @@ fn Day.give_up(edit self, job: Job) {
 
 fn Day.act(edit self, jobs: [Job]) {
   open = jobs.filter(job => job.open_now)
-  match @rng.below(42) {
+  match @rng.below(46) {
     0..=7 => @book(none)
     8..=9 => if not @events.is_empty() { @book(@pick(@events.keys())) }
     10 => if not @events.is_empty() {
@@ -253,6 +279,7 @@ fn Day.act(edit self, jobs: [Job]) {
       @claims.retain(((_, name)) => name != "cy")
     }
     39..=40 => @set_carrying_time(@pick(kinds))
+    41..=44 => if @rng.choice(jobs) is some(job) { @tick(job) }
     else => {
       kill()
       start([])
@@ -329,6 +356,13 @@ fn Day.check_hall(self) {
       shown = hall.at("rooms").item(position).at("furniture").at(kind).opt_int()
       expect (shown else 0) == @count(room, kind)
     }
+  }
+
+  // Someone who has been removed isn't named.
+  for position, room in rooms {
+    shown = hall.at("rooms").item(position).at("last_report").at("by").opt_text()
+    expect shown
+      == if @reporters.get(room) is some(name) and @people.has(name) { name } else { none }
   }
 }
 

@@ -1,4 +1,5 @@
 // Scenes in which jobs are ticked off. Their times are on the scene's second day.
+import tasks
 import server/scenarios { Reply, TestClient, anonymous, kill, move_clock, start }
 import ./scenes { event_json, join, lines, report, secretary, volunteer, with_server }
 
@@ -178,5 +179,39 @@ test "pieces can't be put away before they've been set out" {
     expect tick(ann, away, 60).status() == 409 and hall(ann) == (`{}`, `{}`, 80)
     expect tick(ann, id, 60).status() == 204 and tick(ann, away, 60).status() == 204
     expect hall(ann) == (`{}`, `{} by ann`, 80)
+  })
+}
+
+test "each tick counts, even when two come at once, until the job is done" {
+  with_server(() => {
+    (id, people, count) = (book_lecture(), [volunteer("ann"), volunteer("bob")], each(25, 60))
+    answers = simulate(only: [], () => tasks.map_index(2, i => tick(people[i], id, count).status()))
+    expect (answers.sorted(), hall(people[0]).2)
+      == if count == 25 { ([204, 204], 30) } else { ([204, 404], 20) }
+  })
+}
+
+test "a tick that races with a report adds to it, or is replaced by it" {
+  with_server(() => {
+    (id, ann, bob) = (book_lecture(), volunteer("ann"), volunteer("bob"))
+    (status, _) = simulate(only: [], () => {
+      tasks.all(() => tick(ann, id, 25).status(), () => report(bob, `{"main":{"chairs":10}}`))
+    })
+
+    expect status == 204
+    expect hall(ann) == (`{}`, `{"chairs":35} by ann`, 45)
+      or hall(ann) == (`{}`, `{"chairs":10} by bob`, 70)
+  })
+}
+
+test "whatever fails, a tick is saved whole or not at all, and a retry with its key counts once" {
+  with_server(() => {
+    (id, ann) = (book_whist(), volunteer("ann"))
+    keyed = ann.with_header("idempotency-key", "first-ten-chairs")
+    before = hall(ann)
+    after = (`{"chairs":10} by ann`, `{"chairs":20,"mats":12} by ann`, 50)
+    reply = simulate(() => tick(keyed, id, 10))
+    expect hall(ann) == after or (reply.end is not :status(204) and hall(ann) == before)
+    expect tick(keyed, id, 10).status() == 204 and hall(ann) == after
   })
 }
