@@ -2,6 +2,7 @@
 // The model doesn't plan. It checks that whatever jobs the server sends agree with those lists.
 import json { Json }
 import random { Rng }
+import time
 import server/scenarios { TestClient, kill, move_clock, start }
 import ./scenes { id_of, secretary, set_carrying_time, volunteer, with_server }
 
@@ -61,7 +62,7 @@ fn Board.jobs(self) -> List<Job> {
 
 // `counts` is by room and kind, and `claims` has a job's id and a name. `people` has those who
 // haven't been removed. `seen` has each job as the board last showed it, by its id. `reporters` has
-// who last reported each room.
+// who last reported each room. Unless `sends_ticks`, a report is sent in each tick's place.
 type Day {
   rng: Rng,
   sue: TestClient,
@@ -74,6 +75,7 @@ type Day {
   events: Map<Text, Event> = Map(),
   claims: Set<(Text, Text)> = Set(),
   seen: Map<Text, Job> = Map(),
+  sends_ticks: Bool = true,
 }
 
 fn Day.pick(edit self, words: [Text]) -> Text { words[@rng.below(words.size)] }
@@ -213,17 +215,24 @@ fn Day.tick(edit self, job: Job) {
   (name, count) =
     (@pick(@people.keys()), if @rng.below(2) == 0 { job.count } else { 1 + @rng.below(4) })
   do_exist = count <= @count_in(job.from, job.kind)
-  reply = @people[name].post("/jobs/{job.id}/done", json.encode(Tick { count }))
-  expect reply.status() == if do_exist { 204 } else { 409 }
-  if not do_exist { return }
+  if @sends_ticks {
+    expect @people[name].post("/jobs/{job.id}/done", json.encode(Tick { count })).status()
+      == if do_exist { 204 } else { 409 }
+  }
 
+  if not do_exist { return }
+  var new_counts = Report { rooms: Map() }
   for (room, change) in [(job.from, -count), (job.to, count)] {
     if room == "storage" { continue }
     @counts.get_or_insert((room, job.kind), 0) += change
     @reporters[room] = name
+    new_counts.rooms[room] = Map.of_pairs([(job.kind, @count(room, job.kind))])
   }
 
   @counts.retain((_, left) => left > 0)
+  if not @sends_ticks {
+    expect @people[name].post("/reports", json.encode(new_counts)).status() == 204
+  }
 }
 
 fn Day.claim(edit self, job: Job, jobs: [Job]) {
@@ -474,4 +483,41 @@ test "and on a day when two people try to do everything" (seed: u64) with scenar
       else => if today.rng.choice(jobs) is some(job) { today.claim(job, jobs) }
     })
   })
+}
+
+// Runs a day of much carrying on a new server, and returns the board before each step. The events'
+// ids are left out, since each server makes up its own. `run` checks the hall.
+fn boards_of_day(seed: u64, sends_ticks: Bool) -> List<Board> {
+  var boards = List<Board>()
+  with_server(() => {
+    // The servers don't start at quite the same moment, and the jobs' ids have their times.
+    var day = Day {
+      ..open_hall(seed),
+      sends_ticks,
+      now: time.parse("2027-03-01T10:00:00Z") else panic("it's a time"),
+    }
+
+    move_clock(day.now - Clock.now())
+    for _ in 0..16 { day.book(none) }
+
+    day.run((today, jobs) => {
+      var board = today.board()
+      for edit shown in board.events {
+        shown.id = "{today.events[shown.id].room} at {today.events[shown.id].starts}"
+      }
+
+      board.events.sort_by(shown => shown.id[..])
+      boards.push(board)
+      if today.rng.below(3) > 0 { return today.act(jobs) }
+      if today.rng.choice(jobs.filter(job => job.open_now)) is some(job) { today.tick(job) }
+    })
+  })
+
+  boards
+}
+
+test "a day of ticks goes just as it would with reports of the new counts" (seed: u64)
+    with scenarios {
+  set_time_limit(5m)
+  expect boards_of_day(seed, sends_ticks: true) == boards_of_day(seed, sends_ticks: false)
 }
