@@ -153,6 +153,30 @@ def overbook():
     assert timed("PUT", path, status=409, caller=ann)["error"] == "taken"
 
 
+def counts():
+    hall = call("GET", "/hall")
+    found = {("storage", row["kind"]): row["in_storage"] for row in hall["furniture"]}
+    for room in hall["rooms"]:
+        found |= {(room["name"], kind): room["furniture"].get(kind, 0) for kind in KINDS}
+    return found
+
+
+def tick(job, count):
+    expected = counts()
+    expected[job["from"], job["kind"]] -= count
+    expected[job["to"], job["kind"]] += count
+    timed("POST", f"/jobs/{job['id']}/done", {"count": count}, 204)
+    assert counts() == expected
+
+
+def tick_between_rooms():
+    """Every kind is claimed by now, so the tick has to plan them all."""
+    jobs = call("GET", "/jobs")["jobs"]
+    job = next(job for job in jobs if "storage" not in (job["from"], job["to"]))
+    timed("POST", f"/jobs/{job['id']}/done", {"count": TOTAL}, 409)
+    tick(job, job["count"])
+
+
 def lend():
     """Has each half of the rooms in turn need all that the hall owns, for the longest board."""
     first_start = datetime.now(timezone.utc) + timedelta(hours=1)
@@ -167,6 +191,7 @@ def lend():
         }
         call("POST", "/events", details, 201)
     assert len(timed("GET", "/board")["events"]) == EVENTS
+    tick(call("GET", "/jobs")["jobs"][0], TOTAL)
 
 
 def check():
@@ -188,6 +213,7 @@ try:
     check()
     put_off(last)
     overbook()
+    tick_between_rooms()
     hall = call("GET", "/hall")
     server.kill()
     server.wait()
