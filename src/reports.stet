@@ -41,6 +41,55 @@ fn take_tick(volunteer: Volunteer, request: Request, id: Str, sent: Tick) -> Res
 
 // Reports what the job's rooms have, now that this many pieces have been carried.
 fn tick_off(edit state: State, done: Job, count: Carried, last_report: LastReport) {
+  require done.from != done.to
+  claim if fails { identical(state, old state) }
+  claim identical(state.events, old state.events) and identical(state.claims, old state.claims)
+
+  // Nobody can carry pieces that weren't there.
+  claim if succeeds {
+    (old state).furniture.row(done.kind) is some(was) and count <= was.stock.in_place(done.from)
+  }
+
+  claim if succeeds {
+    every kind: Text, room: Text {
+      if room != storage and (old state).furniture.row(kind) is some(was) {
+        gain = if room == done.to { count } else if room == done.from { -count } else { 0 }
+        state.furniture.row(kind) is some(row)
+          and row.stock.in_room(room)
+            == was.stock.in_room(room) + (if kind == done.kind { gain } else { 0 })
+          and row.stock.total == was.stock.total
+      }
+    }
+  }
+
+  claim if succeeds {
+    every room: Text {
+      if room != storage {
+        state.rooms.row(room)?.last_report
+          == if room == done.from or room == done.to {
+            some(last_report)
+          } else {
+            (old state).rooms.row(room)?.last_report
+          }
+      }
+    }
+  }
+
+  record(edit state, report_after(state, done, count), last_report)
+}
+
+// The new counts in the job's rooms. Fails if its `from` has too few pieces.
+fn report_after(state: State, done: Job, count: Carried) -> Report {
+  require done.from != done.to
+  claim state.furniture.row(done.kind) is some(row)
+    and succeeds == (count <= row.stock.in_place(done.from))
+
+  // So `record` has no reason to refuse it.
+  claim if succeeds { has_pieces_for(state, result.by_kind()) }
+  claim if succeeds and is_place(state, done.from) and is_place(state, done.to) {
+    result.names_real_rooms(state)
+  }
+
   Job { kind, from, to, .. } = done
   stock = state.furniture.get(kind)?.stock else panic("a job's kind is one of the hall's")
   had = stock.in_place(from)
@@ -57,7 +106,20 @@ fn tick_off(edit state: State, done: Job, count: Carried, last_report: LastRepor
     rooms[to] = Map.of_pairs([(kind, Count(stock.in_room(to) + count))])
   }
 
-  record(edit state, Report { rooms }, last_report)
+  sent = Report { rooms }
+  prove every counts: Map<Text, Count> {
+    if every room: Text { counts.get(room) == sent.count(room, kind) } {
+      stock.extra_in(counts) <= stock.in_storage
+    }
+  } by {
+    stock.extra_in_two(counts, from, to)
+  }
+
+  sent
+}
+
+spec fn is_place(state: State, name: Text) -> Bool {
+  name == storage or state.rooms.row(name) is not none
 }
 
 // Stores all of a report, or none of it.
@@ -75,6 +137,17 @@ fn record(edit state: State, sent: Report, last_report: LastReport) {
           and row.is_heavy == was.is_heavy
           and row.seconds_each == was.seconds_each
       }
+    }
+  }
+
+  claim if succeeds {
+    every room: Text {
+      state.rooms.row(room)?.last_report
+        == if sent.rooms.has(room) {
+          some(last_report)
+        } else {
+          (old state).rooms.row(room)?.last_report
+        }
     }
   }
 

@@ -51,6 +51,22 @@ pub spec fn Stock.extra_in(self, counts: Map<Text, Count>) -> Int {
   counts.entry_list().sum(entry => entry.value - @in_room(entry.key))
 }
 
+// The same, for counts that name no rooms but these two.
+pub proof fn Stock.extra_in_two(self, counts: Map<Text, Count>, one: Text, other: Text) {
+  require one != other, every room, _ in counts { room == one or room == other }
+  claim @extra_in(counts)
+    == (if counts.get(one) is some(count) { count - @in_room(one) } else { 0 })
+      + (if counts.get(other) is some(count) { count - @in_room(other) } else { 0 })
+
+  map_sum_without(counts.entry_list(), one, entry => entry.value - @in_room(entry.key))
+  map_sum_without(
+    map_without_key(counts.entry_list(), one),
+    other,
+    entry => entry.value - @in_room(entry.key),
+  )
+  prove map_without_key(map_without_key(counts.entry_list(), one), other).size == 0
+}
+
 // Takes new counts for some rooms. Storage makes up the difference. Returns false if the rooms
 // would then have more pieces than there are.
 pub fn Stock.recount(edit self, counts: Map<Text, Count>) -> Bool {
