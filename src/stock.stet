@@ -57,14 +57,6 @@ pub proof fn Stock.extra_in_two(self, counts: Map<Text, Count>, one: Text, other
   claim @extra_in(counts)
     == (if counts.get(one) is some(count) { count - @in_room(one) } else { 0 })
       + (if counts.get(other) is some(count) { count - @in_room(other) } else { 0 })
-
-  map_sum_without(counts.entry_list(), one, entry => entry.value - @in_room(entry.key))
-  map_sum_without(
-    map_without_key(counts.entry_list(), one),
-    other,
-    entry => entry.value - @in_room(entry.key),
-  )
-  prove map_without_key(map_without_key(counts.entry_list(), one), other).size == 0
 }
 
 // Takes new counts for some rooms. Storage makes up the difference. Returns false if the rooms
