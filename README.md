@@ -2,7 +2,7 @@
 
 A chore board for one hall, as a JSON service that stores its data. The secretary enters each event's
 layout. The service works out the jobs that turn the rooms, as they were last reported, into those
-layouts. Volunteers claim the jobs, and report how they really left the rooms.
+layouts. Volunteers claim the jobs, and tick them off or report how they really left the rooms.
 
 ## Run it
 
@@ -28,6 +28,7 @@ call GET /jobs                                          # 12 mats to put away, 6
 call PUT /jobs/mats.main.storage.by2056388400000000/claim
 call POST /reports '{"rooms":{"main":{"chairs":45}}}'
 call GET '/board?days=5000'                             # 15 chairs to go, and the mats lack a second person
+call POST /jobs/chairs.storage.main.by2056388400000000/done '{"count":15}'
 ```
 
 ## Hand over to a new secretary
@@ -57,6 +58,7 @@ that order count as equals, whom only a newer one can remove.
 | | `GET /my-jobs` | The jobs that the caller has claimed, however far off, in the same form and order |
 | | `GET /board?days=14` | Each event's `status`, `jobs` and `problems`, then `putting_away`, `for_later_events` and `lacking_a_second_person` |
 | | `PUT`, `DELETE /jobs/:id/claim` | Claim a job from any list, or give it up |
+| | `POST /jobs/:id/done` | Tick a job off, by giving the `count` of pieces that went from its `from` to its `to` |
 | | `POST /reports` | Give the counts that are now in some rooms. Storage makes up the difference |
 
 - **An event** has one room. Its `layout` is exact, so anything else has to leave, unless the event
@@ -64,9 +66,17 @@ that order count as equals, whom only a newer one can remove.
   then stay out through it.
 - **A job** moves `count` pieces of a `kind` `from` one place `to` another, between `opens` and `due`.
   Either time is null if there's no such limit. Jobs that are open together can be done in any order.
-  Only a report finishes a job. Its `id` changes with its `due` time, even when it keeps its claims.
+  Only a report or a tick finishes a job. Its `id` changes with its `due` time, even when it keeps its
+  claims.
   The board lists a job before the event that it furnishes, and before the one whose room it clears.
   For events that touch, it lists them all before the first.
+- **A tick** is the caller's report on the job's room, or on both if it has two, and gets 204. It needs no
+  claim, the job needn't be open, and its `count`, from 1 to 10,000, may be less or more than the job's.
+  It gets 409 `too_many` if the last reports leave fewer than that in the job's `from`, and 404 if no job
+  now has that id, as when it's been missed. Report the rooms then, if their counts are wrong.
+- **Each tick counts, so partners who carry pieces together should send one between them.** A client that
+  may send a tick again, as after a lost reply, should give it an `idempotency-key` header. A repeat with
+  the same key isn't counted.
 - **What a job needs** comes from its kind's `seconds_each`, the time that one team takes to carry one
   piece. A team is two people for a heavy kind, and otherwise one. `people_needed` is the people in the
   fewest teams that finish between `opens`, or now, and `due`. It's six at most. They take `seconds`, and
@@ -109,6 +119,11 @@ Proved, for every input:
   has only the hall's rooms and kinds, and storage can make up the difference for every kind. It then
   sets the counts that it gives, and changes no other count, total or carrying time. Otherwise it changes
   nothing.
+- **Ticks (3, 14, 15).** Given a job between two of the hall's places, a tick makes a report that can be
+  recorded just when the job's `from` has that many pieces. A tick that's accepted moves that many from
+  there to its `to`, changes no other count or total, and is the last report of just the job's rooms. Any
+  other changes nothing. Finding the job by its id, and that the jobs and claims then follow as they do
+  after a report, are only tested.
 - **Heavy jobs (6).** A heavy job needs two people at least, and has people missing unless two different
   people have claimed it. Two are enough if its kind takes no time. `lacking_a_second_person` has every
   heavy job on the board that has people missing, and no other.
@@ -149,11 +164,12 @@ Only tested:
   event, and that `days` leaves out no job that's open or opens in time (9).
 - **Claims, for the same halls.** A report ends those on the jobs that it finishes, and a change to an
   event ends or moves just those that NOTES.md says.
-- **The server, on random days.** After each booking, report, claim, wait or crash, its JSON agrees with
-  plain lists of what it was told: the jobs start from the last reports (2), valid requests are
+- **The server, on random days.** After each booking, report, tick, claim, wait or crash, its JSON agrees
+  with plain lists of what it was told: the jobs start from the last reports (2), valid requests are
   accepted, and claims last and end as NOTES.md says, whatever the carrying times (13). So do what each
   job needs, who's overbooked (11), which claims are refused (12), which events are `at_risk`, and
-  `GET /my-jobs`.
+  `GET /my-jobs`. A day on which reports of the new counts stand in for the ticks, and refused ticks
+  aren't sent, has the same hall and board at each step (14, 15).
 - **One person's time, for generated jobs.** They can do all those for which they aren't overbooked, and
   are overbooked only if they can't do them all.
 - **Secretaries, as they come and go at random.** Each can remove just those before them, and the newest
