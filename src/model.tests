@@ -497,7 +497,8 @@ fn boards_of_day(seed: u64, sends_ticks: Bool) -> List<Board> {
       now: time.parse("2027-03-01T10:00:00Z") else panic("it's a time"),
     }
 
-    move_clock(day.now - Clock.now())
+    // A move is rounded down to a millisecond, and the clock must never be behind the day's time.
+    move_clock(day.now - Clock.now() + 1ms)
     for _ in 0..16 { day.book(none) }
 
     day.run((today, jobs) => {
