@@ -109,42 +109,43 @@ times over, until the earlier event has all that it needs.
 The numbers are those of the rules in NOTES.md.
 
 Proved, for every input:
-- **No job during an event (1).** No job on the board, in `GET /jobs` or `GET /my-jobs`, or in the reply to
-  a claim has any time between its `opens` and `due` when a stored event that's unfinished has one of its
-  rooms, and none is `open_now` while such an event is on. Every job in `GET /jobs` is `open_now`. That
-  covers the events that the server accepts, whose rooms and times are checked as they're saved.
-- **Exact counts (3).** For each kind, the counts in the rooms and in storage add up to the total, and
-  none is negative. Starting from a new hall, no route leaves pieces in a room that doesn't exist.
+- **No job during an event (1).** No job that's shown overlaps an unfinished event in either of its rooms,
+  or is `open_now` while one is on. That covers the board, `GET /jobs`, `GET /my-jobs` and the reply to a
+  claim. Every job in `GET /jobs` is `open_now`.
+- **Exact counts (3).** For each kind, the stored counts in the rooms and in storage add up to the total,
+  and none is negative. Starting from a new hall, no route leaves pieces in a room that doesn't exist.
 - **Reports (2, 3).** A report is recorded just when it names at least one room, gives a count for each,
   has only the hall's rooms and kinds, and storage can make up the difference for every kind. It then
-  sets the counts that it gives, and changes no other count, total or carrying time. Otherwise it changes
-  nothing.
-- **Ticks (3, 14, 15).** Given a job between two of the hall's places, a tick makes a report that can be
-  recorded just when the job's `from` has that many pieces. A tick that's accepted moves that many from
-  there to its `to`, changes no other count or total, and is the last report of just the job's rooms. Any
-  other changes nothing. Finding the job by its id, and that the jobs and claims then follow as they do
-  after a report, are only tested.
+  sets the counts that it gives, and changes no other room's count, total or carrying time. Otherwise it
+  changes nothing.
+- **Ticks (3, 14, 15).** A tick is refused if the job's `from` has too few pieces, and otherwise the counts
+  that it works out make a valid report. An accepted tick moves its `count` from there to the job's `to`,
+  changes no other count or total, and becomes the last report of just the job's rooms. A refused tick
+  changes nothing.
 - **Heavy jobs (6).** A heavy job needs two people at least, and has people missing unless two different
   people have claimed it. Two are enough if its kind takes no time. `lacking_a_second_person` has every
   heavy job on the board that has people missing, and no other.
-- **What a job needs.** Given its count, its kind and its time, the people, `seconds` and `fits` are as
-  NOTES.md says. That those three are the job's own is only tested.
-- **Cover (11).** A job's `people_missing` is its `people_needed` less the different people who have
-  claimed it and weren't found to be overbooked, and never below 0.
+- **What a job needs.** Given a count, a kind and the time that there is, the people, `seconds` and `fits`
+  are worked out as NOTES.md says. That each job shows the answer for its own is only tested.
+- **Cover (11).** A job's `people_missing` is its `people_needed` less its claimants, and never below 0.
+  Each person counts once, and not at all if they were found to be overbooked.
 - **Who has time (11, 12).** Given one person's jobs and the time that each takes, they're found to be
-  overbooked for just those that lie inside an overloaded stretch. Adding a job for which they aren't
-  overbooked changes that for no other. Gathering each person's jobs and times from the plans, and
-  getting the answer to each job that's shown, are only tested.
-- **New claims (12).** `PUT /jobs/:id/claim` accepts a new claim on a job that it has found just when the
-  caller isn't found to be overbooked for it, and the job's cover is then no more than it needs. The
-  quota may still refuse it. No route makes a claim for someone else, or adds one to a job whose kind
-  takes no time and that has a team, unless all the claims on that job were on one and the same job
-  before, as when its id changes.
+  overbooked for just those inside a stretch of time that has more work than fits. Taking on a job for
+  which they have time overbooks them for no other. Gathering each person's jobs and times, and using the
+  answer for cover and for new claims, are only tested.
+- **New claims (12).** A new claim is accepted just when the job has people missing and the caller isn't
+  found to be overbooked for it, though the quota may still refuse it. Nobody can claim for someone else,
+  or join a full team on a job whose kind takes no time. The exception to both is that claims may be
+  moved together from one job to another, as when its id changes.
 
-The proofs start from the parsed request and the stored rows, and stop before the reply is written as
-JSON. They take the store's word for its tables and indexes, and say nothing of a call that panics.
-They'd also hold of a board with jobs missing, or with claims that should have ended. That the jobs are
-the right ones, and that claims end or move when they should, is only tested.
+What those proofs leave out:
+- **The routes' own steps.** Reading a request, finding its job by the id, passing on its count and its
+  caller, and writing the reply are only tested. So is all that `GET /hall` shows.
+- **Which jobs and claims there are.** The proofs would also hold of a board with jobs missing, or with
+  claims that should have ended. That the jobs are the right ones after a report or a tick, and that
+  claims end or move when they should, is only tested.
+- **The store, and panics.** They take the store's word for its tables and indexes, rely on the checks
+  below for an event's room and times, and say nothing of a call that panics.
 
 Checked on every change, which is refused otherwise: the role that may make it (7), that a room has one
 event at a time, that an event has only the hall's rooms and kinds and times that can be planned, and
@@ -162,8 +163,9 @@ Only tested:
 - **The board, for the same halls with two kinds.** Doing its jobs gives each event just the problems
   that it showed, for the reasons shown (4). Also its statuses, its order, which jobs come before which
   event, and that `days` leaves out no job that's open or opens in time (9).
-- **Claims, for the same halls.** A report ends those on the jobs that it finishes, and a change to an
-  event ends or moves just those that NOTES.md says.
+- **Claims, for the same halls.** A report ends those on the open jobs that it finishes, and a change to
+  an event ends or moves just those that NOTES.md says. A job that's done before it opens can wrongly
+  keep its claims, if there's more to carry the same way (see REVIEWS.md).
 - **The server, on random days.** After each booking, report, tick, claim, wait or crash, its JSON agrees
   with plain lists of what it was told: the jobs start from the last reports (2), valid requests are
   accepted, and claims last and end as NOTES.md says, whatever the carrying times (13). So do what each
