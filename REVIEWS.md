@@ -61,3 +61,96 @@ README.md or NOTES.md allows each of these, but they could hurt a user.
   restart.
 - 1,000 events with 50 kinds, in four patterns chosen to slow the planner. The slowest write took 0.3 s,
   and the slowest board 2.3 s.
+
+## 2027-01-08, at 1cf4da3
+
+A second look at the same code found three more bugs, given worst first. Everything below was seen on the
+built server. Times are tomorrow's unless a day is given, and an event needs nothing and lets nothing stay
+unless it says so.
+
+### Bug: claims to clear up after one event pass to an event weeks later
+
+**Input.** Storage has 12 heavy mats. Main has a gym (12 mats) from 10:00 to 11:00. Ann and Bob claim the
+job that puts the mats away afterward, which has no `due`. Sue books a talk in main at 19:00, 20 days
+later, and the claims rightly last. She then books a second gym (12 mats) from 17:00 to 18:00 on the talk's
+day, so the mats now stay out until then.
+
+**Right answer.** The job that puts the mats away after the second gym has no claims, and two people
+missing. NOTES.md says that such a job "is the same job while its kind, places and `opens` are", and that
+the claims on a job with no `due` "never pass to a later event's job". It's also what the program does if
+the same two events are booked in the other order.
+
+**What it did.** That job, from 18:00 to 19:00 in 20 days, shows `claimed_by: ["ann","bob"]` and
+`people_missing: 0`, even after a restart. It isn't in `lacking_a_second_person`, and Sue's claim on it
+gets 409 `taken`. So a heavy job looks covered by two people who offered to come tomorrow morning. They
+stay on it if the talk is then canceled. They also stay on the job if, instead of booking a second gym,
+Sue puts the first off by ten days.
+
+### Bug: letting chairs stay through one event forces a rush on another
+
+**Input.** The hall owns 80 chairs (20 seconds each), and 60 are reported in main. Main has a fair from
+10:00 to 18:58, through which chairs may stay. The annex has a class from 09:00 to 17:00, and a concert
+(60 chairs) from 19:00 to 21:00.
+
+**Right answer.** The chairs go from main to storage by 10:00, and from storage to the annex between 17:00
+and 19:00. Each job takes one person, and the concert is `jobs_remain`. NOTES.md says that an event "is
+spared a rush if storage and unhurried moves can give it all that it needs". The program gives just this
+plan if the fair has no `may_stay`.
+
+**What it did.** The concert's only job is 60 chairs from main to the annex, from 18:58 to 19:00. It asks
+for six people and doesn't fit, and the concert is `at_risk`. Nothing is offered before 18:58, so
+volunteers who follow the board can't furnish it.
+
+### Bug: a job that's done as offered can end others' claims, though storage never runs out
+
+**Input.** The hall owns 100 chairs: 40 in the annex, 20 on the stage and 40 in storage.
+- The stage has an event from 09:00 to 12:00, and one with 50 chairs from 13:00 to 14:00.
+- The annex has one from 11:00 to 16:00, through which chairs may stay.
+- Main has one from 09:00 to 17:00, and one with 40 chairs from 18:00 to 20:00.
+
+Ann claims two jobs: 10 chairs from the annex to storage, and 10 from the stage to main. Bob ticks 20 on
+the job that takes 20 from the stage to storage.
+
+**Right answer.** Ann's jobs stay. NOTES.md says that doing a job as offered replaces no other, "except for
+a kind whose jobs would empty storage". Whenever these jobs are done in their windows, storage keeps at
+least 20 chairs.
+
+**What it did.** Both of her jobs are gone, and her `GET /my-jobs` is empty. Unclaimed jobs carry those
+chairs instead, and every event is still furnished. This is rare: it came up once in 11,000 random halls.
+The owner may prefer to widen the exception, to any kind whose jobs fetch, in all, as many pieces as storage
+has now. That's the one in src/rehearsal.tests, but most diaries with a weekly event would meet it.
+
+### For the owner to decide
+
+README.md or NOTES.md allows each of these, but they could hurt a user.
+
+1. **The event that will lack its chairs isn't the one that's `at_risk`.** Main has an event until 09:59, a
+   meeting from 10:00 to 11:00 through which chairs may stay, and then at once a lecture with 60 (20 seconds
+   each). The job doesn't fit. The meeting, which needs no chairs, is `at_risk`, and the lecture is only
+   `waiting`.
+2. **A booking in another room, 200 days off, takes people off tomorrow's job.** Ann and Bob claim putting
+   the mats away after the gym. Sue books yoga (12 mats) in the annex. The job now goes to the annex, and
+   both claims end.
+3. **Someone else's report ends the claims that wait for a late one.** Ann and Bob claim putting the mats
+   away after a gym, which starts before anyone has reported them set out. Sue reports chairs in the annex,
+   and then Ann reports the mats. The job is back, with no claims.
+4. **Deleting a finished event brings back the claims on a missed job.** Ann and Bob miss putting the mats
+   away before a lecture, and the job that follows it has no claims. Sue deletes the lecture once it's over.
+   The job, now due a week later, is covered by both.
+5. **One restart in the wrong order uses up a volunteer's name.** Restart with `SECRETARY_NAME=ann` while
+   Ann is a volunteer, and she can never be secretary under that name, even once she's removed. Only the log
+   says so.
+
+### What else was tried, with nothing wrong
+
+- Handovers with 230 people waiting, refused passwords, a volunteer's name in another case, and a removed
+  secretary's name. Also paging through people while one is removed.
+- Data written by the builds at 45be8ea and 91b5b36, each with two secretaries. All was kept but the older
+  one's claims on jobs with no `due`, as 151ae9d says.
+- 25 kills while six callers ticked, with each lost reply retried by its `idempotency-key`. All 1,784 ticks
+  counted just once. Real power cuts weren't tried.
+- Each data file cut short, emptied, removed or with a bit flipped. The server had all its data or refused
+  to start. Also data behind a link, a second server on the same data, and a file that couldn't grow, which
+  gave 507 and lost nothing.
+- Events that began and ended on the real clock, 20,000 finished events and the removal of their room, and
+  1,000 events with 50 kinds in one room. The slowest board took 1.2 s.
