@@ -345,3 +345,54 @@ test "a claim that races with a later booking is kept, or is refused" {
       or (status, crews(sue)) == (404, [`12 from 03-02T11:00 ["ann"]`])
   })
 }
+
+test "they don't pass to a later event's job that's due when theirs was" {
+  with_server(() => {
+    (sue, ann, bob) = (secretary(), volunteer("ann"), volunteer("bob"))
+    stock_mats(sue)
+    _ = book_mats(sue, "main", 1, "10:00", "11:00", mats: 12)
+    is_talk_first = each(false, true)
+    if is_talk_first { _ = book_mats(sue, "main", 21, "19:00", "21:00") }
+    for client in [ann, bob] { expect client.put(clearing_up(sue)[0].1, "").status() == 200 }
+    if not is_talk_first { _ = book_mats(sue, "main", 21, "19:00", "21:00") }
+    expect crews(sue) == [covered]
+
+    _ = book_mats(sue, "main", 21, "17:00", "18:00", mats: 12)
+    for _ in 0..2 {
+      expect crews(sue) == ["12 from 03-22T18:00 []"]
+      expect sue.get("/board?days=365").int_at("events.2.jobs.0.people_missing") == 2
+      kill()
+      start([])
+    }
+
+    expect sue.put(clearing_up(sue)[0].1, "").status() == 200
+  })
+}
+
+test "with a due time, they outlast their event ending early or late, but not being put off" {
+  with_server(() => {
+    (sue, _) = claim_after_gym()
+    gym = "/events/{sue.get("/events").text_at("events.0.id")}"
+    _ = book_mats(sue, "main", 21, "19:00", "21:00")
+    for (day, ends, expected) in [
+      (1, "10:30", `12 from 03-02T10:30 ["ann","bob"]`),
+      (1, "11:30", `12 from 03-02T11:30 ["ann","bob"]`),
+      (11, "11:30", "12 from 03-12T11:30 []"),
+    ] {
+      expect sue.put(gym, mats_json("main", day, "10:00", ends, mats: 12)).status() == 200
+      expect crews(sue) == [expected]
+    }
+  })
+}
+
+test "a claim on a job that followed no event ends when it comes to follow one" {
+  with_server(() => {
+    sue = secretary()
+    stock_mats(sue)
+    report(sue, `{"main":{"mats":12}}`)
+    if each(true, false) { _ = book_mats(sue, "main", 21, "19:00", "21:00") }
+    expect sue.put("/jobs/{sue.get("/jobs").text_at("jobs.0.id")}/claim", "").status() == 200
+    _ = book_mats(sue, "main", 21, "17:00", "18:00", mats: 12)
+    expect crews(sue) == ["12 from 03-22T18:00 []"]
+  })
+}
