@@ -74,7 +74,7 @@ pub fn Hall.redrawn(self, edit rng: Rng) -> Hall {
 fn Use.redraw(edit self, edit rng: Rng) { self = Use { ..draw_use(edit rng), length: @length } }
 
 // An event. `run` has the first slot of its run, and `most` is the largest need in that.
-pub data Held { place: Int, starts: Int, ends: Int, use: Use, run: Int, most: Int }
+pub data Held { id: Text, place: Int, starts: Int, ends: Int, use: Use, run: Int, most: Int }
 
 // Each room's events are in order.
 pub fn Hall.events(self) -> List<Held> {
@@ -87,7 +87,8 @@ pub fn Hall.events(self) -> List<Held> {
       (run_starts, most) = (time, uses.map(use => use.chairs).max() else 0)
       for use in uses {
         ends = time + use.length
-        events.push(Held { place: number + 1, starts: time, ends, use, run: run_starts, most })
+        (id, place) = ("{places[number + 1]}@{time * slot}", number + 1)
+        events.push(Held { id, place, starts: time, ends, use, run: run_starts, most })
         time = ends
       }
     }
@@ -98,8 +99,8 @@ pub fn Hall.events(self) -> List<Held> {
 
 pub fn Held.booking(self) -> Booking {
   (room, starts, ends) = (places[@place], @starts * slot, @ends * slot)
-  if @use.allows_spare { return at_least(@use.chairs, room, starts, ends) }
-  exactly(@use.chairs, room, starts, ends)
+  if @use.allows_spare { return Booking { ..at_least(@use.chairs, room, starts, ends), id: @id } }
+  Booking { ..exactly(@use.chairs, room, starts, ends), id: @id }
 }
 
 pub fn Held.is_suited_by(self, chairs: Int) -> Bool {

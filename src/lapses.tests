@@ -69,10 +69,19 @@ fn work_through(hall: Hall, edit rng: Rng) {
 
 const day = 24 * 60 / slot
 
-type Change = ends_early | runs_late | starts_early | starts_late | canceled | put_off | repeated
+type Change =
+  | ends_early
+  | runs_late
+  | starts_early
+  | starts_late
+  | canceled
+  | put_off
+  | brought_forward
+  | changes_room
+  | repeated
 
 // Returns none if the event is too short for that, or would run into another. One that's put off or
-// repeated is `delay` slots later.
+// repeated is `delay` slots later, and one that's brought forward is as much earlier.
 fn Scene.changed(self, number: Size, change: Change, delay: Int) -> Scene? {
   var scene = copy self
   var held = if change is :repeated { @events[number] } else { scene.events.remove(number) }
@@ -82,11 +91,10 @@ fn Scene.changed(self, number: Size, change: Change, delay: Int) -> Scene? {
     :starts_early => held.starts -= 1
     :starts_late => held.starts += 1
     :canceled => return scene
-    :put_off | :repeated => held = Held {
-      ..held,
-      starts: held.starts + delay,
-      ends: held.ends + delay,
-    }
+    :put_off => held = later_by(held, delay)
+    :brought_forward => held = later_by(held, -delay)
+    :changes_room => held.place = held.place % 3 + 1
+    :repeated => held = Held { ..later_by(held, delay), id: "{held.id}+{delay}" }
   }
 
   if held.starts == held.ends or scene.events.any(other => overlap(held, other)) { return none }
@@ -94,23 +102,43 @@ fn Scene.changed(self, number: Size, change: Change, delay: Int) -> Scene? {
   scene
 }
 
+fn later_by(held: Held, delay: Int) -> Held {
+  Held { ..held, starts: held.starts + delay, ends: held.ends + delay }
+}
+
 fn overlap(one: Held, other: Held) -> Bool {
   one.place == other.place and one.starts < other.ends and other.starts < one.ends
 }
 
-// A job with no due time clears up after its room's last event.
-fn follows_another_event(move: Job, was: Scene, scene: Scene) -> Bool {
-  [earlier, latest] = [was, scene].map(it => {
-    it.events.filter(held => places[held.place] == move.from).sorted_by(held => held.starts).last()
-  }) else panic("there are two scenes")
+// The last event in the job's room before it's due.
+fn Scene.event_before(self, move: Job) -> Held? {
+  over = @events.filter(
+    held => places[held.place] == move.from and at(held.ends * slot) <= move.window.closes
+  )
+  over.max_by(held => held.starts)
+}
 
-  is_same = if earlier is some(one) and latest is some(other) {
-    overlap(one, other)
-  } else {
-    earlier == latest
+// Whether a job that puts things away, and is due when it was, now clears up after something else.
+fn follows_another_event(move: Job, was: Scene, scene: Scene) -> Bool {
+  if move.to != "storage" { return false }
+  latest = scene.event_before(move)
+  first = was.event_before(move) else return latest is not none
+  if move.window.closes == distant_future {
+    return not (latest is some(held) and overlap(first, held))
   }
 
-  move.window.closes == distant_future and not is_same
+  moved = scene.events.first_where(held => held.id == first.id) else return false
+  is_passed = latest is some(held) and held.place == moved.place and held.starts > moved.starts
+  is_passed or moved.starts >= first.ends
+}
+
+// Whether a whole event in the room comes between when one job opens and when another does.
+fn Scene.has_event_between(self, one: Job, other: Job) -> Bool {
+  @events.any(held => {
+    places[held.place] == one.from
+      and one.window.opens <= at(held.starts * slot)
+      and at(held.ends * slot) <= other.window.opens
+  })
 }
 
 // Whether both put things away from the same room, once the same event is over.
@@ -157,10 +185,15 @@ test "a change to an event ends a claim just when its job is another, or is at s
     (number, now) = (rng.below(was.events.size), rng.below(16))
     claimed = was.jobs(now).filter(_ => rng.below(4) > 0)
     for change in Change.all {
-      delay = if rng.below(2) == 0 { last_slot } else { day + rng.below(8) }
+      delay = [last_slot, day + rng.below(8), 1 + rng.below(8)][rng.below(3)]
       scene = was.changed(number, change, delay) else continue
       planned = scene.jobs(now)
       for (move, signed_up) in claims_after(was, claimed, scene, now) {
+        // Nobody who offered to clear up is kept waiting through a later event.
+        if signed_up is some(offered) and move.to == "storage" {
+          expect not scene.has_event_between(offered, move)
+        }
+
         is_other_occasion = follows_another_event(move, was, scene)
         expect signed_up == forerunner(move, claimed, planned, is_other_occasion, now)
       }

@@ -311,18 +311,25 @@ fn Day.shows_done(self, was: Day, job: Job) -> Bool {
   @holdings == was.holdings and arrived - from_others >= job.count
 }
 
-fn Day.last_event(self, room: Text) -> Event? {
-  @events.values().filter(event => event.room == room).sorted_by(event => event.starts).last()
+// The id of the last event in the job's room before it's due.
+fn Day.event_before(self, job: Job) -> Text? {
+  over = @events.keys().filter(id => {
+    @events[id].room == job.from and @events[id].ends <= (job.due else @now + 1000h)
+  })
+
+  over.max_by(id => @events[id].starts)
 }
 
 fn Day.follows_another_event(self, was: Day, job: Job) -> Bool {
-  if job.due is not none { return false }
-  (earlier, latest) = (was.last_event(job.from), @last_event(job.from))
-  if earlier is some(one) and latest is some(other) {
-    return min(one.ends, other.ends) <= max(one.starts, other.starts)
-  }
+  if job.to != "storage" { return false }
+  latest = @event_before(job)
+  id = was.event_before(job) else return latest is not none
+  if job.due is none and latest != id { return true }
 
-  earlier != latest
+  (first, moved) = (was.events[id], @events.get(id) else return false)
+  is_passed =
+    moved.room == job.from and latest is some(other) and @events[other].starts > moved.starts
+  is_passed or moved.starts >= first.ends or (job.due is none and moved.ends <= first.starts)
 }
 
 // Ends or moves the claims after a change to the furniture or the events.
