@@ -23,6 +23,7 @@
     claim.
 14. Ticking a job off leaves the hall and the board just as reporting its rooms' new counts would.
 15. A tick that's refused changes nothing.
+16. My claim to clear up after one event never passes to a later event's job.
 
 ## Other rules
 - A server has one hall. Anyone may ask to join, and a secretary admits them.
@@ -63,9 +64,11 @@
   room's last event is canceled, the earlier job keeps its claims.
 - A report can finish a job and leave more to carry the same way. That's a new job, with no claims,
   unless the counts leave it in doubt that the first one's pieces went where it said.
-- A job with no `due` time clears up after its room's last event. Its claims outlast that event ending
-  early or late. They end if it's canceled or keeps none of its time, and never pass to a later
-  event's job.
+- Claims on a job that takes pieces to storage outlast the event that it follows ending early or late.
+  They end if that event is put off and keeps none of its time, or if the job comes to follow a later
+  event, even if it followed none. That includes an event that's later because theirs was moved before it.
+- A job with no `due` time clears up after its room's last event. Its claims also end if that event is
+  canceled, changes room, or is brought forward and keeps none of its time.
 - Time passing replaces no job until one is missed. Nor does doing a job just as it was offered, except
   for a kind whose jobs would empty storage. Taking pieces out of a room can then change where the rest
   are best found, so other jobs may be replaced, claimed or not.

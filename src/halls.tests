@@ -99,7 +99,10 @@ pub fn Hall.events(self) -> List<Held> {
 
 pub fn Held.booking(self) -> Booking {
   (room, starts, ends) = (places[@place], @starts * slot, @ends * slot)
-  if @use.allows_spare { return Booking { ..at_least(@use.chairs, room, starts, ends), id: @id } }
+  if @use.allows_spare {
+    return Booking { ..at_least(@use.chairs, room, starts, ends), id: @id }
+  }
+
   Booking { ..exactly(@use.chairs, room, starts, ends), id: @id }
 }
 

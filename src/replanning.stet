@@ -55,19 +55,25 @@ fn State.keep_rushes(edit self, begun: Set<(Text, Text)>, now: Moment) {
   }
 }
 
-fn State.last_event(self, room: Text) -> Event? {
-  id = try @events.all_by(it => it.room_and_end).under(room).reversed().limit(1).keys().first()
-  @events.get(id)
+// The room's last event that's over by this moment, with its id.
+fn State.event_before(self, room: Text, moment: Moment) -> (Text, Event)? {
+  over = @events.all_by(it => it.room_and_end).under(room).through((room, moment))
+  over.reversed().limit(1).to_list().first()
 }
 
-// A job with no due time clears up after its room's last event. That's still the same one if it has
-// kept some of its time, as when it ends early or runs late.
-fn State.has_same_last_event(self, before: State, room: Text) -> Bool {
-  match (before.last_event(room), @last_event(room)) {
-    (some(was), some(event)) => was.starts < event.ends and event.starts < was.ends
-    (none, none) => true
-    else => false
-  }
+// Whether a job that goes to storage is still the one that was claimed under its id. The id only
+// says when it's due, and not which event it follows. An event that ends early or runs late keeps
+// some of its time.
+fn State.is_same_clearing(self, before: State, planned: Job) -> Bool {
+  (room, due) = (planned.from, planned.window.closes)
+  follows = @event_before(room, due)?.0
+  (id, was) = before.event_before(room, due) else return follows is none
+  event = @events.get(id) else return planned.is_due()
+  if event.starts >= was.ends { return false }
+  if not planned.is_due() { return follows == id and was.starts < event.ends }
+
+  // If its event has left the room, it follows an earlier one, and only opens sooner.
+  follows == id or event.room != room
 }
 
 // Each gap after an event that now closes at another time, as it was before, by its room and when
@@ -105,13 +111,15 @@ data Fates { lasting: Set<Text> = Set(), moving: List<(Text, Text)> = [] }
 // covered by people who have gone home.
 fn State.fates_of_claims(self, before: State, finished: Set<Text>, now: Moment) -> Fates {
   diary = @diary(now)
+  claimed = Set.of(@claims.all().keys().map(key => copy key.0))
   old_gaps = changed_gaps(before, diary)
   var fates = Fates {}, outdated = copy finished
   for kind in Set.of(@claims.all().values().map(row => copy row.kind)) {
     row = @furniture.get(kind) else continue
     for planned in planner.plan(diary, kind, row.stock, now).jobs {
-      if planned.is_due() or @has_same_last_event(before, planned.from) {
-        fates.lasting.add(planned.id())
+      id = planned.id()
+      if claimed.has(id) and (planned.to != storage or @is_same_clearing(before, planned)) {
+        fates.lasting.add(id)
       }
 
       // Storage is always free, so a job that goes there has its room's whole gap.
@@ -120,7 +128,7 @@ fn State.fates_of_claims(self, before: State, finished: Set<Text>, now: Moment) 
       old_id = Job { ..planned, window }.id()
       outdated.add(old_id)
       if planned.window.closes > window.closes or not planned.is_at_short_notice(now) {
-        fates.moving.push((old_id, planned.id()))
+        fates.moving.push((old_id, id))
       }
     }
   }
