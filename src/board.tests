@@ -1,16 +1,12 @@
 import random { Rng }
-import server/scenarios { Reply, move_clock }
+import server/scenarios { move_clock }
 import ./diaries { at, places, stock_of }
 import ./halls { Hall, Held, carry, event_at, last_slot, slot }
 import ./schedule { Window, distant_future, distant_past }
 import ./state { Claim, Furniture, Room }
 import ./stock { Count }
 import ./scenes {
-  book, book_mats, event_json, furnish, lines, report, secretary, stock_mats, with_server,
-}
-
-fn statuses(reply: Reply) -> List<Text> {
-  List.filled_by(reply.int_at("events.size"), number => reply.text_at("events.{number}.status"))
+  book, book_mats, event_json, furnish, lines, report, secretary, statuses, stock_mats, with_server,
 }
 
 test "the board shows what remains before each event" with scenarios {

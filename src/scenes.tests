@@ -38,6 +38,16 @@ pub fn furnish(sue: TestClient) {
   expect sue.put("/furniture/tables", `{"total":6,"heavy":true}`).status() == 204
 }
 
+// Two rooms, with 80 chairs that take 20 seconds each and 12 heavy mats in storage. Returns the
+// secretary.
+pub fn open_hall() -> TestClient {
+  sue = secretary()
+  stock_mats(sue)
+  expect sue.put("/furniture/chairs", `{"total":80,"heavy":false,"seconds_each":20}`).status()
+    == 204
+  sue
+}
+
 // Changes nothing else about the kind.
 pub fn set_carrying_time(sue: TestClient, kind: Str, seconds: Int) {
   hall = json.parse(sue.get("/hall").body)
@@ -53,6 +63,10 @@ pub fn set_carrying_time(sue: TestClient, kind: Str, seconds: Int) {
 
 pub fn report(client: TestClient, rooms: Str) {
   expect client.post("/reports", "\{\"rooms\":{rooms}\}").status() == 204
+}
+
+pub fn tick(client: TestClient, id: Str, count: Int) -> Reply {
+  client.post("/jobs/{id}/done", "\{\"count\":{count}\}")
 }
 
 // The times are on the scene's first day, as in "19:00".
@@ -77,6 +91,26 @@ pub fn book(
   reply.text_at("id")
 }
 
+fn days_later(event: Str, days: Int) -> Text {
+  date = "{Clock.now() + 24h * days}"
+  event.replace("2027-03-01", date.cut('T').0)
+}
+
+// Adds an event this many days from today, and returns its path.
+pub fn book_on(
+  sue: TestClient,
+  room: Str,
+  day: Int,
+  starts: Str,
+  ends: Str,
+  layout: Str = `{}`,
+  may_stay: Str = "[]",
+) -> Text {
+  reply = sue.post("/events", days_later(event_json(room, starts, ends, layout, may_stay), day))
+  expect reply.status() == 201
+  "/events/{reply.text_at("id")}"
+}
+
 // Two rooms, with only heavy mats in storage.
 pub fn stock_mats(sue: TestClient, total: Int = 12) {
   for room in ["main", "annex"] { expect sue.put("/rooms/{room}", "").status() == 204 }
@@ -85,8 +119,7 @@ pub fn stock_mats(sue: TestClient, total: Int = 12) {
 
 // An event that needs only mats, this many days after the scene's first.
 pub fn mats_json(room: Str, day: Int, starts: Str, ends: Str, mats: Int = 0) -> Text {
-  date = "{Clock.now() + 24h * day}"
-  event_json(room, starts, ends, "\{\"mats\":{mats}\}").replace("2027-03-01", date.cut('T').0)
+  days_later(event_json(room, starts, ends, "\{\"mats\":{mats}\}"), day)
 }
 
 // Adds such an event, and returns its path.
@@ -98,9 +131,11 @@ pub fn book_mats(
   ends: Str,
   mats: Int = 0,
 ) -> Text {
-  reply = sue.post("/events", mats_json(room, day, starts, ends, mats))
-  expect reply.status() == 201
-  "/events/{reply.text_at("id")}"
+  book_on(sue, room, day, starts, ends, "\{\"mats\":{mats}\}")
+}
+
+pub fn statuses(board: Reply) -> List<Text> {
+  List.filled_by(board.int_at("events.size"), number => board.text_at("events.{number}.status"))
 }
 
 // Each job in a reply's list, as in "60 chairs storage>main".

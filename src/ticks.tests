@@ -1,29 +1,16 @@
 // Scenes in which jobs are ticked off. Their times are on the scene's second day.
 import tasks
 import server/scenarios { Reply, TestClient, anonymous, kill, move_clock, start }
-import ./scenes { event_json, join, lines, report, secretary, volunteer, with_server }
+import ./scenes {
+  book_on, join, lines, open_hall, report, secretary, statuses, tick, volunteer, with_server,
+}
 
 with scenarios
-
-// Returns the secretary.
-fn open_hall() -> TestClient {
-  sue = secretary()
-  for room in ["main", "annex"] { expect sue.put("/rooms/{room}", "").status() == 204 }
-  expect sue.put("/furniture/chairs", `{"total":80,"heavy":false,"seconds_each":20}`).status()
-    == 204
-  expect sue.put("/furniture/mats", `{"total":12,"heavy":true}`).status() == 204
-  sue
-}
-
-fn book(sue: TestClient, room: Str, starts: Str, ends: Str, layout: Str, may_stay: Str = "[]") {
-  event = event_json(room, starts, ends, layout, may_stay).replace("2027-03-01", "2027-03-02")
-  expect sue.post("/events", event).status() == 201
-}
 
 // Books the lecture in a new hall, and returns the id of the job that sets out its chairs.
 fn book_lecture() -> Text {
   sue = open_hall()
-  book(sue, "main", "19:00", "21:00", `{"chairs":60}`)
+  _ = book_on(sue, "main", 1, "19:00", "21:00", `{"chairs":60}`)
   only_open_job(sue, "60 chairs storage>main")
 }
 
@@ -31,7 +18,7 @@ fn book_lecture() -> Text {
 fn book_whist() -> Text {
   sue = open_hall()
   report(sue, `{"main":{"chairs":30,"mats":12}}`)
-  book(sue, "annex", "14:00", "16:00", `{"chairs":24}`)
+  _ = book_on(sue, "annex", 1, "14:00", "16:00", `{"chairs":24}`)
   board = sue.get("/board")
   expect lines(board, "events.0.jobs") == ["24 chairs main>annex"]
   board.text_at("events.0.jobs.0.id")
@@ -41,10 +28,6 @@ fn only_open_job(client: TestClient, line: Str) -> Text {
   offered = client.get("/jobs")
   expect lines(offered, "jobs") == [line]
   offered.text_at("jobs.0.id")
-}
-
-fn tick(client: TestClient, id: Str, count: Int) -> Reply {
-  client.post("/jobs/{id}/done", "\{\"count\":{count}\}")
 }
 
 // The annex and the main room, as in `{"chairs":60} by ann`, and the chairs in storage.
@@ -59,11 +42,6 @@ fn room_in(shown: Reply, number: Int) -> Text {
   "{furniture} by {shown.text_at("rooms.{number}.last_report.by")}"
 }
 
-fn statuses(client: TestClient) -> List<Text> {
-  board = client.get("/board")
-  List.filled_by(board.int_at("events.size"), number => board.text_at("events.{number}.status"))
-}
-
 test "a tick reports the job's room, and finishes the job and its claim" {
   with_server(() => {
     (id, ann, bob) = (book_lecture(), volunteer("ann"), volunteer("bob"))
@@ -71,7 +49,7 @@ test "a tick reports the job's room, and finishes the job and its claim" {
     expect tick(ann, id, 60).status() == 204
     for _ in 0..2 {
       expect hall(ann) == (`{}`, `{"chairs":60} by ann`, 20)
-      expect statuses(ann) == ["ready"] and lines(ann.get("/my-jobs"), "jobs") == []
+      expect statuses(ann.get("/board")) == ["ready"] and lines(ann.get("/my-jobs"), "jobs") == []
       expect tick(bob, id, 60).status() == 404
       expect hall(ann) == (`{}`, `{"chairs":60} by ann`, 20)
       kill()
@@ -91,7 +69,8 @@ test "anyone may tick a part of a job, which keeps its id and its claim" {
     expect hall(ann) == (`{}`, `{"chairs":25} by bob`, 55)
 
     expect tick(ann, id, 35).status() == 204
-    expect hall(ann) == (`{}`, `{"chairs":60} by ann`, 20) and statuses(ann) == ["ready"]
+    expect hall(ann) == (`{}`, `{"chairs":60} by ann`, 20)
+      and statuses(ann.get("/board")) == ["ready"]
   })
 }
 
@@ -100,7 +79,7 @@ test "a tick on a job between two rooms reports both, and leaves their other kin
     (id, ann) = (book_whist(), volunteer("ann"))
     expect tick(ann, id, 24).status() == 204
     expect hall(ann) == (`{"chairs":24} by ann`, `{"chairs":6,"mats":12} by ann`, 50)
-    expect statuses(ann) == ["ready"]
+    expect statuses(ann.get("/board")) == ["ready"]
   })
 }
 
@@ -108,24 +87,27 @@ test "extra pieces are counted, and become a job to put them away, which can be 
   with_server(() => {
     (id, ann, bob) = (book_lecture(), volunteer("ann"), volunteer("bob"))
     expect tick(ann, id, 64).status() == 204
-    expect hall(ann) == (`{}`, `{"chairs":64} by ann`, 16) and statuses(ann) == ["jobs_remain"]
+    expect hall(ann) == (`{}`, `{"chairs":64} by ann`, 16)
+      and statuses(ann.get("/board")) == ["jobs_remain"]
     expect lines(ann.get("/board"), "events.0.jobs") == ["4 chairs main>storage"]
 
     expect tick(bob, only_open_job(bob, "4 chairs main>storage"), 4).status() == 204
-    expect hall(ann) == (`{}`, `{"chairs":60} by bob`, 20) and statuses(ann) == ["ready"]
+    expect hall(ann) == (`{}`, `{"chairs":60} by bob`, 20)
+      and statuses(ann.get("/board")) == ["ready"]
   })
 }
 
 test "a job can be ticked before it opens" {
   with_server(() => {
     (id, ann) = (book_lecture(), volunteer("ann"))
-    book(secretary(), "main", "10:00", "11:00", `{}`, may_stay: `["chairs"]`)
+    _ = book_on(secretary(), "main", 1, "10:00", "11:00", `{}`, may_stay: `["chairs"]`)
     board = ann.get("/board")
     expect board.text_at("events.1.jobs.0.id") == id
     expect board.text_at("events.1.jobs.0.opens") == "2027-03-02T11:00:00.000Z"
 
     expect tick(ann, id, 60).status() == 204
-    expect hall(ann) == (`{}`, `{"chairs":60} by ann`, 20) and statuses(ann) == ["ready", "ready"]
+    expect hall(ann) == (`{}`, `{"chairs":60} by ann`, 20)
+      and statuses(ann.get("/board")) == ["ready", "ready"]
   })
 }
 
