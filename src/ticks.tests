@@ -197,3 +197,54 @@ test "whatever fails, a tick is saved whole or not at all, and a retry with its 
     expect tick(keyed, id, 10).status() == 204 and hall(ann) == after
   })
 }
+
+// Books a meeting and then the gym, tomorrow and a week later, and has Ann and Bob claim setting
+// out the mats for both. Returns Ann, and the id of the first job.
+fn claim_two_gyms() -> (TestClient, Text) {
+  (sue, ann, bob) = (open_hall(), volunteer("ann"), volunteer("bob"))
+  for day in [1, 8] {
+    _ = book_on(sue, "main", day, "10:00", "11:00")
+    _ = book_on(sue, "main", day, "19:00", "21:00", `{"mats":12}`)
+  }
+
+  board = sue.get("/board")
+  ids = [board.text_at("events.1.jobs.0.id"), board.text_at("events.3.jobs.1.id")]
+  for id in ids {
+    for client in [ann, bob] { expect client.put("/jobs/{id}/claim", "").status() == 200 }
+  }
+
+  (ann, ids[0])
+}
+
+test "a job that's ticked off before it opens has no claims if it's needed again" {
+  with_server(() => {
+    (ann, id) = claim_two_gyms()
+    expect tick(ann, id, 12).status() == 204
+    board = ann.get("/board")
+    expect lines(board, "events.0.jobs") == ["12 mats main>storage"]
+    expect board.text_at("events.0.jobs.0.due") == "2027-03-02T10:00:00.000Z"
+    expect lines(board, "events.1.jobs") == ["12 mats main>storage", "12 mats storage>main"]
+    expect board.text_at("events.1.jobs.1.opens") == "2027-03-02T11:00:00.000Z"
+    expect board.json_at("events.1.jobs.1.claimed_by") == "[]"
+    expect board.int_at("events.1.jobs.1.people_missing") == 2
+    expect board.json_at("events.3.jobs.1.claimed_by") == `["ann","bob"]`
+    expect secretary().put("/jobs/{id}/claim", "").status() == 200
+  })
+}
+
+test "its claims outlast a tick of part of it, and a report of all of it" {
+  with_server(() => {
+    (ann, id) = claim_two_gyms()
+    if each(true, false) {
+      expect tick(ann, id, 5).status() == 204
+    } else {
+      report(ann, `{"main":{"mats":12}}`)
+    }
+
+    own = ann.get("/my-jobs")
+    expect lines(own, "jobs") == ["12 mats storage>main", "12 mats storage>main"]
+    for number in 0..2 {
+      expect own.json_at("jobs.{number}.claimed_by") == `["ann","bob"]`
+    }
+  })
+}
