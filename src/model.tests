@@ -221,6 +221,17 @@ fn Day.tick(edit self, job: Job) {
   }
 
   if not do_exist { return }
+
+  // This is all that a tick does and its report may not, so without ticks the claims are given up.
+  if count >= job.count {
+    for claimant in @claimants(job) {
+      _ = @claims.swap_remove((job.id, claimant))
+      if not @sends_ticks {
+        expect @people[claimant].delete("/jobs/{job.id}/claim").status() == 204
+      }
+    }
+  }
+
   var new_counts = Report { rooms: Map() }
   for (room, change) in [(job.from, -count), (job.to, count)] {
     if room == "storage" { continue }

@@ -8,7 +8,7 @@ import ./access { Volunteer }
 import ./job { Job }
 import ./jobs
 import ./names { storage }
-import ./state { database, Furniture, LastReport, State }
+import ./state { ClaimKey, database, Furniture, LastReport, State }
 import ./stock { Count }
 
 pub fn add_routes(edit router: http.Router<Text>) {
@@ -43,7 +43,18 @@ fn take_tick(volunteer: Volunteer, request: Request, id: Str, sent: Tick) -> Res
 fn tick_off(edit state: State, done: Job, count: Carried, last_report: LastReport) {
   require done.from != done.to
   claim if fails { identical(state, old state) }
-  claim identical(state.events, old state.events) and identical(state.claims, old state.claims)
+  claim identical(state.events, old state.events)
+
+  // A job that's ticked off in full has no claims left, and no other claim is touched.
+  claim if succeeds {
+    every key: ClaimKey {
+      if key.0 == done.id() and count >= done.count {
+        state.claims.row(key) is none
+      } else {
+        identical(state.claims.row(key), (old state).claims.row(key))
+      }
+    }
+  }
 
   // Nobody can carry pieces that weren't there.
   claim if succeeds {
