@@ -1,9 +1,7 @@
 # Notes
 
 ## Open questions
-- **What if a tick takes more pieces than were last reported in the job's `from`?** Assumed that it's
-  refused, with 409 `too_many`, as no report could give those counts (3, 14). Taking the rest from storage
-  would be a guess. So a job whose pieces haven't arrived yet can't be ticked until they have.
+None.
 
 ## Rules that must always hold
 1. I'm never offered a job in a room while an event is on there.
@@ -21,9 +19,11 @@
 12. A claim that's accepted never makes me overbooked.
 13. Carrying times never change which jobs there are, or their ids, counts or windows, and never end a
     claim.
-14. Ticking a job off leaves the hall and the board just as reporting its rooms' new counts would.
+14. Ticking a job off leaves the hall and the board just as reporting its rooms' new counts would, except
+    for rule 17.
 15. A tick that's refused changes nothing.
 16. My claim to clear up after one event never passes to a later event's job.
+17. A job that I've ticked off in full has no claims left.
 
 ## Other rules
 - A server has one hall. Anyone may ask to join, and a secretary admits them.
@@ -62,7 +62,7 @@
 - If such a job is split, its claims go with the part that opens when it did. If two claimed jobs become
   one, the one whose `due` time is unchanged keeps its claims, and the other's end. If that's because a
   room's last event is canceled, the earlier job keeps its claims.
-- A report can finish a job and leave more to carry the same way. That's a new job, with no claims,
+- A report can finish an open job and leave more to carry the same way. That's a new job, with no claims,
   unless the counts leave it in doubt that the first one's pieces went where it said.
 - Claims on a job that takes pieces to storage outlast the event that it follows ending early or late.
   They end if that event is put off and keeps none of its time, or if the job comes to follow a later
@@ -81,7 +81,9 @@
   from another room need that room in the same report.
 - A tick says that from 1 to 10,000 pieces have gone from a job's `from` to its `to`, whatever the job's
   own count. It's the caller's report of that kind in the job's room, or in both if it has two, so every
-  rule about reports holds for it.
+  rule about reports holds for it. A tick of at least the job's count also ends its claims, open or not.
+- A tick that takes more pieces than were last reported in the job's `from` gets 409 `too_many`. So a job
+  whose pieces haven't arrived yet can't be ticked until they have.
 - Whoever may report may tick any job that could be claimed, open or not. Any other id gets 404, so a job
   that's been missed takes a report.
 - Lost, broken or new pieces are recorded by the secretary, who changes the total. Storage makes up the

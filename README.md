@@ -72,6 +72,7 @@ that order count as equals, whom only a newer one can remove.
   For events that touch, it lists them all before the first.
 - **A tick** is the caller's report on the job's room, or on both if it has two, and gets 204. It needs no
   claim, the job needn't be open, and its `count`, from 1 to 10,000, may be less or more than the job's.
+  One of at least the job's `count` ends that job's claims, which is all that sets it apart from a report.
   It gets 409 `too_many` if the last reports leave fewer than that in the job's `from`, and 404 if no job
   now has that id, as when it's been missed. Report the rooms then, if their counts are wrong.
 - **Each tick counts, so partners who carry pieces together should send one between them.** A client that
@@ -97,6 +98,10 @@ that order count as equals, whom only a newer one can remove.
 **A limit: partners may not be free at the same moment.** Each person's time is checked by itself. So a
 heavy job can be shown as covered by two people who each have time for it, but never together.
 
+**A limit: a report doesn't finish a job that isn't open yet.** It can't say which job it was for, and may
+only tell how an earlier event left the room. So if that job is still needed, it keeps its claims. Tick
+off a job that you do early.
+
 **A limit: a finished job can still come back,** though never to avoid a rush. It takes a kind whose
 jobs would empty storage. Pieces that have been carried then count where they now are, and may be given
 to another event than was planned. That's nearly always when a room has to lend pieces that it needs
@@ -118,10 +123,11 @@ Proved, for every input:
   has only the hall's rooms and kinds, and storage can make up the difference for every kind. It then
   sets the counts that it gives, and changes no other room's count, total or carrying time. Otherwise it
   changes nothing.
-- **Ticks (3, 14, 15).** A tick is refused if the job's `from` has too few pieces, and otherwise the counts
+- **Ticks (3, 14, 15, 17).** A tick is refused if the job's `from` has too few pieces, and otherwise the counts
   that it works out make a valid report. An accepted tick moves its `count` from there to the job's `to`,
   changes no other count or total, and becomes the last report of just the job's rooms. A refused tick
-  changes nothing.
+  changes nothing. A tick of the whole job removes all of that job's claims. What the replanning after a
+  tick does to claims is only tested.
 - **Heavy jobs (6).** A heavy job needs two people at least, and has people missing unless two different
   people have claimed it. Two are enough if its kind takes no time. `lacking_a_second_person` has every
   heavy job on the board that has people missing, and no other.
@@ -164,14 +170,15 @@ Only tested:
   that it showed, for the reasons shown (4). Also its statuses, its order, which jobs come before which
   event, and that `days` leaves out no job that's open or opens in time (9).
 - **Claims, for the same halls.** A report ends those on the open jobs that it finishes, and a change to
-  an event ends or moves just those that NOTES.md says. A job that's done before it opens can wrongly
-  keep its claims, if there's more to carry the same way (see REVIEWS.md).
+  an event ends or moves just those that NOTES.md says. No claim on a job to storage comes to wait
+  through a later event (16).
 - **The server, on random days.** After each booking, report, tick, claim, wait or crash, its JSON agrees
   with plain lists of what it was told: the jobs start from the last reports (2), valid requests are
   accepted, and claims last and end as NOTES.md says, whatever the carrying times (13). So do what each
   job needs, who's overbooked (11), which claims are refused (12), which events are `at_risk`, and
   `GET /my-jobs`. A day on which reports of the new counts stand in for the ticks, and refused ticks
-  aren't sent, has the same hall and board at each step (14, 15).
+  aren't sent, has the same hall and board at each step, once the claims on jobs that were ticked off in
+  full are given up (14, 15, 17).
 - **One person's time, for generated jobs.** They can do all those for which they aren't overbooked, and
   are overbooked only if they can't do them all.
 - **Secretaries, as they come and go at random.** Each can remove just those before them, and the newest

@@ -87,6 +87,9 @@ fn tick_off(edit state: State, done: Job, count: Carried, last_report: LastRepor
   }
 
   record(edit state, report_after(state, done, count), last_report)
+
+  // New counts can only show that an open job is done, but a tick names its job.
+  if count >= done.count { _ = state.claims.remove_range(:under(done.id())) }
 }
 
 // The new counts in the job's rooms. Fails if its `from` has too few pieces.
