@@ -6,7 +6,8 @@ import ./schedule { Window, distant_future, distant_past }
 import ./state { Claim, Furniture, Room }
 import ./stock { Count }
 import ./scenes {
-  book, book_mats, event_json, furnish, lines, report, secretary, statuses, stock_mats, with_server,
+  book, book_mats, book_on, event_json, furnish, lines, open_hall, report, secretary, statuses,
+  stock_mats, with_server,
 }
 
 test "the board shows what remains before each event" with scenarios {
@@ -121,6 +122,46 @@ test "a job that's open now is on the board, though its event is too far off" wi
 
     year = sue.get("/board?days=365")
     expect lines(year, "events.0.jobs") == [job] and year.json_at("for_later_events") == "[]"
+  })
+}
+
+test "of events that touch, a job that doesn't fit puts at risk those that need its pieces"
+    with scenarios {
+  with_server(() => {
+    (sue, (chairs, status)) = (open_hall(), each((0, "jobs_remain"), (20, "at_risk")))
+    _ = book_on(sue, "main", 1, "09:00", "09:59")
+    _ = book_on(sue, "main", 1, "10:00", "11:00", "\{\"chairs\":{chairs}\}", `["chairs"]`)
+    _ = book_on(sue, "main", 1, "11:00", "12:00", `{"chairs":60}`)
+    shown = sue.get("/board")
+    expect lines(shown, "events.1.jobs") == ["60 chairs storage>main"]
+    expect shown.json_at("events.1.jobs.0.fits") == "false" and lines(shown, "events.2.jobs") == []
+    expect statuses(shown) == ["ready", status, "at_risk"] and not shown.contains(`"reason"`)
+  })
+}
+
+test "or those that need its pieces gone" with scenarios {
+  with_server(() => {
+    sue = open_hall()
+    _ = book_on(sue, "main", 1, "09:00", "09:59", `{"chairs":60}`)
+    _ = book_on(sue, "main", 1, "10:00", "11:00", may_stay: `["chairs"]`)
+    _ = book_on(sue, "main", 1, "11:00", "12:00")
+    _ = book_on(sue, "main", 1, "12:00", "13:00", may_stay: `["chairs"]`)
+    expect statuses(sue.get("/board")) == ["jobs_remain", "jobs_remain", "at_risk", "ready"]
+  })
+}
+
+test "of a job that goes to storage, they only miss the pieces that were on their way to them"
+    with scenarios {
+  with_server(() => {
+    (sue, (chairs, status)) = (open_hall(), each((20, "jobs_remain"), (21, "at_risk")))
+    _ = book_on(sue, "annex", 1, "08:00", "08:59", `{"chairs":60}`)
+    _ = book_on(sue, "main", 1, "08:30", "09:30")
+    _ = book_on(sue, "annex", 1, "09:00", "20:00")
+    _ = book_on(sue, "main", 1, "10:00", "11:00", "\{\"chairs\":{chairs}\}", `["chairs"]`)
+    _ = book_on(sue, "main", 1, "11:00", "12:00", `{"chairs":40}`)
+    shown = sue.get("/board")
+    expect lines(shown, "events.3.jobs") == ["60 chairs annex>storage", "40 chairs storage>main"]
+    expect statuses(shown)[2..] == ["at_risk", status, "at_risk"]
   })
 }
 
