@@ -407,6 +407,55 @@ fn Day.count_after(self, jobs: [Job], room: Text, kind: Text) -> Int {
     - jobs.filter(job => job.kind == kind and job.from == room).sum(job => job.count)
 }
 
+// The first of the events that touch this one, or else itself.
+fn Day.first_in_run(self, shown: Changeover, board: Board) -> Changeover {
+  event = @events[shown.id]
+  previous = board.events.first_where(other => {
+    (@events[other.id].room, @events[other.id].ends) == (event.room, event.starts)
+  })
+
+  @first_in_run(previous else return shown, board)
+}
+
+// Whether an event is sure to be at risk, and whether it may be. They differ only if it touches
+// another, since the board doesn't say how much of a job to storage is on its way to them.
+fn Day.risk_to(self, shown: Changeover, board: Board) -> (Bool, Bool) {
+  if not shown.problems.is_empty() { return (true, true) }
+
+  (event, first) = (@events[shown.id], @first_in_run(shown, board))
+  var is_sure = false, is_possible = false
+  for job in first.jobs.filter(job => not @crew_for(job).fits) {
+    cleared_for = board.events.first_where(other => {
+      @events[other.id].room == job.from and other.jobs.has(job)
+    })
+
+    changes = if job.to == event.room {
+      [-job.count, -job.count]
+    } else if cleared_for?.id == first.id {
+      [job.count, job.count]
+    } else {
+      [-job.count, -1]
+    }
+
+    count = @count_at(event, job.kind, board.jobs())
+    lacks = changes.map(change => not event.is_suited_by(job.kind, max(count + change, 0)))
+    if not lacks.has(false) { is_sure = true }
+    if lacks.has(true) { is_possible = true }
+  }
+
+  (is_sure, is_possible)
+}
+
+// What an event's room will have, if every job is done.
+fn Day.count_at(self, event: Event, kind: Text, jobs: [Job]) -> Int {
+  @count_after(jobs.filter(job => job.due is some(due) and due <= event.starts), event.room, kind)
+}
+
+fn Event.is_suited_by(self, kind: Text, count: Int) -> Bool {
+  spare = count - (@layout.get(kind) else 0)
+  spare == 0 or (spare > 0 and @may_stay.has(kind))
+}
+
 fn Day.check_jobs(self, board: Board) {
   jobs = board.jobs()
   for job in jobs {
@@ -424,8 +473,8 @@ fn Day.check_jobs(self, board: Board) {
   }
 
   for shown in board.events.filter(shown => @events[shown.id].starts > @now) {
-    is_doomed = not shown.problems.is_empty() or shown.jobs.any(job => not @crew_for(job).fits)
-    expect (shown.status == "at_risk") == is_doomed
+    (is_sure, is_possible) = @risk_to(shown, board)
+    expect if shown.status == "at_risk" { is_possible } else { not is_sure }
   }
 
   offered = json.decode<JobList>(@sue.get("/jobs").body).jobs
@@ -439,9 +488,7 @@ fn Day.check_jobs(self, board: Board) {
     expect rooms.all(room => @count_after(jobs, room, kind) == 0)
     for shown in board.events {
       event = @events[shown.id]
-      done = jobs.filter(job => job.due is some(due) and due <= event.starts)
-      spare = @count_after(done, event.room, kind) - (event.layout.get(kind) else 0)
-      is_suited = spare == 0 or (spare > 0 and event.may_stay.has(kind))
+      is_suited = event.is_suited_by(kind, @count_at(event, kind, jobs))
       expect is_suited == not shown.problems.has(Problem { kind })
     }
   }
