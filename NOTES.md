@@ -41,7 +41,8 @@ None.
 - A job's time runs from its `opens`, or now if that's later, to its `due`. It needs the fewest teams
   that finish within that, carrying whole pieces side by side, or one team if it has no `due`. It can use
   six people at most, and no more teams than pieces. If even they can't finish, it needs them all and
-  doesn't fit, and an event that lists it is `at_risk` until it begins.
+  doesn't fit, and an event that lists it is `at_risk` until it begins. Of events that touch, it puts at
+  risk just those that would lack their layout if it alone were left undone.
 - A job takes its `seconds` of each claimant's time, or its whole time if it doesn't fit. If someone's
   jobs that lie wholly inside a stretch of time add up to more than it, they're overbooked for each of
   those. They keep the claims, but don't count as cover.

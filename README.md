@@ -93,7 +93,8 @@ that order count as equals, whom only a newer one can remove.
   `ready`. That last means that the event has no jobs and its room suits it now, though an earlier event
   may yet change the room. Each problem gives a kind, the number `needed` and `expected`, and a `reason`:
   `not_enough` pieces can be had, or there's `no_time` to change the room. An event is `at_risk` if it has
-  a problem, or lists a job that doesn't fit.
+  a problem, or lists a job that doesn't fit. But for events that touch, such a job puts at risk just those
+  that would lack their layout without it, whichever lists it.
 
 **A limit: partners may not be free at the same moment.** Each person's time is checked by itself. So a
 heavy job can be shown as covered by two people who each have time for it, but never together.

@@ -4,14 +4,14 @@ import server/http { Request }
 import server/verbs { Verbs }
 import ./access { Volunteer }
 import ./event { Event }
-import ./job { Job }
+import ./job { Job, Wait }
 import ./jobs { JobView }
 import ./planner
 import ./state { database, State, Tasks }
 
 pub fn add_routes(edit router: http.Router<Text>) { router.read("GET /board", show) }
 
-// - `at_risk`: it won't get its layout, even if every job is done, or one of its jobs doesn't fit.
+// - `at_risk`: it won't get its layout, even if every job is done, or without one that doesn't fit.
 // - `waiting`: it has no jobs of its own, and the room will be right once earlier ones are done.
 // - `ready`: it has no jobs, and the room was last reported as it needs it.
 type Status = under_way | at_risk | jobs_remain | waiting | ready
@@ -52,7 +52,12 @@ fn show(_: Volunteer, request: Request, wanted: Wanted) -> Board {
 }
 
 // What the plans for all kinds of furniture say about one event.
-data Outlook { jobs: List<Job> = [], problems: List<Problem> = [], is_arranged: Bool = true }
+data Outlook {
+  jobs: List<Job> = [],
+  problems: List<Problem> = [],
+  is_arranged: Bool = true,
+  needs_unfit_job: Bool = false,
+}
 
 // What the plans say about each event that's shown, by its id, and the other jobs that are shown.
 // `tasks` is for all the claimed jobs, shown or not.
@@ -144,7 +149,7 @@ fn short_handed(events: [Changeover], others: [JobView]) -> List<JobView> {
 fn survey_of(state: State, shown: [(Text, Event)], now: Moment, until: Moment) -> Survey {
   claim result.is_clear(state, now)
 
-  diary = state.diary(now)
+  (diary, firsts) = (state.diary(now), firsts_in_runs(shown))
   var survey = Survey { outlooks: Map.of(shown, ((id, _)) => (id, Outlook {})) }
   for (kind, row) in state.furniture.all().to_list() {
     plan = planner.plan(diary, kind, row.stock, now)
@@ -153,27 +158,60 @@ fn survey_of(state: State, shown: [(Text, Event)], now: Moment, until: Moment) -
       if planned.window.opens < until {
         if planned.for_events.is_empty() {
           survey.putting_away.push(planned)
-        } else if not planned.for_events.any(id => survey.outlooks.has(id)) {
+        } else if not planned.for_events.any(wait => survey.outlooks.has(wait.event)) {
           survey.for_later_events.push(planned)
         }
       }
 
-      for id in planned.for_events {
+      for wait in planned.for_events {
         invariant survey.is_clear(state, now)
 
-        edit outlook = survey.outlooks.get(id) else continue
+        edit outlook = survey.outlooks.get(wait.event) else continue
         outlook.jobs.push(planned)
       }
     }
 
-    for (id, event) in shown {
+    doubts = doubts_in(state, plan, now)
+    for number, (id, event) in shown {
       edit outlook = survey.outlooks.get(id) else panic("each event that's shown has an outlook")
       if not event.is_suited_by(kind, row.stock.in_room(event.room)) { outlook.is_arranged = false }
       if problem_with(plan, kind, id, event) is some(problem) { outlook.problems.push(problem) }
+      if doubts.get(firsts[number]) is some(gains)
+          and not gains.all(gain => event.is_suited_by(kind, plan.expected[id] - gain)) {
+        outlook.needs_unfit_job = true
+      }
     }
   }
 
   survey
+}
+
+// For each event, the id of the one that lists its jobs. That's the first of a run of events that
+// touch, or else itself.
+fn firsts_in_runs(shown: [(Text, Event)]) -> List<Text> {
+  var firsts = List<Text>(), by_end = Map<(Text, Moment), Text>()
+  for (id, event) in shown {
+    first = by_end.get((event.room, event.starts)) else id
+    firsts.push(first)
+    by_end[(event.room, event.ends)] = first
+  }
+
+  firsts
+}
+
+// The least and the most that an event's room gains from a job that doesn't fit, by the id of the
+// event that lists it. A layout that can do without either can do without any in between.
+fn doubts_in(state: State, plan: planner.Plan, now: Moment) -> Map<Text, [Int; 2]> {
+  var doubts = Map<Text, [Int; 2]>()
+  for planned in plan.jobs {
+    if state.effort_for(planned, now).fits { continue }
+    for Wait { event, gain } in planned.for_events {
+      edit gains = doubts.get_or_insert(event, [gain, gain])
+      gains = [min(gains[0], gain), max(gains[1], gain)]
+    }
+  }
+
+  doubts
 }
 
 fn problem_with(plan: planner.Plan, kind: Str, id: Str, event: Event) -> Problem? {
@@ -187,7 +225,7 @@ fn problem_with(plan: planner.Plan, kind: Str, id: Str, event: Event) -> Problem
 
 fn status_of(event: Event, outlook: Outlook, views: [JobView], now: Moment) -> Status {
   if event.starts <= now { return :under_way }
-  if not outlook.problems.is_empty() or views.any(view => not view.fits) { return :at_risk }
+  if not outlook.problems.is_empty() or outlook.needs_unfit_job { return :at_risk }
   if not views.is_empty() { return :jobs_remain }
   if outlook.is_arranged { :ready } else { :waiting }
 }

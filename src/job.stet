@@ -2,15 +2,19 @@
 import ./names { storage }
 import ./schedule { Diary, Window, distant_future }
 
+// An event that waits for a job, by its id, and how many more pieces its room has for that job
+// being done. That's negative if the job clears the room.
+pub data Wait { event: Text, gain: Int }
+
 // Carry `count` pieces from one place to another, at any time in the window. `for_events` has the
-// ids of the events that wait for it, and is empty if it only puts things away.
+// events that wait for it, and is empty if it only puts things away.
 pub data Job {
   kind: Text,
   count: Int,
   from: Text,
   to: Text,
   window: Window,
-  for_events: List<Text>,
+  for_events: List<Wait>,
 }
 
 pub fn Job.is_due(self) -> Bool { @window.closes < distant_future }
@@ -57,7 +61,7 @@ pub spec fn Job.avoids_events(self, diary: Diary) -> Bool {
 // A way from one place to another, with the gap that's used in each.
 pub data Route { from: Text, from_gap: Size, to: Text, to_gap: Size }
 
-pub data Load { count: Int = 0, for_events: List<Text> = [] }
+pub data Load { count: Int = 0, for_events: List<Wait> = [] }
 
 // The planner only chooses routes, and the times come from here. So no choice of its own can put a
 // job in a room during an event.

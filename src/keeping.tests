@@ -95,7 +95,8 @@ fn expect_chairs_kept(hall: Hall) {
   var ledgers: List<Ledger> = [first_ledger(sittings, counts, hall.now)]
   for number, sitting in coming {
     brought = planned.jobs.sum(move => {
-      is_for_it = move.to == places[sitting.place] and move.for_events.has(sitting.id)
+      is_for_it =
+        move.to == places[sitting.place] and move.for_events.any(wait => wait.event == sitting.id)
       if is_for_it { move.count } else { 0 }
     })
 

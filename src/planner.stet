@@ -3,7 +3,7 @@
 // It goes through the coming sessions in the order that they start. Pieces that a session has
 // finished with become a lot, whose next move stays undecided until a later session takes it. So
 // a lot that its own room takes never moves, and one that nobody takes is put away.
-import ./job { Job, Load, Route }
+import ./job { Job, Load, Route, Wait }
 import ./names { storage }
 import ./schedule { Diary, Schedule, Window, distant_future }
 import ./sessions { Session, sessions_of }
@@ -290,7 +290,8 @@ fn way_out(source: Schedule, first_gap: Size, last_gap: Size, arrival: Window) -
 
 fn Planner.fetch(edit self, offer: Offer, count: Int, place: Size, session: Session) {
   (to, to_gap) = (@places[place].name, session.gap_before)
-  for_events = @waiting_for(@piles[offer.pile]) + [@places[place].schedule.bookings[to_gap].id]
+  event = @places[place].schedule.bookings[to_gap].id
+  for_events = @waiting_for(@piles[offer.pile], count) + [Wait { event, gain: count }]
   first_gap = @piles[offer.pile].take_out(count, is_newest: offer.way is :stays)
   if @piles[offer.pile].count == 0 { _ = @piles.remove(offer.pile) }
 
@@ -323,25 +324,31 @@ fn Pile.take_out(edit self, count: Int, is_newest: Bool) -> Size {
 
 fn Planner.put_away_the_rest(edit self) {
   for pile in replace(edit @piles, []) {
-    (from, for_events) = (@places[pile.place].name, @waiting_for(pile))
+    from = @places[pile.place].name
     if from == storage { continue }
     for lot in pile.lots {
-      @carry(Route { from, from_gap: lot.first_gap, to: storage, to_gap: 0 }, lot.count, for_events)
+      route = Route { from, from_gap: lot.first_gap, to: storage, to_gap: 0 }
+      @carry(route, lot.count, @waiting_for(pile, lot.count))
     }
   }
 }
 
-// The id of the event that needs this pile out of its way, if there is one. Its session may not
-// have been planned yet.
-fn Planner.waiting_for(self, pile: Pile) -> List<Text> {
+// The event that needs this many of a pile's pieces out of its way, if there is one. Its session
+// may not have been planned yet.
+fn Planner.waiting_for(self, pile: Pile, count: Int) -> List<Wait> {
   home = @places[pile.place]
   next_exact = home.sessions.last_where(session => not session.allows_spare)
   gap = pile.last_gap else next_exact?.gap_before else return []
-  [home.schedule.bookings[gap].id]
+  [Wait { event: home.schedule.bookings[gap].id, gain: -count }]
 }
 
-fn Planner.carry(edit self, take route: Route, count: Int, for_events: [Text]) {
+fn Planner.carry(edit self, take route: Route, count: Int, for_events: [Wait]) {
   edit load = @loads.get_or_insert(route, Load {})
   load.count += count
-  for id in for_events { load.for_events.push_unique(id) }
+  for wait in for_events {
+    match load.for_events.find_where(known => known.event == wait.event) {
+      some(number) => load.for_events[number].gain += wait.gain
+      none => load.for_events.push(wait)
+    }
+  }
 }
