@@ -146,3 +146,17 @@ pub fn lines(reply: Reply, path: Str) -> List<Text> {
     "{reply.int_at("{at}.count")} {reply.text_at("{at}.kind")} {from}>{to}"
   })
 }
+
+// The same with their times of day, as in "60 chairs storage>main 11:00..19:00".
+pub fn timed_lines(reply: Reply, path: Str) -> List<Text> {
+  var jobs = lines(reply, path)
+  for number in 0..jobs.size {
+    times = ["opens", "due"].map(name => {
+      Text(reply.json_at("{path}.{number}.{name}").cut('T').1?.first_bytes(5) else "")
+    })
+
+    jobs[number].add(" {times.join("..")}")
+  }
+
+  jobs
+}

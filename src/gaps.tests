@@ -1,0 +1,57 @@
+// Checks that pieces aren't put away in a short gap when they could wait for a longer one.
+import server/scenarios { TestClient, move_clock }
+import ./scenes { book_on, open_hall, report, statuses, timed_lines, with_server }
+
+// Main has 60 chairs for a talk until 10:00, and then a meeting through which they may stay.
+fn talk_and_meeting(starts: Str, ends: Str) -> TestClient {
+  sue = open_hall()
+  report(sue, `{"main":{"chairs":60}}`)
+  _ = book_on(sue, "main", 1, "09:00", "10:00", `{"chairs":60}`)
+  _ = book_on(sue, "main", 1, starts, ends, may_stay: `["chairs"]`)
+  sue
+}
+
+test "chairs that may stay are put away after the meeting, and not just before it" with scenarios {
+  with_server(() => {
+    sue = talk_and_meeting("10:03", "11:00")
+    expect timed_lines(sue.get("/board"), "putting_away") == ["60 chairs main>storage 11:00.."]
+
+    _ = book_on(sue, "main", 1, "19:00", "21:00")
+    if each(false, true) {
+      _ = book_on(sue, "main", 8, "19:00", "21:00", `{"chairs":60}`)
+    }
+
+    // It's the same in the short gap, and during the meeting.
+    for elapsed in [0s, 25h + 1m, 10m] {
+      move_clock(elapsed)
+      board = sue.get("/board")
+      dance = if elapsed == 0s { 2 } else { 1 }
+      expect timed_lines(board, "events.{dance}.jobs") == ["60 chairs main>storage 11:00..19:00"]
+      expect board.int_at("events.{dance}.jobs.0.people_needed") == 1
+      expect statuses(board)[dance] == "jobs_remain"
+    }
+  })
+}
+
+test "they keep their gap if it's 30 minutes long, or no longer one comes in time" with scenarios {
+  with_server(() => {
+    (starts, ends, status) = each(("10:30", "11:00", "jobs_remain"), ("10:03", "18:55", "at_risk"))
+    sue = talk_and_meeting(starts, ends)
+    _ = book_on(sue, "main", 1, "19:00", "21:00")
+    board = sue.get("/board")
+    expect timed_lines(board, "events.2.jobs") == ["60 chairs main>storage 10:00..{starts}"]
+    expect statuses(board)[2] == status
+  })
+}
+
+test "just those that another event needs sooner go in the short gap" with scenarios {
+  with_server(() => {
+    sue = talk_and_meeting("10:03", "11:00")
+    _ = book_on(sue, "annex", 1, "08:00", "10:10")
+    _ = book_on(sue, "annex", 1, "10:50", "12:00", `{"chairs":25}`)
+    board = sue.get("/board")
+    expect timed_lines(board, "events.3.jobs")
+      == ["5 chairs main>storage 10:00..10:03", "25 chairs storage>annex 10:10..10:50"]
+    expect timed_lines(board, "putting_away")[0] == "55 chairs main>storage 11:00.."
+  })
+}
