@@ -1,5 +1,8 @@
 // Checks that pieces aren't put away in a short gap when they could wait for a longer one.
 import server/scenarios { TestClient, move_clock }
+import ./diaries { at, places }
+import ./halls { Hall, Held, plan_for, slot }
+import ./job { Job }
 import ./scenes { book_on, open_hall, report, statuses, timed_lines, with_server }
 
 // Main has 60 chairs for a talk until 10:00, and then a meeting through which they may stay.
@@ -54,4 +57,47 @@ test "just those that another event needs sooner go in the short gap" with scena
       == ["5 chairs main>storage 10:00..10:03", "25 chairs storage>annex 10:10..10:50"]
     expect timed_lines(board, "putting_away")[0] == "55 chairs main>storage 11:00.."
   })
+}
+
+// When the room next has 30 minutes free after this job's window, if the chairs may stay till then.
+fn next_long_gap(move: Job, events: [Held]) -> Moment? {
+  later = events.filter(held => {
+    places[held.place] == move.from and at(held.starts * slot) >= move.window.closes
+  })
+
+  for number, held in later {
+    if not held.use.allows_spare { break }
+    if later.get(number + 1) is some(next) and (next.starts - held.ends) * slot < 30 { continue }
+    return at(held.ends * slot)
+  }
+
+  none
+}
+
+// What storage has at this moment, if it's fetched from early and filled late.
+fn least_stored(stored: Int, jobs: [Job], moment: Moment) -> Int {
+  put_away = jobs.filter(move => move.to == "storage" and move.window.closes <= moment)
+  fetched = jobs.filter(move => move.from == "storage" and move.window.opens <= moment)
+  stored + put_away.sum(move => move.count) - fetched.sum(move => move.count)
+}
+
+test "no chair is put away in a short gap if it could have waited for a long one" (
+  first: Hall,
+  seed: u64,
+) {
+  for hall in first.and_busy_ones(seed) {
+    events = hall.events()
+    jobs = plan_for(events, hall.counts(), hall.now).jobs
+    for move in jobs.filter(move => move.to == "storage" and move.window.length() < 30m) {
+      chance = next_long_gap(move, events) else continue
+
+      // With one chair fewer from this job, an event before then would find too few in storage.
+      expect jobs.any(fetch => {
+        fetch.from == "storage"
+          and move.window.closes <= fetch.window.opens
+          and fetch.window.opens < chance + 30m
+          and least_stored(hall.stored, jobs, fetch.window.opens) == 0
+      })
+    }
+  }
 }
