@@ -95,6 +95,9 @@ None.
 - Jobs are planned without their carrying times, so any gap between events may be given jobs. The plan
   moves spare pieces straight from room to room. That's a rush if the two rooms are free together for
   under 30 minutes, and fetching from storage would leave more time.
+- Pieces that would go to storage in a gap of under 30 minutes between events wait for the room's next
+  gap of 30 minutes or more, if they may stay until then. Any that another event needs sooner keep the
+  short gap, but an event takes other spare pieces first.
 - An event is spared a rush if storage and unhurried moves can give it all that it needs of that kind.
   If they can't, the spare pieces that have to be rushed come first.
 - A rush is kept once work on it has begun, even if storage could now do instead. It has begun when a

@@ -99,6 +99,9 @@ that order count as equals, whom only a newer one can remove.
 **A limit: partners may not be free at the same moment.** Each person's time is checked by itself. So a
 heavy job can be shown as covered by two people who each have time for it, but never together.
 
+**A limit: setting out always uses the last gap before its event,** however short, even if the pieces could
+have stayed through an earlier event. Only putting away looks for a longer gap.
+
 **A limit: a report doesn't finish a job that isn't open yet.** It can't say which job it was for, and may
 only tell how an earlier event left the room. So if that job is still needed, it keeps its claims. Tick
 off a job that you do early.
@@ -165,6 +168,7 @@ Only tested:
   only for an event that could get no others, however few there are (5). Jobs keep their ids as time
   passes and as others are done, unless storage runs out. The plan doesn't always have the fewest
   possible jobs.
+- **Short gaps, for the same halls.** No piece is put away in one if it could have waited for a long one.
 - **Rushes, for the same halls.** No finished job comes back so that fewer spare pieces are rushed (8).
   With plenty in storage, nothing is rushed and no job comes back.
 - **The board, for the same halls with two kinds.** Doing its jobs gives each event just the problems

@@ -5,7 +5,7 @@
 // a lot that its own room takes never moves, and one that nobody takes is put away.
 import ./job { Job, Load, Route, Wait }
 import ./names { storage }
-import ./schedule { Diary, Schedule, Window, distant_future }
+import ./schedule { Diary, Schedule, Window, brief, distant_future }
 import ./sessions { Session, sessions_of }
 import ./stock { Stock }
 
@@ -56,7 +56,13 @@ pub fn Plan.open_jobs(self, diary: Diary, now: Moment) -> List<Job> {
 
 // A room, or storage. `sessions` has those that haven't been planned yet, with the next one last.
 // `first_gap` is the first in which its reported pieces can be moved.
-type Place { name: Str, schedule: read Schedule, first_gap: Size, sessions: List<Session> }
+type Place {
+  name: Str,
+  schedule: read Schedule,
+  first_gap: Size,
+  clearing_gaps: List<Size>,
+  sessions: List<Session>,
+}
 
 // Pieces that can leave their place from `first_gap` on.
 data Lot { count: Int, first_gap: Size }
@@ -87,7 +93,8 @@ fn Planner.add_place(edit self, name: Str, schedule: Schedule, kind: Str, count:
 
   @add_lot(@places.size, Lot { count, first_gap })
   coming = all.filter(session => session.starts > now)
-  @places.push(Place { name, schedule, first_gap, sessions: coming.reversed() })
+  clearing_gaps = schedule.clearing_gaps(kind)
+  @places.push(Place { name, schedule, first_gap, clearing_gaps, sessions: coming.reversed() })
 }
 
 fn Pile.can_stay_in(self, place: Size) -> Bool { @place == place and @last_gap is none }
@@ -180,8 +187,8 @@ fn Planner.rooms_at_stake(self, place: Size, session: Session) -> List<Size> {
   rooms
 }
 
-// How a lot would reach a session. `direct` has the gap in which it would leave.
-type Way = stays | direct(Size) | through_storage
+// How a lot would reach a session, and the gap in which it would leave.
+type Way = stays | direct(Size) | through_storage(Size)
 
 // Where a session would rather get its pieces, best first.
 // - `spare_in_a_rush`: pieces that would be put away otherwise, from a room that's free together
@@ -190,15 +197,26 @@ type Way = stays | direct(Size) | through_storage
 // - `needed_again`: pieces that could have stayed out for a later event in their own room.
 type Source = same_room | spare_in_a_rush | spare_next_door | stored | spare_put_away | needed_again
 
-const brief = 30m
+// How much time there is to take pieces to storage on their way, best first. A `hurried` job has a
+// brief gap whether or not a session takes its pieces, and a `brought_forward` one only if it does.
+type Pace = easy | hurried | brought_forward
 
-// Of two offers from the same kind of source, the one with more `merit` wins, and then their places
-// decide. The order of the piles mustn't, since it changes as events go by, and a job that somebody
-// has claimed would be swapped for another.
-data Offer { pile: Size, place: Size, count: Int, way: Way, source: Source, merit: Duration = 0s }
+// Of two offers with the same kind of source and pace, the one with more `merit` wins, and then
+// their places decide. The order of the piles mustn't, since it changes as events go by, and a job
+// that somebody has claimed would be swapped for another.
+data Offer {
+  pile: Size,
+  place: Size,
+  count: Int,
+  way: Way,
+  source: Source,
+  pace: Pace = :easy,
+  merit: Duration = 0s,
+}
 
 fn Offer.beats(self, other: Offer) -> Bool {
   if @source != other.source { return Int(@source) < Int(other.source) }
+  if @pace != other.pace { return Int(@pace) < Int(other.pace) }
   if @merit != other.merit { return @merit > other.merit }
 
   // Of two rooms whose sessions start together, the first is furnished first. If it lent its
@@ -228,8 +246,8 @@ fn Planner.best_offer(self, place: Size, session: Session, must_rush: Bool) -> O
 fn Planner.offer_of(self, number: Size, place: Size, session: Session) -> Offer? {
   pile = @piles[number]
   (lot, home) = (pile.lots[0], @places[pile.place])
-  Trip { way, time, is_rushed } = try @trip(pile, lot, place, session)
-  whole = Offer { pile: number, place: pile.place, count: lot.count, way, source: :stored }
+  Trip { way, time, pace, is_rushed } = try @trip(pile, lot, place, session)
+  whole = Offer { pile: number, place: pile.place, count: lot.count, way, source: :stored, pace }
   if home.name == storage { return whole }
 
   count = min(lot.count, @spare_in(pile))
@@ -237,7 +255,7 @@ fn Planner.offer_of(self, number: Size, place: Size, session: Session) -> Offer?
     return Offer { ..whole, source: :needed_again, merit: home.next_start() - session.starts }
   }
 
-  if way is :through_storage {
+  if way is :through_storage(_) {
     return Offer { ..whole, count, source: :spare_put_away, merit: time }
   }
 
@@ -256,43 +274,52 @@ fn Planner.spare_in(self, pile: Pile) -> Int {
 }
 
 // `time` is how long there is for the move, or for both if it's through storage.
-data Trip { way: Way, time: Duration, is_rushed: Bool = false }
+data Trip { way: Way, time: Duration, pace: Pace = :easy, is_rushed: Bool = false }
 
 // Returns none if the lot isn't free before the session starts.
 fn Planner.trip(self, pile: Pile, lot: Lot, place: Size, session: Session) -> Trip? {
   home = @places[pile.place].schedule
-  idle = session.starts - home.gap(lot.first_gap).opens
-  if idle <= 0s { return none }
+  if home.gap(lot.first_gap).opens >= session.starts { return none }
 
   arrival = @places[place].schedule.gap(session.gap_before)
   last_gap = pile.last_gap else home.next_gap(session.starts)
-  way = way_out(home, lot.first_gap, last_gap, arrival)
-  :direct(gap) = way else return Trip { way, time: idle }
+  gap = shared_gap(home, lot.first_gap, last_gap, arrival)
+    else return @places[pile.place].trip_through_storage(lot, arrival)
   time = home.gap(gap).shared_with(arrival).length()
-  Trip { way, time, is_rushed: time < min(brief, arrival.length()) }
+  Trip { way: :direct(gap), time, is_rushed: time < min(brief, arrival.length()) }
+}
+
+// For a lot that's free before `arrival`, but never during it.
+fn Place.trip_through_storage(self, lot: Lot, arrival: Window) -> Trip {
+  usual = @clearing_gaps[lot.first_gap]
+  gap = if @schedule.gap(usual).closes <= arrival.opens { usual } else { lot.first_gap }
+  window = @schedule.gap(gap)
+  trip = Trip { way: :through_storage(gap), time: arrival.closes - window.opens }
+  if window.length() >= brief { return trip }
+  Trip { ..trip, pace: if gap == usual { :hurried } else { :brought_forward } }
 }
 
 // Of the gaps in which a lot can leave, picks the one that shares most time with `arrival`.
-fn way_out(source: Schedule, first_gap: Size, last_gap: Size, arrival: Window) -> Way {
-  if source.gap(last_gap).closes <= arrival.opens { return :through_storage }
+fn shared_gap(source: Schedule, first_gap: Size, last_gap: Size, arrival: Window) -> Size? {
+  if source.gap(last_gap).closes <= arrival.opens { return none }
 
-  var way = Way.through_storage, longest = 0s
+  var best: Size? = none, longest = 0s
   for gap in max(first_gap, source.next_gap(arrival.opens))..=last_gap {
     length = source.gap(gap).shared_with(arrival).length()
     if length > longest {
-      way = :direct(gap)
+      best = gap
       longest = length
     }
   }
 
-  way
+  best
 }
 
 fn Planner.fetch(edit self, offer: Offer, count: Int, place: Size, session: Session) {
   (to, to_gap) = (@places[place].name, session.gap_before)
   event = @places[place].schedule.bookings[to_gap].id
   for_events = @waiting_for(@piles[offer.pile], count) + [Wait { event, gain: count }]
-  first_gap = @piles[offer.pile].take_out(count, is_newest: offer.way is :stays)
+  @piles[offer.pile].take_out(count, is_newest: offer.way is :stays)
   if @piles[offer.pile].count == 0 { _ = @piles.remove(offer.pile) }
 
   from = @places[offer.place].name
@@ -302,24 +329,21 @@ fn Planner.fetch(edit self, offer: Offer, count: Int, place: Size, session: Sess
 
     // The two rooms are never free together, so the first job's window closes before the second's
     // opens. That's why jobs that are open at the same time can be done in any order.
-    :through_storage => {
-      @carry(Route { from, from_gap: first_gap, to: storage, to_gap: 0 }, count, for_events)
+    :through_storage(from_gap) => {
+      @carry(Route { from, from_gap, to: storage, to_gap: 0 }, count, for_events)
       @carry(Route { from: storage, from_gap: 0, to, to_gap }, count, for_events.last_items(1))
     }
   }
 }
 
-// Takes pieces from the newest lot or the oldest, and returns that lot's `first_gap`.
-fn Pile.take_out(edit self, count: Int, is_newest: Bool) -> Size {
+// Takes pieces from the newest lot or the oldest.
+fn Pile.take_out(edit self, count: Int, is_newest: Bool) {
   number = if is_newest { @lots.size - 1 } else { 0 }
   @count -= count
   @lots[number].count -= count
-  lot = @lots[number]
-  if lot.count == 0 {
+  if @lots[number].count == 0 {
     _ = if is_newest { @lots.pop_back() } else { @lots.pop_front() }
   }
-
-  lot.first_gap
 }
 
 fn Planner.put_away_the_rest(edit self) {
@@ -327,7 +351,8 @@ fn Planner.put_away_the_rest(edit self) {
     from = @places[pile.place].name
     if from == storage { continue }
     for lot in pile.lots {
-      route = Route { from, from_gap: lot.first_gap, to: storage, to_gap: 0 }
+      from_gap = @places[pile.place].clearing_gaps[lot.first_gap]
+      route = Route { from, from_gap, to: storage, to_gap: 0 }
       @carry(route, lot.count, @waiting_for(pile, lot.count))
     }
   }

@@ -5,6 +5,9 @@ import ./event { Event }
 pub const distant_past = Moment.from_seconds(-500_000_000_000)
 pub const distant_future = Moment.from_seconds(500_000_000_000)
 
+// A job that has less time than this is hurried.
+pub const brief = 30m
+
 // The time from `opens` until just before `closes`. It may be empty.
 pub data Window { opens: Moment, closes: Moment }
 
@@ -47,6 +50,23 @@ pub fn Schedule.gap(self, number: Size) -> Window {
 // The number of the first gap that hasn't closed by this moment.
 pub fn Schedule.next_gap(self, moment: Moment) -> Size {
   @bookings.partition_point(booking => booking.event.starts <= moment)
+}
+
+// For each gap, the one in which to put away pieces that are spare from then on. That's the first
+// that isn't brief, if they may stay until then, and otherwise the gap itself.
+pub fn Schedule.clearing_gaps(self, kind: Str) -> List<Size> {
+  var gaps = List.filled_by(@bookings.size + 1, number => Size(number)), next_long: Size? = none
+  for number in reverse 0..=@bookings.size {
+    if @gap(number).length() >= brief {
+      next_long = number
+    } else if next_long is some(later) and @bookings[number].event.allows_spare(kind) {
+      gaps[number] = later
+    } else {
+      next_long = none
+    }
+  }
+
+  gaps
 }
 
 // Each place's schedule, by name. Storage has one with no events.
