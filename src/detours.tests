@@ -1,5 +1,7 @@
 // Checks that pieces go through storage when that spares an event a rush.
 import server/scenarios { TestClient, move_clock }
+import ./diaries { at, places }
+import ./halls { Hall, Sitting, needed_again, plan_for, sittings_of, slot }
 import ./scenes { book_on, open_hall, report, statuses, tick, timed_lines, volunteer, with_server }
 
 // Main has 60 chairs that may stay through a fair from 10:00. The annex has a class, and then needs
@@ -61,4 +63,78 @@ test "chairs that have to be lent go through storage too" with scenarios {
     expect concert_jobs(sue)
       == ["40 chairs main>storage ..10:00", "60 chairs storage>annex 17:00..19:00"]
   })
+}
+
+// The rest of this file counts the chairs that could reach a sitting in a generated hall, going by
+// the events alone. Its times are in minutes.
+
+// When the sitting's room is free before it.
+fn free_before(sitting: Sitting, sittings: [Sitting]) -> (Int, Int) {
+  previous =
+    sittings.last_where(other => other.place == sitting.place and other.ends <= sitting.starts)
+  ((previous?.ends else -100) * slot, sitting.starts * slot)
+}
+
+// Whether chairs that can leave at these times can be set out at those, straight or through
+// storage.
+fn is_unhurried(leaving: (Int, Int), arriving: (Int, Int)) -> Bool {
+  to_set_out = min(30, arriving.1 - arriving.0)
+  min(leaving.1, arriving.1) - max(leaving.0, arriving.0) >= to_set_out
+    or (leaving.0 + 30 <= leaving.1 and leaving.0 + 30 + to_set_out <= arriving.1)
+}
+
+// The most chairs that can be in a room after its last chance to send them unhurried to one of the
+// sittings, and how many more it would keep for later.
+fn tied_up(hall: Hall, room: Int, sittings: [Sitting], number: Size) -> (Int, Int) {
+  arriving = free_before(sittings[number], sittings)
+  served = sittings[..number].filter(other => other.place == room)
+  next = sittings[number..].first_where(other => other.place == room)
+  last_gap = ((served.last()?.ends else -100) * slot, (next?.starts else 100) * slot)
+  gaps = served.map(other => free_before(other, sittings)) + [last_gap]
+  chance = gaps.find_last_where(gap => {
+    min(gap.1, arriving.1 - min(30, arriving.1 - arriving.0)) > hall.now * slot
+      and is_unhurried(gap, arriving)
+  })
+
+  var present = if chance is none { hall.counts()[room] } else { 0 }
+  var tied = present
+  for other in served[(chance else 0)..].filter(other => other.starts > hall.now) {
+    tied += max(other.need - present, 0)
+    present = if other.allows_spare { max(present, other.need) } else { other.need }
+  }
+
+  (tied, max(needed_again(sittings[number..], room) - present, 0))
+}
+
+test "no event is rushed if storage and unhurried moves could furnish it" (first: Hall, seed: u64) {
+  for hall in first.and_busy_ones(seed) { expect_no_needless_rush(hall) }
+}
+
+fn expect_no_needless_rush(hall: Hall) {
+  sittings = sittings_of(hall.events())
+  jobs = plan_for(hall.events(), hall.counts(), hall.now).jobs
+  for number, sitting in sittings {
+    (opens, closes) = free_before(sitting, sittings)
+    is_rushed = jobs.any(move => {
+      move.to == places[sitting.place]
+        and at(opens) < move.window.closes <= at(closes)
+        and move.window.length() < 1m * min(30, closes - opens)
+    })
+
+    if not is_rushed { continue }
+    others = [1, 2, 3].filter(room => room != sitting.place)
+    held = others.map(room => tied_up(hall, room, sittings, number))
+    (tied, kept) = (held.sum(it => it.0), held.sum(it => it.1))
+
+    // Chairs that are kept for later can be lent, unless spare ones could be rushed (rule 5), or an
+    // earlier event might take them on their way (rule 8).
+    is_contested = jobs.any(move => {
+      move.from != "storage" and move.for_events.any(wait => {
+        wait.gain > 0 and sittings[..number].any(earlier => earlier.id == wait.event)
+      })
+    })
+
+    out_of_reach = if tied > 0 or is_contested { tied + kept } else { 0 }
+    expect hall.counts().sum() - out_of_reach < sitting.need
+  }
 }

@@ -110,6 +110,37 @@ pub fn Held.is_suited_by(self, chairs: Int) -> Bool {
   chairs == @use.chairs or (chairs > @use.chairs and @use.allows_spare)
 }
 
+// Events that touch, and the one arrangement that NOTES.md gives them. `id` is the first event's.
+pub data Sitting { id: Text, place: Int, starts: Int, ends: Int, need: Int, allows_spare: Bool }
+
+// They're in the order that they're served.
+pub fn sittings_of(events: [Held]) -> List<Sitting> {
+  firsts = events.filter(event => event.run == event.starts).sorted_by(event => event.starts)
+  firsts.map(first => {
+    run = events.filter(event => event.place == first.place and event.run == first.run)
+    exact = run.find_where(event => not event.use.allows_spare)
+    Sitting {
+      id: first.booking().id,
+      place: first.place,
+      starts: first.starts,
+      ends: first.starts + run.sum(event => Int(event.use.length)),
+      need: run.first_items((exact else run.size) + 1).map(event => event.use.chairs).max() else 0,
+      allows_spare: exact is none,
+    }
+  })
+}
+
+// The most chairs that could stay in a room until one of these sittings uses them.
+pub fn needed_again(coming: [Sitting], place: Int) -> Int {
+  var most = 0
+  for sitting in coming.filter(sitting => sitting.place == place) {
+    most = max(most, sitting.need)
+    if not sitting.allows_spare { break }
+  }
+
+  most
+}
+
 // The chairs in each of `places`.
 pub fn Hall.counts(self) -> List<Int> { [Int(@stored)] + @rooms.map(room => Int(room.chairs)) }
 

@@ -1,38 +1,7 @@
 // Checks on generated halls that chairs stay where they're needed again, however few the hall has.
 // The model only counts chairs, and calls nothing of the planner's but `plan`.
-import ./diaries { at, places }
-import ./halls { Hall, Held, plan_for, slot }
-
-// Events that touch, and the one arrangement that NOTES.md gives them. `id` is the first event's.
-data Sitting { id: Text, place: Int, starts: Int, ends: Int, need: Int, allows_spare: Bool }
-
-// They're in the order that they're served.
-fn sittings_of(events: [Held]) -> List<Sitting> {
-  firsts = events.filter(event => event.run == event.starts).sorted_by(event => event.starts)
-  firsts.map(first => {
-    run = events.filter(event => event.place == first.place and event.run == first.run)
-    exact = run.find_where(event => not event.use.allows_spare)
-    Sitting {
-      id: first.booking().id,
-      place: first.place,
-      starts: first.starts,
-      ends: first.starts + run.sum(event => Int(event.use.length)),
-      need: run.first_items((exact else run.size) + 1).map(event => event.use.chairs).max() else 0,
-      allows_spare: exact is none,
-    }
-  })
-}
-
-// The most chairs that could stay in a room until one of these sittings uses them.
-fn needed_again(coming: [Sitting], place: Int) -> Int {
-  var most = 0
-  for sitting in coming.filter(sitting => sitting.place == place) {
-    most = max(most, sitting.need)
-    if not sitting.allows_spare { break }
-  }
-
-  most
-}
+import ./diaries { places }
+import ./halls { Hall, Sitting, needed_again, plan_for, sittings_of }
 
 // `in_use` has how many chairs each room's latest sitting got, and `until` when that ends. `held`
 // has those and any that are being kept for later. All other chairs are spare, wherever they are.
