@@ -45,6 +45,14 @@ pub fn kind_in_id(id: Str) -> Str { id.cut('.').0 }
 // The part that has the kind and the places.
 pub fn move_in_id(id: Str) -> Str { id.cut_last('.').0 }
 
+// The room that a job clears and when it's due, or none if it doesn't go to storage.
+pub fn clearing_in_id(id: Str) -> (Text, Moment)? {
+  [_, from, to, time] = id.split('.').list() else return none
+  if to != storage { return none }
+  if time == "last" { return (from, distant_future) }
+  (from, try Moment.checked_from_micros(try time.trim_prefix("by").to_int()))
+}
+
 // A key that sorts first what's due first, and then what clears a room before what fills it.
 pub type Urgency = (Moment, Moment, Bool)
 

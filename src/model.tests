@@ -356,6 +356,7 @@ fn Day.settle_claims(edit self, was: Day, offered: [Job], jobs: [Job]) {
     })
 
     if same is some(job)
+        and @events != was.events
         and job.to == "storage"
         and job.opens is some(opens)
         and job.due != claimed.due {

@@ -76,31 +76,17 @@ fn State.is_same_clearing(self, before: State, planned: Job) -> Bool {
   follows == id or event.room != room
 }
 
-// Each gap after an event that now closes at another time, as it was before, by its room and when
-// it opens.
-fn changed_gaps(before: State, diary: Diary) -> Map<(Text, Moment), Window> {
-  var gaps = Map<(Text, Moment), Window>()
-  for room, schedule in diary {
-    for number in 1..=schedule.bookings.size {
-      gap = schedule.gap(number)
-      was = before.gap_from(room, gap.opens) else continue
-      if was != gap { gaps[(room, gap.opens)] = was }
-    }
+// When each of these jobs is due, by its kind, its room and when it opens. It has only those that
+// take pieces to storage after an event.
+fn State.clearing_times(self, job_ids: Set<Text>) -> Map<(Text, Text, Moment), Moment> {
+  var times = Map<(Text, Text, Moment), Moment>()
+  for id in job_ids {
+    (room, due) = job.clearing_in_id(id) else continue
+    (_, event) = @event_before(room, due) else continue
+    times[(job.kind_in_id(id), room, event.ends)] = due
   }
 
-  gaps
-}
-
-// The room's gap that opens at this moment, if one of its events ends then.
-fn State.gap_from(self, room: Text, opens: Moment) -> Window? {
-  times = @events
-    .all_by(it => it.room_and_end)
-    .under(room)
-    .from((room, opens))
-    .limit(2)
-    .map(row => (row.value().starts, row.value().ends))
-  if times.first()?.1 != opens { return none }
-  Window { opens, closes: times.get(1)?.0 else distant_future }
+  times
 }
 
 // `lasting` has the ids of the jobs that keep the claims that they have. `moving` has the old and
@@ -112,7 +98,8 @@ data Fates { lasting: Set<Text> = Set(), moving: List<(Text, Text)> = [] }
 fn State.fates_of_claims(self, before: State, finished: Set<Text>, now: Moment) -> Fates {
   diary = @diary(now)
   claimed = Set.of(@claims.all().keys().map(key => copy key.0))
-  old_gaps = changed_gaps(before, diary)
+  same_events = @events.all_changes(before.events, (_, _, _) => false)
+  old_times = before.clearing_times(if same_events { Set() } else { claimed })
   var fates = Fates {}, outdated = copy finished
   for kind in Set.of(@claims.all().values().map(row => copy row.kind)) {
     row = @furniture.get(kind) else continue
@@ -122,14 +109,13 @@ fn State.fates_of_claims(self, before: State, finished: Set<Text>, now: Moment) 
         fates.lasting.add(id)
       }
 
-      // Storage is always free, so a job that goes there has its room's whole gap.
       if planned.to != storage { continue }
-      window = old_gaps.get((planned.from, planned.window.opens)) else continue
-      old_id = Job { ..planned, window }.id()
+      Window { opens, closes } = planned.window
+      old_due = old_times.get((kind, planned.from, opens)) else continue
+      if old_due == closes { continue }
+      old_id = Job { ..planned, window: Window { opens, closes: old_due } }.id()
       outdated.add(old_id)
-      if planned.window.closes > window.closes or not planned.is_at_short_notice(now) {
-        fates.moving.push((old_id, id))
-      }
+      if closes > old_due or not planned.is_at_short_notice(now) { fates.moving.push((old_id, id)) }
     }
   }
 
