@@ -1,7 +1,11 @@
 # Notes
 
 ## Open questions
-None.
+- **Should an event be spared a rush even at the cost of rule 5 or rule 8?** Assumed not, so rule 18 gives
+  way in two cases. Both are about a loan, which is of pieces that their own room needs again.
+  - Spare pieces are used before any loan, even if they have to be rushed and the loan wouldn't be (5).
+  - A loan doesn't go through storage to avoid a rush while an earlier event has yet to fetch pieces from
+    that room, or to borrow from another. That event could take them, and the job would come back (8).
 
 ## Rules that must always hold
 1. I'm never offered a job in a room while an event is on there.
@@ -24,6 +28,8 @@ None.
 15. A tick that's refused changes nothing.
 16. My claim to clear up after one event never passes to a later event's job.
 17. A job that I've ticked off in full has no claims left.
+18. No event is rushed if storage and unhurried moves could furnish it, unless work on the rush has begun.
+    Rules 5 and 8 come first.
 
 ## Other rules
 - A server has one hall. Anyone may ask to join, and a secretary admits them.
@@ -97,9 +103,13 @@ None.
   under 30 minutes, and fetching from storage would leave more time.
 - Pieces that would go to storage in a gap of under 30 minutes between events wait for the room's next
   gap of 30 minutes or more, if they may stay until then. Any that another event needs sooner keep the
-  short gap, but an event takes other spare pieces first.
-- An event is spared a rush if storage and unhurried moves can give it all that it needs of that kind.
-  If they can't, the spare pieces that have to be rushed come first.
+  short gap, but it first takes the spare pieces that can reach it unhurried.
+- An event is spared a rush if storage and unhurried moves can give it all that it needs of that kind, from
+  what the events before it have left. If they can't, the spare pieces that would be rushed come first.
+- To spare it, pieces go through storage, even if they could have stayed through an event. That takes 30
+  minutes to put them away, and after that 30 to set them out, or the whole of a shorter gap. If the two
+  jobs would overlap, the second opens when the first is due. If that leaves the second too little time,
+  the first is due a little before its room's next event, until storage has enough.
 - A rush is kept once work on it has begun, even if storage could now do instead. It has begun when a
   report changes that kind's count in the event's room while it's the next there, or in a room whose
   reported pieces could be rushed to it.

@@ -113,6 +113,9 @@ again: those that it sent to storage for a later event go to an earlier one, and
 Storage is used before a loan however long or short the loan's window is, so this can happen several
 times over, until the earlier event has all that it needs.
 
+**A limit: an event can still be rushed when only a loan would spare it.** The open question in NOTES.md
+gives the two cases.
+
 ## What's proved, and what's tested
 
 The numbers are those of the rules in NOTES.md.
@@ -169,8 +172,10 @@ Only tested:
   passes and as others are done, unless storage runs out. The plan doesn't always have the fewest
   possible jobs.
 - **Short gaps, for the same halls.** No piece is put away in one if it could have waited for a long one.
-- **Rushes, for the same halls.** No finished job comes back so that fewer spare pieces are rushed (8).
-  With plenty in storage, nothing is rushed and no job comes back.
+- **Rushes, for the same halls.** No finished job comes back so that fewer spare pieces are rushed, or
+  to take through storage pieces that could go straight (8). No event is rushed if a count of the pieces
+  shows that enough could reach it unhurried (18). With plenty in storage, nothing is rushed and no job
+  comes back.
 - **The board, for the same halls with two kinds.** Doing its jobs gives each event just the problems
   that it showed, for the reasons shown (4). Also its statuses, its order, which jobs come before which
   event, and that `days` leaves out no job that's open or opens in time (9).

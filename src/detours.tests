@@ -65,6 +65,40 @@ test "chairs that have to be lent go through storage too" with scenarios {
   })
 }
 
+test "but not if an earlier event would take them, and so bring the job back" with scenarios {
+  with_server(() => {
+    sue = fair_and_concert("18:58")
+    _ = book_on(sue, "main", 2, "19:00", "21:00", `{"chairs":60}`)
+    _ = book_on(sue, "annex", 1, "07:00", "08:00", `{"chairs":59}`)
+    expect timed_lines(sue.get("/board"), "events.3.jobs").has("1 chairs main>annex 18:58..19:00")
+  })
+}
+
+test "a job to storage keeps its claims when a detour makes it due sooner, and then later"
+    with scenarios {
+  with_server(() => {
+    sue = open_hall()
+    _ = book_on(sue, "main", 1, "10:00", "11:00", `{"chairs":60}`)
+    _ = book_on(sue, "main", 3, "10:00", "18:00")
+    _ = book_on(sue, "annex", 3, "09:00", "09:58")
+    id = sue.get("/board").text_at("events.2.jobs.0.id")
+    expect sue.put("/jobs/{id}/claim", "").status() == 200
+
+    concert = book_on(sue, "annex", 3, "10:28", "12:00", `{"chairs":60}`)
+    expect timed_lines(sue.get("/my-jobs"), "jobs") == ["60 chairs main>storage 11:00..09:58"]
+    expect sue.delete(concert).status() == 204
+    expect timed_lines(sue.get("/my-jobs"), "jobs") == ["60 chairs main>storage 11:00..10:00"]
+  })
+}
+
+test "if such a job is missed, the chairs are rushed in what time is left" with scenarios {
+  with_server(() => {
+    sue = fair_and_concert("18:58", "09:50", "10:20")
+    move_clock(24h + 50m)
+    expect timed_lines(sue.get("/jobs"), "jobs") == ["60 chairs main>annex 09:50..10:00"]
+  })
+}
+
 // The rest of this file counts the chairs that could reach a sitting in a generated hall, going by
 // the events alone. Its times are in minutes.
 

@@ -1,6 +1,6 @@
 // A job, and the window in which it can be done.
 import ./names { storage }
-import ./schedule { Diary, Window, distant_future }
+import ./schedule { Diary, Window, any_time, distant_future }
 
 // An event that waits for a job, by its id, and how many more pieces its room has for that job
 // being done. That's negative if the job clears the room.
@@ -69,10 +69,11 @@ pub spec fn Job.avoids_events(self, diary: Diary) -> Bool {
 // A way from one place to another, with the gap that's used in each.
 pub data Route { from: Text, from_gap: Size, to: Text, to_gap: Size }
 
-pub data Load { count: Int = 0, for_events: List<Wait> = [] }
+// `limits` narrows the route's gaps, so that pieces are put away before they're fetched.
+pub data Load { count: Int = 0, for_events: List<Wait> = [], limits: Window = any_time }
 
-// The planner only chooses routes, and the times come from here. So no choice of its own can put a
-// job in a room during an event.
+// The planner only chooses routes, and can only narrow their times. So no choice of its own can put
+// a job in a room during an event.
 pub fn jobs_for(diary: Diary, kind: Str, loads: Map<Route, Load>) -> List<Job> {
   claim every job in result { job.avoids_events(diary) }
 
@@ -81,7 +82,7 @@ pub fn jobs_for(diary: Diary, kind: Str, loads: Map<Route, Load>) -> List<Job> {
     Route { from, from_gap, to, to_gap } = route
     source = diary.get(from) else panic("a route starts in the diary")
     destination = diary.get(to) else panic("a route ends in the diary")
-    window = source.gap(from_gap).shared_with(destination.gap(to_gap))
+    window = source.gap(from_gap).shared_with(destination.gap(to_gap)).shared_with(load.limits)
     jobs.push(Job { kind, count: load.count, from, to, window, for_events: load.for_events })
   }
 

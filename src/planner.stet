@@ -5,7 +5,7 @@
 // a lot that its own room takes never moves, and one that nobody takes is put away.
 import ./job { Job, Load, Route, Wait }
 import ./names { storage }
-import ./schedule { Diary, Schedule, Window, brief, distant_future }
+import ./schedule { Diary, Schedule, Window, any_time, brief, distant_future, distant_past }
 import ./sessions { Session, sessions_of }
 import ./stock { Stock }
 
@@ -20,9 +20,9 @@ pub data Rush { event: Text, room: Text }
 pub fn plan(diary: Diary, kind: Str, stock: Stock, now: Moment) -> Plan {
   claim every planned in result.jobs { planned.avoids_events(diary) }
 
-  var planner = Planner {}
+  var planner = Planner { now }
   for name, schedule in diary {
-    planner.add_place(name, schedule, kind, stock.in_place(name), now)
+    planner.add_place(name, schedule, kind, stock.in_place(name))
   }
 
   while planner.next_place() is some(place) { planner.furnish_next_session(place) }
@@ -55,13 +55,16 @@ pub fn Plan.open_jobs(self, diary: Diary, now: Moment) -> List<Job> {
 }
 
 // A room, or storage. `sessions` has those that haven't been planned yet, with the next one last.
-// `first_gap` is the first in which its reported pieces can be moved.
+// `first_gap` is the first in which its reported pieces can be moved. `first_detour` and
+// `lends_until` sum up the pieces that sessions have taken from it so far, for `would_be_diverted`.
 type Place {
   name: Str,
   schedule: read Schedule,
   first_gap: Size,
   clearing_gaps: List<Size>,
   sessions: List<Session>,
+  first_detour: Size = 0,
+  lends_until: Moment = distant_past,
 }
 
 // Pieces that can leave their place from `first_gap` on.
@@ -72,6 +75,7 @@ data Lot { count: Int, first_gap: Size }
 data Pile { place: Size, lots: Deque<Lot> = Deque(), count: Int = 0, last_gap: Size? = none }
 
 type Planner {
+  now: Moment,
   places: List<Place> = [],
   piles: List<Pile> = [],
   loads: Map<Route, Load> = Map(),
@@ -80,19 +84,19 @@ type Planner {
   rushes: List<Rush> = [],
 }
 
-fn Planner.add_place(edit self, name: Str, schedule: Schedule, kind: Str, count: Int, now: Moment) {
+fn Planner.add_place(edit self, name: Str, schedule: Schedule, kind: Str, count: Int) {
   from name, schedule
 
   all = sessions_of(schedule, kind)
 
   // It's too late to change the room for a session that has begun, or to take anything from it.
-  first_gap = all.last_where(session => session.starts <= now)?.gap_after else 0
+  first_gap = all.last_where(session => session.starts <= @now)?.gap_after else 0
   for booking in schedule.bookings[..first_gap] {
-    if booking.event.ends > now { @expected[booking.id] = count }
+    if booking.event.ends > @now { @expected[booking.id] = count }
   }
 
   @add_lot(@places.size, Lot { count, first_gap })
-  coming = all.filter(session => session.starts > now)
+  coming = all.filter(session => session.starts > @now)
   clearing_gaps = schedule.clearing_gaps(kind)
   @places.push(Place { name, schedule, first_gap, clearing_gaps, sessions: coming.reversed() })
 }
@@ -124,16 +128,17 @@ fn Planner.furnish_next_session(edit self, place: Size) {
   session = @places[place].sessions.pop() else panic("the place has a session to plan")
   must_rush = session.keeps_rush or not @can_avoid_rush(place, session)
   at_stake = if must_rush { @rooms_at_stake(place, session) } else { [] }
-  var gathered = 0, is_rushed = false
+  var gathered = 0, taken = List<Offer>()
   while gathered < session.need {
     offer = @best_offer(place, session, must_rush) else break
     count = min(offer.count, session.need - gathered)
     @fetch(offer, count, place, session)
     gathered += count
-    if offer.source is :spare_in_a_rush { is_rushed = true }
+    taken.push(offer)
   }
 
-  if is_rushed {
+  for offer in taken { @places[offer.place].note_departure(offer, session.starts) }
+  if taken.any(offer => offer.is_rushed) {
     event = @places[place].schedule.bookings[session.gap_before].id
     for room in at_stake { @rushes.push(Rush { event, room: @places[room].name }) }
   }
@@ -151,37 +156,61 @@ fn Planner.furnish_next_session(edit self, place: Size) {
   }
 }
 
-// Whether the session can have all that it needs from its own room, from storage, and from spare
-// lots that have time to come. Avoiding only part of a rush would add jobs and leave the window as
+// Whether the session can have all that it needs from its own room, from storage, and from lots
+// that have time to come. Avoiding only part of a rush would add jobs and leave the window as
 // short.
 fn Planner.can_avoid_rush(self, place: Size, session: Session) -> Bool {
   var found = if @own_pile(place) is some(own) { @piles[own].count } else { 0 }
+  var on_loan = 0, may_borrow = true
+  arrival = @arrival(place, session)
   for pile in @piles {
     if found >= session.need { break }
     if pile.can_stay_in(place) { continue }
 
-    // An older lot has all the time that a newer one has.
-    unhurried = pile.lots.size.partition_point(number => {
-      @trip(pile, pile.lots[number], place, session) is some(trip) and not trip.is_rushed
-    })
-
-    var count = 0
-    for number in 0..unhurried { count += pile.lots[number].count }
-    found += min(count, @spare_in(pile))
+    spare = @spare_in(pile)
+    unhurried =
+      pile.count_while(lot => @unhurried_trip(pile, lot, arrival, is_loan: false) is not none)
+    found += min(unhurried, spare)
+    if unhurried > spare {
+      lendable =
+        pile.count_while(lot => @unhurried_trip(pile, lot, arrival, is_loan: true) is not none)
+      on_loan += max(lendable - spare, 0)
+    } else if unhurried < spare
+        and unhurried < pile.count_while(lot => @trip(pile, lot, arrival) is not none) {
+      // No room gives up pieces that it needs again while there are spare ones, even in a rush.
+      may_borrow = false
+    }
   }
 
-  found >= session.need
+  found >= session.need or (may_borrow and found + on_loan >= session.need)
+}
+
+// How many pieces are in the oldest lots that have time for something. An older lot has all the
+// time that a newer one has.
+fn Pile.count_while(self, has_time: fn(Lot) -> Bool) -> Int {
+  var count = 0
+  for number in 0..@lots.size.partition_point(at => has_time(@lots[at])) {
+    count += @lots[number].count
+  }
+
+  count
+}
+
+// The gap in which a session's pieces are set out.
+fn Planner.arrival(self, place: Size, session: Session) -> Window {
+  @places[place].schedule.gap(session.gap_before)
 }
 
 // The rooms where work on a rush for this session can begin: its own if it's next there, and those
 // whose reported pieces could be rushed to it.
 fn Planner.rooms_at_stake(self, place: Size, session: Session) -> List<Size> {
   var rooms = List<Size>()
+  arrival = @arrival(place, session)
   if session.gap_before == @places[place].first_gap { rooms.push(place) }
   for pile in @piles {
     oldest = pile.lots[0]
     if pile.can_stay_in(place) or oldest.first_gap != @places[pile.place].first_gap { continue }
-    if @trip(pile, oldest, place, session)?.is_rushed == true { rooms.push(pile.place) }
+    if @trip(pile, oldest, arrival)?.is_rushed == true { rooms.push(pile.place) }
   }
 
   rooms
@@ -197,9 +226,11 @@ type Way = stays | direct(Size) | through_storage(Size)
 // - `needed_again`: pieces that could have stayed out for a later event in their own room.
 type Source = same_room | spare_in_a_rush | spare_next_door | stored | spare_put_away | needed_again
 
-// How much time there is to take pieces to storage on their way, best first. A `hurried` job has a
-// brief gap whether or not a session takes its pieces, and a `brought_forward` one only if it does.
-type Pace = easy | hurried | brought_forward
+// How pieces get to storage on their way, best first.
+// - `detour`: they'd be rushed if they went straight to the other room.
+// - `hurried`: in a brief gap, as they would if no session took them.
+// - `brought_forward`: in a brief gap, though they could otherwise wait for a long one.
+type Pace = easy | detour | hurried | brought_forward
 
 // Of two offers with the same kind of source and pace, the one with more `merit` wins, and then
 // their places decide. The order of the piles mustn't, since it changes as events go by, and a job
@@ -212,6 +243,7 @@ data Offer {
   source: Source,
   pace: Pace = :easy,
   merit: Duration = 0s,
+  is_rushed: Bool = false,
 }
 
 fn Offer.beats(self, other: Offer) -> Bool {
@@ -232,9 +264,9 @@ fn Planner.best_offer(self, place: Size, session: Session, must_rush: Bool) -> O
   }
 
   var best: Offer? = none
+  arrival = @arrival(place, session)
   for number in 0..@piles.size {
-    offer = @offer_of(number, place, session) else continue
-    if offer.source is :spare_in_a_rush and not must_rush { continue }
+    offer = @offer_of(number, arrival, must_rush) else continue
     if best is some(rival) and not offer.beats(rival) { continue }
     best = offer
   }
@@ -243,16 +275,30 @@ fn Planner.best_offer(self, place: Size, session: Session, must_rush: Bool) -> O
 }
 
 // A pile offers other rooms its oldest lot, which has the most gaps to leave in.
-fn Planner.offer_of(self, number: Size, place: Size, session: Session) -> Offer? {
+fn Planner.offer_of(self, number: Size, arrival: Window, must_rush: Bool) -> Offer? {
   pile = @piles[number]
   (lot, home) = (pile.lots[0], @places[pile.place])
-  Trip { way, time, pace, is_rushed } = try @trip(pile, lot, place, session)
-  whole = Offer { pile: number, place: pile.place, count: lot.count, way, source: :stored, pace }
-  if home.name == storage { return whole }
-
   count = min(lot.count, @spare_in(pile))
+  trip = if must_rush {
+    @trip(pile, lot, arrival)
+  } else {
+    @unhurried_trip(pile, lot, arrival, is_loan: count == 0)
+  }
+
+  Trip { way, time, pace, is_rushed } = try trip
+  whole = Offer {
+    pile: number,
+    place: pile.place,
+    count: lot.count,
+    way,
+    source: :stored,
+    pace,
+    is_rushed,
+  }
+
+  if home.name == storage { return whole }
   if count == 0 {
-    return Offer { ..whole, source: :needed_again, merit: home.next_start() - session.starts }
+    return Offer { ..whole, source: :needed_again, merit: home.next_start() - arrival.closes }
   }
 
   if way is :through_storage(_) {
@@ -273,20 +319,72 @@ fn Planner.spare_in(self, pile: Pile) -> Int {
   max(pile.count - (@places[pile.place].sessions.last()?.worth_keeping else 0), 0)
 }
 
-// `time` is how long there is for the move, or for both if it's through storage.
+// `time` is how long there is for the move, or for both if it's through storage. A detour's
+// counts only from the end of its gap, so that one that narrows no job is taken first.
 data Trip { way: Way, time: Duration, pace: Pace = :easy, is_rushed: Bool = false }
 
 // Returns none if the lot isn't free before the session starts.
-fn Planner.trip(self, pile: Pile, lot: Lot, place: Size, session: Session) -> Trip? {
+fn Planner.trip(self, pile: Pile, lot: Lot, arrival: Window) -> Trip? {
   home = @places[pile.place].schedule
-  if home.gap(lot.first_gap).opens >= session.starts { return none }
+  if home.gap(lot.first_gap).opens >= arrival.closes { return none }
 
-  arrival = @places[place].schedule.gap(session.gap_before)
-  last_gap = pile.last_gap else home.next_gap(session.starts)
+  last_gap = pile.last_gap else home.next_gap(arrival.closes)
   gap = shared_gap(home, lot.first_gap, last_gap, arrival)
     else return @places[pile.place].trip_through_storage(lot, arrival)
   time = home.gap(gap).shared_with(arrival).length()
   Trip { way: :direct(gap), time, is_rushed: time < min(brief, arrival.length()) }
+}
+
+// The same, but a lot that would be rushed goes through storage. Returns none if there's no time
+// for that either.
+fn Planner.unhurried_trip(self, pile: Pile, lot: Lot, arrival: Window, is_loan: Bool) -> Trip? {
+  trip = try @trip(pile, lot, arrival)
+  if not trip.is_rushed { return trip }
+
+  (home, in_time) = (@places[pile.place], Window { ..any_time, closes: stored_by(arrival) })
+  var gap = home.clearing_gaps[lot.first_gap]
+  if in_time.closes <= @now or home.schedule.gap(gap).shared_with(in_time).length() < brief {
+    return none
+  }
+
+  // Pieces that are lent leave as late as they can, when fewest other sessions could take them.
+  if is_loan {
+    gap = home.schedule.next_gap(in_time.closes)
+    while home.schedule.gap(gap).shared_with(in_time).length() < brief { gap -= 1 }
+    if @would_be_diverted(pile.place, gap) { return none }
+  }
+
+  Trip {
+    way: :through_storage(gap),
+    time: arrival.closes - home.schedule.gap(gap).closes,
+    pace: :detour,
+  }
+}
+
+// When pieces have to be in storage, to be set out in this gap without a rush.
+fn stored_by(arrival: Window) -> Moment { max(arrival.opens, arrival.closes - brief) }
+
+// Whether pieces that were lent through storage in this gap could go to an earlier session, in
+// place of some that it has yet to take from the same room, or to borrow from another. The job
+// would then be asked for again as soon as it was done.
+fn Planner.would_be_diverted(self, place: Size, gap: Size) -> Bool {
+  home = @places[place]
+  opens = home.schedule.gap(gap).opens
+  gap < home.first_detour
+    or @places.any(other => other.lends_until > opens and other.name != home.name)
+}
+
+// Pieces that go to storage in the same gap make one job, so they don't stand in a detour's way.
+fn Place.note_departure(edit self, offer: Offer, due: Moment) {
+  gap = match offer.way {
+    :stays => return
+    :direct(number) | :through_storage(number) => number
+  }
+
+  @first_detour = max(@first_detour, if offer.way is :direct(_) { gap + 1 } else { gap })
+  if offer.source is :needed_again {
+    @lends_until = max(@lends_until, min(@schedule.gap(gap).closes, due))
+  }
 }
 
 // For a lot that's free before `arrival`, but never during it.
@@ -327,11 +425,19 @@ fn Planner.fetch(edit self, offer: Offer, count: Int, place: Size, session: Sess
     :stays => {}
     :direct(from_gap) => @carry(Route { from, from_gap, to, to_gap }, count, for_events)
 
-    // The two rooms are never free together, so the first job's window closes before the second's
-    // opens. That's why jobs that are open at the same time can be done in any order.
+    // The first job's window closes before the second's opens. That's why jobs that are open at the
+    // same time can be done in any order. Only a detour's gaps have to be narrowed for that.
     :through_storage(from_gap) => {
-      @carry(Route { from, from_gap, to: storage, to_gap: 0 }, count, for_events)
-      @carry(Route { from: storage, from_gap: 0, to, to_gap }, count, for_events.last_items(1))
+      closes =
+        min(@places[offer.place].schedule.gap(from_gap).closes, stored_by(@arrival(place, session)))
+      (early, late) = (Window { ..any_time, closes }, Window { ..any_time, opens: closes })
+      @carry(Route { from, from_gap, to: storage, to_gap: 0 }, count, for_events, early)
+      @carry(
+        Route { from: storage, from_gap: 0, to, to_gap },
+        count,
+        for_events.last_items(1),
+        late,
+      )
     }
   }
 }
@@ -367,9 +473,16 @@ fn Planner.waiting_for(self, pile: Pile, count: Int) -> List<Wait> {
   [Wait { event: home.schedule.bookings[gap].id, gain: -count }]
 }
 
-fn Planner.carry(edit self, take route: Route, count: Int, for_events: [Wait]) {
+fn Planner.carry(
+  edit self,
+  take route: Route,
+  count: Int,
+  for_events: [Wait],
+  limits: Window = any_time,
+) {
   edit load = @loads.get_or_insert(route, Load {})
   load.count += count
+  load.limits = load.limits.shared_with(limits)
   for wait in for_events {
     match load.for_events.find_where(known => known.event == wait.event) {
       some(number) => load.for_events[number].gain += wait.gain

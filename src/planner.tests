@@ -91,6 +91,32 @@ test "storage is used to avoid a rush only if it avoids all of it" {
     == ["8 main>annex 880..900", "2 main>storage 880.."]
 }
 
+test "a room that has time to lend its chairs does so before one that hasn't" {
+  bookings = [
+    exactly(10, "main", -60, 890),
+    exactly(10, "annex", 900, 960),
+    exactly(10, "stage", 1200, 1260),
+    exactly(10, "main", 1500, 1560),
+  ]
+  expect jobs(stock_of(20, [("main", 10), ("stage", 10)]), bookings)[0] == "10 stage>annex ..900"
+}
+
+// If the stage's 2 went to storage, its third would be needed again. The annex would then take one
+// from storage in its place, and the job would be back.
+test "a loan takes no detour while an earlier event has yet to take spare chairs from its room" {
+  bookings = [
+    exactly(0, "main", -60, 120),
+    exactly(0, "annex", -60, 120),
+    exactly(3, "stage", -60, 100),
+    exactly(1, "annex", 140, 300),
+    at_least(0, "stage", 140, 160),
+    exactly(2, "main", 160, 180),
+    exactly(2, "stage", 220, 240),
+  ]
+  expect jobs(stock_of(3, [("stage", 3)]), bookings)[..2]
+    == ["1 stage>annex 120..140", "2 stage>main 120..140"]
+}
+
 test "a rushed job is replaced by chairs in storage, unless work on it has begun" {
   var bookings = [
     exactly(1, "main", 600, 880),

@@ -31,9 +31,11 @@ test "spare mats are put away once, and the rest are still rushed next door" wit
     (sue, need) = (secretary(), each(11, 5, 1))
     stock_mats(sue)
     report(sue, `{"main":{"mats":12}}`)
-    _ = book_mats(sue, "annex", 1, "09:00", "10:00")
-    _ = book_mats(sue, "annex", 1, "11:00", "12:00", mats: need)
-    _ = book_mats(sue, "main", 1, "10:10", "12:00")
+    _ = book_mats(sue, "main", 0, "09:00", "09:50", mats: 12)
+    _ = book_mats(sue, "annex", 0, "09:00", "10:00")
+    _ = book_mats(sue, "annex", 0, "11:00", "12:00", mats: need)
+    _ = book_mats(sue, "main", 0, "10:10", "12:00")
+    move_clock(50m)
     expect do_all_offered(sue) == ["{12 - need} mats main>storage"]
 
     // The rush outlasts a restart, another booking and new mats.
@@ -44,6 +46,19 @@ test "spare mats are put away once, and the rest are still rushed next door" wit
     board = sue.get("/board")
     expect lines(board, "events.1.jobs") == ["{need} mats main>annex"]
     expect lines(board, "events.2.jobs") == ["{need} mats main>annex"]
+  })
+}
+
+test "with time for it, they're all put away at once, and none is rushed" with scenarios {
+  with_server(() => {
+    (sue, need) = (secretary(), each(11, 5, 1))
+    stock_mats(sue)
+    report(sue, `{"main":{"mats":12}}`)
+    _ = book_mats(sue, "annex", 1, "09:00", "10:00")
+    _ = book_mats(sue, "annex", 1, "11:00", "12:00", mats: need)
+    _ = book_mats(sue, "main", 1, "10:10", "12:00")
+    expect do_all_offered(sue) == ["12 mats main>storage"]
+    expect lines(sue.get("/board"), "events.2.jobs") == ["{need} mats storage>annex"]
   })
 }
 
@@ -174,6 +189,34 @@ test "a job that's done never comes back so that fewer spare chairs are rushed" 
     work_through(hall, hall.stored, edit rng, step => {
       for move in step.left.filter(move => step.is_rushed(move) and not step.is_loan(move)) {
         expect count_like(move, step.planned) >= move.count or not step.brings_a_job_back()
+      }
+    })
+  }
+}
+
+// Whether it puts chairs away for an event to which they could have gone straight.
+fn Step.is_detour(self, move: Job) -> Bool {
+  from = places.find(move.from) else panic("no such place")
+  later =
+    @events.filter(held => held.place == from and at(held.starts * slot) >= move.window.closes)
+  must_leave = later.first_where(held => not held.use.allows_spare)?.run else last_slot
+  move.to == "storage" and move.for_events.any(wait => {
+    held = @events.first_where(other => other.id == wait.event) else panic("no such event")
+    free_from = @events.last_where(
+      other => other.place == held.place and other.ends <= held.starts
+    )?.ends else 0
+    times = List.filled_by(held.starts - free_from, number => free_from + number)
+    held.place != from
+      and times.any(time => time < must_leave and event_at(@events, from, time) is none)
+  })
+}
+
+test "a job that's done never comes back as a detour" (first: Hall, seed: u64) {
+  var rng = random.new(~seed)
+  for hall in first.and_busy_ones(seed) {
+    work_through(hall, hall.stored, edit rng, step => {
+      for move in step.planned.filter(move => step.is_detour(move)) {
+        expect count_like(move, step.done) == 0 or count_like(move, step.left) > 0
       }
     })
   }

@@ -11,6 +11,8 @@ pub const brief = 30m
 // The time from `opens` until just before `closes`. It may be empty.
 pub data Window { opens: Moment, closes: Moment }
 
+pub const any_time = Window { opens: distant_past, closes: distant_future }
+
 pub fn Window.has(self, moment: Moment) -> Bool { @opens <= moment < @closes }
 
 pub fn Window.is_empty(self) -> Bool { @closes <= @opens }
