@@ -76,9 +76,10 @@
   event, even if it followed none. That includes an event that's later because theirs was moved before it.
 - A job with no `due` time clears up after its room's last event. Its claims also end if that event is
   canceled, changes room, or is brought forward and keeps none of its time.
-- Time passing replaces no job until one is missed. Nor does doing a job just as it was offered, except
-  for a kind whose jobs would empty storage. Taking pieces out of a room can then change where the rest
-  are best found, so other jobs may be replaced, claimed or not.
+- Time passing replaces no job until one is missed. Nor does doing a job just as it was offered, unless it
+  takes pieces out of a room, and that kind's jobs fetch from storage, in all, at least as many pieces as
+  it has now. Where the rest are best found can then change, so other jobs may be replaced, claimed or
+  not. Rarely, that happens though storage never runs out, because pieces go back to it in between.
 - When a job is missed, those that depended on it leave the board and `GET /my-jobs`, and take nobody's
   time. Their claims end at the next change to the furniture or the events, unless that change brings
   them back, as a late report does. A new carrying time alone isn't such a change.

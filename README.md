@@ -106,10 +106,14 @@ have stayed through an earlier event. Only putting away looks for a longer gap.
 only tell how an earlier event left the room. So if that job is still needed, it keeps its claims. Tick
 off a job that you do early.
 
-**A limit: a finished job can still come back,** though never to avoid a rush. It takes a kind whose
-jobs would empty storage. Pieces that have been carried then count where they now are, and may be given
-to another event than was planned. That's nearly always when a room has to lend pieces that it needs
-again: those that it sent to storage for a later event go to an earlier one, and it's asked for more.
+**A limit: a job that's done as offered can replace others,** whose claims then end. It has to take pieces
+out of a room, and that kind's jobs have to fetch from storage, in all, at least as many pieces as it has
+now. A weekly event can add up to that, so it can happen, rarely, though storage never runs out.
+
+**A limit: a finished job can still come back,** though never to avoid a rush. It takes the same conditions.
+Pieces that have been carried count where they now are, and may be given to another event than was
+planned. That's nearly always when a room has to lend pieces that it needs again: those that it sent to
+storage for a later event go to an earlier one, and it's asked for more.
 Storage is used before a loan however long or short the loan's window is, so this can happen several
 times over, until the earlier event has all that it needs.
 
@@ -169,7 +173,7 @@ Only tested:
 - **Plans, for generated halls of three rooms.** The jobs can be done at any time in their windows, and
   each event gets its layout unless there's a good reason (4). A room gives up pieces that it needs again
   only for an event that could get no others, however few there are (5). Jobs keep their ids as time
-  passes and as others are done, unless storage runs out. The plan doesn't always have the fewest
+  passes and as others are done, except as the limit above says. The plan doesn't always have the fewest
   possible jobs.
 - **Short gaps, for the same halls.** No piece is put away in one if it could have waited for a long one.
 - **Rushes, for the same halls.** No finished job comes back so that fewer spare pieces are rushed, or

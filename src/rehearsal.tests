@@ -151,14 +151,15 @@ fn expect_same_ids(hall: Hall, extra: [Few; 3], choices: [u8; 7]) {
       if chosen.is_empty() { break }
       done = chosen[choice % chosen.size]
       wanted = planned.filter(move => move.from == "storage").sum(move => move.count)
-      runs_out = wanted >= counts[0]
+      draws_all = wanted >= counts[0]
       carry(edit counts, done, events, time)
       others = planned.filter(move => move != done)
       report_counts(edit stored, counts, time)
       planned = jobs_in(stored, time)
 
-      // If storage runs out, taking chairs from a room can change where the others are best found.
-      if done.from == "storage" or not runs_out { expect terms(planned) == terms(others) }
+      // If the jobs fetch as many chairs as storage has now, taking some from a room can change
+      // where the others are best found.
+      if done.from == "storage" or not draws_all { expect terms(planned) == terms(others) }
     }
   }
 
