@@ -278,14 +278,29 @@ fn Planner.best_offer(self, place: Size, session: Session, must_rush: Bool) -> O
 fn Planner.offer_of(self, number: Size, arrival: Window, must_rush: Bool) -> Offer? {
   pile = @piles[number]
   (lot, home) = (pile.lots[0], @places[pile.place])
-  count = min(lot.count, @spare_in(pile))
-  trip = if must_rush {
-    @trip(pile, lot, arrival)
-  } else {
-    @unhurried_trip(pile, lot, arrival, is_loan: count == 0)
+
+  // In a long diary, nearly every pile has had to leave its room by then. This shortcut is for
+  // speed.
+  if pile.last_gap is some(gap) and home.schedule.bookings[gap].event.starts <= arrival.opens {
+    Trip { way, time, pace, .. } = home.trip_through_storage(lot, arrival)
+    return Offer {
+      pile: number,
+      place: pile.place,
+      count: lot.count,
+      way,
+      source: :spare_put_away,
+      pace,
+      merit: time,
+    }
   }
 
-  Trip { way, time, pace, is_rushed } = try trip
+  count = min(lot.count, @spare_in(pile))
+  var trip = try @trip(pile, lot, arrival)
+  if trip.is_rushed and not must_rush {
+    trip = try @detour(pile, lot, arrival, is_loan: count == 0)
+  }
+
+  Trip { way, time, pace, is_rushed } = trip
   whole = Offer {
     pile: number,
     place: pile.place,
@@ -339,8 +354,10 @@ fn Planner.trip(self, pile: Pile, lot: Lot, arrival: Window) -> Trip? {
 // for that either.
 fn Planner.unhurried_trip(self, pile: Pile, lot: Lot, arrival: Window, is_loan: Bool) -> Trip? {
   trip = try @trip(pile, lot, arrival)
-  if not trip.is_rushed { return trip }
+  if trip.is_rushed { @detour(pile, lot, arrival, is_loan) } else { trip }
+}
 
+fn Planner.detour(self, pile: Pile, lot: Lot, arrival: Window, is_loan: Bool) -> Trip? {
   (home, in_time) = (@places[pile.place], Window { ..any_time, closes: stored_by(arrival) })
   var gap = home.clearing_gaps[lot.first_gap]
   if in_time.closes <= @now or home.schedule.gap(gap).shared_with(in_time).length() < brief {
