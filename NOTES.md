@@ -6,6 +6,8 @@
   - Spare pieces are used before any loan, even if they have to be rushed and the loan wouldn't be (5).
   - A loan doesn't go through storage to avoid a rush while an earlier event has yet to fetch pieces from
     that room, or to borrow from another. That event could take them, and the job would come back (8).
+- **Should an earlier event take its pieces from elsewhere, to spare a later one a rush?** Assumed not, since
+  the one that starts first is served first.
 
 ## Rules that must always hold
 1. I'm never offered a job in a room while an event is on there.
@@ -110,7 +112,8 @@
 - To spare it, pieces go through storage, even if they could have stayed through an event. That takes 30
   minutes to put them away, and after that 30 to set them out, or the whole of a shorter gap. If the two
   jobs would overlap, the second opens when the first is due. If that leaves the second too little time,
-  the first is due a little before its room's next event, until storage has enough.
+  the first is due a little before its room's next event, until storage has enough. If new counts move that
+  `due` time, its claims end.
 - A rush is kept once work on it has begun, even if storage could now do instead. It has begun when a
   report changes that kind's count in the event's room while it's the next there, or in a room whose
   reported pieces could be rushed to it.

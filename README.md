@@ -117,8 +117,9 @@ storage for a later event go to an earlier one, and it's asked for more.
 Storage is used before a loan however long or short the loan's window is, so this can happen several
 times over, until the earlier event has all that it needs.
 
-**A limit: an event can still be rushed when only a loan would spare it.** The open question in NOTES.md
-gives the two cases.
+**A limit: an event can still be rushed if sparing it would take pieces that another event is to have.**
+That's either an earlier event, which is served first, or in two cases a room that needs them again. See
+the open questions in NOTES.md.
 
 ## What's proved, and what's tested
 
