@@ -119,7 +119,7 @@ times over, until the earlier event has all that it needs.
 
 **A limit: an event can still be rushed if sparing it would take pieces that another event is to have.**
 That's either an earlier event, which is served first, or in two cases a room that needs them again. See
-the open questions in NOTES.md.
+the rule on rushes in NOTES.md.
 
 ## What's proved, and what's tested
 
@@ -135,7 +135,7 @@ Proved, for every input:
   has only the hall's rooms and kinds, and storage can make up the difference for every kind. It then
   sets the counts that it gives, and changes no other room's count, total or carrying time. Otherwise it
   changes nothing.
-- **Ticks (3, 14, 15, 17).** A tick is refused if the job's `from` has too few pieces, and otherwise the counts
+- **Ticks (3, 13).** A tick is refused if the job's `from` has too few pieces, and otherwise the counts
   that it works out make a valid report. An accepted tick moves its `count` from there to the job's `to`,
   changes no other count or total, and becomes the last report of just the job's rooms. A refused tick
   changes nothing. A tick of the whole job removes all of that job's claims. What the replanning after a
@@ -145,13 +145,13 @@ Proved, for every input:
   heavy job on the board that has people missing, and no other.
 - **What a job needs.** Given a count, a kind and the time that there is, the people, `seconds` and `fits`
   are worked out as NOTES.md says. That each job shows the answer for its own is only tested.
-- **Cover (11).** A job's `people_missing` is its `people_needed` less its claimants, and never below 0.
+- **Cover (6).** A job's `people_missing` is its `people_needed` less its claimants, and never below 0.
   Each person counts once, and not at all if they were found to be overbooked.
-- **Who has time (11, 12).** Given one person's jobs and the time that each takes, they're found to be
+- **Who has time (6, 11).** Given one person's jobs and the time that each takes, they're found to be
   overbooked for just those inside a stretch of time that has more work than fits. Taking on a job for
   which they have time overbooks them for no other. Gathering each person's jobs and times, and using the
   answer for cover and for new claims, are only tested.
-- **New claims (12).** A new claim is accepted just when the job has people missing and the caller isn't
+- **New claims (11).** A new claim is accepted just when the job has people missing and the caller isn't
   found to be overbooked for it, though the quota may still refuse it. Nobody can claim for someone else,
   or join a full team on a job whose kind takes no time. The exception to both is that claims may be
   moved together from one job to another, as when its id changes.
@@ -179,21 +179,21 @@ Only tested:
 - **Short gaps, for the same halls.** No piece is put away in one if it could have waited for a long one.
 - **Rushes, for the same halls.** No finished job comes back so that fewer spare pieces are rushed, or
   to take through storage pieces that could go straight (8). No event is rushed if a count of the pieces
-  shows that enough could reach it unhurried (18). With plenty in storage, nothing is rushed and no job
+  shows that enough could reach it unhurried (8). With plenty in storage, nothing is rushed and no job
   comes back.
 - **The board, for the same halls with two kinds.** Doing its jobs gives each event just the problems
   that it showed, for the reasons shown (4). Also its statuses, its order, which jobs come before which
   event, and that `days` leaves out no job that's open or opens in time (9).
 - **Claims, for the same halls.** A report ends those on the open jobs that it finishes, and a change to
   an event ends or moves just those that NOTES.md says. No claim on a job to storage comes to wait
-  through a later event (16).
+  through a later event (14).
 - **The server, on random days.** After each booking, report, tick, claim, wait or crash, its JSON agrees
   with plain lists of what it was told: the jobs start from the last reports (2), valid requests are
-  accepted, and claims last and end as NOTES.md says, whatever the carrying times (13). So do what each
-  job needs, who's overbooked (11), which claims are refused (12), which events are `at_risk`, and
+  accepted, and claims last and end as NOTES.md says, whatever the carrying times (12). So do what each
+  job needs, who's overbooked (6), which claims are refused (11), which events are `at_risk`, and
   `GET /my-jobs`. A day on which reports of the new counts stand in for the ticks, and refused ticks
   aren't sent, has the same hall and board at each step, once the claims on jobs that were ticked off in
-  full are given up (14, 15, 17).
+  full are given up (13).
 - **One person's time, for generated jobs.** They can do all those for which they aren't overbooked, and
   are overbooked only if they can't do them all.
 - **Secretaries, as they come and go at random.** Each can remove just those before them, and the newest
