@@ -75,3 +75,17 @@ test "of two bookings for the same hour, only one succeeds" {
     expect statuses.has(201) and statuses.has(409)
   })
 }
+
+test "a title has up to 200 characters, however many bytes, and can't be blank" {
+  with_server(() => {
+    sue = secretary()
+    furnish(sue)
+    (event, longest) = (event_json("main", "12:00", "13:00", `{}`), "é".repeat(200))
+    for title in ["", "   ", "é".repeat(201)] {
+      expect sue.post("/events", event.replace("main at 12:00", title)).status() == 400
+    }
+
+    expect sue.post("/events", event.replace("main at 12:00", longest)).status() == 201
+    expect sue.get("/events").text_at("events.0.title") == longest
+  })
+}

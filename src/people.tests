@@ -1,6 +1,6 @@
 import random
 import tasks
-import server/scenarios { TestClient, start }
+import server/scenarios { TestClient, anonymous, start }
 import ./scenes {
   book_mats, id_of, join, log_in, report, secretary, stock_mats, volunteer, with_server,
 }
@@ -60,6 +60,29 @@ test "a new secretary removes the old one, and takes over the hall" {
     ann = join("ann")
     expect tom.post("/people/{id_of("ann")}/admit", "").status() == 204
     expect ann.get("/board").status() == 200
+  })
+}
+
+// Everyone's name and role, as in "sue secretary", in the order of their names.
+fn roles(sue: TestClient) -> List<Text> {
+  shown = sue.get("/people")
+  List
+    .filled_by(shown.int_at("people.size"), number => {
+      "{shown.text_at("people.{number}.name")} {shown.text_at("people.{number}.role")}"
+    })
+    .sorted()
+}
+
+test "a secretary's name that a volunteer had is never tried again, even once they're removed" {
+  with_server(() => {
+    (sue, _, _) = (secretary(), volunteer("ann"), volunteer("bob"))
+    restart_with_secretary("ann")
+    expect roles(sue) == ["ann volunteer", "bob volunteer", "sue secretary"]
+
+    expect sue.delete("/people/{id_of("ann")}").status() == 204
+    restart_with_secretary("ann")
+    expect roles(sue) == ["bob volunteer", "sue secretary"]
+    expect anonymous().post("/login", "name=ann&password=ann+password", :form).status() == 401
   })
 }
 
