@@ -117,7 +117,7 @@ fn board(state: State, now: Moment, until: Moment) -> Board {
 
   putting_away = jobs.views(state, survey.putting_away, overbookings, now)
   for_later_events = jobs.views(state, survey.for_later_events, overbookings, now)
-  lacking_a_second_person = short_handed(events, putting_away + for_later_events)
+  lacking_a_second_person = lacking_people(events, putting_away + for_later_events)
   Board { events, putting_away, for_later_events, lacking_a_second_person }
 }
 
@@ -127,7 +127,7 @@ spec fn is_listed(view: JobView, events: [Changeover], others: [JobView]) -> Boo
 }
 
 // The heavy jobs that lack people, each once, with the most urgent first.
-fn short_handed(events: [Changeover], others: [JobView]) -> List<JobView> {
+fn lacking_people(events: [Changeover], others: [JobView]) -> List<JobView> {
   claim every view: JobView {
     result.has(view) == (is_listed(view, events, others) and view.heavy and view.people_missing > 0)
   }
@@ -219,7 +219,7 @@ fn problem_with(plan: planner.Plan, kind: Str, id: Str, event: Event) -> Problem
   if event.is_suited_by(kind, expected) { return none }
 
   needed = event.needs(kind)
-  reason: Reason = if expected < needed and plan.short.has(id) { :not_enough } else { :no_time }
+  reason: Reason = if expected < needed and plan.ran_out.has(id) { :not_enough } else { :no_time }
   Problem { kind, needed, expected, reason }
 }
 

@@ -46,7 +46,7 @@ test "they go straight there if there's time, or it's too late to put them away"
   })
 }
 
-test "if the rooms are briefly free together, the chairs are put away before they're fetched"
+test "if two rooms share only a short time, chairs are put away before they're fetched"
     with scenarios {
   with_server(() => {
     (concert, handover) = each(("12:00", "10:00"), ("10:28", "09:58"))

@@ -5,13 +5,13 @@
 // a lot that its own room takes never moves, and one that nobody takes is put away.
 import ./job { Job, Load, Route, Wait }
 import ./names { storage }
-import ./schedule { Diary, Schedule, Window, any_time, brief, distant_future, distant_past }
+import ./schedule { Diary, Schedule, Window, any_time, distant_future, distant_past, min_long_gap }
 import ./sessions { Session, sessions_of }
 import ./stock { Stock }
 
 // `expected` is how many pieces each unfinished event will have, by its id, not counting any that
-// are left spare for a later one. `short` has the events whose sessions ran out of pieces.
-pub data Plan { jobs: List<Job>, expected: Map<Text, Int>, short: Set<Text>, rushes: List<Rush> }
+// are left spare for a later one. `ran_out` has the events whose sessions ran out of pieces.
+pub data Plan { jobs: List<Job>, expected: Map<Text, Int>, ran_out: Set<Text>, rushes: List<Rush> }
 
 // An event to which spare pieces are rushed, and a room where work on that can begin. Once it has,
 // the rush has to be kept, or pieces that were put away would be fetched in its place.
@@ -30,7 +30,7 @@ pub fn plan(diary: Diary, kind: Str, stock: Stock, now: Moment) -> Plan {
   Plan {
     jobs: job.jobs_for(diary, kind, planner.loads),
     expected: planner.expected,
-    short: planner.short,
+    ran_out: planner.ran_out,
     rushes: planner.rushes,
   }
 }
@@ -80,7 +80,7 @@ type Planner {
   piles: List<Pile> = [],
   loads: Map<Route, Load> = Map(),
   expected: Map<Text, Int> = Map(),
-  short: Set<Text> = Set(),
+  ran_out: Set<Text> = Set(),
   rushes: List<Rush> = [],
 }
 
@@ -152,7 +152,7 @@ fn Planner.furnish_next_session(edit self, place: Size) {
   @add_lot(place, Lot { count: gathered, first_gap: session.gap_after })
   for booking in @places[place].schedule.bookings[session.gap_before..session.gap_after] {
     @expected[booking.id] = gathered
-    if gathered < session.need { @short.add(booking.id) }
+    if gathered < session.need { @ran_out.add(booking.id) }
   }
 }
 
@@ -221,16 +221,16 @@ type Way = stays | direct(Size) | through_storage(Size)
 
 // Where a session would rather get its pieces, best first.
 // - `spare_in_a_rush`: pieces that would be put away otherwise, from a room that's free together
-//   with this one only briefly. They're offered only to a session that can't avoid a rush.
+//   with this one only for a short time. They're offered only to a session that can't avoid a rush.
 // - `spare_next_door`: the same, with more time. One job then does for two.
 // - `needed_again`: pieces that could have stayed out for a later event in their own room.
 type Source = same_room | spare_in_a_rush | spare_next_door | stored | spare_put_away | needed_again
 
 // How pieces get to storage on their way, best first.
 // - `detour`: they'd be rushed if they went straight to the other room.
-// - `hurried`: in a brief gap, as they would if no session took them.
-// - `brought_forward`: in a brief gap, though they could otherwise wait for a long one.
-type Pace = easy | detour | hurried | brought_forward
+// - `in_short_gap`: in a short gap, as they would if no session took them.
+// - `brought_forward`: in a short gap, though they could otherwise wait for a long one.
+type Pace = easy | detour | in_short_gap | brought_forward
 
 // Of two offers with the same kind of source and pace, the one with more `merit` wins, and then
 // their places decide. The order of the piles mustn't, since it changes as events go by, and a job
@@ -347,7 +347,7 @@ fn Planner.trip(self, pile: Pile, lot: Lot, arrival: Window) -> Trip? {
   gap = shared_gap(home, lot.first_gap, last_gap, arrival)
     else return @places[pile.place].trip_through_storage(lot, arrival)
   time = home.gap(gap).shared_with(arrival).length()
-  Trip { way: :direct(gap), time, is_rushed: time < min(brief, arrival.length()) }
+  Trip { way: :direct(gap), time, is_rushed: time < min(min_long_gap, arrival.length()) }
 }
 
 // The same, but a lot that would be rushed goes through storage. Returns none if there's no time
@@ -360,14 +360,14 @@ fn Planner.unhurried_trip(self, pile: Pile, lot: Lot, arrival: Window, is_loan: 
 fn Planner.detour(self, pile: Pile, lot: Lot, arrival: Window, is_loan: Bool) -> Trip? {
   (home, in_time) = (@places[pile.place], Window { ..any_time, closes: stored_by(arrival) })
   var gap = home.clearing_gaps[lot.first_gap]
-  if in_time.closes <= @now or home.schedule.gap(gap).shared_with(in_time).length() < brief {
+  if in_time.closes <= @now or home.schedule.gap(gap).shared_with(in_time).is_short() {
     return none
   }
 
   // Pieces that are lent leave as late as they can, when fewest other sessions could take them.
   if is_loan {
     gap = home.schedule.next_gap(in_time.closes)
-    while home.schedule.gap(gap).shared_with(in_time).length() < brief { gap -= 1 }
+    while home.schedule.gap(gap).shared_with(in_time).is_short() { gap -= 1 }
     if @would_be_diverted(pile.place, gap) { return none }
   }
 
@@ -379,7 +379,7 @@ fn Planner.detour(self, pile: Pile, lot: Lot, arrival: Window, is_loan: Bool) ->
 }
 
 // When pieces have to be in storage, to be set out in this gap without a rush.
-fn stored_by(arrival: Window) -> Moment { max(arrival.opens, arrival.closes - brief) }
+fn stored_by(arrival: Window) -> Moment { max(arrival.opens, arrival.closes - min_long_gap) }
 
 // Whether pieces that were lent through storage in this gap could go to an earlier session, in
 // place of some that it has yet to take from the same room, or to borrow from another. The job
@@ -410,8 +410,8 @@ fn Place.trip_through_storage(self, lot: Lot, arrival: Window) -> Trip {
   gap = if @schedule.gap(usual).closes <= arrival.opens { usual } else { lot.first_gap }
   window = @schedule.gap(gap)
   trip = Trip { way: :through_storage(gap), time: arrival.closes - window.opens }
-  if window.length() >= brief { return trip }
-  Trip { ..trip, pace: if gap == usual { :hurried } else { :brought_forward } }
+  if not window.is_short() { return trip }
+  Trip { ..trip, pace: if gap == usual { :in_short_gap } else { :brought_forward } }
 }
 
 // Of the gaps in which a lot can leave, picks the one that shares most time with `arrival`.

@@ -153,5 +153,5 @@ test "a thousand lots that were left in one room can all go to another" {
 
   bookings.push(exactly(1_000, "annex", 20_000, 20_060))
   planned = plan(diary_of(bookings), "chairs", stock_of(1_000), at(0))
-  expect planned.short.is_empty() and planned.expected.get("annex@20000") == 1_000
+  expect planned.ran_out.is_empty() and planned.expected.get("annex@20000") == 1_000
 }

@@ -5,8 +5,8 @@ import ./event { Event }
 pub const distant_past = Moment.from_seconds(-500_000_000_000)
 pub const distant_future = Moment.from_seconds(500_000_000_000)
 
-// A job that has less time than this is hurried.
-pub const brief = 30m
+// A gap or a window that has less time than this is short.
+pub const min_long_gap = 30m
 
 // The time from `opens` until just before `closes`. It may be empty.
 pub data Window { opens: Moment, closes: Moment }
@@ -18,6 +18,8 @@ pub fn Window.has(self, moment: Moment) -> Bool { @opens <= moment < @closes }
 pub fn Window.is_empty(self) -> Bool { @closes <= @opens }
 
 pub fn Window.length(self) -> Duration { @closes - @opens }
+
+pub fn Window.is_short(self) -> Bool { @length() < min_long_gap }
 
 pub fn Window.shared_with(self, other: Window) -> Window {
   Window { opens: max(@opens, other.opens), closes: min(@closes, other.closes) }
@@ -55,11 +57,11 @@ pub fn Schedule.next_gap(self, moment: Moment) -> Size {
 }
 
 // For each gap, the one in which to put away pieces that are spare from then on. That's the first
-// that isn't brief, if they may stay until then, and otherwise the gap itself.
+// that isn't short, if they may stay until then, and otherwise the gap itself.
 pub fn Schedule.clearing_gaps(self, kind: Str) -> List<Size> {
   var gaps = List.filled_by(@bookings.size + 1, number => Size(number)), next_long: Size? = none
   for number in reverse 0..=@bookings.size {
-    if @gap(number).length() >= brief {
+    if not @gap(number).is_short() {
       next_long = number
     } else if next_long is some(later) and @bookings[number].event.allows_spare(kind) {
       gaps[number] = later
