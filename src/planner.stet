@@ -3,6 +3,8 @@
 // It goes through the coming sessions in the order that they start. Pieces that a session has
 // finished with become a lot, whose next move stays undecided until a later session takes it. So
 // a lot that its own room takes never moves, and one that nobody takes is put away.
+part rushing
+
 import ./job { Job, Load, Route, Wait }
 import ./names { storage }
 import ./schedule { Diary, Schedule, Window, any_time, distant_future, distant_past, min_long_gap }
@@ -12,10 +14,6 @@ import ./stock { Stock }
 // `expected` is how many pieces each unfinished event will have, by its id, not counting any that
 // are left spare for a later one. `ran_out` has the events whose sessions ran out of pieces.
 pub data Plan { jobs: List<Job>, expected: Map<Text, Int>, ran_out: Set<Text>, rushes: List<Rush> }
-
-// An event to which spare pieces are rushed, and a room where work on that can begin. Once it has,
-// the rush has to be kept, or pieces that were put away would be fetched in its place.
-pub data Rush { event: Text, room: Text }
 
 pub fn plan(diary: Diary, kind: Str, stock: Stock, now: Moment) -> Plan {
   claim every planned in result.jobs { planned.avoids_events(diary) }
@@ -74,6 +72,27 @@ data Lot { count: Int, first_gap: Size }
 // has been planned there that doesn't let them stay. A place has at most one pile without it.
 data Pile { place: Size, lots: Deque<Lot> = Deque(), count: Int = 0, last_gap: Size? = none }
 
+fn Pile.can_stay_in(self, place: Size) -> Bool { @place == place and @last_gap is none }
+
+fn Pile.take_from_oldest(edit self, count: Int) {
+  @count -= count
+  @lots[0].count -= count
+  if @lots[0].count == 0 { _ = @lots.pop_front() }
+}
+
+// Takes pieces from as many lots as it has to, starting with the newest.
+fn Pile.take_newest(edit self, count: Int) {
+  @count -= count
+  var left = count
+  while left > 0 {
+    newest = @lots.size - 1
+    taken = min(left, @lots[newest].count)
+    @lots[newest].count -= taken
+    left -= taken
+    if @lots[newest].count == 0 { _ = @lots.pop_back() }
+  }
+}
+
 type Planner {
   now: Moment,
   places: List<Place> = [],
@@ -101,8 +120,6 @@ fn Planner.add_place(edit self, name: Str, schedule: Schedule, kind: Str, count:
   @places.push(Place { name, schedule, first_gap, clearing_gaps, sessions: coming.reversed() })
 }
 
-fn Pile.can_stay_in(self, place: Size) -> Bool { @place == place and @last_gap is none }
-
 // The pile that can stay in this place. It's usually one of the newest.
 fn Planner.own_pile(self, place: Size) -> Size? {
   @piles.find_last_where(pile => pile.can_stay_in(place))
@@ -124,107 +141,59 @@ fn Planner.next_place(self) -> Size? {
 
 fn Place.next_start(self) -> Moment { @sessions.last()?.starts else distant_future }
 
+// A session that's being furnished, and its place. `arrival` is the gap in which its pieces are set
+// out, and src/rushing.stet decides its `terms`.
+data Demand { place: Size, session: Session, arrival: Window, terms: Terms }
+
 fn Planner.furnish_next_session(edit self, place: Size) {
   session = @places[place].sessions.pop() else panic("the place has a session to plan")
-  must_rush = session.keeps_rush or not @can_avoid_rush(place, session)
-  at_stake = if must_rush { @rooms_at_stake(place, session) } else { [] }
-  var gathered = 0, taken = List<Offer>()
+  arrival = @places[place].schedule.gap(session.gap_before)
+  demand = Demand { place, session, arrival, terms: @terms_for(place, session, arrival) }
+  var gathered = @use_own_pieces(place, session.need), taken = List<Offer>()
   while gathered < session.need {
-    offer = @best_offer(place, session, must_rush) else break
+    offer = @best_offer(demand) else break
     count = min(offer.count, session.need - gathered)
-    @fetch(offer, count, place, session)
+    @fetch(offer, count, demand)
     gathered += count
     taken.push(offer)
   }
 
-  for offer in taken { @places[offer.place].note_departure(offer, session.starts) }
-  if taken.any(offer => offer.is_rushed) {
-    event = @places[place].schedule.bookings[session.gap_before].id
-    for room in at_stake { @rushes.push(Rush { event, room: @places[room].name }) }
-  }
-
-  if not session.allows_spare {
-    for edit pile in @piles {
-      if pile.can_stay_in(place) { pile.last_gap = session.gap_before }
-    }
-  }
-
-  @add_lot(place, Lot { count: gathered, first_gap: session.gap_after })
-  for booking in @places[place].schedule.bookings[session.gap_before..session.gap_after] {
-    @expected[booking.id] = gathered
-    if gathered < session.need { @ran_out.add(booking.id) }
-  }
+  @note_choices(demand, taken)
+  @hold_session(place, session, gathered)
 }
 
-// Whether the session can have all that it needs from its own room, from storage, and from lots
-// that have time to come. Avoiding only part of a rush would add jobs and leave the window as
-// short.
-fn Planner.can_avoid_rush(self, place: Size, session: Session) -> Bool {
-  var found = if @own_pile(place) is some(own) { @piles[own].count } else { 0 }
-  var on_loan = 0, may_borrow = true
-  arrival = @arrival(place, session)
-  for pile in @piles {
-    if found >= session.need { break }
-    if pile.can_stay_in(place) { continue }
-
-    spare = @spare_in(pile)
-    unhurried =
-      pile.count_while(lot => @unhurried_trip(pile, lot, arrival, is_loan: false) is not none)
-    found += min(unhurried, spare)
-    if unhurried > spare {
-      lendable =
-        pile.count_while(lot => @unhurried_trip(pile, lot, arrival, is_loan: true) is not none)
-      on_loan += max(lendable - spare, 0)
-    } else if unhurried < spare
-        and unhurried < pile.count_while(lot => @trip(pile, lot, arrival) is not none) {
-      // No room gives up pieces that it needs again while there are spare ones, even in a rush.
-      may_borrow = false
-    }
-  }
-
-  found >= session.need or (may_borrow and found + on_loan >= session.need)
-}
-
-// How many pieces are in the oldest lots that have time for something. An older lot has all the
-// time that a newer one has.
-fn Pile.count_while(self, has_time: fn(Lot) -> Bool) -> Int {
-  var count = 0
-  for number in 0..@lots.size.partition_point(at => has_time(@lots[at])) {
-    count += @lots[number].count
-  }
-
+// Takes up to `need` pieces that are in the place already, and returns how many. The newest lots go
+// first, so that older ones can be put away sooner.
+fn Planner.use_own_pieces(edit self, place: Size, need: Int) -> Int {
+  own = @own_pile(place) else return 0
+  count = min(need, @piles[own].count)
+  @piles[own].take_newest(count)
+  if @piles[own].count == 0 { _ = @piles.remove(own) }
   count
 }
 
-// The gap in which a session's pieces are set out.
-fn Planner.arrival(self, place: Size, session: Session) -> Window {
-  @places[place].schedule.gap(session.gap_before)
-}
-
-// The rooms where work on a rush for this session can begin: its own if it's next there, and those
-// whose reported pieces could be rushed to it.
-fn Planner.rooms_at_stake(self, place: Size, session: Session) -> List<Size> {
-  var rooms = List<Size>()
-  arrival = @arrival(place, session)
-  if session.gap_before == @places[place].first_gap { rooms.push(place) }
-  for pile in @piles {
-    oldest = pile.lots[0]
-    if pile.can_stay_in(place) or oldest.first_gap != @places[pile.place].first_gap { continue }
-    if @trip(pile, oldest, arrival)?.is_rushed == true { rooms.push(pile.place) }
+// Records that the session has this many pieces, which are a lot again once it's over.
+fn Planner.hold_session(edit self, place: Size, session: Session, count: Int) {
+  if not session.allows_spare and @own_pile(place) is some(spare) {
+    @piles[spare].last_gap = session.gap_before
   }
 
-  rooms
+  @add_lot(place, Lot { count, first_gap: session.gap_after })
+  for booking in @places[place].schedule.bookings[session.gap_before..session.gap_after] {
+    @expected[booking.id] = count
+    if count < session.need { @ran_out.add(booking.id) }
+  }
 }
 
 // How a lot would reach a session, and the gap in which it would leave.
-type Way = stays | direct(Size) | through_storage(Size)
+type Way = direct(Size) | through_storage(Size)
 
 // Where a session would rather get its pieces, best first.
 // - `spare_in_a_rush`: pieces that would be put away otherwise, from a room that's free together
 //   with this one only for a short time. They're offered only to a session that can't avoid a rush.
 // - `spare_next_door`: the same, with more time. One job then does for two.
 // - `needed_again`: pieces that could have stayed out for a later event in their own room.
-type Source = same_room | spare_in_a_rush | spare_next_door | stored | spare_put_away | needed_again
+type Source = spare_in_a_rush | spare_next_door | stored | spare_put_away | needed_again
 
 // How pieces get to storage on their way, best first.
 // - `detour`: they'd be rushed if they went straight to the other room.
@@ -256,17 +225,10 @@ fn Offer.beats(self, other: Offer) -> Bool {
   if @source is :needed_again { @place > other.place } else { @place < other.place }
 }
 
-// A pile offers its own room the newest lot, so that older ones can be put away sooner.
-fn Planner.best_offer(self, place: Size, session: Session, must_rush: Bool) -> Offer? {
-  if @own_pile(place) is some(own) {
-    newest = @piles[own].lots[@piles[own].lots.size - 1]
-    return Offer { pile: own, place, count: newest.count, way: :stays, source: :same_room }
-  }
-
+fn Planner.best_offer(self, demand: Demand) -> Offer? {
   var best: Offer? = none
-  arrival = @arrival(place, session)
   for number in 0..@piles.size {
-    offer = @offer_of(number, arrival, must_rush) else continue
+    offer = @offer_of(number, demand.arrival, demand.terms.may_rush) else continue
     if best is some(rival) and not offer.beats(rival) { continue }
     best = offer
   }
@@ -275,7 +237,7 @@ fn Planner.best_offer(self, place: Size, session: Session, must_rush: Bool) -> O
 }
 
 // A pile offers other rooms its oldest lot, which has the most gaps to leave in.
-fn Planner.offer_of(self, number: Size, arrival: Window, must_rush: Bool) -> Offer? {
+fn Planner.offer_of(self, number: Size, arrival: Window, may_rush: Bool) -> Offer? {
   pile = @piles[number]
   (lot, home) = (pile.lots[0], @places[pile.place])
 
@@ -296,9 +258,7 @@ fn Planner.offer_of(self, number: Size, arrival: Window, must_rush: Bool) -> Off
 
   count = min(lot.count, @spare_in(pile))
   var trip = try @trip(pile, lot, arrival)
-  if trip.is_rushed and not must_rush {
-    trip = try @detour(pile, lot, arrival, is_loan: count == 0)
-  }
+  if trip.is_rushed and not may_rush { trip = try @detour(pile, lot, arrival, is_loan: count == 0) }
 
   Trip { way, time, pace, is_rushed } = trip
   whole = Offer {
@@ -394,7 +354,6 @@ fn Planner.would_be_diverted(self, place: Size, gap: Size) -> Bool {
 // Pieces that go to storage in the same gap make one job, so they don't stand in a detour's way.
 fn Place.note_departure(edit self, offer: Offer, due: Moment) {
   gap = match offer.way {
-    :stays => return
     :direct(number) | :through_storage(number) => number
   }
 
@@ -430,23 +389,21 @@ fn shared_gap(source: Schedule, first_gap: Size, last_gap: Size, arrival: Window
   best
 }
 
-fn Planner.fetch(edit self, offer: Offer, count: Int, place: Size, session: Session) {
-  (to, to_gap) = (@places[place].name, session.gap_before)
-  event = @places[place].schedule.bookings[to_gap].id
+fn Planner.fetch(edit self, offer: Offer, count: Int, demand: Demand) {
+  (to, to_gap) = (@places[demand.place].name, demand.session.gap_before)
+  event = @places[demand.place].schedule.bookings[to_gap].id
   for_events = @waiting_for(@piles[offer.pile], count) + [Wait { event, gain: count }]
-  @piles[offer.pile].take_out(count, is_newest: offer.way is :stays)
+  @piles[offer.pile].take_from_oldest(count)
   if @piles[offer.pile].count == 0 { _ = @piles.remove(offer.pile) }
 
   from = @places[offer.place].name
   match offer.way {
-    :stays => {}
     :direct(from_gap) => @carry(Route { from, from_gap, to, to_gap }, count, for_events)
 
     // The first job's window closes before the second's opens. That's why jobs that are open at the
     // same time can be done in any order. Only a detour's gaps have to be narrowed for that.
     :through_storage(from_gap) => {
-      closes =
-        min(@places[offer.place].schedule.gap(from_gap).closes, stored_by(@arrival(place, session)))
+      closes = min(@places[offer.place].schedule.gap(from_gap).closes, stored_by(demand.arrival))
       (early, late) = (Window { ..any_time, closes }, Window { ..any_time, opens: closes })
       @carry(Route { from, from_gap, to: storage, to_gap: 0 }, count, for_events, early)
       @carry(
@@ -456,16 +413,6 @@ fn Planner.fetch(edit self, offer: Offer, count: Int, place: Size, session: Sess
         late,
       )
     }
-  }
-}
-
-// Takes pieces from the newest lot or the oldest.
-fn Pile.take_out(edit self, count: Int, is_newest: Bool) {
-  number = if is_newest { @lots.size - 1 } else { 0 }
-  @count -= count
-  @lots[number].count -= count
-  if @lots[number].count == 0 {
-    _ = if is_newest { @lots.pop_back() } else { @lots.pop_front() }
   }
 }
 
