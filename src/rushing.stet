@@ -24,16 +24,11 @@ fn Planner.can_avoid_rush(self, place: Size, need: Int, arrival: Window) -> Bool
     if found >= need { break }
     if pile.can_stay_in(place) { continue }
 
-    spare = @spare_in(pile)
-    unhurried =
-      pile.count_while(lot => @unhurried_trip(pile, lot, arrival, is_loan: false) is not none)
+    (spare, unhurried) = (@spare_in(pile), @count_in_reach(pile, arrival, may_rush: false))
     found += min(unhurried, spare)
     if unhurried > spare {
-      lendable =
-        pile.count_while(lot => @unhurried_trip(pile, lot, arrival, is_loan: true) is not none)
-      on_loan += max(lendable - spare, 0)
-    } else if unhurried < spare
-        and unhurried < pile.count_while(lot => @trip(pile, lot, arrival) is not none) {
+      on_loan += max(@count_in_reach(pile, arrival, may_rush: false, is_loan: true) - spare, 0)
+    } else if unhurried < spare and unhurried < @count_in_reach(pile, arrival, may_rush: true) {
       // No room gives up pieces that it needs again while there are spare ones, even in a rush.
       may_borrow = false
     }
@@ -42,13 +37,21 @@ fn Planner.can_avoid_rush(self, place: Size, need: Int, arrival: Window) -> Bool
   found >= need or (may_borrow and found + on_loan >= need)
 }
 
-// How many pieces are in the oldest lots that have time for something. An older lot has all the
-// time that a newer one has.
-fn Pile.count_while(self, has_time: fn(Lot) -> Bool) -> Int {
+// How many of a pile's pieces have a trip. They're in its oldest lots, since an older lot has all
+// the time that a newer one has.
+fn Planner.count_in_reach(
+  self,
+  pile: Pile,
+  arrival: Window,
+  may_rush: Bool,
+  is_loan: Bool = false,
+) -> Int {
+  in_reach = pile.lots.size.partition_point(number => {
+    @trip(pile, pile.lots[number], arrival, may_rush, is_loan) is not none
+  })
+
   var count = 0
-  for number in 0..@lots.size.partition_point(at => has_time(@lots[at])) {
-    count += @lots[number].count
-  }
+  for number in 0..in_reach { count += pile.lots[number].count }
 
   count
 }
@@ -60,8 +63,11 @@ fn Planner.rooms_at_stake(self, place: Size, session: Session, arrival: Window) 
   if session.gap_before == @places[place].first_gap { rooms.push(place) }
   for pile in @piles {
     oldest = pile.lots[0]
-    if pile.can_stay_in(place) or oldest.first_gap != @places[pile.place].first_gap { continue }
-    if @trip(pile, oldest, arrival)?.is_rushed == true { rooms.push(pile.place) }
+    if pile.can_stay_in(place) or oldest.first_gap.number != @places[pile.place].first_gap {
+      continue
+    }
+
+    if @trip(pile, oldest, arrival, may_rush: true)?.way is some(:rush) { rooms.push(pile.place) }
   }
 
   rooms
@@ -70,10 +76,10 @@ fn Planner.rooms_at_stake(self, place: Size, session: Session, arrival: Window) 
 // This waits until the session has all its pieces, so that none of its choices limits its others.
 fn Planner.note_choices(edit self, demand: Demand, taken: [Offer]) {
   for offer in taken {
-    @places[offer.place].note_departure(offer, demand.session.starts)
+    @places[offer.place].departures.add(offer.trip, offer.source is :loan, demand.session.starts)
   }
 
-  if not taken.any(offer => offer.is_rushed) { return }
+  if not taken.any(offer => offer.trip.way is :rush) { return }
 
   event = @places[demand.place].schedule.bookings[demand.session.gap_before].id
   for room in demand.terms.rooms_at_stake { @rushes.push(Rush { event, room: @places[room].name }) }
