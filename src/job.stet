@@ -40,17 +40,24 @@ pub fn Job.id(self) -> Text {
   "{@kind}.{@from}.{@to}.{time}"
 }
 
-pub fn kind_in_id(id: Str) -> Str { id.cut('.').0 }
+// What a job's id says. `due` is `distant_future` if the job is never due.
+pub data IdParts { kind: Str, from: Str, to: Str, due: Moment }
 
-// The part that has the kind and the places.
-pub fn move_in_id(id: Str) -> Str { id.cut_last('.').0 }
+// The reverse of `Job.id`. Returns none for a text that no job could have as its id.
+pub fn parse_id(id: Str) -> IdParts? {
+  (kind, some(places)) = id.cut('.') else return none
+  (from, some(rest)) = places.cut('.') else return none
+  (to, some(time)) = rest.cut('.') else return none
+  if time == "last" { return IdParts { kind, from, to, due: distant_future } }
+  micros = try (try time.strip_prefix("by")).to_int()
+  IdParts { kind, from, to, due: try Moment.checked_from_micros(micros) }
+}
 
-// The room that a job clears and when it's due, or none if it doesn't go to storage.
-pub fn clearing_in_id(id: Str) -> (Text, Moment)? {
-  [_, from, to, time] = id.split('.').list() else return none
-  if to != storage { return none }
-  if time == "last" { return (from, distant_future) }
-  (from, try Moment.checked_from_micros(try time.trim_prefix("by").to_int()))
+// Whether both are ids of jobs that carry the same kind between the same places.
+pub fn is_same_move(id: Str, other_id: Str) -> Bool {
+  one = parse_id(id) else return false
+  other = parse_id(other_id) else return false
+  (one.kind, one.from, one.to) == (other.kind, other.from, other.to)
 }
 
 // A key that sorts first what's due first, and then what clears a room before what fills it.

@@ -9,7 +9,7 @@ import ./job { Job }
 import ./names { storage }
 import ./planner
 import ./schedule { Window, distant_future, distant_past }
-import ./state { database, kinds_in, Overbookings, State, Tasks }
+import ./state { database, Overbookings, State, Tasks }
 
 pub fn add_routes(edit router: http.Router<Text>) {
   router.read("GET /jobs", list_open)
@@ -143,7 +143,7 @@ pub fn with_id(state: State, id: Str, now: Moment) -> Job {
 fn find_job(state: State, id: Str, now: Moment) -> Job? {
   claim if result is some(found) { state.has_time_for(found, now) }
 
-  kind = job.kind_in_id(id)
+  kind = try job.parse_id(id)?.kind
   row = try state.furniture.get(kind)
   planned = planner.plan(state.diary(now), kind, row.stock, now).jobs
   planned.first_where(candidate => candidate.id() == id)
@@ -181,7 +181,7 @@ fn list_claimed(volunteer: Volunteer, request: Request) -> JobList {
 fn claimed_views(state: State, member_id: Text, now: Moment) -> List<JobView> {
   claim every shown in result { shown.is_faithful(state, now) }
 
-  (diary, kinds) = (state.diary(now), kinds_in(state.claims_of(member_id)))
+  (diary, kinds) = (state.diary(now), state.kinds_claimed_by([member_id]))
   var claimed = List<Job>(), tasks = Tasks()
   for (kind, row) in state.furniture.all().to_list() {
     invariant every next in claimed { state.has_time_for(next, now) }

@@ -76,14 +76,15 @@ fn State.is_same_clearing(self, before: State, planned: Job) -> Bool {
   follows == id or event.room != room
 }
 
-// When each of these jobs is due, by its kind, its room and when it opens. It has only those that
-// take pieces to storage after an event.
-fn State.clearing_times(self, job_ids: Set<Text>) -> Map<(Text, Text, Moment), Moment> {
-  var times = Map<(Text, Text, Moment), Moment>()
+// When each of these jobs is due, by its room and when it opens. It has only those that take pieces
+// to storage after an event.
+fn State.clearing_times(self, job_ids: Set<Text>) -> Map<(Text, Moment), Moment> {
+  var times = Map<(Text, Moment), Moment>()
   for id in job_ids {
-    (room, due) = job.clearing_in_id(id) else continue
-    (_, event) = @event_before(room, due) else continue
-    times[(job.kind_in_id(id), room, event.ends)] = due
+    IdParts { from, to, due, .. } = job.parse_id(id) else continue
+    if to != storage { continue }
+    (_, event) = @event_before(from, due) else continue
+    times[(from, event.ends)] = due
   }
 
   times
@@ -97,12 +98,11 @@ data Fates { lasting: Set<Text> = Set(), moving: List<(Text, Text)> = [] }
 // covered by people who have gone home.
 fn State.fates_of_claims(self, before: State, finished: Set<Text>, now: Moment) -> Fates {
   diary = @diary(now)
-  claimed = Set.of(@claims.all().keys().map(key => copy key.0))
   same_events = @events.all_changes(before.events, (_, _, _) => false)
-  old_times = before.clearing_times(if same_events { Set() } else { claimed })
   var fates = Fates {}, outdated = copy finished
-  for kind in Set.of(@claims.all().values().map(row => copy row.kind)) {
+  for kind, claimed in @claimed_jobs() {
     row = @furniture.get(kind) else continue
+    old_times = before.clearing_times(if same_events { Set() } else { claimed })
     for planned in planner.plan(diary, kind, row.stock, now).jobs {
       id = planned.id()
       if claimed.has(id) and (planned.to != storage or @is_same_clearing(before, planned)) {
@@ -111,7 +111,7 @@ fn State.fates_of_claims(self, before: State, finished: Set<Text>, now: Moment) 
 
       if planned.to != storage { continue }
       Window { opens, closes } = planned.window
-      old_due = old_times.get((kind, planned.from, opens)) else continue
+      old_due = old_times.get((planned.from, opens)) else continue
       if old_due == closes { continue }
       old_id = Job { ..planned, window: Window { opens, closes: old_due } }.id()
       outdated.add(old_id)

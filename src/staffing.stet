@@ -46,18 +46,14 @@ pub fn State.overbookings_around(self, planned: Job, now: Moment) -> Overbooking
   if @task_for(planned, now) is none { return Overbookings() }
 
   var tasks = Tasks()
-  held = @claims.all().under(planned.id()).keys().flat_map(key => @claims_of(key.1))
+  member_ids = @claims.all().under(planned.id()).keys().map(key => copy key.1)
   diary = @diary(now)
-  for kind in kinds_in(held).keys().filter(kind => @is_timed(kind)) {
+  for kind in @kinds_claimed_by(member_ids).keys().filter(kind => @is_timed(kind)) {
     row = @furniture.get(kind) else panic("a timed kind is one of the hall's")
     @add_tasks(edit tasks, kind, planner.plan(diary, kind, row.stock, now), now)
   }
 
   @overbookings_on([planned.id()], tasks)
-}
-
-pub fn kinds_in(keys: [ClaimKey]) -> Set<Text> {
-  Set.of(keys.map(key => Text(job.kind_in_id(key.0))))
 }
 
 // Claims whose holders are overbooked for their jobs.

@@ -6,7 +6,7 @@ import server/store
 import ./access
 import ./effort { CarryingTime, Effort }
 import ./event { Event }
-import ./job { Job }
+import ./job { IdParts, Job }
 import ./names { storage }
 import ./planner
 import ./schedule { Booking, Diary, Schedule, Window, distant_future }
@@ -189,6 +189,20 @@ pub fn State.claims_of(self, member_id: Str) -> List<ClaimKey> {
   @claims.all_with_key(it => it.volunteer, member_id).keys()
 }
 
+// The kinds of furniture in these people's claims.
+pub fn State.kinds_claimed_by(self, member_ids: [Text]) -> Set<Text> {
+  rows = member_ids.flat_map(id => @claims.all_with_key(it => it.volunteer, id).values())
+  Set.of(rows.map(row => copy row.kind))
+}
+
+// The ids of the jobs that anyone has claimed, by their kind.
+fn State.claimed_jobs(self) -> Map<Text, Set<Text>> {
+  var by_kind = Map<Text, Set<Text>>()
+  for ((id, _), row) in @claims.all().to_list() { by_kind.get_or_insert(row.kind, Set()).add(id) }
+
+  by_kind
+}
+
 pub fn State.remove_claims_of(edit self, member_id: Str) {
   for key in @claims_of(member_id) { @claims.remove(key) }
 }
@@ -214,7 +228,7 @@ fn State.has_moved_claims(self, before: State, key: ClaimKey) -> Bool {
 // Whether the same person has lost a claim to carry that kind between the same places.
 fn State.replaces_a_claim(self, before: State, key: ClaimKey) -> Bool {
   before.claims.all_with_key(it => it.volunteer, key.1).keys().any(old_key => {
-    not @claims.has(old_key) and job.move_in_id(old_key.0) == job.move_in_id(key.0)
+    job.is_same_move(old_key.0, key.0) and not @claims.has(old_key)
   })
 }
 
