@@ -28,9 +28,9 @@ pub fn Job.time(self, now: Moment) -> Window? {
   }
 }
 
-// Whether it's due less than a day after it can first be done.
-pub fn Job.is_at_short_notice(self, now: Moment) -> Bool {
-  @window.closes - max(@window.opens, now) < 24h
+// Whether it's due sooner than it was, and less than a day after it can first be done.
+pub fn Job.is_at_short_notice(self, was_due: Moment, now: Moment) -> Bool {
+  @window.closes < was_due and @window.closes - max(@window.opens, now) < 24h
 }
 
 // A job keeps its id when its count changes or it opens at another time, but not if it's due at

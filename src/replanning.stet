@@ -55,74 +55,112 @@ fn State.keep_rushes(edit self, begun: Set<(Text, Text)>, now: Moment) {
   }
 }
 
+// `lasting` has the ids of the jobs that keep the claims that they have. `moving` has the old and
+// the new id of each job whose claims go with it. All other claims end.
+data Fates { lasting: Set<Text> = Set(), moving: List<(Text, Text)> = [] }
+
+// These are the cases under "When a claim ends" in NOTES.md. A claim has to end with its job, or if
+// the same job were needed again, it would be shown as covered by people who have gone home.
+fn State.fates_of_claims(self, before: State, finished: Set<Text>, now: Moment) -> Fates {
+  var fates = Fates {}
+  for id, successor in @successors(before, now) {
+    match successor {
+      :same_id(planned) => {
+        if finished.has(id) or @follows_another_event(before, planned) { continue }
+        fates.lasting.add(id)
+      }
+      :redated(planned, was_due) => {
+        if planned.is_at_short_notice(was_due, now) { continue }
+        fates.moving.push((id, planned.id()))
+      }
+    }
+  }
+
+  fates
+}
+
+// The job that's now planned in a claimed one's place. One that's `redated` comes with the time
+// when it was due.
+type Successor = same_id(Job) | redated(Job, Moment)
+
+// What each claimed job has become, by the id under which it was claimed. One that's gone has none.
+fn State.successors(self, before: State, now: Moment) -> Map<Text, Successor> {
+  diary = @diary(now)
+  same_events = @events.all_changes(before.events, (_, _, _) => false)
+  var found = Map<Text, Successor>()
+  for kind, claimed in @claimed_jobs() {
+    row = @furniture.get(kind) else continue
+    jobs = planner.plan(diary, kind, row.stock, now).jobs
+    for planned in jobs {
+      id = planned.id()
+      if claimed.has(id) { found[id] = :same_id(planned) }
+    }
+
+    // Only a change to the events redates a job. It outranks another job that now has its old id.
+    if same_events { continue }
+    for (id, successor) in before.redated_among(claimed, jobs) { found[id] = successor }
+  }
+
+  found
+}
+
+// Finds the claimed jobs to storage that are now due at another time. Such a job is told by its
+// room and when it opens, which is when the event before it ended.
+fn State.redated_among(self, claimed: Set<Text>, jobs: [Job]) -> List<(Text, Successor)> {
+  var by_opening = Map<(Text, Moment), (Text, Moment)>(), redated = List<(Text, Successor)>()
+  for id in claimed {
+    IdParts { from, to, due, .. } = job.parse_id(id) else continue
+    if to == storage and @event_before(from, due) is some((_, event)) {
+      by_opening[(from, event.ends)] = (id, due)
+    }
+  }
+
+  for planned in jobs {
+    if planned.to != storage { continue }
+    (id, was_due) = by_opening.get((planned.from, planned.window.opens)) else continue
+    if was_due != planned.window.closes { redated.push((id, :redated(planned, was_due))) }
+  }
+
+  redated
+}
+
+// Whether a job to storage now clears up after another event than the one that it was claimed for.
+// Its id can't tell, since that only says when it's due.
+fn State.follows_another_event(self, before: State, planned: Job) -> Bool {
+  planned.to == storage and ends_claims(@change_ahead_of(before, planned), planned.is_due())
+}
+
+// What has become of the event that a job followed.
+// - `kept`: it's the same, or ends early or late. Or the job still follows no event.
+// - `put_off` and `brought_forward`: it keeps none of its time.
+// - `displaced`: the job now follows another event in its place, or follows one for the first time.
+type EventChange = kept | put_off | displaced | canceled | changed_room | brought_forward
+
+// If a job that's due loses its event, it only opens sooner. One that's never due has nothing but
+// its event to say when its claimants meant to come.
+table ends_claims(change: EventChange, is_due: Bool) -> Bool {
+  :kept                  | _                             => false
+  :put_off or :displaced | _                             => true
+  :canceled or :changed_room or :brought_forward | true  => false
+  :canceled or :changed_room or :brought_forward | false => true
+}
+
+fn State.change_ahead_of(self, before: State, planned: Job) -> EventChange {
+  (room, due) = (planned.from, planned.window.closes)
+  follows = @event_before(room, due)?.0
+  (id, was) = before.event_before(room, due)
+    else return if follows is none { :kept } else { :displaced }
+  event = @events.get(id) else return :canceled
+  if event.starts >= was.ends { return :put_off }
+  if event.room != room { return :changed_room }
+  if follows != id { return :displaced }
+  if event.ends <= was.starts { :brought_forward } else { :kept }
+}
+
 // The room's last event that's over by this moment, with its id.
 fn State.event_before(self, room: Text, moment: Moment) -> (Text, Event)? {
   over = @events.all_by(it => it.room_and_end).under(room).through((room, moment))
   over.reversed().limit(1).to_list().first()
-}
-
-// Whether a job that goes to storage is still the one that was claimed under its id. The id only
-// says when it's due, and not which event it follows. An event that ends early or runs late keeps
-// some of its time.
-fn State.is_same_clearing(self, before: State, planned: Job) -> Bool {
-  (room, due) = (planned.from, planned.window.closes)
-  follows = @event_before(room, due)?.0
-  (id, was) = before.event_before(room, due) else return follows is none
-  event = @events.get(id) else return planned.is_due()
-  if event.starts >= was.ends { return false }
-  if not planned.is_due() { return follows == id and was.starts < event.ends }
-
-  // If its event has left the room, it follows an earlier one, and only opens sooner.
-  follows == id or event.room != room
-}
-
-// When each of these jobs is due, by its room and when it opens. It has only those that take pieces
-// to storage after an event.
-fn State.clearing_times(self, job_ids: Set<Text>) -> Map<(Text, Moment), Moment> {
-  var times = Map<(Text, Moment), Moment>()
-  for id in job_ids {
-    IdParts { from, to, due, .. } = job.parse_id(id) else continue
-    if to != storage { continue }
-    (_, event) = @event_before(from, due) else continue
-    times[(from, event.ends)] = due
-  }
-
-  times
-}
-
-// `lasting` has the ids of the jobs that keep the claims that they have. `moving` has the old and
-// the new id of each job whose claims go with it.
-data Fates { lasting: Set<Text> = Set(), moving: List<(Text, Text)> = [] }
-
-// A claim ends with its job. If the same job were needed again, it would otherwise be shown as
-// covered by people who have gone home.
-fn State.fates_of_claims(self, before: State, finished: Set<Text>, now: Moment) -> Fates {
-  diary = @diary(now)
-  same_events = @events.all_changes(before.events, (_, _, _) => false)
-  var fates = Fates {}, outdated = copy finished
-  for kind, claimed in @claimed_jobs() {
-    row = @furniture.get(kind) else continue
-    old_times = before.clearing_times(if same_events { Set() } else { claimed })
-    for planned in planner.plan(diary, kind, row.stock, now).jobs {
-      id = planned.id()
-      if claimed.has(id) and (planned.to != storage or @is_same_clearing(before, planned)) {
-        fates.lasting.add(id)
-      }
-
-      if planned.to != storage { continue }
-      Window { opens, closes } = planned.window
-      old_due = old_times.get((planned.from, opens)) else continue
-      if old_due == closes { continue }
-      old_id = Job { ..planned, window: Window { opens, closes: old_due } }.id()
-      outdated.add(old_id)
-      if closes > old_due or not planned.is_at_short_notice(now) { fates.moving.push((old_id, id)) }
-    }
-  }
-
-  // Another job may now have the id of one that's done, or of one that's due at another time.
-  for id in outdated { _ = fates.lasting.swap_remove(id) }
-
-  fates
 }
 
 fn State.keep_only_claims_on(edit self, job_ids: Set<Text>) {
