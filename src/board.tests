@@ -6,14 +6,12 @@ import ./schedule { Window, distant_future, distant_past }
 import ./state { Claim, Furniture, Room }
 import ./stock { Count }
 import ./scenes {
-  book, book_mats, book_on, event_json, furnish, lines, open_hall, report, secretary, statuses,
-  stock_mats, with_server,
+  book, book_mats, book_on, event_json, lines, open_hall, report, statuses, with_server,
 }
 
 test "the board shows what remains before each event" with scenarios {
   with_server(() => {
-    sue = secretary()
-    furnish(sue)
+    sue = open_hall()
     _ = book(sue, "main", "10:00", "11:00", `{"chairs":60}`)
     _ = book(sue, "main", "12:00", "13:00", `{"mats":12}`, may_stay: `["chairs"]`)
     _ = book(sue, "main", "19:00", "21:00", `{"chairs":40}`, may_stay: `["mats","chairs"]`)
@@ -34,8 +32,7 @@ test "the board shows what remains before each event" with scenarios {
 
 test "a job that clears one room and fills another is shown before both events" with scenarios {
   with_server(() => {
-    sue = secretary()
-    furnish(sue)
+    sue = open_hall()
     report(sue, `{"main":{"tables":4}}`)
     _ = book(sue, "main", "12:00", "13:00", `{}`)
     _ = book(sue, "annex", "14:00", "15:00", `{"tables":4}`)
@@ -48,8 +45,7 @@ test "a job that clears one room and fills another is shown before both events" 
 test "the job that clears a room is shown before its event, whenever the other room's is"
     with scenarios {
   with_server(() => {
-    (sue, starts) = (secretary(), each("12:00", "19:00", "20:00"))
-    furnish(sue)
+    (sue, starts) = (open_hall(), each("12:00", "19:00", "20:00"))
     _ = book(sue, "main", "10:00", "11:00", `{"mats":12}`)
     _ = book(sue, "annex", starts, "22:00", `{"mats":12}`)
     dance = book(sue, "main", "19:00", "21:00", `{}`)
@@ -62,8 +58,7 @@ test "the job that clears a room is shown before its event, whenever the other r
 
 test "furniture that has to go through storage shows both jobs before its event" with scenarios {
   with_server(() => {
-    sue = secretary()
-    furnish(sue)
+    sue = open_hall()
     report(sue, `{"main":{"tables":6}}`)
     _ = book(sue, "annex", "09:00", "12:00", `{}`)
     _ = book(sue, "main", "11:00", "15:00", `{}`)
@@ -76,8 +71,7 @@ test "furniture that has to go through storage shows both jobs before its event"
 
 test "the board says why an event won't get its layout" with scenarios {
   with_server(() => {
-    sue = secretary()
-    furnish(sue)
+    sue = open_hall()
     _ = book(sue, "main", "10:00", "12:00", `{"chairs":60}`)
     _ = book(sue, "annex", "11:00", "13:00", `{"chairs":30}`)
     _ = book(sue, "main", "12:00", "13:00", `{"mats":2}`)
@@ -99,8 +93,7 @@ test "the board says why an event won't get its layout" with scenarios {
 
 test "furniture stays out for an event that's too far off to be shown" with scenarios {
   with_server(() => {
-    sue = secretary()
-    furnish(sue)
+    sue = open_hall()
     report(sue, `{"main":{"chairs":60}}`)
     lecture = event_json("main", "10:00", "11:00", `{"chairs":60}`).replace("2027", "2028")
     expect sue.post("/events", lecture).status() == 201
@@ -112,8 +105,7 @@ test "furniture stays out for an event that's too far off to be shown" with scen
 
 test "a job that's open now is on the board, though its event is too far off" with scenarios {
   with_server(() => {
-    sue = secretary()
-    stock_mats(sue)
+    sue = open_hall()
     _ = book_mats(sue, "annex", 200, "11:00", "12:00", mats: 11)
     (shown, job) = (sue.get("/board"), "11 mats storage>annex")
     expect statuses(shown) == [] and lines(shown, "putting_away") == []
@@ -128,7 +120,8 @@ test "a job that's open now is on the board, though its event is too far off" wi
 test "of events that touch, a job that doesn't fit puts at risk those that need its pieces"
     with scenarios {
   with_server(() => {
-    (sue, (chairs, status)) = (open_hall(), each((0, "jobs_remain"), (20, "at_risk")))
+    (sue, (chairs, status)) =
+      (open_hall(seconds_per_chair: 20), each((0, "jobs_remain"), (20, "at_risk")))
     _ = book_on(sue, "main", 1, "09:00", "09:59")
     _ = book_on(sue, "main", 1, "10:00", "11:00", "\{\"chairs\":{chairs}\}", `["chairs"]`)
     _ = book_on(sue, "main", 1, "11:00", "12:00", `{"chairs":60}`)
@@ -141,7 +134,7 @@ test "of events that touch, a job that doesn't fit puts at risk those that need 
 
 test "or those that need its pieces gone" with scenarios {
   with_server(() => {
-    sue = open_hall()
+    sue = open_hall(seconds_per_chair: 20)
     _ = book_on(sue, "main", 1, "09:00", "09:59", `{"chairs":60}`)
     _ = book_on(sue, "main", 1, "10:00", "11:00", may_stay: `["chairs"]`)
     _ = book_on(sue, "main", 1, "11:00", "12:00")
@@ -153,7 +146,8 @@ test "or those that need its pieces gone" with scenarios {
 test "of a job that goes to storage, they only miss the pieces that were on their way to them"
     with scenarios {
   with_server(() => {
-    (sue, (chairs, status)) = (open_hall(), each((20, "jobs_remain"), (21, "at_risk")))
+    (sue, (chairs, status)) =
+      (open_hall(seconds_per_chair: 20), each((20, "jobs_remain"), (21, "at_risk")))
     _ = book_on(sue, "annex", 1, "08:00", "08:59", `{"chairs":60}`)
     _ = book_on(sue, "main", 1, "08:30", "09:30")
     _ = book_on(sue, "annex", 1, "09:00", "20:00")

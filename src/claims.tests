@@ -1,15 +1,14 @@
 import tasks
 import server/scenarios { TestClient, kill, move_clock, start }
 import ./scenes {
-  book, book_mats, event_json, furnish, id_of, lines, mats_json, report, secretary,
-  set_carrying_time, stock_mats, volunteer, with_server,
+  book, book_mats, event_json, id_of, lines, mats_json, open_hall, report, set_carrying_time,
+  volunteer, with_server,
 }
 
 with scenarios
 
 // Books a supper that needs 4 heavy tables and 20 chairs, and returns its id.
 fn book_supper(sue: TestClient) -> Text {
-  furnish(sue)
   book(sue, "main", "19:00", "21:00", `{"chairs":20,"tables":4}`)
 }
 
@@ -29,7 +28,7 @@ const tables = "4 tables storage>main"
 
 test "a heavy job lacks a second person until two different people have claimed it" {
   with_server(() => {
-    (sue, ann, bo) = (secretary(), volunteer("ann"), volunteer("bo"))
+    (sue, ann, bo) = (open_hall(), volunteer("ann"), volunteer("bo"))
     _ = book_supper(sue)
     path = claim_path(ann, tables)
     expect lines(ann.get("/board"), "lacking_a_second_person") == [tables, "4 tables main>storage"]
@@ -54,7 +53,7 @@ test "a heavy job lacks a second person until two different people have claimed 
 
 test "a light job takes one person, and a second if its kind turns out to be heavy" {
   with_server(() => {
-    (sue, ann) = (secretary(), volunteer("ann"))
+    (sue, ann) = (open_hall(), volunteer("ann"))
     _ = book_supper(sue)
     path = claim_path(ann, "20 chairs storage>main")
     expect ann.put(path, "").int_at("people_missing") == 0
@@ -71,7 +70,7 @@ test "a light job takes one person, and a second if its kind turns out to be hea
 
 test "only a job that's on the board can be claimed" {
   with_server(() => {
-    sue = secretary()
+    sue = open_hall()
     _ = book_supper(sue)
     for id in ["tables", "sofas.storage.main.by1", "tables.storage.main.by1"] {
       expect sue.put("/jobs/{id}/claim", "").status() == 404
@@ -81,7 +80,7 @@ test "only a job that's on the board can be claimed" {
 
 test "a volunteer who is removed no longer counts as the second person" {
   with_server(() => {
-    (sue, ann) = (secretary(), volunteer("ann"))
+    (sue, ann) = (open_hall(), volunteer("ann"))
     _ = book_supper(sue)
     for client in [sue, ann] {
       expect client.put(claim_path(sue, tables), "").status() == 200
@@ -95,7 +94,7 @@ test "a volunteer who is removed no longer counts as the second person" {
 
 test "when three people claim a heavy job at once, two get it" {
   with_server(() => {
-    people = [secretary(), volunteer("ann"), volunteer("bo")]
+    people = [open_hall(), volunteer("ann"), volunteer("bo")]
     _ = book_supper(people[0])
     path = claim_path(people[0], tables)
     statuses = simulate(only: [], () => tasks.map_index(3, i => people[i].put(path, "").status()))
@@ -105,7 +104,7 @@ test "when three people claim a heavy job at once, two get it" {
 
 test "a claim outlasts a part of its job being done, but not the whole" {
   with_server(() => {
-    (sue, ann) = (secretary(), volunteer("ann"))
+    (sue, ann) = (open_hall(), volunteer("ann"))
     _ = book_supper(sue)
     for client in [sue, ann] {
       expect client.put(claim_path(sue, tables), "").status() == 200
@@ -125,8 +124,7 @@ test "a claim outlasts a part of its job being done, but not the whole" {
 
 test "a claim ends when its job is done, even if replanning brings another just like it" {
   with_server(() => {
-    (sue, ann) = (secretary(), volunteer("ann"))
-    furnish(sue)
+    (sue, ann) = (open_hall(), volunteer("ann"))
     report(ann, `{"main":{"tables":6}}`)
     _ = book(sue, "annex", "10:00", "11:00", `{"tables":2}`)
     _ = book(sue, "main", "11:00", "18:00", `{}`, may_stay: `["tables"]`)
@@ -147,7 +145,7 @@ test "a claim ends when its job is done, even if replanning brings another just 
 
 test "a claim outlasts a late report, unless another change came first" {
   with_server(() => {
-    (sue, is_next) = (secretary(), each(true, false))
+    (sue, is_next) = (open_hall(), each(true, false))
     _ = book_supper(sue)
     board = sue.get("/board")
     expect lines(board, "putting_away")[1] == "4 tables main>storage"
@@ -165,7 +163,7 @@ test "a claim outlasts a late report, unless another change came first" {
 
 test "a new carrying time doesn't end a claim that waits for a late report" {
   with_server(() => {
-    sue = secretary()
+    sue = open_hall()
     _ = book_supper(sue)
     expect sue.put("/jobs/tables.main.storage.last/claim", "").status() == 200
     move_clock(10h)
@@ -179,7 +177,7 @@ test "a new carrying time doesn't end a claim that waits for a late report" {
 
 test "a claim outlasts a new layout, but not a new time" {
   with_server(() => {
-    sue = secretary()
+    sue = open_hall()
     path = "/events/{book_supper(sue)}"
     expect sue.put(claim_path(sue, tables), "").status() == 200
     for (starts, claimed_by) in [("19:00", `["sue"]`), ("12:00", `[]`), ("19:00", `[]`)] {
@@ -191,7 +189,7 @@ test "a claim outlasts a new layout, but not a new time" {
 
 test "a claim to put things away outlasts its event ending early or late, but not being put off" {
   with_server(() => {
-    sue = secretary()
+    sue = open_hall()
     path = "/events/{book_supper(sue)}"
     report(sue, `{"main":{"tables":4}}`)
     first = sue.get("/board")
@@ -230,8 +228,7 @@ fn crews(client: TestClient) -> List<Text> { clearing_up(client).map(((line, _))
 
 // Books tomorrow's gym, and has Ann and Bob claim putting its mats away. Returns Sue and Bob.
 fn claim_after_gym() -> (TestClient, TestClient) {
-  (sue, ann, bob) = (secretary(), volunteer("ann"), volunteer("bob"))
-  stock_mats(sue)
+  (sue, ann, bob) = (open_hall(), volunteer("ann"), volunteer("bob"))
   _ = book_mats(sue, "main", 1, "10:00", "11:00", mats: 12)
   for client in [ann, bob] { expect client.put(clearing_up(sue)[0].1, "").status() == 200 }
 
@@ -348,8 +345,7 @@ test "a claim that races with a later booking is kept, or is refused" {
 
 test "they don't pass to a later event's job that's due when theirs was" {
   with_server(() => {
-    (sue, ann, bob) = (secretary(), volunteer("ann"), volunteer("bob"))
-    stock_mats(sue)
+    (sue, ann, bob) = (open_hall(), volunteer("ann"), volunteer("bob"))
     _ = book_mats(sue, "main", 1, "10:00", "11:00", mats: 12)
     is_talk_first = each(false, true)
     if is_talk_first { _ = book_mats(sue, "main", 21, "19:00", "21:00") }
@@ -387,8 +383,7 @@ test "with a due time, they outlast their event ending early or late, but not be
 
 test "a claim on a job that followed no event ends when it comes to follow one" {
   with_server(() => {
-    sue = secretary()
-    stock_mats(sue)
+    sue = open_hall()
     report(sue, `{"main":{"mats":12}}`)
     if each(true, false) { _ = book_mats(sue, "main", 21, "19:00", "21:00") }
     expect sue.put("/jobs/{sue.get("/jobs").text_at("jobs.0.id")}/claim", "").status() == 200

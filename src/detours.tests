@@ -11,7 +11,7 @@ fn fair_and_concert(
   class_ends: Str = "17:00",
   concert: Str = "19:00",
 ) -> TestClient {
-  sue = open_hall()
+  sue = open_hall(seconds_per_chair: 20)
   report(sue, `{"main":{"chairs":60}}`)
   _ = book_on(sue, "main", 1, "10:00", fair_ends, may_stay: `["chairs"]`)
   _ = book_on(sue, "annex", 1, "09:00", class_ends)
@@ -77,7 +77,7 @@ test "but not if an earlier event would take them, and so bring the job back" wi
 test "a job to storage keeps its claims when a detour makes it due sooner, and then later"
     with scenarios {
   with_server(() => {
-    sue = open_hall()
+    sue = open_hall(seconds_per_chair: 20)
     _ = book_on(sue, "main", 1, "10:00", "11:00", `{"chairs":60}`)
     _ = book_on(sue, "main", 3, "10:00", "18:00")
     _ = book_on(sue, "annex", 3, "09:00", "09:58")

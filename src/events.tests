@@ -1,13 +1,12 @@
 import tasks
 import server/scenarios { move_clock }
-import ./scenes { book, event_json, furnish, secretary, with_server }
+import ./scenes { book, event_json, open_hall, with_server }
 
 with scenarios
 
 test "the diary lists unfinished events in order, and they can be changed or canceled" {
   with_server(() => {
-    sue = secretary()
-    furnish(sue)
+    sue = open_hall()
     lecture = book(sue, "main", "19:00", "21:00", `{"chairs":60}`)
     gym = book(sue, "main", "10:00", "11:00", `{"mats":12}`)
     expect sue.get("/events").text_at("events.0.id") == gym
@@ -27,8 +26,7 @@ test "the diary lists unfinished events in order, and they can be changed or can
 
 test "events in one room may touch, but not overlap" {
   with_server(() => {
-    sue = secretary()
-    furnish(sue)
+    sue = open_hall()
     _ = book(sue, "main", "12:00", "14:00", `{}`)
     for (starts, ends) in [
       ("11:00", "12:01"),
@@ -48,8 +46,7 @@ test "events in one room may touch, but not overlap" {
 
 test "an event that makes no sense is refused" {
   with_server(() => {
-    sue = secretary()
-    furnish(sue)
+    sue = open_hall()
     for body in [
       event_json("main", "12:00", "12:00", `{}`),
       event_json("main", "07:00", "08:00", `{}`),
@@ -68,8 +65,7 @@ test "an event that makes no sense is refused" {
 
 test "of two bookings for the same hour, only one succeeds" {
   with_server(() => {
-    sue = secretary()
-    furnish(sue)
+    sue = open_hall()
     body = event_json("main", "12:00", "13:00", `{}`)
     statuses = simulate(only: [], () => tasks.map_index(2, _ => sue.post("/events", body).status()))
     expect statuses.has(201) and statuses.has(409)
@@ -78,8 +74,7 @@ test "of two bookings for the same hour, only one succeeds" {
 
 test "a title has up to 200 characters, however many bytes, and can't be blank" {
   with_server(() => {
-    sue = secretary()
-    furnish(sue)
+    sue = open_hall()
     (event, longest) = (event_json("main", "12:00", "13:00", `{}`), "é".repeat(200))
     for title in ["", "   ", "é".repeat(201)] {
       expect sue.post("/events", event.replace("main at 12:00", title)).status() == 400

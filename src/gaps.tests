@@ -7,7 +7,7 @@ import ./scenes { book_on, open_hall, report, statuses, timed_lines, with_server
 
 // Main has 60 chairs for a talk until 10:00, and then a meeting through which they may stay.
 fn talk_and_meeting(starts: Str, ends: Str) -> TestClient {
-  sue = open_hall()
+  sue = open_hall(seconds_per_chair: 20)
   report(sue, `{"main":{"chairs":60}}`)
   _ = book_on(sue, "main", 1, "09:00", "10:00", `{"chairs":60}`)
   _ = book_on(sue, "main", 1, starts, ends, may_stay: `["chairs"]`)

@@ -1,6 +1,6 @@
 import server/scenarios { anonymous, move_clock, stored_rows }
 import ./scenes {
-  book, furnish, join, report, secretary, set_carrying_time, volunteer, with_server,
+  book, join, open_hall, report, secretary, set_carrying_time, volunteer, with_server,
 }
 
 with scenarios
@@ -39,8 +39,7 @@ test "new furniture starts in storage, where a volunteer sees it" {
 
 test "a carrying time is a whole number of seconds up to an hour, and stays if it's left out" {
   with_server(() => {
-    sue = secretary()
-    furnish(sue)
+    sue = open_hall()
     for seconds in [3_600, 0, 20] {
       set_carrying_time(sue, "chairs", seconds)
       expect sue.get("/hall").int_at("furniture.0.seconds_each") == seconds
@@ -68,8 +67,7 @@ test "a hall has at most 50 kinds of furniture" {
 
 test "a room or a kind of furniture can be removed once nothing uses it" {
   with_server(() => {
-    (sue, path) = (secretary(), each("/rooms/main", "/furniture/chairs"))
-    furnish(sue)
+    (sue, path) = (open_hall(), each("/rooms/main", "/furniture/chairs"))
     _ = book(sue, "main", "10:00", "11:00", `{}`, may_stay: `["chairs"]`)
     expect sue.delete(path).status() == 409
 

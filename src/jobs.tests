@@ -1,7 +1,5 @@
 import server/scenarios { TestClient, anonymous, move_clock }
-import ./scenes {
-  book, event_json, furnish, join, lines, report, secretary, volunteer, with_server,
-}
+import ./scenes { book, event_json, join, lines, open_hall, report, volunteer, with_server }
 
 with scenarios
 
@@ -9,8 +7,7 @@ fn offered(client: TestClient) -> List<Text> { lines(client.get("/jobs"), "jobs"
 
 test "between the gym and the lecture, the mats go away and sixty chairs come out" {
   with_server(() => {
-    (sue, ann) = (secretary(), volunteer("ann"))
-    furnish(sue)
+    (sue, ann) = (open_hall(), volunteer("ann"))
     _ = book(sue, "main", "10:00", "11:00", `{"mats":12}`)
     _ = book(sue, "main", "19:00", "21:00", `{"chairs":60}`)
     expect offered(ann) == ["12 mats storage>main"]
@@ -38,8 +35,7 @@ test "between the gym and the lecture, the mats go away and sixty chairs come ou
 
 test "my jobs are those that I've claimed, however far off, until they're missed" {
   with_server(() => {
-    (sue, ann) = (secretary(), volunteer("ann"))
-    furnish(sue)
+    (sue, ann) = (open_hall(), volunteer("ann"))
     far_off = event_json("annex", "10:00", "11:00", `{"chairs":60}`).replace("2027", "2527")
     expect sue.post("/events", far_off).status() == 201
     _ = book(sue, "main", "10:00", "11:00", `{"tables":2,"mats":12}`)

@@ -8,15 +8,9 @@ import ./scenes {
 
 with scenarios
 
-fn open_hall_with_stage() -> TestClient {
-  sue = open_hall()
-  expect sue.put("/rooms/stage", "").status() == 204
-  sue
-}
-
 test "spare chairs are rushed before a room lends those that it needs again" {
   with_server(() => {
-    sue = open_hall_with_stage()
+    sue = open_hall(seconds_per_chair: 20)
     report(sue, `{"main":{"chairs":40},"stage":{"chairs":40}}`)
     _ = book_on(sue, "main", 1, "17:00", "18:50", `{"chairs":40}`)
     _ = book_on(sue, "annex", 1, "19:00", "21:00", `{"chairs":40}`)
@@ -34,7 +28,7 @@ test "spare chairs are rushed before a room lends those that it needs again" {
 
 test "chairs are set out in the last gap, though they could have stayed through the meeting" {
   with_server(() => {
-    sue = open_hall_with_stage()
+    sue = open_hall(seconds_per_chair: 20)
     _ = book_on(sue, "main", 1, "10:00", "18:57", may_stay: `["chairs"]`)
     _ = book_on(sue, "main", 1, "19:00", "21:00", `{"chairs":60}`)
     (board, job) = (sue.get("/board"), "events.1.jobs.0")
@@ -46,7 +40,7 @@ test "chairs are set out in the last gap, though they could have stayed through 
 
 test "a lecture that touches an all-day fair takes chairs from a morning talk" {
   with_server(() => {
-    (sue, fair_ends) = (open_hall_with_stage(), each("19:00", "18:00"))
+    (sue, fair_ends) = (open_hall(seconds_per_chair: 20), each("19:00", "18:00"))
     _ = book_on(sue, "main", 1, "09:00", fair_ends, may_stay: `["chairs"]`)
     _ = book_on(sue, "main", 1, "19:00", "21:00", `{"chairs":60}`)
     _ = book_on(sue, "annex", 1, "10:00", "11:00", `{"chairs":60}`)
@@ -64,7 +58,7 @@ test "a lecture that touches an all-day fair takes chairs from a morning talk" {
 // Ann and Bob claim putting the mats away after tomorrow's gym, and then Sue books yoga in the
 // annex. Returns Sue, Ann and Bob.
 fn gym_and_far_yoga() -> (TestClient, TestClient, TestClient) {
-  (sue, ann, bob) = (open_hall_with_stage(), volunteer("ann"), volunteer("bob"))
+  (sue, ann, bob) = (open_hall(seconds_per_chair: 20), volunteer("ann"), volunteer("bob"))
   _ = book_on(sue, "main", 1, "10:00", "11:00", `{"mats":12}`)
   for client in [ann, bob] {
     expect client.put("/jobs/mats.main.storage.last/claim", "").status() == 200
@@ -101,7 +95,7 @@ test "a job between two rooms keeps its id and its claims when it comes to open 
 
 test "deleting a finished event brings back the claims on a job that was missed before it" {
   with_server(() => {
-    (sue, ann, bob) = (open_hall(), volunteer("ann"), volunteer("bob"))
+    (sue, ann, bob) = (open_hall(seconds_per_chair: 20), volunteer("ann"), volunteer("bob"))
     report(sue, `{"main":{"mats":12}}`)
     _ = book_on(sue, "main", 0, "10:00", "11:00", `{"mats":12}`)
     lecture = book_on(sue, "main", 0, "19:00", "21:00")
@@ -118,7 +112,7 @@ test "deleting a finished event brings back the claims on a job that was missed 
 
 test "two people who are never free together are cover for a heavy job" {
   with_server(() => {
-    (sue, ann, bob) = (open_hall_with_stage(), volunteer("ann"), volunteer("bob"))
+    (sue, ann, bob) = (open_hall(seconds_per_chair: 20), volunteer("ann"), volunteer("bob"))
     for kind in ["chairs", "mats"] { set_carrying_time(sue, kind, 600) }
     for (room, meeting_ends, starts, layout) in [
       ("annex", "10:00", "11:00", `{"chairs":6}`),

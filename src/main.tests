@@ -4,7 +4,7 @@ import server/request_search
 import server/scenarios { anonymous }
 import server/two_worlds
 import ./scenes {
-  book, event_json, furnish, id_of, join, report, secretary, volunteer, with_server,
+  book, event_json, id_of, join, open_hall, report, secretary, volunteer, with_server,
 }
 
 with scenarios
@@ -59,8 +59,7 @@ test "a stranger can't tell what's on at the hall, or what's in it" {
   )
 
   two_worlds.run(with_server, worlds => {
-    (sue, stranger) = (secretary(), join("ann"))
-    furnish(sue)
+    (sue, stranger) = (open_hall(), join("ann"))
     known = book(sue, "annex", "10:00", "11:00", `{}`)
     outsiders = [stranger, anonymous()]
     _ = worlds.secretly(owner: sue, outsiders: outsiders, () => sue.post(path, body))

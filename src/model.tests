@@ -495,7 +495,7 @@ fn Day.check_jobs(self, board: Board) {
   }
 }
 
-fn open_hall(seed: u64) -> Day {
+fn new_day(seed: u64) -> Day {
   sue = secretary()
   for room in rooms { expect sue.put("/rooms/{room}", "").status() == 204 }
   people = Map.of(names, name => (name, if name == "sue" { sue } else { volunteer(name) }))
@@ -530,7 +530,7 @@ fn Day.run(edit self, step: fn(edit Day, [Job])) {
 test "the server agrees with what it has been told, all day" (seed: u64) with scenarios {
   set_time_limit(5m)
   with_server(() => {
-    var day = open_hall(seed)
+    var day = new_day(seed)
     day.run((today, jobs) => today.act(jobs))
   })
 }
@@ -539,7 +539,7 @@ test "the server agrees with what it has been told, all day" (seed: u64) with sc
 test "and on a day when two people try to do everything" (seed: u64) with scenarios {
   set_time_limit(5m)
   with_server(() => {
-    var day = open_hall(seed)
+    var day = new_day(seed)
     day.people.retain((name, _) => name == "ann" or name == "sue")
     for _ in 0..16 { day.book(none) }
 
@@ -558,7 +558,7 @@ fn boards_of_day(seed: u64, sends_ticks: Bool) -> List<Board> {
   with_server(() => {
     // The servers don't start at quite the same moment, and the jobs' ids have their times.
     var day = Day {
-      ..open_hall(seed),
+      ..new_day(seed),
       sends_ticks,
       now: time.parse("2027-03-01T10:00:00Z") else panic("it's a time"),
     }

@@ -2,7 +2,7 @@ import random
 import tasks
 import server/scenarios { TestClient, anonymous, start }
 import ./scenes {
-  book_mats, id_of, join, log_in, report, secretary, stock_mats, volunteer, with_server,
+  book_mats, id_of, join, log_in, open_hall, report, secretary, volunteer, with_server,
 }
 
 with scenarios
@@ -37,8 +37,7 @@ fn restart_with_secretary(name: Str) {
 
 test "a new secretary removes the old one, and takes over the hall" {
   with_server(() => {
-    sue = secretary()
-    stock_mats(sue)
+    sue = open_hall()
     _ = book_mats(sue, "main", 1, "10:00", "11:00", mats: 12)
     report(sue, `{"main":{"mats":2}}`)
     expect sue.put("/jobs/{sue.get("/jobs").text_at("jobs.0.id")}/claim", "").status() == 200

@@ -1,6 +1,6 @@
 import tasks
 import server/scenarios { TestClient, power_loss, start }
-import ./scenes { furnish, report, secretary, volunteer, with_server }
+import ./scenes { open_hall, report, volunteer, with_server }
 
 with scenarios
 
@@ -17,7 +17,7 @@ fn chairs(client: TestClient) -> (Text, Text, Int) {
 
 test "a report moves the difference to or from storage, and survives a power cut" {
   with_server(() => {
-    furnish(secretary())
+    _ = open_hall()
     ann = volunteer("ann")
     report(ann, `{"main":{"chairs":58,"mats":3}}`)
     report(ann, `{"main":{"chairs":50}}`)
@@ -30,8 +30,7 @@ test "a report moves the difference to or from storage, and survives a power cut
 
 test "chairs that came from another room need both rooms in the report" {
   with_server(() => {
-    sue = secretary()
-    furnish(sue)
+    sue = open_hall()
     report(sue, `{"main":{"chairs":80}}`)
     refusal = sue.post("/reports", `{"rooms":{"annex":{"mats":1,"chairs":30}}}`)
     expect refusal.status() == 409 and refusal.text_at("field") == "chairs"
@@ -45,8 +44,7 @@ test "chairs that came from another room need both rooms in the report" {
 
 test "a report that makes no sense is refused" {
   with_server(() => {
-    sue = secretary()
-    furnish(sue)
+    sue = open_hall()
     for rooms in [
       `{}`,
       `{"main":{}}`,
@@ -64,7 +62,7 @@ test "a report that makes no sense is refused" {
 
 test "two people can't both report the same chairs" {
   with_server(() => {
-    furnish(secretary())
+    _ = open_hall()
     (ann, bo) = (volunteer("ann"), volunteer("bo"))
     statuses = simulate(
       only: [],
@@ -81,8 +79,7 @@ test "two people can't both report the same chairs" {
 
 test "whatever fails, a report is saved whole or not at all, and is kept once it's acknowledged" {
   with_server(() => {
-    sue = secretary()
-    furnish(sue)
+    sue = open_hall()
     report(sue, `{"main":{"chairs":60}}`)
     body = `{"rooms":{"main":{"chairs":0,"mats":4},"annex":{"chairs":70}}}`
     reply = simulate(() => sue.post("/reports", body))

@@ -4,7 +4,7 @@ import server/scenarios { TestClient, kill, move_clock, start }
 import ./diaries { at, places }
 import ./halls { Hall, Held, carry, event_at, jobs_in, last_slot, report_counts, slot, state_of }
 import ./job { Job }
-import ./scenes { book_mats, lines, mats_json, report, secretary, stock_mats, with_server }
+import ./scenes { book_mats, lines, mats_json, open_hall, report, with_server }
 
 // Does and reports what's offered, with any job to storage first, until nothing is. Returns the
 // jobs in the order that they were done. The main room starts with 12 mats.
@@ -28,8 +28,7 @@ fn do_all_offered(sue: TestClient) -> List<Text> {
 
 test "spare mats are put away once, and the rest are still rushed next door" with scenarios {
   with_server(() => {
-    (sue, need) = (secretary(), each(11, 5, 1))
-    stock_mats(sue)
+    (sue, need) = (open_hall(), each(11, 5, 1))
     report(sue, `{"main":{"mats":12}}`)
     _ = book_mats(sue, "main", 0, "09:00", "09:50", mats: 12)
     _ = book_mats(sue, "annex", 0, "09:00", "10:00")
@@ -51,8 +50,7 @@ test "spare mats are put away once, and the rest are still rushed next door" wit
 
 test "with time for it, they're all put away at once, and none is rushed" with scenarios {
   with_server(() => {
-    (sue, need) = (secretary(), each(11, 5, 1))
-    stock_mats(sue)
+    (sue, need) = (open_hall(), each(11, 5, 1))
     report(sue, `{"main":{"mats":12}}`)
     _ = book_mats(sue, "annex", 1, "09:00", "10:00")
     _ = book_mats(sue, "annex", 1, "11:00", "12:00", mats: need)
@@ -64,21 +62,19 @@ test "with time for it, they're all put away at once, and none is rushed" with s
 
 test "mats that have just been put away aren't fetched again" with scenarios {
   with_server(() => {
-    sue = secretary()
-    stock_mats(sue)
+    sue = open_hall()
     report(sue, `{"main":{"mats":12}}`)
     _ = book_mats(sue, "main", 0, "09:00", "10:00", mats: 12)
     _ = book_mats(sue, "annex", 0, "10:11", "11:00", mats: 5)
     move_clock(61m)
     expect do_all_offered(sue) == ["7 mats main>storage", "5 mats main>annex"]
-    expect sue.get("/hall").int_at("furniture.0.in_storage") == 7
+    expect sue.get("/hall").int_at("furniture.1.in_storage") == 7
   })
 }
 
 test "a hall with plenty in storage is spared the rush" with scenarios {
   with_server(() => {
-    (sue, gym) = (secretary(), each(12, 11, 5))
-    stock_mats(sue, total: 40)
+    (sue, gym) = (open_hall(mats: 40), each(12, 11, 5))
     _ = book_mats(sue, "main", 1, "10:00", "10:50", mats: gym)
     _ = book_mats(sue, "annex", 1, "11:00", "12:00", mats: 11)
     board = sue.get("/board")
@@ -90,8 +86,7 @@ test "a hall with plenty in storage is spared the rush" with scenarios {
 
 test "a rush that nobody has begun on goes when storage can do instead" with scenarios {
   with_server(() => {
-    sue = secretary()
-    stock_mats(sue, total: 40)
+    sue = open_hall(mats: 40)
     report(sue, `{"main":{"mats":3}}`)
     _ = book_mats(sue, "annex", 1, "10:00", "11:00")
     _ = book_mats(sue, "main", 1, "10:00", "11:00")

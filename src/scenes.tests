@@ -30,21 +30,19 @@ pub fn volunteer(name: Str) -> TestClient {
   client
 }
 
-// Two rooms, with 80 chairs, 12 mats and 6 heavy tables in storage.
-pub fn furnish(sue: TestClient) {
-  for room in ["main", "annex"] { expect sue.put("/rooms/{room}", "").status() == 204 }
-  expect sue.put("/furniture/chairs", `{"total":80,"heavy":false}`).status() == 204
-  expect sue.put("/furniture/mats", `{"total":12,"heavy":false}`).status() == 204
-  expect sue.put("/furniture/tables", `{"total":6,"heavy":true}`).status() == 204
-}
-
-// Two rooms, with 80 chairs that take 20 seconds each and 12 heavy mats in storage. Returns the
-// secretary.
-pub fn open_hall() -> TestClient {
+// Gives the hall the rooms main, annex and stage, and 80 chairs, some heavy mats and 6 heavy tables
+// in storage. Only the chairs may take any time to carry. Returns the secretary.
+pub fn open_hall(seconds_per_chair: Int = 0, mats: Int = 12) -> TestClient {
   sue = secretary()
-  stock_mats(sue)
-  expect sue.put("/furniture/chairs", `{"total":80,"heavy":false,"seconds_each":20}`).status()
-    == 204
+  for room in ["main", "annex", "stage"] { expect sue.put("/rooms/{room}", "").status() == 204 }
+  for (kind, body) in [
+    ("chairs", "\{\"total\":80,\"heavy\":false,\"seconds_each\":{seconds_per_chair}\}"),
+    ("mats", "\{\"total\":{mats},\"heavy\":true\}"),
+    ("tables", `{"total":6,"heavy":true}`),
+  ] {
+    expect sue.put("/furniture/{kind}", body).status() == 204
+  }
+
   sue
 }
 
@@ -109,12 +107,6 @@ pub fn book_on(
   reply = sue.post("/events", days_later(event_json(room, starts, ends, layout, may_stay), day))
   expect reply.status() == 201
   "/events/{reply.text_at("id")}"
-}
-
-// Two rooms, with only heavy mats in storage.
-pub fn stock_mats(sue: TestClient, total: Int = 12) {
-  for room in ["main", "annex"] { expect sue.put("/rooms/{room}", "").status() == 204 }
-  expect sue.put("/furniture/mats", "\{\"total\":{total},\"heavy\":true\}").status() == 204
 }
 
 // An event that needs only mats, this many days after the scene's first.

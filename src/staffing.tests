@@ -1,7 +1,7 @@
 // Scenes in which furniture takes time to carry. Their times are on the scene's second day.
 import tasks
 import server/scenarios { Reply, TestClient, kill, move_clock, start }
-import ./scenes { event_json, lines, report, secretary, set_carrying_time, volunteer, with_server }
+import ./scenes { event_json, lines, open_hall, report, set_carrying_time, volunteer, with_server }
 
 with scenarios
 
@@ -9,18 +9,11 @@ with scenarios
 const mats = "mats.main.storage"
 const chairs = "chairs.storage.main"
 
-// Returns the secretary.
-fn open_hall() -> TestClient {
-  sue = secretary()
-  for room in ["main", "annex"] { expect sue.put("/rooms/{room}", "").status() == 204 }
-  for (kind, body) in [
-    ("chairs", `{"total":80,"heavy":false,"seconds_each":20}`),
-    ("mats", `{"total":12,"heavy":true,"seconds_each":60}`),
-    ("piano", `{"total":1,"heavy":true,"seconds_each":600}`),
-  ] {
-    expect sue.put("/furniture/{kind}", body).status() == 204
-  }
-
+// A chair takes 20 seconds, a mat 60, and the piano 600. Returns the secretary.
+fn open_timed_hall() -> TestClient {
+  sue = open_hall(seconds_per_chair: 20)
+  set_carrying_time(sue, "mats", 60)
+  expect sue.put("/furniture/piano", `{"total":1,"heavy":true,"seconds_each":600}`).status() == 204
   sue
 }
 
@@ -39,7 +32,7 @@ fn book(sue: TestClient, event: Str) -> Text {
 data Changeover { sue: TestClient, lecture: Text }
 
 fn lecture_at(starts: Str) -> Changeover {
-  sue = open_hall()
+  sue = open_timed_hall()
   _ = book(sue, tomorrow("main", "10:00", "11:00", `{"mats":12}`))
   Changeover { sue, lecture: book(sue, tomorrow("main", starts, "21:00", `{"chairs":60}`)) }
 }
@@ -147,7 +140,7 @@ test "an event is at risk while one of its jobs doesn't fit" {
 
 test "an open job's time runs from now, and it keeps its claims when it needs fewer people" {
   with_server(() => {
-    (sue, ann, bob) = (open_hall(), volunteer("ann"), volunteer("bob"))
+    (sue, ann, bob) = (open_timed_hall(), volunteer("ann"), volunteer("bob"))
     lecture = event_json("main", "19:00", "21:00", `{"chairs":60}`)
     _ = book(sue, lecture.replace("2027-03-01T19:00:00Z", "{Clock.now() + 12m}"))
     expect needs(sue, chairs) == "2 for 600 s"
@@ -234,7 +227,7 @@ test "a person can break off one job for another, until a carrying time leaves n
 
 test "time passing overbooks someone, until one of their jobs is missed" {
   with_server(() => {
-    (sue, ann, piano) = (open_hall(), volunteer("ann"), "piano.storage.annex")
+    (sue, ann, piano) = (open_timed_hall(), volunteer("ann"), "piano.storage.annex")
     _ = book(sue, event_json("annex", "09:35", "12:00", `{"piano":1}`))
     _ = book(sue, event_json("main", "09:40", "12:00", `{"chairs":45}`))
     expect offer(ann, chairs) == "ok" and offer(ann, piano) == "ok"
@@ -250,7 +243,7 @@ test "time passing overbooks someone, until one of their jobs is missed" {
 
 test "a job that the board doesn't show still takes its claimant's time" {
   with_server(() => {
-    (sue, ann) = (open_hall(), volunteer("ann"))
+    (sue, ann) = (open_timed_hall(), volunteer("ann"))
     _ = book(sue, event_json("main", "19:00", "21:00", `{"chairs":50}`).replace("03-01", "03-03"))
     _ = book(sue, tomorrow("annex", "09:30", "10:00", `{}`))
     _ = book(sue, tomorrow("annex", "19:00", "21:00", `{"mats":12}`))

@@ -9,14 +9,14 @@ with scenarios
 
 // Books the lecture in a new hall, and returns the id of the job that sets out its chairs.
 fn book_lecture() -> Text {
-  sue = open_hall()
+  sue = open_hall(seconds_per_chair: 20)
   _ = book_on(sue, "main", 1, "19:00", "21:00", `{"chairs":60}`)
   only_open_job(sue, "60 chairs storage>main")
 }
 
 // Books whist in a new hall whose main room has 30 chairs and the mats, and returns its job's id.
 fn book_whist() -> Text {
-  sue = open_hall()
+  sue = open_hall(seconds_per_chair: 20)
   report(sue, `{"main":{"chairs":30,"mats":12}}`)
   _ = book_on(sue, "annex", 1, "14:00", "16:00", `{"chairs":24}`)
   board = sue.get("/board")
@@ -201,7 +201,7 @@ test "whatever fails, a tick is saved whole or not at all, and a retry with its 
 // Books a meeting and then the gym, tomorrow and a week later, and has Ann and Bob claim setting
 // out the mats for both. Returns Ann, and the id of the first job.
 fn claim_two_gyms() -> (TestClient, Text) {
-  (sue, ann, bob) = (open_hall(), volunteer("ann"), volunteer("bob"))
+  (sue, ann, bob) = (open_hall(seconds_per_chair: 20), volunteer("ann"), volunteer("bob"))
   for day in [1, 8] {
     _ = book_on(sue, "main", day, "10:00", "11:00")
     _ = book_on(sue, "main", day, "19:00", "21:00", `{"mats":12}`)
