@@ -5,16 +5,14 @@ import ./halls { Hall, Held, carry, event_at, last_slot, slot }
 import ./schedule { Window, distant_future, distant_past }
 import ./state { Claim, Furniture, Room }
 import ./stock { Count }
-import ./scenes {
-  book, book_mats, book_on, event_json, lines, open_hall, report, statuses, with_server,
-}
+import ./scenes { book, event_json, layout_of, lines, open_hall, report, statuses, with_server }
 
 test "the board shows what remains before each event" with scenarios {
   with_server(() => {
     sue = open_hall()
-    _ = book(sue, "main", "10:00", "11:00", `{"chairs":60}`)
-    _ = book(sue, "main", "12:00", "13:00", `{"mats":12}`, may_stay: `["chairs"]`)
-    _ = book(sue, "main", "19:00", "21:00", `{"chairs":40}`, may_stay: `["mats","chairs"]`)
+    _ = book(sue, "main", 0, "10:00", "11:00", `{"chairs":60}`)
+    _ = book(sue, "main", 0, "12:00", "13:00", `{"mats":12}`, may_stay: `["chairs"]`)
+    _ = book(sue, "main", 0, "19:00", "21:00", `{"chairs":40}`, may_stay: `["mats","chairs"]`)
     first = sue.get("/board")
     expect statuses(first) == ["jobs_remain", "jobs_remain", "waiting"]
     expect lines(first, "events.0.jobs") == ["60 chairs storage>main"]
@@ -34,8 +32,8 @@ test "a job that clears one room and fills another is shown before both events" 
   with_server(() => {
     sue = open_hall()
     report(sue, `{"main":{"tables":4}}`)
-    _ = book(sue, "main", "12:00", "13:00", `{}`)
-    _ = book(sue, "annex", "14:00", "15:00", `{"tables":4}`)
+    _ = book(sue, "main", 0, "12:00", "13:00")
+    _ = book(sue, "annex", 0, "14:00", "15:00", `{"tables":4}`)
     shown = sue.get("/board")
     expect lines(shown, "events.0.jobs") == ["4 tables main>annex"]
     expect shown.json_at("events.1.jobs") == shown.json_at("events.0.jobs")
@@ -46,9 +44,9 @@ test "the job that clears a room is shown before its event, whenever the other r
     with scenarios {
   with_server(() => {
     (sue, starts) = (open_hall(), each("12:00", "19:00", "20:00"))
-    _ = book(sue, "main", "10:00", "11:00", `{"mats":12}`)
-    _ = book(sue, "annex", starts, "22:00", `{"mats":12}`)
-    dance = book(sue, "main", "19:00", "21:00", `{}`)
+    _ = book(sue, "main", 0, "10:00", "11:00", `{"mats":12}`)
+    _ = book(sue, "annex", 0, starts, "22:00", `{"mats":12}`)
+    dance = book(sue, "main", 0, "19:00", "21:00")
     shown = sue.get("/board")
     path = if shown.text_at("events.1.id") == dance { "events.1" } else { "events.2" }
     expect lines(shown, "{path}.jobs") == ["12 mats main>annex"]
@@ -60,9 +58,9 @@ test "furniture that has to go through storage shows both jobs before its event"
   with_server(() => {
     sue = open_hall()
     report(sue, `{"main":{"tables":6}}`)
-    _ = book(sue, "annex", "09:00", "12:00", `{}`)
-    _ = book(sue, "main", "11:00", "15:00", `{}`)
-    _ = book(sue, "annex", "14:00", "15:00", `{"tables":6}`)
+    _ = book(sue, "annex", 0, "09:00", "12:00")
+    _ = book(sue, "main", 0, "11:00", "15:00")
+    _ = book(sue, "annex", 0, "14:00", "15:00", `{"tables":6}`)
     shown = sue.get("/board")
     expect lines(shown, "events.1.jobs") == ["6 tables main>storage"]
     expect lines(shown, "events.2.jobs") == ["6 tables main>storage", "6 tables storage>annex"]
@@ -72,9 +70,9 @@ test "furniture that has to go through storage shows both jobs before its event"
 test "the board says why an event won't get its layout" with scenarios {
   with_server(() => {
     sue = open_hall()
-    _ = book(sue, "main", "10:00", "12:00", `{"chairs":60}`)
-    _ = book(sue, "annex", "11:00", "13:00", `{"chairs":30}`)
-    _ = book(sue, "main", "12:00", "13:00", `{"mats":2}`)
+    _ = book(sue, "main", 0, "10:00", "12:00", `{"chairs":60}`)
+    _ = book(sue, "annex", 0, "11:00", "13:00", `{"chairs":30}`)
+    _ = book(sue, "main", 0, "12:00", "13:00", `{"mats":2}`)
     shown = sue.get("/board")
     expect statuses(shown) == ["jobs_remain", "at_risk", "at_risk"]
     expect shown.json_at("events.1.problems")
@@ -95,7 +93,7 @@ test "furniture stays out for an event that's too far off to be shown" with scen
   with_server(() => {
     sue = open_hall()
     report(sue, `{"main":{"chairs":60}}`)
-    lecture = event_json("main", "10:00", "11:00", `{"chairs":60}`).replace("2027", "2028")
+    lecture = event_json("main", 0, "10:00", "11:00", `{"chairs":60}`).replace("2027", "2028")
     expect sue.post("/events", lecture).status() == 201
     expect statuses(sue.get("/board")) == [] and lines(sue.get("/board"), "putting_away") == []
     expect statuses(sue.get("/board?days=400")) == ["ready"]
@@ -106,7 +104,7 @@ test "furniture stays out for an event that's too far off to be shown" with scen
 test "a job that's open now is on the board, though its event is too far off" with scenarios {
   with_server(() => {
     sue = open_hall()
-    _ = book_mats(sue, "annex", 200, "11:00", "12:00", mats: 11)
+    _ = book(sue, "annex", 200, "11:00", "12:00", `{"mats":11}`)
     (shown, job) = (sue.get("/board"), "11 mats storage>annex")
     expect statuses(shown) == [] and lines(shown, "putting_away") == []
     expect lines(shown, "lacking_a_second_person") == [job]
@@ -122,9 +120,9 @@ test "of events that touch, a job that doesn't fit puts at risk those that need 
   with_server(() => {
     (sue, (chairs, status)) =
       (open_hall(seconds_per_chair: 20), each((0, "jobs_remain"), (20, "at_risk")))
-    _ = book_on(sue, "main", 1, "09:00", "09:59")
-    _ = book_on(sue, "main", 1, "10:00", "11:00", "\{\"chairs\":{chairs}\}", `["chairs"]`)
-    _ = book_on(sue, "main", 1, "11:00", "12:00", `{"chairs":60}`)
+    _ = book(sue, "main", 1, "09:00", "09:59")
+    _ = book(sue, "main", 1, "10:00", "11:00", layout_of("chairs", chairs), `["chairs"]`)
+    _ = book(sue, "main", 1, "11:00", "12:00", `{"chairs":60}`)
     shown = sue.get("/board")
     expect lines(shown, "events.1.jobs") == ["60 chairs storage>main"]
     expect shown.json_at("events.1.jobs.0.fits") == "false" and lines(shown, "events.2.jobs") == []
@@ -135,10 +133,10 @@ test "of events that touch, a job that doesn't fit puts at risk those that need 
 test "or those that need its pieces gone" with scenarios {
   with_server(() => {
     sue = open_hall(seconds_per_chair: 20)
-    _ = book_on(sue, "main", 1, "09:00", "09:59", `{"chairs":60}`)
-    _ = book_on(sue, "main", 1, "10:00", "11:00", may_stay: `["chairs"]`)
-    _ = book_on(sue, "main", 1, "11:00", "12:00")
-    _ = book_on(sue, "main", 1, "12:00", "13:00", may_stay: `["chairs"]`)
+    _ = book(sue, "main", 1, "09:00", "09:59", `{"chairs":60}`)
+    _ = book(sue, "main", 1, "10:00", "11:00", may_stay: `["chairs"]`)
+    _ = book(sue, "main", 1, "11:00", "12:00")
+    _ = book(sue, "main", 1, "12:00", "13:00", may_stay: `["chairs"]`)
     expect statuses(sue.get("/board")) == ["jobs_remain", "jobs_remain", "at_risk", "ready"]
   })
 }
@@ -148,11 +146,11 @@ test "of a job that goes to storage, they only miss the pieces that were on thei
   with_server(() => {
     (sue, (chairs, status)) =
       (open_hall(seconds_per_chair: 20), each((20, "jobs_remain"), (21, "at_risk")))
-    _ = book_on(sue, "annex", 1, "08:00", "08:59", `{"chairs":60}`)
-    _ = book_on(sue, "main", 1, "08:30", "09:30")
-    _ = book_on(sue, "annex", 1, "09:00", "20:00")
-    _ = book_on(sue, "main", 1, "10:00", "11:00", "\{\"chairs\":{chairs}\}", `["chairs"]`)
-    _ = book_on(sue, "main", 1, "11:00", "12:00", `{"chairs":40}`)
+    _ = book(sue, "annex", 1, "08:00", "08:59", `{"chairs":60}`)
+    _ = book(sue, "main", 1, "08:30", "09:30")
+    _ = book(sue, "annex", 1, "09:00", "20:00")
+    _ = book(sue, "main", 1, "10:00", "11:00", layout_of("chairs", chairs), `["chairs"]`)
+    _ = book(sue, "main", 1, "11:00", "12:00", `{"chairs":40}`)
     shown = sue.get("/board")
     expect lines(shown, "events.3.jobs") == ["60 chairs annex>storage", "40 chairs storage>main"]
     expect statuses(shown)[2..] == ["at_risk", status, "at_risk"]

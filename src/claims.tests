@@ -1,15 +1,15 @@
 import tasks
 import server/scenarios { TestClient, kill, move_clock, start }
 import ./scenes {
-  book, book_mats, event_json, id_of, lines, mats_json, open_hall, report, set_carrying_time,
-  volunteer, with_server,
+  book, cancel, event_json, id_of, lines, open_hall, rebook, report, set_carrying_time, volunteer,
+  with_server,
 }
 
 with scenarios
 
 // Books a supper that needs 4 heavy tables and 20 chairs, and returns its id.
 fn book_supper(sue: TestClient) -> Text {
-  book(sue, "main", "19:00", "21:00", `{"chairs":20,"tables":4}`)
+  book(sue, "main", 0, "19:00", "21:00", `{"chairs":20,"tables":4}`)
 }
 
 // The path by which to claim one of the first event's jobs.
@@ -126,10 +126,10 @@ test "a claim ends when its job is done, even if replanning brings another just 
   with_server(() => {
     (sue, ann) = (open_hall(), volunteer("ann"))
     report(ann, `{"main":{"tables":6}}`)
-    _ = book(sue, "annex", "10:00", "11:00", `{"tables":2}`)
-    _ = book(sue, "main", "11:00", "18:00", `{}`, may_stay: `["tables"]`)
-    _ = book(sue, "annex", "12:00", "13:00", `{"tables":4}`)
-    _ = book(sue, "main", "20:00", "21:00", `{"tables":6}`)
+    _ = book(sue, "annex", 0, "10:00", "11:00", `{"tables":2}`)
+    _ = book(sue, "main", 0, "11:00", "18:00", may_stay: `["tables"]`)
+    _ = book(sue, "annex", 0, "12:00", "13:00", `{"tables":4}`)
+    _ = book(sue, "main", 0, "20:00", "21:00", `{"tables":6}`)
     offered = ann.get("/jobs")
     expect lines(offered, "jobs") == ["2 tables main>annex", "2 tables main>storage"]
     for client in [sue, ann] {
@@ -178,10 +178,10 @@ test "a new carrying time doesn't end a claim that waits for a late report" {
 test "a claim outlasts a new layout, but not a new time" {
   with_server(() => {
     sue = open_hall()
-    path = "/events/{book_supper(sue)}"
+    supper = book_supper(sue)
     expect sue.put(claim_path(sue, tables), "").status() == 200
     for (starts, claimed_by) in [("19:00", `["sue"]`), ("12:00", `[]`), ("19:00", `[]`)] {
-      expect sue.put(path, event_json("main", starts, "22:00", `{"tables":6}`)).status() == 200
+      rebook(sue, supper, event_json("main", 0, starts, "22:00", `{"tables":6}`))
       expect sue.get("/jobs").json_at("jobs.0.claimed_by") == claimed_by
     }
   })
@@ -190,7 +190,7 @@ test "a claim outlasts a new layout, but not a new time" {
 test "a claim to put things away outlasts its event ending early or late, but not being put off" {
   with_server(() => {
     sue = open_hall()
-    path = "/events/{book_supper(sue)}"
+    supper = book_supper(sue)
     report(sue, `{"main":{"tables":4}}`)
     first = sue.get("/board")
     expect lines(first, "putting_away")[1] == "4 tables main>storage"
@@ -201,7 +201,7 @@ test "a claim to put things away outlasts its event ending early or late, but no
       ("19:00", "20:00", `["sue"]`),
       ("22:00", "23:00", `[]`),
     ] {
-      expect sue.put(path, event_json("main", starts, ends, `{"tables":4}`)).status() == 200
+      rebook(sue, supper, event_json("main", 0, starts, ends, `{"tables":4}`))
       board = sue.get("/board")
       expect lines(board, "putting_away") == ["4 tables main>storage"]
       expect board.json_at("putting_away.0.claimed_by") == claimed_by
@@ -229,7 +229,7 @@ fn crews(client: TestClient) -> List<Text> { clearing_up(client).map(((line, _))
 // Books tomorrow's gym, and has Ann and Bob claim putting its mats away. Returns Sue and Bob.
 fn claim_after_gym() -> (TestClient, TestClient) {
   (sue, ann, bob) = (open_hall(), volunteer("ann"), volunteer("bob"))
-  _ = book_mats(sue, "main", 1, "10:00", "11:00", mats: 12)
+  _ = book(sue, "main", 1, "10:00", "11:00", `{"mats":12}`)
   for client in [ann, bob] { expect client.put(clearing_up(sue)[0].1, "").status() == 200 }
 
   (sue, bob)
@@ -240,15 +240,15 @@ const covered = `12 from 03-02T11:00 ["ann","bob"]`
 test "the claims to put things away outlast a later event being booked, moved and canceled" {
   with_server(() => {
     (sue, bob) = claim_after_gym()
-    talk = book_mats(sue, "main", 21, "19:00", "20:00")
+    talk = book(sue, "main", 21, "19:00", "20:00")
     expect crews(sue) == [covered]
     kill()
     start([])
     expect crews(sue) == [covered]
 
-    expect sue.put(talk, mats_json("main", 30, "19:00", "20:00")).status() == 200
+    rebook(sue, talk, event_json("main", 30, "19:00", "20:00"))
     expect crews(sue) == [covered]
-    expect sue.delete(talk).status() == 204
+    cancel(sue, talk)
     expect crews(sue) == [covered] and lines(sue.get("/board"), "putting_away").size == 1
 
     expect bob.delete(clearing_up(bob)[0].1).status() == 204
@@ -261,7 +261,7 @@ test "the claims to put things away outlast a later event being booked, moved an
 test "the board shows them while the later event is too far off to be shown" {
   with_server(() => {
     (sue, _) = claim_after_gym()
-    _ = book_mats(sue, "main", 21, "19:00", "20:00")
+    _ = book(sue, "main", 21, "19:00", "20:00")
     for _ in 0..2 {
       (board, job) = (sue.get("/board"), "for_later_events.0")
       expect lines(board, "for_later_events") == ["12 mats main>storage"]
@@ -278,9 +278,9 @@ test "the board shows them while the later event is too far off to be shown" {
 test "they end if the job is now due sooner, and within 24 hours of when it can first be done" {
   with_server(() => {
     (sue, _) = claim_after_gym()
-    talk = book_mats(sue, "main", 2, "11:00", "12:00")
+    talk = book(sue, "main", 2, "11:00", "12:00")
     expect crews(sue) == [covered]
-    expect sue.put(talk, mats_json("main", 2, "10:59", "12:00")).status() == 200
+    rebook(sue, talk, event_json("main", 2, "10:59", "12:00"))
     expect crews(sue) == ["12 from 03-02T11:00 []"]
   })
 }
@@ -291,7 +291,7 @@ test "those 24 hours count from now, once the job is open" {
     report(sue, `{"main":{"mats":12}}`)
     move_clock(72h)
     (starts, expected) = each(("09:30", covered), ("08:30", "12 from 03-02T11:00 []"))
-    _ = book_mats(sue, "main", 1, starts, "12:00")
+    _ = book(sue, "main", 4, starts, "12:00")
     expect crews(sue) == [expected]
   })
 }
@@ -299,7 +299,7 @@ test "those 24 hours count from now, once the job is open" {
 test "they end if a later event keeps the mats out" {
   with_server(() => {
     (sue, _) = claim_after_gym()
-    _ = book_mats(sue, "main", 21, "10:00", "11:00", mats: 12)
+    _ = book(sue, "main", 21, "10:00", "11:00", `{"mats":12}`)
     expect crews(sue) == ["12 from 03-22T11:00 []"]
   })
 }
@@ -307,12 +307,12 @@ test "they end if a later event keeps the mats out" {
 test "they follow their job when it's split, and give way when it joins one that's claimed" {
   with_server(() => {
     ((sue, _), is_claimed) = (claim_after_gym(), each(true, false))
-    _ = book_mats(sue, "main", 21, "19:00", "20:00")
-    yoga = book_mats(sue, "main", 11, "10:00", "11:00", mats: 5)
+    _ = book(sue, "main", 21, "19:00", "20:00")
+    yoga = book(sue, "main", 11, "10:00", "11:00", `{"mats":5}`)
     expect crews(sue) == [`7 from 03-02T11:00 ["ann","bob"]`, "5 from 03-12T11:00 []"]
 
     if is_claimed { expect sue.put(clearing_up(sue)[1].1, "").status() == 200 }
-    expect sue.delete(yoga).status() == 204
+    cancel(sue, yoga)
     expect crews(sue) == [if is_claimed { `12 from 03-02T11:00 ["sue"]` } else { covered }]
   })
 }
@@ -321,7 +321,7 @@ test "both people stay on such a job, though its kind is no longer heavy" {
   with_server(() => {
     (sue, _) = claim_after_gym()
     expect sue.put("/furniture/mats", `{"total":12,"heavy":false}`).status() == 204
-    _ = book_mats(sue, "main", 21, "19:00", "20:00")
+    _ = book(sue, "main", 21, "19:00", "20:00")
     expect crews(sue) == [covered]
   })
 }
@@ -332,10 +332,7 @@ test "a claim that races with a later booking is kept, or is refused" {
     path = clearing_up(bob)[0].1
     expect bob.delete(path).status() == 204
     (status, _) = simulate(only: [], () => {
-      tasks.all(
-        () => bob.put(path, "").status(),
-        () => book_mats(sue, "main", 21, "19:00", "20:00"),
-      )
+      tasks.all(() => bob.put(path, "").status(), () => book(sue, "main", 21, "19:00", "20:00"))
     })
 
     expect (status, crews(sue)) == (200, [covered])
@@ -346,14 +343,14 @@ test "a claim that races with a later booking is kept, or is refused" {
 test "they don't pass to a later event's job that's due when theirs was" {
   with_server(() => {
     (sue, ann, bob) = (open_hall(), volunteer("ann"), volunteer("bob"))
-    _ = book_mats(sue, "main", 1, "10:00", "11:00", mats: 12)
+    _ = book(sue, "main", 1, "10:00", "11:00", `{"mats":12}`)
     is_talk_first = each(false, true)
-    if is_talk_first { _ = book_mats(sue, "main", 21, "19:00", "21:00") }
+    if is_talk_first { _ = book(sue, "main", 21, "19:00", "21:00") }
     for client in [ann, bob] { expect client.put(clearing_up(sue)[0].1, "").status() == 200 }
-    if not is_talk_first { _ = book_mats(sue, "main", 21, "19:00", "21:00") }
+    if not is_talk_first { _ = book(sue, "main", 21, "19:00", "21:00") }
     expect crews(sue) == [covered]
 
-    _ = book_mats(sue, "main", 21, "17:00", "18:00", mats: 12)
+    _ = book(sue, "main", 21, "17:00", "18:00", `{"mats":12}`)
     for _ in 0..2 {
       expect crews(sue) == ["12 from 03-22T18:00 []"]
       expect sue.get("/board?days=365").int_at("events.2.jobs.0.people_missing") == 2
@@ -368,14 +365,14 @@ test "they don't pass to a later event's job that's due when theirs was" {
 test "with a due time, they outlast their event ending early or late, but not being put off" {
   with_server(() => {
     (sue, _) = claim_after_gym()
-    gym = "/events/{sue.get("/events").text_at("events.0.id")}"
-    _ = book_mats(sue, "main", 21, "19:00", "21:00")
+    gym = sue.get("/events").text_at("events.0.id")
+    _ = book(sue, "main", 21, "19:00", "21:00")
     for (day, ends, expected) in [
       (1, "10:30", `12 from 03-02T10:30 ["ann","bob"]`),
       (1, "11:30", `12 from 03-02T11:30 ["ann","bob"]`),
       (11, "11:30", "12 from 03-12T11:30 []"),
     ] {
-      expect sue.put(gym, mats_json("main", day, "10:00", ends, mats: 12)).status() == 200
+      rebook(sue, gym, event_json("main", day, "10:00", ends, `{"mats":12}`))
       expect crews(sue) == [expected]
     }
   })
@@ -385,9 +382,9 @@ test "a claim on a job that followed no event ends when it comes to follow one" 
   with_server(() => {
     sue = open_hall()
     report(sue, `{"main":{"mats":12}}`)
-    if each(true, false) { _ = book_mats(sue, "main", 21, "19:00", "21:00") }
+    if each(true, false) { _ = book(sue, "main", 21, "19:00", "21:00") }
     expect sue.put("/jobs/{sue.get("/jobs").text_at("jobs.0.id")}/claim", "").status() == 200
-    _ = book_mats(sue, "main", 21, "17:00", "18:00", mats: 12)
+    _ = book(sue, "main", 21, "17:00", "18:00", `{"mats":12}`)
     expect crews(sue) == ["12 from 03-22T18:00 []"]
   })
 }

@@ -2,7 +2,9 @@
 import server/scenarios { TestClient, move_clock }
 import ./diaries { at, places }
 import ./halls { Hall, Sitting, needed_again, plan_for, sittings_of, slot }
-import ./scenes { book_on, open_hall, report, statuses, tick, timed_lines, volunteer, with_server }
+import ./scenes {
+  book, cancel, open_hall, report, statuses, tick, timed_lines, volunteer, with_server,
+}
 
 // Main has 60 chairs that may stay through a fair from 10:00. The annex has a class, and then needs
 // them for a concert.
@@ -13,9 +15,9 @@ fn fair_and_concert(
 ) -> TestClient {
   sue = open_hall(seconds_per_chair: 20)
   report(sue, `{"main":{"chairs":60}}`)
-  _ = book_on(sue, "main", 1, "10:00", fair_ends, may_stay: `["chairs"]`)
-  _ = book_on(sue, "annex", 1, "09:00", class_ends)
-  _ = book_on(sue, "annex", 1, concert, "21:00", `{"chairs":60}`)
+  _ = book(sue, "main", 1, "10:00", fair_ends, may_stay: `["chairs"]`)
+  _ = book(sue, "annex", 1, "09:00", class_ends)
+  _ = book(sue, "annex", 1, concert, "21:00", `{"chairs":60}`)
   sue
 }
 
@@ -59,7 +61,7 @@ test "if two rooms share only a short time, chairs are put away before they're f
 test "chairs that have to be lent go through storage too" with scenarios {
   with_server(() => {
     sue = fair_and_concert("18:58")
-    _ = book_on(sue, "main", 2, "19:00", "21:00", `{"chairs":60}`)
+    _ = book(sue, "main", 2, "19:00", "21:00", `{"chairs":60}`)
     expect concert_jobs(sue)
       == ["40 chairs main>storage ..10:00", "60 chairs storage>annex 17:00..19:00"]
   })
@@ -68,8 +70,8 @@ test "chairs that have to be lent go through storage too" with scenarios {
 test "but not if an earlier event would take them, and so bring the job back" with scenarios {
   with_server(() => {
     sue = fair_and_concert("18:58")
-    _ = book_on(sue, "main", 2, "19:00", "21:00", `{"chairs":60}`)
-    _ = book_on(sue, "annex", 1, "07:00", "08:00", `{"chairs":59}`)
+    _ = book(sue, "main", 2, "19:00", "21:00", `{"chairs":60}`)
+    _ = book(sue, "annex", 1, "07:00", "08:00", `{"chairs":59}`)
     expect timed_lines(sue.get("/board"), "events.3.jobs").has("1 chairs main>annex 18:58..19:00")
   })
 }
@@ -78,15 +80,15 @@ test "a job to storage keeps its claims when a detour makes it due sooner, and t
     with scenarios {
   with_server(() => {
     sue = open_hall(seconds_per_chair: 20)
-    _ = book_on(sue, "main", 1, "10:00", "11:00", `{"chairs":60}`)
-    _ = book_on(sue, "main", 3, "10:00", "18:00")
-    _ = book_on(sue, "annex", 3, "09:00", "09:58")
+    _ = book(sue, "main", 1, "10:00", "11:00", `{"chairs":60}`)
+    _ = book(sue, "main", 3, "10:00", "18:00")
+    _ = book(sue, "annex", 3, "09:00", "09:58")
     id = sue.get("/board").text_at("events.2.jobs.0.id")
     expect sue.put("/jobs/{id}/claim", "").status() == 200
 
-    concert = book_on(sue, "annex", 3, "10:28", "12:00", `{"chairs":60}`)
+    concert = book(sue, "annex", 3, "10:28", "12:00", `{"chairs":60}`)
     expect timed_lines(sue.get("/my-jobs"), "jobs") == ["60 chairs main>storage 11:00..09:58"]
-    expect sue.delete(concert).status() == 204
+    cancel(sue, concert)
     expect timed_lines(sue.get("/my-jobs"), "jobs") == ["60 chairs main>storage 11:00..10:00"]
   })
 }

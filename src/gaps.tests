@@ -3,14 +3,14 @@ import server/scenarios { TestClient, move_clock }
 import ./diaries { at, places }
 import ./halls { Hall, Held, plan_for, slot }
 import ./job { Job }
-import ./scenes { book_on, open_hall, report, statuses, timed_lines, with_server }
+import ./scenes { book, open_hall, report, statuses, timed_lines, with_server }
 
 // Main has 60 chairs for a talk until 10:00, and then a meeting through which they may stay.
 fn talk_and_meeting(starts: Str, ends: Str) -> TestClient {
   sue = open_hall(seconds_per_chair: 20)
   report(sue, `{"main":{"chairs":60}}`)
-  _ = book_on(sue, "main", 1, "09:00", "10:00", `{"chairs":60}`)
-  _ = book_on(sue, "main", 1, starts, ends, may_stay: `["chairs"]`)
+  _ = book(sue, "main", 1, "09:00", "10:00", `{"chairs":60}`)
+  _ = book(sue, "main", 1, starts, ends, may_stay: `["chairs"]`)
   sue
 }
 
@@ -19,10 +19,8 @@ test "chairs that may stay are put away after the meeting, and not just before i
     sue = talk_and_meeting("10:03", "11:00")
     expect timed_lines(sue.get("/board"), "putting_away") == ["60 chairs main>storage 11:00.."]
 
-    _ = book_on(sue, "main", 1, "19:00", "21:00")
-    if each(false, true) {
-      _ = book_on(sue, "main", 8, "19:00", "21:00", `{"chairs":60}`)
-    }
+    _ = book(sue, "main", 1, "19:00", "21:00")
+    if each(false, true) { _ = book(sue, "main", 8, "19:00", "21:00", `{"chairs":60}`) }
 
     // It's the same in the short gap, and during the meeting.
     for elapsed in [0s, 25h + 1m, 10m] {
@@ -40,7 +38,7 @@ test "they keep their gap if it's 30 minutes long, or no longer one comes in tim
   with_server(() => {
     (starts, ends, status) = each(("10:30", "11:00", "jobs_remain"), ("10:03", "18:55", "at_risk"))
     sue = talk_and_meeting(starts, ends)
-    _ = book_on(sue, "main", 1, "19:00", "21:00")
+    _ = book(sue, "main", 1, "19:00", "21:00")
     board = sue.get("/board")
     expect timed_lines(board, "events.2.jobs") == ["60 chairs main>storage 10:00..{starts}"]
     expect statuses(board)[2] == status
@@ -50,8 +48,8 @@ test "they keep their gap if it's 30 minutes long, or no longer one comes in tim
 test "just those that another event needs sooner go in the short gap" with scenarios {
   with_server(() => {
     sue = talk_and_meeting("10:03", "11:00")
-    _ = book_on(sue, "annex", 1, "08:00", "10:10")
-    _ = book_on(sue, "annex", 1, "10:50", "12:00", `{"chairs":25}`)
+    _ = book(sue, "annex", 1, "08:00", "10:10")
+    _ = book(sue, "annex", 1, "10:50", "12:00", `{"chairs":25}`)
     board = sue.get("/board")
     expect timed_lines(board, "events.3.jobs")
       == ["5 chairs main>storage 10:00..10:03", "25 chairs storage>annex 10:10..10:50"]

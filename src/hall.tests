@@ -68,7 +68,7 @@ test "a hall has at most 50 kinds of furniture" {
 test "a room or a kind of furniture can be removed once nothing uses it" {
   with_server(() => {
     (sue, path) = (open_hall(), each("/rooms/main", "/furniture/chairs"))
-    _ = book(sue, "main", "10:00", "11:00", `{}`, may_stay: `["chairs"]`)
+    _ = book(sue, "main", 0, "10:00", "11:00", may_stay: `["chairs"]`)
     expect sue.delete(path).status() == 409
 
     move_clock(2h)

@@ -8,8 +8,8 @@ fn offered(client: TestClient) -> List<Text> { lines(client.get("/jobs"), "jobs"
 test "between the gym and the lecture, the mats go away and sixty chairs come out" {
   with_server(() => {
     (sue, ann) = (open_hall(), volunteer("ann"))
-    _ = book(sue, "main", "10:00", "11:00", `{"mats":12}`)
-    _ = book(sue, "main", "19:00", "21:00", `{"chairs":60}`)
+    _ = book(sue, "main", 0, "10:00", "11:00", `{"mats":12}`)
+    _ = book(sue, "main", 0, "19:00", "21:00", `{"chairs":60}`)
     expect offered(ann) == ["12 mats storage>main"]
     report(ann, `{"main":{"mats":12}}`)
     expect offered(ann) == []
@@ -36,9 +36,9 @@ test "between the gym and the lecture, the mats go away and sixty chairs come ou
 test "my jobs are those that I've claimed, however far off, until they're missed" {
   with_server(() => {
     (sue, ann) = (open_hall(), volunteer("ann"))
-    far_off = event_json("annex", "10:00", "11:00", `{"chairs":60}`).replace("2027", "2527")
+    far_off = event_json("annex", 0, "10:00", "11:00", `{"chairs":60}`).replace("2027", "2527")
     expect sue.post("/events", far_off).status() == 201
-    _ = book(sue, "main", "10:00", "11:00", `{"tables":2,"mats":12}`)
+    _ = book(sue, "main", 0, "10:00", "11:00", `{"tables":2,"mats":12}`)
     open = ann.get("/jobs")
     for number in reverse 0..3 {
       expect ann.put("/jobs/{open.text_at("jobs.{number}.id")}/claim", "").status() == 200

@@ -2,7 +2,7 @@
 // them among its limits.
 import server/scenarios { TestClient, move_clock }
 import ./scenes {
-  book_on, lines, open_hall, report, set_carrying_time, statuses, timed_lines, volunteer,
+  book, cancel, lines, open_hall, report, set_carrying_time, statuses, timed_lines, volunteer,
   with_server,
 }
 
@@ -12,14 +12,14 @@ test "spare chairs are rushed before a room lends those that it needs again" {
   with_server(() => {
     sue = open_hall(seconds_per_chair: 20)
     report(sue, `{"main":{"chairs":40},"stage":{"chairs":40}}`)
-    _ = book_on(sue, "main", 1, "17:00", "18:50", `{"chairs":40}`)
-    _ = book_on(sue, "annex", 1, "19:00", "21:00", `{"chairs":40}`)
-    play = book_on(sue, "stage", 8, "19:00", "21:00", `{"chairs":40}`)
+    _ = book(sue, "main", 1, "17:00", "18:50", `{"chairs":40}`)
+    _ = book(sue, "annex", 1, "19:00", "21:00", `{"chairs":40}`)
+    play = book(sue, "stage", 8, "19:00", "21:00", `{"chairs":40}`)
     (rushed, job) = (sue.get("/board"), "events.1.jobs.0")
     expect timed_lines(rushed, "events.1.jobs") == ["40 chairs main>annex 18:50..19:00"]
     expect rushed.int_at("{job}.people_needed") == 2 and rushed.json_at("{job}.fits") == "true"
 
-    expect sue.delete(play).status() == 204
+    cancel(sue, play)
     spared = sue.get("/board")
     expect timed_lines(spared, "events.1.jobs") == ["40 chairs stage>annex ..19:00"]
     expect spared.json_at("{job}.open_now") == "true" and spared.int_at("{job}.people_needed") == 1
@@ -29,8 +29,8 @@ test "spare chairs are rushed before a room lends those that it needs again" {
 test "chairs are set out in the last gap, though they could have stayed through the meeting" {
   with_server(() => {
     sue = open_hall(seconds_per_chair: 20)
-    _ = book_on(sue, "main", 1, "10:00", "18:57", may_stay: `["chairs"]`)
-    _ = book_on(sue, "main", 1, "19:00", "21:00", `{"chairs":60}`)
+    _ = book(sue, "main", 1, "10:00", "18:57", may_stay: `["chairs"]`)
+    _ = book(sue, "main", 1, "19:00", "21:00", `{"chairs":60}`)
     (board, job) = (sue.get("/board"), "events.1.jobs.0")
     expect timed_lines(board, "events.1.jobs") == ["60 chairs storage>main 18:57..19:00"]
     expect board.int_at("{job}.people_needed") == 6 and board.json_at("{job}.fits") == "false"
@@ -41,9 +41,9 @@ test "chairs are set out in the last gap, though they could have stayed through 
 test "a lecture that touches an all-day fair takes chairs from a morning talk" {
   with_server(() => {
     (sue, fair_ends) = (open_hall(seconds_per_chair: 20), each("19:00", "18:00"))
-    _ = book_on(sue, "main", 1, "09:00", fair_ends, may_stay: `["chairs"]`)
-    _ = book_on(sue, "main", 1, "19:00", "21:00", `{"chairs":60}`)
-    _ = book_on(sue, "annex", 1, "10:00", "11:00", `{"chairs":60}`)
+    _ = book(sue, "main", 1, "09:00", fair_ends, may_stay: `["chairs"]`)
+    _ = book(sue, "main", 1, "19:00", "21:00", `{"chairs":60}`)
+    _ = book(sue, "annex", 1, "10:00", "11:00", `{"chairs":60}`)
     (board, do_touch) = (sue.get("/board"), fair_ends == "19:00")
     expect statuses(board).map(status => status == "at_risk") == [false, do_touch, false]
     expect board.json_at("events.1.problems")
@@ -59,12 +59,12 @@ test "a lecture that touches an all-day fair takes chairs from a morning talk" {
 // annex. Returns Sue, Ann and Bob.
 fn gym_and_far_yoga() -> (TestClient, TestClient, TestClient) {
   (sue, ann, bob) = (open_hall(seconds_per_chair: 20), volunteer("ann"), volunteer("bob"))
-  _ = book_on(sue, "main", 1, "10:00", "11:00", `{"mats":12}`)
+  _ = book(sue, "main", 1, "10:00", "11:00", `{"mats":12}`)
   for client in [ann, bob] {
     expect client.put("/jobs/mats.main.storage.last/claim", "").status() == 200
   }
 
-  _ = book_on(sue, "annex", 21, "19:00", "21:00", `{"mats":12}`)
+  _ = book(sue, "annex", 21, "19:00", "21:00", `{"mats":12}`)
   (sue, ann, bob)
 }
 
@@ -85,7 +85,7 @@ test "a job between two rooms keeps its id and its claims when it comes to open 
     id = sue.get("/board").text_at("for_later_events.0.id")
     for client in [ann, bob] { expect client.put("/jobs/{id}/claim", "").status() == 200 }
 
-    _ = book_on(sue, "main", 21, "17:00", "18:00", `{"mats":12}`)
+    _ = book(sue, "main", 21, "17:00", "18:00", `{"mats":12}`)
     own = ann.get("/my-jobs")
     expect lines(own, "jobs") == ["12 mats main>annex"] and own.text_at("jobs.0.id") == id
     expect own.text_at("jobs.0.opens") == "2027-03-22T18:00:00.000Z"
@@ -97,15 +97,15 @@ test "deleting a finished event brings back the claims on a job that was missed 
   with_server(() => {
     (sue, ann, bob) = (open_hall(seconds_per_chair: 20), volunteer("ann"), volunteer("bob"))
     report(sue, `{"main":{"mats":12}}`)
-    _ = book_on(sue, "main", 0, "10:00", "11:00", `{"mats":12}`)
-    lecture = book_on(sue, "main", 0, "19:00", "21:00")
-    _ = book_on(sue, "main", 7, "19:00", "21:00")
+    _ = book(sue, "main", 0, "10:00", "11:00", `{"mats":12}`)
+    lecture = book(sue, "main", 0, "19:00", "21:00")
+    _ = book(sue, "main", 7, "19:00", "21:00")
     id = sue.get("/board").text_at("events.1.jobs.0.id")
     for client in [ann, bob] { expect client.put("/jobs/{id}/claim", "").status() == 200 }
 
     move_clock(13h)
     expect sue.get("/jobs").json_at("jobs.0.claimed_by") == "[]"
-    expect sue.delete(lecture).status() == 204
+    cancel(sue, lecture)
     expect sue.get("/jobs").json_at("jobs.0.claimed_by") == `["ann","bob"]`
   })
 }
@@ -119,8 +119,8 @@ test "two people who are never free together are cover for a heavy job" {
       ("stage", "11:00", "12:00", `{"chairs":6}`),
       ("main", "10:00", "12:00", `{"mats":6}`),
     ] {
-      _ = book_on(sue, room, 1, "09:00", meeting_ends)
-      _ = book_on(sue, room, 1, starts, "13:00", layout)
+      _ = book(sue, room, 1, "09:00", meeting_ends)
+      _ = book(sue, room, 1, starts, "13:00", layout)
     }
 
     board = sue.get("/board")

@@ -19,8 +19,8 @@ fn set_up_hall(name: Str) -> Customer {
 
   // The job needs many chairs, so that ticking a few off leaves it there for the other routes.
   (layout, may_stay) = ("\{\"{chairs}\":80,\"{mats}\":1\}", "[\"{chairs}\",\"{mats}\"]")
-  id = book(sue, name, "19:00", "21:00", layout, may_stay)
-  expect sue.put("/events/{id}", event_json(name, "19:00", "22:00", layout, may_stay)).status()
+  id = book(sue, name, 0, "19:00", "21:00", layout, may_stay)
+  expect sue.put("/events/{id}", event_json(name, 0, "19:00", "22:00", layout, may_stay)).status()
     == 200
 
   removed = volunteer("{name}-removed")
@@ -54,18 +54,18 @@ test "each route refuses those whose role is too low" {
 test "a stranger can't tell what's on at the hall, or what's in it" {
   set_time_limit(5m)
   (path, body) = each(
-    ("/events", event_json("main", "19:00", "21:00", `{"chairs":60}`)),
+    ("/events", event_json("main", 0, "19:00", "21:00", `{"chairs":60}`)),
     ("/reports", `{"rooms":{"main":{"chairs":60}}}`),
   )
 
   two_worlds.run(with_server, worlds => {
     (sue, stranger) = (open_hall(), join("ann"))
-    known = book(sue, "annex", "10:00", "11:00", `{}`)
+    known = book(sue, "annex", 0, "10:00", "11:00")
     outsiders = [stranger, anonymous()]
     _ = worlds.secretly(owner: sue, outsiders: outsiders, () => sue.post(path, body))
 
     // A 409 for any of these would give the secret away.
-    clashing = event_json("main", "20:00", "22:00", `{}`)
+    clashing = event_json("main", 0, "20:00", "22:00")
     for outsider in outsiders {
       _ = outsider.post("/events", clashing)
       _ = outsider.put("/events/{known}", clashing)

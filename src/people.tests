@@ -1,9 +1,7 @@
 import random
 import tasks
 import server/scenarios { TestClient, anonymous, start }
-import ./scenes {
-  book_mats, id_of, join, log_in, open_hall, report, secretary, volunteer, with_server,
-}
+import ./scenes { book, id_of, join, log_in, open_hall, report, secretary, volunteer, with_server }
 
 with scenarios
 
@@ -38,7 +36,7 @@ fn restart_with_secretary(name: Str) {
 test "a new secretary removes the old one, and takes over the hall" {
   with_server(() => {
     sue = open_hall()
-    _ = book_mats(sue, "main", 1, "10:00", "11:00", mats: 12)
+    _ = book(sue, "main", 1, "10:00", "11:00", `{"mats":12}`)
     report(sue, `{"main":{"mats":2}}`)
     expect sue.put("/jobs/{sue.get("/jobs").text_at("jobs.0.id")}/claim", "").status() == 200
     events = sue.get("/events").body
@@ -55,7 +53,7 @@ test "a new secretary removes the old one, and takes over the hall" {
     expect tom.get("/events").body == events
     expect tom.get("/hall").json_at("rooms.1.furniture") == `{"mats":2}`
 
-    _ = book_mats(tom, "annex", 1, "10:00", "11:00")
+    _ = book(tom, "annex", 1, "10:00", "11:00")
     ann = join("ann")
     expect tom.post("/people/{id_of("ann")}/admit", "").status() == 204
     expect ann.get("/board").status() == 200

@@ -4,7 +4,7 @@ import server/scenarios { TestClient, kill, move_clock, start }
 import ./diaries { at, places }
 import ./halls { Hall, Held, carry, event_at, jobs_in, last_slot, report_counts, slot, state_of }
 import ./job { Job }
-import ./scenes { book_mats, lines, mats_json, open_hall, report, with_server }
+import ./scenes { book, event_json, layout_of, lines, open_hall, rebook, report, with_server }
 
 // Does and reports what's offered, with any job to storage first, until nothing is. Returns the
 // jobs in the order that they were done. The main room starts with 12 mats.
@@ -30,17 +30,17 @@ test "spare mats are put away once, and the rest are still rushed next door" wit
   with_server(() => {
     (sue, need) = (open_hall(), each(11, 5, 1))
     report(sue, `{"main":{"mats":12}}`)
-    _ = book_mats(sue, "main", 0, "09:00", "09:50", mats: 12)
-    _ = book_mats(sue, "annex", 0, "09:00", "10:00")
-    _ = book_mats(sue, "annex", 0, "11:00", "12:00", mats: need)
-    _ = book_mats(sue, "main", 0, "10:10", "12:00")
+    _ = book(sue, "main", 0, "09:00", "09:50", `{"mats":12}`)
+    _ = book(sue, "annex", 0, "09:00", "10:00")
+    _ = book(sue, "annex", 0, "11:00", "12:00", layout_of("mats", need))
+    _ = book(sue, "main", 0, "10:10", "12:00")
     move_clock(50m)
     expect do_all_offered(sue) == ["{12 - need} mats main>storage"]
 
     // The rush outlasts a restart, another booking and new mats.
     kill()
     start([])
-    _ = book_mats(sue, "main", 9, "10:00", "11:00")
+    _ = book(sue, "main", 9, "10:00", "11:00")
     expect sue.put("/furniture/mats", `{"total":40,"heavy":true}`).status() == 204
     board = sue.get("/board")
     expect lines(board, "events.1.jobs") == ["{need} mats main>annex"]
@@ -52,9 +52,9 @@ test "with time for it, they're all put away at once, and none is rushed" with s
   with_server(() => {
     (sue, need) = (open_hall(), each(11, 5, 1))
     report(sue, `{"main":{"mats":12}}`)
-    _ = book_mats(sue, "annex", 1, "09:00", "10:00")
-    _ = book_mats(sue, "annex", 1, "11:00", "12:00", mats: need)
-    _ = book_mats(sue, "main", 1, "10:10", "12:00")
+    _ = book(sue, "annex", 1, "09:00", "10:00")
+    _ = book(sue, "annex", 1, "11:00", "12:00", layout_of("mats", need))
+    _ = book(sue, "main", 1, "10:10", "12:00")
     expect do_all_offered(sue) == ["12 mats main>storage"]
     expect lines(sue.get("/board"), "events.2.jobs") == ["{need} mats storage>annex"]
   })
@@ -64,8 +64,8 @@ test "mats that have just been put away aren't fetched again" with scenarios {
   with_server(() => {
     sue = open_hall()
     report(sue, `{"main":{"mats":12}}`)
-    _ = book_mats(sue, "main", 0, "09:00", "10:00", mats: 12)
-    _ = book_mats(sue, "annex", 0, "10:11", "11:00", mats: 5)
+    _ = book(sue, "main", 0, "09:00", "10:00", `{"mats":12}`)
+    _ = book(sue, "annex", 0, "10:11", "11:00", `{"mats":5}`)
     move_clock(61m)
     expect do_all_offered(sue) == ["7 mats main>storage", "5 mats main>annex"]
     expect sue.get("/hall").int_at("furniture.1.in_storage") == 7
@@ -75,8 +75,8 @@ test "mats that have just been put away aren't fetched again" with scenarios {
 test "a hall with plenty in storage is spared the rush" with scenarios {
   with_server(() => {
     (sue, gym) = (open_hall(mats: 40), each(12, 11, 5))
-    _ = book_mats(sue, "main", 1, "10:00", "10:50", mats: gym)
-    _ = book_mats(sue, "annex", 1, "11:00", "12:00", mats: 11)
+    _ = book(sue, "main", 1, "10:00", "10:50", layout_of("mats", gym))
+    _ = book(sue, "annex", 1, "11:00", "12:00", `{"mats":11}`)
     board = sue.get("/board")
     expect lines(board, "events.1.jobs") == ["11 mats storage>annex"]
     expect board.json_at("events.1.jobs.0.open_now") == "true"
@@ -88,14 +88,14 @@ test "a rush that nobody has begun on goes when storage can do instead" with sce
   with_server(() => {
     sue = open_hall(mats: 40)
     report(sue, `{"main":{"mats":3}}`)
-    _ = book_mats(sue, "annex", 1, "10:00", "11:00")
-    _ = book_mats(sue, "main", 1, "10:00", "11:00")
-    gym = book_mats(sue, "main", 9, "10:00", "10:50", mats: 40)
-    _ = book_mats(sue, "annex", 9, "11:00", "12:00", mats: 11)
+    _ = book(sue, "annex", 1, "10:00", "11:00")
+    _ = book(sue, "main", 1, "10:00", "11:00")
+    gym = book(sue, "main", 9, "10:00", "10:50", `{"mats":40}`)
+    _ = book(sue, "annex", 9, "11:00", "12:00", `{"mats":11}`)
     report(sue, `{"main":{"mats":0}}`)
     expect lines(sue.get("/board"), "events.3.jobs") == ["11 mats main>annex"]
 
-    expect sue.put(gym, mats_json("main", 9, "10:00", "10:50", mats: 12)).status() == 200
+    rebook(sue, gym, event_json("main", 9, "10:00", "10:50", `{"mats":12}`))
     expect lines(sue.get("/board"), "events.3.jobs") == ["11 mats storage>annex"]
   })
 }

@@ -1,5 +1,6 @@
 // Helpers for the tests that run the real server on a simulated network, disk and clock.
 import json
+import time
 import server/scenarios { Reply, TestClient, anonymous, as_user }
 import ./main
 
@@ -67,35 +68,25 @@ pub fn tick(client: TestClient, id: Str, count: Int) -> Reply {
   client.post("/jobs/{id}/done", "\{\"count\":{count}\}")
 }
 
-// The times are on the scene's first day, as in "19:00".
-pub fn event_json(room: Str, starts: Str, ends: Str, layout: Str, may_stay: Str = "[]") -> Text {
+// Day 0 is the scene's first, wherever the clock has got to. The times are like "19:00".
+pub fn event_json(
+  room: Str,
+  day: Int,
+  starts: Str,
+  ends: Str,
+  layout: Str = `{}`,
+  may_stay: Str = "[]",
+) -> Text {
+  midnight = "{(time.parse("2027-03-01T00:00:00Z") else panic("it's a time")) + 24h * day}"
+  date = midnight.cut('T').0
   """
     \{"title":"{room} at {starts}","room":"{room}","layout":{layout},"may_stay":{may_stay},
-    "starts":"2027-03-01T{starts}:00Z","ends":"2027-03-01T{ends}:00Z"\}
+    "starts":"{date}T{starts}:00Z","ends":"{date}T{ends}:00Z"\}
     """
 }
 
-// Adds an event, and returns its id.
+// Adds such an event, and returns its id.
 pub fn book(
-  sue: TestClient,
-  room: Str,
-  starts: Str,
-  ends: Str,
-  layout: Str,
-  may_stay: Str = "[]",
-) -> Text {
-  reply = sue.post("/events", event_json(room, starts, ends, layout, may_stay))
-  expect reply.status() == 201
-  reply.text_at("id")
-}
-
-fn days_later(event: Str, days: Int) -> Text {
-  date = "{Clock.now() + 24h * days}"
-  event.replace("2027-03-01", date.cut('T').0)
-}
-
-// Adds an event this many days from today, and returns its path.
-pub fn book_on(
   sue: TestClient,
   room: Str,
   day: Int,
@@ -104,27 +95,19 @@ pub fn book_on(
   layout: Str = `{}`,
   may_stay: Str = "[]",
 ) -> Text {
-  reply = sue.post("/events", days_later(event_json(room, starts, ends, layout, may_stay), day))
+  reply = sue.post("/events", event_json(room, day, starts, ends, layout, may_stay))
   expect reply.status() == 201
-  "/events/{reply.text_at("id")}"
+  reply.text_at("id")
 }
 
-// An event that needs only mats, this many days after the scene's first.
-pub fn mats_json(room: Str, day: Int, starts: Str, ends: Str, mats: Int = 0) -> Text {
-  days_later(event_json(room, starts, ends, "\{\"mats\":{mats}\}"), day)
+pub fn rebook(sue: TestClient, id: Str, event: Str) {
+  expect sue.put("/events/{id}", event).status() == 200
 }
 
-// Adds such an event, and returns its path.
-pub fn book_mats(
-  sue: TestClient,
-  room: Str,
-  day: Int,
-  starts: Str,
-  ends: Str,
-  mats: Int = 0,
-) -> Text {
-  book_on(sue, room, day, starts, ends, "\{\"mats\":{mats}\}")
-}
+pub fn cancel(sue: TestClient, id: Str) { expect sue.delete("/events/{id}").status() == 204 }
+
+// A layout of one kind, for a count that varies.
+pub fn layout_of(kind: Str, count: Int) -> Text { "\{\"{kind}\":{count}\}" }
 
 pub fn statuses(board: Reply) -> List<Text> {
   List.filled_by(board.int_at("events.size"), number => board.text_at("events.{number}.status"))

@@ -1,7 +1,9 @@
 // Scenes in which furniture takes time to carry. Their times are on the scene's second day.
 import tasks
 import server/scenarios { Reply, TestClient, kill, move_clock, start }
-import ./scenes { event_json, lines, open_hall, report, set_carrying_time, volunteer, with_server }
+import ./scenes {
+  book, event_json, lines, open_hall, rebook, report, set_carrying_time, volunteer, with_server,
+}
 
 with scenarios
 
@@ -17,28 +19,17 @@ fn open_timed_hall() -> TestClient {
   sue
 }
 
-fn tomorrow(room: Str, starts: Str, ends: Str, layout: Str) -> Text {
-  event_json(room, starts, ends, layout).replace("2027-03-01", "2027-03-02")
-}
-
-// Returns the event's path.
-fn book(sue: TestClient, event: Str) -> Text {
-  reply = sue.post("/events", event)
-  expect reply.status() == 201
-  "/events/{reply.text_at("id")}"
-}
-
-// A hall whose main room has the gym until 11:00, and then a lecture, whose path is `lecture`.
+// A hall whose main room has the gym until 11:00, and then a lecture, whose id is `lecture`.
 data Changeover { sue: TestClient, lecture: Text }
 
 fn lecture_at(starts: Str) -> Changeover {
   sue = open_timed_hall()
-  _ = book(sue, tomorrow("main", "10:00", "11:00", `{"mats":12}`))
-  Changeover { sue, lecture: book(sue, tomorrow("main", starts, "21:00", `{"chairs":60}`)) }
+  _ = book(sue, "main", 1, "10:00", "11:00", `{"mats":12}`)
+  Changeover { sue, lecture: book(sue, "main", 1, starts, "21:00", `{"chairs":60}`) }
 }
 
 fn Changeover.change_lecture(self, starts: Str, layout: Str) {
-  expect @sue.put(@lecture, tomorrow("main", starts, "21:00", layout)).status() == 200
+  rebook(@sue, @lecture, event_json("main", 1, starts, "21:00", layout))
 }
 
 fn Changeover.status(self) -> Text { @sue.get("/board").text_at("events.1.status") }
@@ -141,8 +132,9 @@ test "an event is at risk while one of its jobs doesn't fit" {
 test "an open job's time runs from now, and it keeps its claims when it needs fewer people" {
   with_server(() => {
     (sue, ann, bob) = (open_timed_hall(), volunteer("ann"), volunteer("bob"))
-    lecture = event_json("main", "19:00", "21:00", `{"chairs":60}`)
-    _ = book(sue, lecture.replace("2027-03-01T19:00:00Z", "{Clock.now() + 12m}"))
+    lecture = event_json("main", 0, "19:00", "21:00", `{"chairs":60}`)
+    soon = lecture.replace("2027-03-01T19:00:00Z", "{Clock.now() + 12m}")
+    expect sue.post("/events", soon).status() == 201
     expect needs(sue, chairs) == "2 for 600 s"
     expect offer(ann, chairs) == "ok" and offer(bob, chairs) == "ok"
 
@@ -215,8 +207,8 @@ test "someone who comes to be overbooked keeps their claims, but isn't cover" {
 test "a person can break off one job for another, until a carrying time leaves no room" {
   with_server(() => {
     (sue, ann, piano) = (lecture_at("11:30").sue, volunteer("ann"), "piano.storage.annex")
-    _ = book(sue, tomorrow("annex", "09:00", "11:05", `{}`))
-    _ = book(sue, tomorrow("annex", "11:25", "12:00", `{"piano":1}`))
+    _ = book(sue, "annex", 1, "09:00", "11:05")
+    _ = book(sue, "annex", 1, "11:25", "12:00", `{"piano":1}`)
     expect offer(ann, chairs) == "ok" and offer(ann, piano) == "ok"
     for (seconds, expected) in [(601, `["ann"]`), (600, "[]")] {
       set_carrying_time(sue, "piano", seconds)
@@ -228,8 +220,8 @@ test "a person can break off one job for another, until a carrying time leaves n
 test "time passing overbooks someone, until one of their jobs is missed" {
   with_server(() => {
     (sue, ann, piano) = (open_timed_hall(), volunteer("ann"), "piano.storage.annex")
-    _ = book(sue, event_json("annex", "09:35", "12:00", `{"piano":1}`))
-    _ = book(sue, event_json("main", "09:40", "12:00", `{"chairs":45}`))
+    _ = book(sue, "annex", 0, "09:35", "12:00", `{"piano":1}`)
+    _ = book(sue, "main", 0, "09:40", "12:00", `{"chairs":45}`)
     expect offer(ann, chairs) == "ok" and offer(ann, piano) == "ok"
 
     move_clock(20m)
@@ -244,9 +236,9 @@ test "time passing overbooks someone, until one of their jobs is missed" {
 test "a job that the board doesn't show still takes its claimant's time" {
   with_server(() => {
     (sue, ann) = (open_timed_hall(), volunteer("ann"))
-    _ = book(sue, event_json("main", "19:00", "21:00", `{"chairs":50}`).replace("03-01", "03-03"))
-    _ = book(sue, tomorrow("annex", "09:30", "10:00", `{}`))
-    _ = book(sue, tomorrow("annex", "19:00", "21:00", `{"mats":12}`))
+    _ = book(sue, "main", 2, "19:00", "21:00", `{"chairs":50}`)
+    _ = book(sue, "annex", 1, "09:30", "10:00")
+    _ = book(sue, "annex", 1, "19:00", "21:00", `{"mats":12}`)
     expect offer(ann, chairs) == "ok" and offer(ann, "mats.storage.annex") == "ok"
 
     // The chairs now take 50 of the 58 hours at most that she has, and the mats take 9.

@@ -2,7 +2,7 @@
 import tasks
 import server/scenarios { Reply, TestClient, anonymous, kill, move_clock, start }
 import ./scenes {
-  book_on, join, lines, open_hall, report, secretary, statuses, tick, volunteer, with_server,
+  book, join, lines, open_hall, report, secretary, statuses, tick, volunteer, with_server,
 }
 
 with scenarios
@@ -10,7 +10,7 @@ with scenarios
 // Books the lecture in a new hall, and returns the id of the job that sets out its chairs.
 fn book_lecture() -> Text {
   sue = open_hall(seconds_per_chair: 20)
-  _ = book_on(sue, "main", 1, "19:00", "21:00", `{"chairs":60}`)
+  _ = book(sue, "main", 1, "19:00", "21:00", `{"chairs":60}`)
   only_open_job(sue, "60 chairs storage>main")
 }
 
@@ -18,7 +18,7 @@ fn book_lecture() -> Text {
 fn book_whist() -> Text {
   sue = open_hall(seconds_per_chair: 20)
   report(sue, `{"main":{"chairs":30,"mats":12}}`)
-  _ = book_on(sue, "annex", 1, "14:00", "16:00", `{"chairs":24}`)
+  _ = book(sue, "annex", 1, "14:00", "16:00", `{"chairs":24}`)
   board = sue.get("/board")
   expect lines(board, "events.0.jobs") == ["24 chairs main>annex"]
   board.text_at("events.0.jobs.0.id")
@@ -100,7 +100,7 @@ test "extra pieces are counted, and become a job to put them away, which can be 
 test "a job can be ticked before it opens" {
   with_server(() => {
     (id, ann) = (book_lecture(), volunteer("ann"))
-    _ = book_on(secretary(), "main", 1, "10:00", "11:00", `{}`, may_stay: `["chairs"]`)
+    _ = book(secretary(), "main", 1, "10:00", "11:00", `{}`, may_stay: `["chairs"]`)
     board = ann.get("/board")
     expect board.text_at("events.1.jobs.0.id") == id
     expect board.text_at("events.1.jobs.0.opens") == "2027-03-02T11:00:00.000Z"
@@ -203,8 +203,8 @@ test "whatever fails, a tick is saved whole or not at all, and a retry with its 
 fn claim_two_gyms() -> (TestClient, Text) {
   (sue, ann, bob) = (open_hall(seconds_per_chair: 20), volunteer("ann"), volunteer("bob"))
   for day in [1, 8] {
-    _ = book_on(sue, "main", day, "10:00", "11:00")
-    _ = book_on(sue, "main", day, "19:00", "21:00", `{"mats":12}`)
+    _ = book(sue, "main", day, "10:00", "11:00")
+    _ = book(sue, "main", day, "19:00", "21:00", `{"mats":12}`)
   }
 
   board = sue.get("/board")
