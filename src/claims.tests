@@ -1,36 +1,30 @@
 import tasks
 import server/scenarios { TestClient, kill, move_clock, start }
 import ./scenes {
-  book, cancel, event_json, id_of, lines, open_hall, rebook, report, set_carrying_time, volunteer,
-  with_server,
+  Listing, book, cancel, claim_path, event_json, id_of, lines, listings, open_hall, rebook, report,
+  set_carrying_time, volunteer, with_server,
 }
 
 with scenarios
 
+const tables = "4 tables storage>main"
+
 // Books a supper that needs 4 heavy tables and 20 chairs, and returns its id.
 fn book_supper(sue: TestClient) -> Text {
-  book(sue, "main", 0, "19:00", "21:00", `{"chairs":20,"tables":4}`)
-}
-
-// The path by which to claim one of the first event's jobs.
-fn claim_path(client: TestClient, line: Str) -> Text {
-  board = client.get("/board")
-  number =
-    lines(board, "events.0.jobs").find_where(shown => shown == line) else panic("no such job")
-  "/jobs/{board.text_at("events.0.jobs.{number}.id")}/claim"
+  id = book(sue, "main", 0, "19:00", "21:00", `{"chairs":20,"tables":4}`)
+  expect lines(sue.get("/board"), "events.0.jobs") == ["20 chairs storage>main", tables]
+  id
 }
 
 fn lacks_second(client: TestClient, line: Str) -> Bool {
   lines(client.get("/board"), "lacking_a_second_person").has(line)
 }
 
-const tables = "4 tables storage>main"
-
 test "a heavy job lacks a second person until two different people have claimed it" {
   with_server(() => {
     (sue, ann, bo) = (open_hall(), volunteer("ann"), volunteer("bo"))
     _ = book_supper(sue)
-    path = claim_path(ann, tables)
+    path = claim_path(ann, "tables.storage.main")
     expect lines(ann.get("/board"), "lacking_a_second_person") == [tables, "4 tables main>storage"]
     for _ in 0..2 {
       claimed = ann.put(path, "")
@@ -55,7 +49,7 @@ test "a light job takes one person, and a second if its kind turns out to be hea
   with_server(() => {
     (sue, ann) = (open_hall(), volunteer("ann"))
     _ = book_supper(sue)
-    path = claim_path(ann, "20 chairs storage>main")
+    path = claim_path(ann, "chairs.storage.main")
     expect ann.put(path, "").int_at("people_missing") == 0
     expect sue.put(path, "").status() == 409
 
@@ -83,7 +77,7 @@ test "a volunteer who is removed no longer counts as the second person" {
     (sue, ann) = (open_hall(), volunteer("ann"))
     _ = book_supper(sue)
     for client in [sue, ann] {
-      expect client.put(claim_path(sue, tables), "").status() == 200
+      expect client.put(claim_path(sue, "tables.storage.main"), "").status() == 200
     }
 
     expect sue.delete("/people/{id_of("ann")}").status() == 204
@@ -96,7 +90,7 @@ test "when three people claim a heavy job at once, two get it" {
   with_server(() => {
     people = [open_hall(), volunteer("ann"), volunteer("bo")]
     _ = book_supper(people[0])
-    path = claim_path(people[0], tables)
+    path = claim_path(people[0], "tables.storage.main")
     statuses = simulate(only: [], () => tasks.map_index(3, i => people[i].put(path, "").status()))
     expect statuses.sorted() == [200, 200, 409]
   })
@@ -107,7 +101,7 @@ test "a claim outlasts a part of its job being done, but not the whole" {
     (sue, ann) = (open_hall(), volunteer("ann"))
     _ = book_supper(sue)
     for client in [sue, ann] {
-      expect client.put(claim_path(sue, tables), "").status() == 200
+      expect client.put(claim_path(sue, "tables.storage.main"), "").status() == 200
     }
 
     report(ann, `{"main":{"tables":3,"chairs":20}}`)
@@ -179,7 +173,7 @@ test "a claim outlasts a new layout, but not a new time" {
   with_server(() => {
     sue = open_hall()
     supper = book_supper(sue)
-    expect sue.put(claim_path(sue, tables), "").status() == 200
+    expect sue.put(claim_path(sue, "tables.storage.main"), "").status() == 200
     for (starts, claimed_by) in [("19:00", `["sue"]`), ("12:00", `[]`), ("19:00", `[]`)] {
       rebook(sue, supper, event_json("main", 0, starts, "22:00", `{"tables":6}`))
       expect sue.get("/jobs").json_at("jobs.0.claimed_by") == claimed_by
@@ -209,28 +203,24 @@ test "a claim to put things away outlasts its event ending early or late, but no
   })
 }
 
-// Each job that puts mats away, in order, as in "12 from 03-02T11:00 ["ann"]". Also its claim's
-// path.
-fn clearing_up(client: TestClient) -> List<(Text, Text)> {
-  board = client.get("/board?days=365")
-  lists = List.filled_by(board.int_at("events.size"), number => "events.{number}.jobs")
-  (lists + ["putting_away"]).flat_map(list => {
-    paths = List.filled_by(board.int_at("{list}.size"), number => "{list}.{number}")
-    paths.filter(path => board.text_at("{path}.to") == "storage").map(path => {
-      (count, opens) = (board.int_at("{path}.count"), board.text_at("{path}.opens"))
-      line = "{count} from {opens[5..16]} {board.json_at("{path}.claimed_by")}"
-      (line, "/jobs/{board.text_at("{path}.id")}/claim")
-    })
-  })
+fn clearing_up(client: TestClient) -> List<Listing> {
+  listings(client).filter(job => job.text("to") == "storage")
 }
 
-fn crews(client: TestClient) -> List<Text> { clearing_up(client).map(((line, _)) => copy line) }
+// Each job that puts mats away, in order, as in `12 from 03-02T11:00 ["ann"]`.
+fn crews(client: TestClient) -> List<Text> {
+  clearing_up(client).map(job => {
+    "{job.json("count")} from {job.text("opens")[5..16]} {job.json("claimed_by")}"
+  })
+}
 
 // Books tomorrow's gym, and has Ann and Bob claim putting its mats away. Returns Sue and Bob.
 fn claim_after_gym() -> (TestClient, TestClient) {
   (sue, ann, bob) = (open_hall(), volunteer("ann"), volunteer("bob"))
   _ = book(sue, "main", 1, "10:00", "11:00", `{"mats":12}`)
-  for client in [ann, bob] { expect client.put(clearing_up(sue)[0].1, "").status() == 200 }
+  for client in [ann, bob] {
+    expect client.put(claim_path(sue, "mats.main.storage"), "").status() == 200
+  }
 
   (sue, bob)
 }
@@ -251,7 +241,7 @@ test "the claims to put things away outlast a later event being booked, moved an
     cancel(sue, talk)
     expect crews(sue) == [covered] and lines(sue.get("/board"), "putting_away").size == 1
 
-    expect bob.delete(clearing_up(bob)[0].1).status() == 204
+    expect bob.delete(claim_path(bob, "mats.main.storage")).status() == 204
     board = sue.get("/board")
     expect lines(board, "lacking_a_second_person")[1] == "12 mats main>storage"
     expect board.json_at("lacking_a_second_person.1.claimed_by") == `["ann"]`
@@ -311,7 +301,10 @@ test "they follow their job when it's split, and give way when it joins one that
     yoga = book(sue, "main", 11, "10:00", "11:00", `{"mats":5}`)
     expect crews(sue) == [`7 from 03-02T11:00 ["ann","bob"]`, "5 from 03-12T11:00 []"]
 
-    if is_claimed { expect sue.put(clearing_up(sue)[1].1, "").status() == 200 }
+    if is_claimed {
+      expect sue.put(clearing_up(sue)[1].claim_path(), "").status() == 200
+    }
+
     cancel(sue, yoga)
     expect crews(sue) == [if is_claimed { `12 from 03-02T11:00 ["sue"]` } else { covered }]
   })
@@ -329,7 +322,7 @@ test "both people stay on such a job, though its kind is no longer heavy" {
 test "a claim that races with a later booking is kept, or is refused" {
   with_server(() => {
     (sue, bob) = claim_after_gym()
-    path = clearing_up(bob)[0].1
+    path = claim_path(bob, "mats.main.storage")
     expect bob.delete(path).status() == 204
     (status, _) = simulate(only: [], () => {
       tasks.all(() => bob.put(path, "").status(), () => book(sue, "main", 21, "19:00", "20:00"))
@@ -346,7 +339,10 @@ test "they don't pass to a later event's job that's due when theirs was" {
     _ = book(sue, "main", 1, "10:00", "11:00", `{"mats":12}`)
     is_talk_first = each(false, true)
     if is_talk_first { _ = book(sue, "main", 21, "19:00", "21:00") }
-    for client in [ann, bob] { expect client.put(clearing_up(sue)[0].1, "").status() == 200 }
+    for client in [ann, bob] {
+      expect client.put(claim_path(sue, "mats.main.storage"), "").status() == 200
+    }
+
     if not is_talk_first { _ = book(sue, "main", 21, "19:00", "21:00") }
     expect crews(sue) == [covered]
 
@@ -358,7 +354,7 @@ test "they don't pass to a later event's job that's due when theirs was" {
       start([])
     }
 
-    expect sue.put(clearing_up(sue)[0].1, "").status() == 200
+    expect sue.put(claim_path(sue, "mats.main.storage"), "").status() == 200
   })
 }
 

@@ -2,8 +2,8 @@
 // them among its limits.
 import server/scenarios { TestClient, move_clock }
 import ./scenes {
-  book, cancel, lines, open_hall, report, set_carrying_time, statuses, timed_lines, volunteer,
-  with_server,
+  book, cancel, claim_path, lines, open_hall, report, set_carrying_time, statuses, timed_lines,
+  volunteer, with_server,
 }
 
 with scenarios
@@ -123,16 +123,13 @@ test "two people who are never free together are cover for a heavy job" {
       _ = book(sue, room, 1, starts, "13:00", layout)
     }
 
-    board = sue.get("/board")
-    ids = [3, 4, 5].map(number => board.text_at("events.{number}.jobs.0.id"))
     for (client, move) in [
       (ann, "chairs.storage.annex"),
       (bob, "chairs.storage.stage"),
       (ann, "mats.storage.main"),
       (bob, "mats.storage.main"),
     ] {
-      id = ids.first_where(id => id.starts_with(move)) else panic("no such job")
-      expect client.put("/jobs/{id}/claim", "").status() == 200
+      expect client.put(claim_path(client, move), "").status() == 200
     }
 
     own = ann.get("/my-jobs")

@@ -109,6 +109,31 @@ pub fn cancel(sue: TestClient, id: Str) { expect sue.delete("/events/{id}").stat
 // A layout of one kind, for a count that varies.
 pub fn layout_of(kind: Str, count: Int) -> Text { "\{\"{kind}\":{count}\}" }
 
+// A board, and the path of one of its jobs.
+pub data Listing { board: Reply, path: Text }
+
+pub fn Listing.json(self, field: Str) -> Text { @board.json_at("{@path}.{field}") }
+
+pub fn Listing.text(self, field: Str) -> Text { @board.text_at("{@path}.{field}") }
+
+pub fn Listing.claim_path(self) -> Text { "/jobs/{@text("id")}/claim" }
+
+// The jobs on the board for the next year, in its order. Two events may both list the same one.
+pub fn listings(client: TestClient) -> List<Listing> {
+  board = client.get("/board?days=365")
+  lists = List.filled_by(board.int_at("events.size"), number => "events.{number}.jobs")
+  (lists + ["putting_away", "for_later_events"]).flat_map(list => {
+    List.filled_by(board.int_at("{list}.size"), at => Listing { board, path: "{list}.{at}" })
+  })
+}
+
+// The first job that makes this move, which is the start of its id, as in "mats.main.storage".
+pub fn find_job(client: TestClient, move: Str) -> Listing {
+  listings(client).first_where(job => job.text("id").starts_with(move)) else panic("no such job")
+}
+
+pub fn claim_path(client: TestClient, move: Str) -> Text { find_job(client, move).claim_path() }
+
 pub fn statuses(board: Reply) -> List<Text> {
   List.filled_by(board.int_at("events.size"), number => board.text_at("events.{number}.status"))
 }

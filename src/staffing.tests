@@ -2,7 +2,8 @@
 import tasks
 import server/scenarios { Reply, TestClient, kill, move_clock, start }
 import ./scenes {
-  book, event_json, lines, open_hall, rebook, report, set_carrying_time, volunteer, with_server,
+  book, claim_path, event_json, find_job, lines, open_hall, rebook, report, set_carrying_time,
+  volunteer, with_server,
 }
 
 with scenarios
@@ -34,35 +35,11 @@ fn Changeover.change_lecture(self, starts: Str, layout: Str) {
 
 fn Changeover.status(self) -> Text { @sue.get("/board").text_at("events.1.status") }
 
-// The board, and the path in it of the first job that makes this move.
-fn find_job(client: TestClient, move: Str) -> (Reply, Text) {
-  board = client.get("/board")
-  lists = List.filled_by(board.int_at("events.size"), number => "events.{number}.jobs")
-  for list in lists + ["putting_away", "for_later_events"] {
-    for number in 0..board.int_at("{list}.size") {
-      path = "{list}.{number}"
-      if board.text_at("{path}.id").starts_with(move) { return (board, path) }
-    }
-  }
-
-  panic("no such job")
-}
-
-fn field_of(client: TestClient, move: Str, name: Str) -> Text {
-  (board, path) = find_job(client, move)
-  board.json_at("{path}.{name}")
-}
-
 // As in "2 for 600 s", or "6 for 200 s, too long".
 fn needs(client: TestClient, move: Str) -> Text {
-  (people, seconds) = (field_of(client, move, "people_needed"), field_of(client, move, "seconds"))
-  verdict = if field_of(client, move, "fits") == "true" { "" } else { ", too long" }
-  "{people} for {seconds} s{verdict}"
-}
-
-fn claim_path(client: TestClient, move: Str) -> Text {
-  (board, path) = find_job(client, move)
-  "/jobs/{board.text_at("{path}.id")}/claim"
+  job = find_job(client, move)
+  verdict = if job.json("fits") == "true" { "" } else { ", too long" }
+  "{job.json("people_needed")} for {job.json("seconds")} s{verdict}"
 }
 
 // "ok", or the code of a 409.
@@ -86,7 +63,7 @@ test "with all day for it, each job takes one team" {
     expect needs(sue, mats) == "2 for 720 s" and needs(sue, chairs) == "1 for 1200 s"
     expect offer(ann, chairs) == "ok" and offer(ann, mats) == "ok"
     expect offer(bob, chairs) == "taken"
-    for move in [mats, chairs] { expect field_of(sue, move, "overbooked") == "[]" }
+    for move in [mats, chairs] { expect find_job(sue, move).json("overbooked") == "[]" }
 
     expect lines(ann.get("/my-jobs"), "jobs") == ["12 mats main>storage", "60 chairs storage>main"]
     expect bob.get("/my-jobs").body == `{"jobs":[]}`
@@ -99,7 +76,7 @@ test "a ten-minute changeover takes more teams" {
     sue = hall.sue
     expect needs(sue, chairs) == "2 for 600 s" and needs(sue, mats) == "4 for 360 s"
     for name in ["ann", "bob"] { expect offer(volunteer(name), mats) == "ok" }
-    expect field_of(sue, mats, "people_missing") == "2" and mats_lack_people(sue)
+    expect find_job(sue, mats).json("people_missing") == "2" and mats_lack_people(sue)
 
     for name in ["cy", "di"] { expect offer(volunteer(name), mats) == "ok" }
     expect not mats_lack_people(sue)
@@ -139,9 +116,9 @@ test "an open job's time runs from now, and it keeps its claims when it needs fe
     expect offer(ann, chairs) == "ok" and offer(bob, chairs) == "ok"
 
     report(ann, `{"main":{"chairs":40}}`)
-    expect field_of(sue, chairs, "count") == "20" and needs(sue, chairs) == "1 for 400 s"
-    expect field_of(sue, chairs, "claimed_by") == `["ann","bob"]`
-    expect field_of(sue, chairs, "people_missing") == "0"
+    expect find_job(sue, chairs).json("count") == "20" and needs(sue, chairs) == "1 for 400 s"
+    expect find_job(sue, chairs).json("claimed_by") == `["ann","bob"]`
+    expect find_job(sue, chairs).json("people_missing") == "0"
   })
 }
 
@@ -158,14 +135,15 @@ test "with no carrying times, one team is enough for the shortest changeover" {
 
 // Who is overbooked for the job and how many are missing, as in `["ann"] 1`.
 fn cover(client: TestClient, move: Str) -> Text {
-  "{field_of(client, move, "overbooked")} {field_of(client, move, "people_missing")}"
+  job = find_job(client, move)
+  "{job.json("overbooked")} {job.json("people_missing")}"
 }
 
 test "a claim is refused while the caller has no time for it" {
   with_server(() => {
     (sue, ann) = (lecture_at("11:31").sue, volunteer("ann"))
     expect offer(ann, chairs) == "ok" and offer(ann, mats) == "too_busy"
-    expect field_of(sue, mats, "claimed_by") == "[]"
+    expect find_job(sue, mats).json("claimed_by") == "[]"
     expect offer(ann, "chairs.main.storage.last") == "ok"
 
     expect ann.delete(claim_path(ann, chairs)).status() == 204
@@ -185,8 +163,8 @@ test "someone who comes to be overbooked keeps their claims, but isn't cover" {
 
     hall.change_lecture("11:32", `{"chairs":61}`)
     for _ in 0..2 {
-      expect field_of(sue, chairs, "claimed_by") == `["ann"]`
-      expect field_of(sue, mats, "claimed_by") == `["ann","bob"]`
+      expect find_job(sue, chairs).json("claimed_by") == `["ann"]`
+      expect find_job(sue, mats).json("claimed_by") == `["ann","bob"]`
       expect cover(sue, chairs) == `["ann"] 1` and cover(sue, mats) == `["ann"] 1`
       expect mats_lack_people(sue)
       kill()
@@ -212,7 +190,7 @@ test "a person can break off one job for another, until a carrying time leaves n
     expect offer(ann, chairs) == "ok" and offer(ann, piano) == "ok"
     for (seconds, expected) in [(601, `["ann"]`), (600, "[]")] {
       set_carrying_time(sue, "piano", seconds)
-      for move in [chairs, piano] { expect field_of(sue, move, "overbooked") == expected }
+      for move in [chairs, piano] { expect find_job(sue, move).json("overbooked") == expected }
     }
   })
 }
@@ -229,7 +207,7 @@ test "time passing overbooks someone, until one of their jobs is missed" {
     expect sue.get("/jobs").json_at("jobs.0.overbooked") == `["ann"]`
 
     move_clock(15m)
-    expect field_of(sue, chairs, "overbooked") == "[]"
+    expect find_job(sue, chairs).json("overbooked") == "[]"
   })
 }
 
