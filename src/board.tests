@@ -130,7 +130,8 @@ test "of events that touch, a job that doesn't fit puts at risk those that need 
   })
 }
 
-test "or those that need its pieces gone" with scenarios {
+test "of events that touch, a job that doesn't fit puts at risk those that need its pieces gone"
+    with scenarios {
   with_server(() => {
     sue = open_hall(seconds_per_chair: 20)
     _ = book(sue, "main", 1, "09:00", "09:59", `{"chairs":60}`)
@@ -141,7 +142,7 @@ test "or those that need its pieces gone" with scenarios {
   })
 }
 
-test "of a job that goes to storage, they only miss the pieces that were on their way to them"
+test "if a job to storage doesn't fit, touching events only miss the pieces meant for them"
     with scenarios {
   with_server(() => {
     (sue, (chairs, status)) =

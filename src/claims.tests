@@ -248,7 +248,7 @@ test "the claims to put things away outlast a later event being booked, moved an
   })
 }
 
-test "the board shows them while the later event is too far off to be shown" {
+test "the board shows the claims to put things away, though the next event is too far off" {
   with_server(() => {
     (sue, _) = claim_after_gym()
     _ = book(sue, "main", 21, "19:00", "20:00")
@@ -265,7 +265,7 @@ test "the board shows them while the later event is too far off to be shown" {
   })
 }
 
-test "they end if the job is now due sooner, and within 24 hours of when it can first be done" {
+test "claims to put things away end if the job is now due sooner, within 24 hours of opening" {
   with_server(() => {
     (sue, _) = claim_after_gym()
     talk = book(sue, "main", 2, "11:00", "12:00")
@@ -275,7 +275,7 @@ test "they end if the job is now due sooner, and within 24 hours of when it can 
   })
 }
 
-test "those 24 hours count from now, once the job is open" {
+test "once a job to storage is open, the 24 hours' notice of a sooner due time count from now" {
   with_server(() => {
     (sue, _) = claim_after_gym()
     report(sue, `{"main":{"mats":12}}`)
@@ -286,7 +286,7 @@ test "those 24 hours count from now, once the job is open" {
   })
 }
 
-test "they end if a later event keeps the mats out" {
+test "claims to put the mats away end if a later event keeps them out" {
   with_server(() => {
     (sue, _) = claim_after_gym()
     _ = book(sue, "main", 21, "10:00", "11:00", `{"mats":12}`)
@@ -294,7 +294,7 @@ test "they end if a later event keeps the mats out" {
   })
 }
 
-test "they follow their job when it's split, and give way when it joins one that's claimed" {
+test "claims to put things away follow a job that's split, and give way if it joins a claimed one" {
   with_server(() => {
     ((sue, _), is_claimed) = (claim_after_gym(), each(true, false))
     _ = book(sue, "main", 21, "19:00", "20:00")
@@ -310,7 +310,7 @@ test "they follow their job when it's split, and give way when it joins one that
   })
 }
 
-test "both people stay on such a job, though its kind is no longer heavy" {
+test "both people stay on a job to storage that's redated, though its kind is no longer heavy" {
   with_server(() => {
     (sue, _) = claim_after_gym()
     expect sue.put("/furniture/mats", `{"total":12,"heavy":false}`).status() == 204
@@ -333,7 +333,7 @@ test "a claim that races with a later booking is kept, or is refused" {
   })
 }
 
-test "they don't pass to a later event's job that's due when theirs was" {
+test "claims to put things away don't pass to a later event's job that's due when theirs was" {
   with_server(() => {
     (sue, ann, bob) = (open_hall(), volunteer("ann"), volunteer("bob"))
     _ = book(sue, "main", 1, "10:00", "11:00", `{"mats":12}`)
@@ -358,7 +358,7 @@ test "they don't pass to a later event's job that's due when theirs was" {
   })
 }
 
-test "with a due time, they outlast their event ending early or late, but not being put off" {
+test "claims to clear up by a due time outlast their event's new end, but not its being put off" {
   with_server(() => {
     (sue, _) = claim_after_gym()
     gym = sue.get("/events").text_at("events.0.id")

@@ -39,7 +39,8 @@ test "chairs that may stay are put away first, if they'd be rushed afterward" wi
   })
 }
 
-test "they go straight there if there's time, or it's too late to put them away" with scenarios {
+test "chairs go straight to another room if there's time, or it's too late to put them away"
+    with scenarios {
   with_server(() => {
     (fair_ends, elapsed) = each(("18:00", 0s), ("18:58", 25h))
     sue = fair_and_concert(fair_ends)
@@ -58,7 +59,7 @@ test "if two rooms share only a short time, chairs are put away before they're f
   })
 }
 
-test "chairs that have to be lent go through storage too" with scenarios {
+test "chairs that have to be lent go through storage to avoid a rush" with scenarios {
   with_server(() => {
     sue = fair_and_concert("18:58")
     _ = book(sue, "main", 2, "19:00", "21:00", `{"chairs":60}`)
@@ -67,7 +68,8 @@ test "chairs that have to be lent go through storage too" with scenarios {
   })
 }
 
-test "but not if an earlier event would take them, and so bring the job back" with scenarios {
+test "a loan takes no detour if an earlier event would take it, and so bring the job back"
+    with scenarios {
   with_server(() => {
     sue = fair_and_concert("18:58")
     _ = book(sue, "main", 2, "19:00", "21:00", `{"chairs":60}`)
@@ -93,7 +95,8 @@ test "a job to storage keeps its claims when a detour makes it due sooner, and t
   })
 }
 
-test "if such a job is missed, the chairs are rushed in what time is left" with scenarios {
+test "if a detour's job to storage is missed, the chairs are rushed in what time is left"
+    with scenarios {
   with_server(() => {
     sue = fair_and_concert("18:58", "09:50", "10:20")
     move_clock(24h + 50m)

@@ -34,7 +34,8 @@ test "chairs that may stay are put away after the meeting, and not just before i
   })
 }
 
-test "they keep their gap if it's 30 minutes long, or no longer one comes in time" with scenarios {
+test "chairs are put away in their first gap if it's long, or no long one comes in time"
+    with scenarios {
   with_server(() => {
     (starts, ends, status) = each(("10:30", "11:00", "jobs_remain"), ("10:03", "18:55", "at_risk"))
     sue = talk_and_meeting(starts, ends)
@@ -45,7 +46,7 @@ test "they keep their gap if it's 30 minutes long, or no longer one comes in tim
   })
 }
 
-test "just those that another event needs sooner go in the short gap" with scenarios {
+test "just the chairs that another event needs sooner are put away in a short gap" with scenarios {
   with_server(() => {
     sue = talk_and_meeting("10:03", "11:00")
     _ = book(sue, "annex", 1, "08:00", "10:10")

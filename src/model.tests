@@ -536,7 +536,8 @@ test "the server agrees with what it has been told, all day" (seed: u64) with sc
 }
 
 // Hardly anyone is overbooked on an ordinary day.
-test "and on a day when two people try to do everything" (seed: u64) with scenarios {
+test "the server agrees with what it has been told when two people try to do everything" (seed: u64)
+    with scenarios {
   set_time_limit(5m)
   with_server(() => {
     var day = new_day(seed)

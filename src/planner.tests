@@ -61,7 +61,7 @@ test "another room takes from storage before it takes chairs that are needed aga
   ]
 }
 
-test "if it has to take them, it takes those that are needed last" {
+test "a room that has to borrow chairs takes those that are needed last" {
   (sooner, later) = each(("main", "stage"), ("stage", "main"))
   bookings = [
     exactly(10, "annex", 600, 2000),

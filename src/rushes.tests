@@ -48,7 +48,8 @@ test "spare mats are put away once, and the rest are still rushed next door" wit
   })
 }
 
-test "with time for it, they're all put away at once, and none is rushed" with scenarios {
+test "with time for a detour, the mats are all put away at once, and none is rushed"
+    with scenarios {
   with_server(() => {
     (sue, need) = (open_hall(), each(11, 5, 1))
     report(sue, `{"main":{"mats":12}}`)

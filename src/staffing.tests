@@ -57,7 +57,7 @@ fn mats_lack_people(client: TestClient) -> Bool {
   lines(client.get("/board"), "lacking_a_second_person").has("12 mats main>storage")
 }
 
-test "with all day for it, each job takes one team" {
+test "with all day for a changeover, each job takes one team" {
   with_server(() => {
     (sue, ann, bob) = (lecture_at("19:00").sue, volunteer("ann"), volunteer("bob"))
     expect needs(sue, mats) == "2 for 720 s" and needs(sue, chairs) == "1 for 1200 s"

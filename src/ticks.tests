@@ -232,7 +232,7 @@ test "a job that's ticked off before it opens has no claims if it's needed again
   })
 }
 
-test "its claims outlast a tick of part of it, and a report of all of it" {
+test "the claims on a job that isn't open outlast a tick of part of it, and a report of all of it" {
   with_server(() => {
     (ann, id) = claim_two_gyms()
     if each(true, false) {
