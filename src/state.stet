@@ -1,5 +1,6 @@
-// The stored data, and the rules that every change has to follow.
-part replanning, staffing
+// The stored data. Its parts have the questions that are asked of it, and the rules that every
+// change has to follow.
+part bookings, claimants, replanning, staffing
 
 import server/saved_state { Tx }
 import server/store
@@ -55,81 +56,6 @@ pub type State {
 
 pub State is store.Tables
 
-// The events that are under way or still to come, with their ids, in the order that they start.
-pub fn State.unfinished_events(self, now: Moment) -> List<(Text, Event)> {
-  @events.all_by(it => it.ends).after(now).to_list().sorted_by(((_, event)) => event.starts)
-}
-
-// Has each room's unfinished events, and also its last finished one, which opened the present gap.
-pub fn State.diary(self, now: Moment) -> Diary {
-  claim @is_covered_by(result, now)
-
-  var diary = Diary()
-  diary[storage] = Schedule {}
-  for room in @rooms.all().keys() { diary[room] = @schedule(room, now) }
-
-  diary
-}
-
-fn State.schedule(self, room: Text, now: Moment) -> Schedule {
-  claim every id: Text {
-    if @events.row(id) is some(event) and event.ends > now and event.room == room {
-      any booking in result.bookings { identical(booking.event, event) }
-    }
-  }
-
-  finished = @events.all_by(it => it.room_and_end).under(room).through((room, now))
-  unfinished = @events.all_by(it => it.room_and_end).under(room).after((room, now))
-  ids = finished.reversed().limit(1).keys() + unfinished.keys()
-  prove every id: Text {
-    if @events.row(id) is some(event) and event.room == room and event.ends > now { ids.has(id) }
-  }
-
-  Schedule {
-    bookings: ids.map(id => Booking {
-      id,
-      event: @events.get(id) else panic("an index has only stored events"),
-      rushed: @rushes.get(id)?.kinds else [],
-    }),
-  }
-}
-
-// Whether each room's schedule has every unfinished event that's stored for that room.
-pub spec fn State.is_covered_by(self, diary: Diary, now: Moment) -> Bool {
-  every id: Text {
-    if @events.row(id) is some(event)
-        and event.ends > now
-        and event.room != storage
-        and diary.get(event.room) is some(schedule) {
-      any booking in schedule.bookings { identical(booking.event, event) }
-    }
-  }
-}
-
-// Whether no stored event that's unfinished has either of the job's rooms at any time in its
-// window.
-pub spec fn State.has_time_for(self, job: Job, now: Moment) -> Bool {
-  every id: Text {
-    if @events.row(id) is some(event)
-        and event.ends > now
-        and event.room != storage
-        and (event.room == job.from or event.room == job.to) {
-      event.ends <= job.window.opens or job.window.closes <= event.starts
-    }
-  }
-}
-
-// Returns another event that has the room for some of this one's time.
-pub fn State.clash(self, id: Str, event: Event) -> Event? {
-  later = @events.all_by(it => it.room_and_end).under(event.room).after((event.room, event.starts))
-  for row in later {
-    if row.key() == id { continue }
-    return if row.value().starts < event.ends { row.value() } else { none }
-  }
-
-  none
-}
-
 // Whether every piece that's out of storage is in one of the hall's rooms.
 spec fn State.hides_no_furniture(self) -> Bool {
   every kind: Text, room: Text {
@@ -145,66 +71,12 @@ pub fn State.is_room_empty(self, room: Str) -> Bool {
   @furniture.all().values().all(row => row.stock.in_room(room) == 0)
 }
 
-// Whether an unfinished event names this kind.
-pub fn State.is_kind_wanted(self, kind: Str, now: Moment) -> Bool {
-  @unfinished_events(now).any(((_, event)) => event.kinds().has(kind))
-}
-
 fn State.can_plan_for(self, event: Event) -> Bool {
   event.is_in_range() and @rooms.has(event.room) and event.kinds().all(kind => @furniture.has(kind))
 }
 
 pub fn State.is_heavy(self, kind: Str) -> Bool {
   @furniture.read(kind, row => row.is_heavy) else panic("a job's kind is one of the hall's")
-}
-
-// Whether two different people have claimed this job.
-pub spec fn State.has_two_people(self, job_id: Text) -> Bool {
-  any first: Text, second: Text {
-    first != second
-      and @claims.row((job_id, first)) is not none
-      and @claims.row((job_id, second)) is not none
-  }
-}
-
-// The names of those who have claimed this job, in order.
-pub fn State.claimants(self, job_id: Text) -> List<Text> {
-  claim result.size == @claims.count_in(:under(job_id))
-  claim (result.size >= 2) == @has_two_people(job_id)
-
-  rows = @claims.all().under(job_id).to_list()
-  prove if rows.size >= 2 {
-    rows[0].0.0 == job_id and rows[1].0.0 == job_id and rows[0].0.1 != rows[1].0.1
-  }
-
-  prove if rows.size >= 2 {
-    @claims.row((job_id, rows[0].0.1)) is not none
-      and @claims.row((job_id, rows[1].0.1)) is not none
-  }
-
-  rows.map(((_, row)) => copy row.name).sorted()
-}
-
-pub fn State.claims_of(self, member_id: Str) -> List<ClaimKey> {
-  @claims.all_with_key(it => it.volunteer, member_id).keys()
-}
-
-// The kinds of furniture in these people's claims.
-pub fn State.kinds_claimed_by(self, member_ids: [Text]) -> Set<Text> {
-  rows = member_ids.flat_map(id => @claims.all_with_key(it => it.volunteer, id).values())
-  Set.of(rows.map(row => copy row.kind))
-}
-
-// The ids of the jobs that anyone has claimed, by their kind.
-fn State.claimed_jobs(self) -> Map<Text, Set<Text>> {
-  var by_kind = Map<Text, Set<Text>>()
-  for ((id, _), row) in @claims.all().to_list() { by_kind.get_or_insert(row.kind, Set()).add(id) }
-
-  by_kind
-}
-
-pub fn State.remove_claims_of(edit self, member_id: Str) {
-  for key in @claims_of(member_id) { @claims.remove(key) }
 }
 
 // Whether this claim, and every other on its job, was on one and the same job before.
