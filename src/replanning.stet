@@ -18,7 +18,7 @@ data Progress { finished: Set<Text> = Set(), rushes: Set<(Text, Text)> = Set() }
 
 fn progress_between(before: State, after: State, now: Moment) -> Progress {
   var progress = Progress {}
-  if after.furniture.all_changes(before.furniture, (_, _, _) => false) { return progress }
+  if is_unchanged(after.furniture, before.furniture) { return progress }
 
   diary = before.diary(now)
   for (kind, was) in before.furniture.all().to_list() {
@@ -86,7 +86,7 @@ type Successor = same_id(Job) | redated(Job, Moment)
 // What each claimed job has become, by the id under which it was claimed. One that's gone has none.
 fn State.successors(self, before: State, now: Moment) -> Map<Text, Successor> {
   diary = @diary(now)
-  same_events = @events.all_changes(before.events, (_, _, _) => false)
+  same_events = is_unchanged(@events, before.events)
   var found = Map<Text, Successor>()
   for kind, claimed in @claimed_jobs() {
     row = @furniture.get(kind) else continue
