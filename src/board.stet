@@ -8,6 +8,7 @@ import ./job { Job, Wait }
 import ./jobs { JobView }
 import ./planner
 import ./state { database, State, Tasks }
+import ./stock { Stock }
 
 pub fn add_routes(edit router: http.Router<Text>) { router.read("GET /board", show) }
 
@@ -149,41 +150,86 @@ fn lacking_people(events: [Changeover], others: [JobView]) -> List<JobView> {
 fn survey_of(state: State, shown: [(Text, Event)], now: Moment, until: Moment) -> Survey {
   claim result.is_clear(state, now)
 
-  (diary, firsts) = (state.diary(now), firsts_in_runs(shown))
+  firsts = firsts_in_runs(shown)
   var survey = Survey { outlooks: Map.of(shown, ((id, _)) => (id, Outlook {})) }
-  for (kind, row) in state.furniture.all().to_list() {
-    plan = planner.plan(diary, kind, row.stock, now)
-    state.add_tasks(edit survey.tasks, kind, plan, now)
-    for planned in plan.jobs {
-      if planned.window.opens < until {
-        if planned.for_events.is_empty() {
-          survey.putting_away.push(planned)
-        } else if not planned.for_events.any(wait => survey.outlooks.has(wait.event)) {
-          survey.for_later_events.push(planned)
-        }
-      }
+  tasks = state.plan_kinds(state.kinds(), state.diary(now), now, (kind, stock, plan) => {
+    invariant survey.is_clear(state, now)
 
-      for wait in planned.for_events {
-        invariant survey.is_clear(state, now)
-
-        edit outlook = survey.outlooks.get(wait.event) else continue
-        outlook.jobs.push(planned)
-      }
-    }
-
-    doubts = doubts_in(state, plan, now)
+    survey.list_jobs(plan.jobs, until)
+    unfit = unfit_gains(state, plan.jobs, now)
     for number, (id, event) in shown {
       edit outlook = survey.outlooks.get(id) else panic("each event that's shown has an outlook")
-      if not event.is_suited_by(kind, row.stock.in_room(event.room)) { outlook.is_arranged = false }
-      if problem_with(plan, kind, id, event) is some(problem) { outlook.problems.push(problem) }
-      if doubts.get(firsts[number]) is some(gains)
-          and not gains.all(gain => event.is_suited_by(kind, plan.expected[id] - gain)) {
-        outlook.needs_unfit_job = true
-      }
+      outlook.assess(kind, stock, plan, id, event, unfit.get(firsts[number]))
+    }
+  })
+
+  Survey { ..survey, tasks }
+}
+
+// Lists each job before the events that wait for it, or else among the others if it opens in time.
+fn Survey.list_jobs(edit self, jobs: [Job], until: Moment) {
+  claim every state: State, now: Moment {
+    if (old self).is_clear(state, now)
+        and every planned in jobs { state.has_time_for(planned, now) } {
+      @is_clear(state, now)
     }
   }
 
-  survey
+  for planned in jobs {
+    if planned.window.opens < until {
+      if planned.for_events.is_empty() {
+        @putting_away.push(planned)
+      } else if not planned.for_events.any(wait => @outlooks.has(wait.event)) {
+        @for_later_events.push(planned)
+      }
+    }
+
+    for wait in planned.for_events {
+      edit outlook = @outlooks.get(wait.event) else continue
+      outlook.jobs.push(planned)
+    }
+  }
+}
+
+// Adds what one kind's plan means for the event. `unfit` is for its session's jobs that don't fit.
+fn Outlook.assess(
+  edit self,
+  kind: Str,
+  stock: Stock,
+  plan: planner.Plan,
+  id: Str,
+  event: Event,
+  unfit: Gains?,
+) {
+  if not event.is_suited_by(kind, stock.in_room(event.room)) { @is_arranged = false }
+  if problem_with(plan, kind, id, event) is some(problem) { @problems.push(problem) }
+  if unfit is some(gains) and not gains.can_be_missed(event, kind, plan.expected[id]) {
+    @needs_unfit_job = true
+  }
+}
+
+// The least and the most pieces that a room gains from any one of some jobs. A job that clears the
+// room has a negative gain.
+data Gains { least: Int, most: Int }
+
+// Whether an event that expects this many pieces would have its layout without any one of the jobs.
+// One that can do without the least and the most can do without any in between.
+fn Gains.can_be_missed(self, event: Event, kind: Str, expected: Int) -> Bool {
+  event.is_suited_by(kind, expected - @least) and event.is_suited_by(kind, expected - @most)
+}
+
+// What's gained from the jobs that don't fit, by the id of the event that lists them.
+fn unfit_gains(state: State, jobs: [Job], now: Moment) -> Map<Text, Gains> {
+  var by_event = Map<Text, Gains>()
+  for planned in jobs {
+    if state.effort_for(planned, now).fits { continue }
+    for Wait { event, gain } in planned.for_events {
+      edit gains = by_event.get_or_insert(event, Gains { least: gain, most: gain })
+      gains = Gains { least: min(gains.least, gain), most: max(gains.most, gain) }
+    }
+  }
+
+  by_event
 }
 
 // For each event, the id of the one that lists its jobs. That's the first of a run of events that
@@ -197,21 +243,6 @@ fn firsts_in_runs(shown: [(Text, Event)]) -> List<Text> {
   }
 
   firsts
-}
-
-// The least and the most that an event's room gains from a job that doesn't fit, by the id of the
-// event that lists it. A layout that can do without either can do without any in between.
-fn doubts_in(state: State, plan: planner.Plan, now: Moment) -> Map<Text, [Int; 2]> {
-  var doubts = Map<Text, [Int; 2]>()
-  for planned in plan.jobs {
-    if state.effort_for(planned, now).fits { continue }
-    for Wait { event, gain } in planned.for_events {
-      edit gains = doubts.get_or_insert(event, [gain, gain])
-      gains = [min(gains[0], gain), max(gains[1], gain)]
-    }
-  }
-
-  doubts
 }
 
 fn problem_with(plan: planner.Plan, kind: Str, id: Str, event: Event) -> Problem? {

@@ -9,7 +9,7 @@ import ./job { Job }
 import ./names { storage }
 import ./planner
 import ./schedule { Window, distant_future, distant_past }
-import ./state { database, Overbookings, State, Tasks }
+import ./state { database, Overbookings, State }
 
 pub fn add_routes(edit router: http.Router<Text>) {
   router.read("GET /jobs", list_open)
@@ -160,14 +160,12 @@ fn open_views(state: State, now: Moment) -> List<JobView> {
   claim every shown in result { shown.open_now and shown.is_faithful(state, now) }
 
   diary = state.diary(now)
-  var open = List<Job>(), tasks = Tasks()
-  for (kind, row) in state.furniture.all().to_list() {
+  var open = List<Job>()
+  tasks = state.plan_kinds(state.kinds(), diary, now, (_, _, plan) => {
     invariant every next in open { next.window.has(now) and state.has_time_for(next, now) }
 
-    plan = planner.plan(diary, kind, row.stock, now)
     open.append(plan.open_jobs(diary, now))
-    state.add_tasks(edit tasks, kind, plan, now)
-  }
+  })
 
   overbookings = state.overbookings_on(open.map(next => next.id()), tasks)
   views(state, open, overbookings, now)
@@ -181,17 +179,15 @@ fn list_claimed(volunteer: Volunteer, request: Request) -> JobList {
 fn claimed_views(state: State, member_id: Text, now: Moment) -> List<JobView> {
   claim every shown in result { shown.is_faithful(state, now) }
 
-  (diary, kinds) = (state.diary(now), state.kinds_claimed_by([member_id]))
-  var claimed = List<Job>(), tasks = Tasks()
-  for (kind, row) in state.furniture.all().to_list() {
+  // A partner may be overbooked by jobs of any kind that takes time.
+  own_kinds = state.kinds_claimed_by([member_id])
+  kinds = state.kinds().filter(kind => own_kinds.has(kind) or state.is_timed(kind))
+  var claimed = List<Job>()
+  tasks = state.plan_kinds(kinds, state.diary(now), now, (_, _, plan) => {
     invariant every next in claimed { state.has_time_for(next, now) }
 
-    // A partner may be overbooked by jobs of any kind that takes time.
-    if not kinds.has(kind) and not state.is_timed(kind) { continue }
-    plan = planner.plan(diary, kind, row.stock, now)
     claimed.append(plan.jobs.filter(next => state.claims.has((next.id(), member_id))))
-    state.add_tasks(edit tasks, kind, plan, now)
-  }
+  })
 
   overbookings = state.overbookings_on(claimed.map(next => next.id()), tasks)
   views(state, claimed, overbookings, now)

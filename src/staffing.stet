@@ -30,10 +30,28 @@ fn State.task_for(self, planned: Job, now: Moment) -> Task? {
 // and so isn't here.
 pub type Tasks = Map<Text, Task>
 
-// Takes a kind's whole plan, so that a route that has made one needn't make it again.
-pub fn State.add_tasks(self, edit tasks: Tasks, kind: Str, plan: planner.Plan, now: Moment) {
-  if not @is_timed(kind) { return }
-  for planned in plan.jobs {
+// Plans each of these kinds, and returns the tasks of their claimed jobs. `visit` gets each plan in
+// turn, so that a route needn't make it again, or hold them all at once.
+pub inline fn State.plan_kinds(
+  self,
+  kinds: [Text],
+  diary: Diary,
+  now: Moment,
+  visit: fn(Text, Stock, planner.Plan),
+) -> Tasks {
+  var tasks = Tasks()
+  for kind in kinds {
+    stock = @furniture.get(kind)?.stock else panic("only the hall's kinds are planned")
+    plan = planner.plan(diary, kind, stock, now)
+    if @is_timed(kind) { @add_tasks(edit tasks, plan.jobs, now) }
+    visit(kind, stock, plan)
+  }
+
+  tasks
+}
+
+fn State.add_tasks(self, edit tasks: Tasks, jobs: [Job], now: Moment) {
+  for planned in jobs {
     id = planned.id()
     if @claims.count_under(id) > 0 and @task_for(planned, now) is some(task) { tasks[id] = task }
   }
@@ -45,14 +63,9 @@ pub fn State.overbookings_around(self, planned: Job, now: Moment) -> Overbooking
 
   if @task_for(planned, now) is none { return Overbookings() }
 
-  var tasks = Tasks()
   member_ids = @claims.all().under(planned.id()).keys().map(key => copy key.1)
-  diary = @diary(now)
-  for kind in @kinds_claimed_by(member_ids).keys().filter(kind => @is_timed(kind)) {
-    row = @furniture.get(kind) else panic("a timed kind is one of the hall's")
-    @add_tasks(edit tasks, kind, planner.plan(diary, kind, row.stock, now), now)
-  }
-
+  kinds = @kinds_claimed_by(member_ids).keys().filter(kind => @is_timed(kind))
+  tasks = @plan_kinds(kinds, @diary(now), now, (_, _, _) => {})
   @overbookings_on([planned.id()], tasks)
 }
 

@@ -56,6 +56,8 @@ pub type State {
 
 pub State is store.Tables
 
+pub fn State.kinds(self) -> List<Text> { @furniture.all().keys() }
+
 pub fn State.is_room_empty(self, room: Str) -> Bool {
   @furniture.all().values().all(row => row.stock.in_room(room) == 0)
 }
