@@ -150,7 +150,7 @@ fn lacking_people(events: [Changeover], others: [JobView]) -> List<JobView> {
 fn survey_of(state: State, shown: [(Text, Event)], now: Moment, until: Moment) -> Survey {
   claim result.is_clear(state, now)
 
-  firsts = firsts_in_runs(shown)
+  firsts = firsts_in_sessions(shown)
   var survey = Survey { outlooks: Map.of(shown, ((id, _)) => (id, Outlook {})) }
   tasks = state.plan_kinds(state.kinds(), state.diary(now), now, (kind, stock, plan) => {
     invariant survey.is_clear(state, now)
@@ -232,9 +232,8 @@ fn unfit_gains(state: State, jobs: [Job], now: Moment) -> Map<Text, Gains> {
   by_event
 }
 
-// For each event, the id of the one that lists its jobs. That's the first of a run of events that
-// touch, or else itself.
-fn firsts_in_runs(shown: [(Text, Event)]) -> List<Text> {
+// For each event, the id of the one that lists its jobs. That's the first of its session.
+fn firsts_in_sessions(shown: [(Text, Event)]) -> List<Text> {
   var firsts = List<Text>(), by_end = Map<(Text, Moment), Text>()
   for (id, event) in shown {
     first = by_end.get((event.room, event.starts)) else id

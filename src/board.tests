@@ -1,7 +1,7 @@
 import random { Rng }
 import server/scenarios { move_clock }
 import ./diaries { at, places, stock_of }
-import ./halls { Hall, Held, carry, event_at, last_slot, slot }
+import ./generated_halls { Hall, Held, carry, event_at, last_slot, slot }
 import ./schedule { Window, distant_future, distant_past }
 import ./state { Claim, Furniture, Room }
 import ./stock { Count }
@@ -251,16 +251,20 @@ fn Kind.is_free(self, name: Str, time: Int) -> Bool {
   event_at(@events, places.find(name) else panic("no such place"), time) is none
 }
 
-// The problem that the board should have foretold, given the counts as the event's run began.
+// The problem that the board should have foretold, given the counts as the event's session began.
 fn Kind.problem(self, held: Held, counts: [Int], now: Int) -> Problem? {
   (needed, expected) = (Int(held.use.chairs), counts[held.place])
   if held.is_suited_by(expected) { return none }
 
-  // A run's room is arranged for its events up to the first that allows no spare pieces.
-  run = @events.filter(other => other.place == held.place and other.run == held.run)
-  served = run.first_items((run.find_where(other => not other.use.allows_spare) else run.size) + 1)
-  ran_out =
-    held.run > now and expected < needed and served.any(other => expected < other.use.chairs)
+  // A session's room is arranged for its events up to the first that allows no spare pieces.
+  session = @events.filter(
+    other => other.place == held.place and other.session_starts == held.session_starts
+  )
+  exact = session.find_where(other => not other.use.allows_spare) else session.size
+  served = session.first_items(exact + 1)
+  ran_out = held.session_starts > now
+    and expected < needed
+    and served.any(other => expected < other.use.chairs)
   Problem { kind: @name, needed, expected, reason: if ran_out { :not_enough } else { :no_time } }
 }
 
@@ -275,7 +279,7 @@ test "if the board's jobs are done, each event has just the problems that it sho
       expect history[last_slot + 1] == [kind.counts.sum(), 0, 0, 0]
       for shown in whole.events {
         held = kind.held(shown)
-        problem = kind.problem(held, history[max(held.run, trial.now)], trial.now)
+        problem = kind.problem(held, history[max(held.session_starts, trial.now)], trial.now)
         expect shown.problems.filter(listed => listed.kind == kind.name)
           == [problem].filter_map(it => it)
       }
@@ -354,7 +358,8 @@ fn allows_spare(trial: Trial, shown: Changeover, name: Str) -> Bool {
   kind = trial.kinds.first_where(kind => kind.name == name) else panic("no such kind")
   held = kind.held(shown)
   kind.events.all(
-    other => other.use.allows_spare or (other.place, other.run) != (held.place, held.run)
+    other => other.use.allows_spare
+      or (other.place, other.session_starts) != (held.place, held.session_starts)
   )
 }
 

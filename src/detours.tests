@@ -1,7 +1,7 @@
 // Checks that pieces go through storage when that spares an event a rush.
 import server/scenarios { TestClient, move_clock }
 import ./diaries { at, places }
-import ./halls { Hall, Sitting, needed_again, plan_for, sittings_of, slot }
+import ./generated_halls { Hall, Session, needed_again, plan_for, sessions_of, slot }
 import ./scenes {
   book, cancel, open_hall, report, statuses, tick, timed_lines, volunteer, with_server,
 }
@@ -104,14 +104,14 @@ test "if a detour's job to storage is missed, the chairs are rushed in what time
   })
 }
 
-// The rest of this file counts the chairs that could reach a sitting in a generated hall, going by
+// The rest of this file counts the chairs that could reach a session in a generated hall, going by
 // the events alone. Its times are in minutes.
 
-// When the sitting's room is free before it.
-fn free_before(sitting: Sitting, sittings: [Sitting]) -> (Int, Int) {
+// When the session's room is free before it.
+fn free_before(session: Session, sessions: [Session]) -> (Int, Int) {
   previous =
-    sittings.last_where(other => other.place == sitting.place and other.ends <= sitting.starts)
-  ((previous?.ends else -100) * slot, sitting.starts * slot)
+    sessions.last_where(other => other.place == session.place and other.ends <= session.starts)
+  ((previous?.ends else -100) * slot, session.starts * slot)
 }
 
 // Whether chairs that can leave at these times can be set out at those, straight or through
@@ -123,13 +123,13 @@ fn is_unhurried(leaving: (Int, Int), arriving: (Int, Int)) -> Bool {
 }
 
 // The most chairs that can be in a room after its last chance to send them unhurried to one of the
-// sittings, and how many more it would keep for later.
-fn tied_up(hall: Hall, room: Int, sittings: [Sitting], number: Size) -> (Int, Int) {
-  arriving = free_before(sittings[number], sittings)
-  served = sittings[..number].filter(other => other.place == room)
-  next = sittings[number..].first_where(other => other.place == room)
+// sessions, and how many more it would keep for later.
+fn tied_up(hall: Hall, room: Int, sessions: [Session], number: Size) -> (Int, Int) {
+  arriving = free_before(sessions[number], sessions)
+  served = sessions[..number].filter(other => other.place == room)
+  next = sessions[number..].first_where(other => other.place == room)
   last_gap = ((served.last()?.ends else -100) * slot, (next?.starts else 100) * slot)
-  gaps = served.map(other => free_before(other, sittings)) + [last_gap]
+  gaps = served.map(other => free_before(other, sessions)) + [last_gap]
   chance = gaps.find_last_where(gap => {
     min(gap.1, arriving.1 - min(30, arriving.1 - arriving.0)) > hall.now * slot
       and is_unhurried(gap, arriving)
@@ -142,7 +142,7 @@ fn tied_up(hall: Hall, room: Int, sittings: [Sitting], number: Size) -> (Int, In
     present = if other.allows_spare { max(present, other.need) } else { other.need }
   }
 
-  (tied, max(needed_again(sittings[number..], room) - present, 0))
+  (tied, max(needed_again(sessions[number..], room) - present, 0))
 }
 
 test "no event is rushed if storage and unhurried moves could furnish it" (first: Hall, seed: u64) {
@@ -150,30 +150,30 @@ test "no event is rushed if storage and unhurried moves could furnish it" (first
 }
 
 fn expect_no_needless_rush(hall: Hall) {
-  sittings = sittings_of(hall.events())
+  sessions = sessions_of(hall.events())
   jobs = plan_for(hall.events(), hall.counts(), hall.now).jobs
-  for number, sitting in sittings {
-    (opens, closes) = free_before(sitting, sittings)
+  for number, session in sessions {
+    (opens, closes) = free_before(session, sessions)
     is_rushed = jobs.any(move => {
-      move.to == places[sitting.place]
+      move.to == places[session.place]
         and at(opens) < move.window.closes <= at(closes)
         and move.window.length() < 1m * min(30, closes - opens)
     })
 
     if not is_rushed { continue }
-    others = [1, 2, 3].filter(room => room != sitting.place)
-    held = others.map(room => tied_up(hall, room, sittings, number))
+    others = [1, 2, 3].filter(room => room != session.place)
+    held = others.map(room => tied_up(hall, room, sessions, number))
     (tied, kept) = (held.sum(it => it.0), held.sum(it => it.1))
 
     // Chairs that are kept for later can be lent, unless spare ones could be rushed (rule 5), or an
     // earlier event might take them on their way (rule 8).
     is_contested = jobs.any(move => {
       move.from != "storage" and move.for_events.any(wait => {
-        wait.gain > 0 and sittings[..number].any(earlier => earlier.id == wait.event)
+        wait.gain > 0 and sessions[..number].any(earlier => earlier.id == wait.event)
       })
     })
 
     out_of_reach = if tied > 0 or is_contested { tied + kept } else { 0 }
-    expect hall.counts().sum() - out_of_reach < sitting.need
+    expect hall.counts().sum() - out_of_reach < session.need
   }
 }

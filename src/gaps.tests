@@ -1,7 +1,7 @@
 // Checks that pieces aren't put away in a short gap when they could wait for a longer one.
 import server/scenarios { TestClient, move_clock }
 import ./diaries { at, places }
-import ./halls { Hall, Held, plan_for, slot }
+import ./generated_halls { Hall, Held, plan_for, slot }
 import ./job { Job }
 import ./scenes { book, open_hall, report, statuses, timed_lines, with_server }
 

@@ -1,15 +1,15 @@
 // Checks on generated halls that chairs stay where they're needed again, however few the hall has.
 // The model only counts chairs, and calls nothing of the planner's but `plan`.
 import ./diaries { places }
-import ./halls { Hall, Sitting, needed_again, plan_for, sittings_of }
+import ./generated_halls { Hall, Session, needed_again, plan_for, sessions_of }
 
-// `in_use` has how many chairs each room's latest sitting got, and `until` when that ends. `held`
+// `in_use` has how many chairs each room's latest session got, and `until` when that ends. `held`
 // has those and any that are being kept for later. All other chairs are spare, wherever they are.
 data Ledger { held: [Int; 4], in_use: [Int; 4], until: [Int; 4] }
 
-fn first_ledger(sittings: [Sitting], counts: [Int], now: Int) -> Ledger {
+fn first_ledger(sessions: [Session], counts: [Int], now: Int) -> Ledger {
   var ledger = Ledger { held: [0, counts[1], counts[2], counts[3]], in_use: [0; 4], until: [0; 4] }
-  for begun in sittings.filter(sitting => sitting.starts <= now < sitting.ends) {
+  for begun in sessions.filter(session => session.starts <= now < session.ends) {
     ledger.in_use[begun.place] = counts[begun.place]
     ledger.until[begun.place] = begun.ends
   }
@@ -17,10 +17,10 @@ fn first_ledger(sittings: [Sitting], counts: [Int], now: Int) -> Ledger {
   ledger
 }
 
-// Returns each way to furnish the first of these sittings, with how many chairs it's brought. It
+// Returns each way to furnish the first of these sessions, with how many chairs it's brought. It
 // has its own room's chairs first, then spare ones, and only then any that another room is keeping.
-fn ways_to_furnish(take ledger: Ledger, coming: [Sitting], total: Int) -> List<(Int, Ledger)> {
-  Sitting { place, starts, ends, need, .. } = coming[0]
+fn ways_to_furnish(take ledger: Ledger, coming: [Session], total: Int) -> List<(Int, Ledger)> {
+  Session { place, starts, ends, need, .. } = coming[0]
   for room in 1..=3 {
     if ledger.until[room] < starts { ledger.in_use[room] = 0 }
     ledger.held[room] = max(ledger.in_use[room], min(ledger.held[room], needed_again(coming, room)))
@@ -57,22 +57,22 @@ test "a room gives up chairs that it needs again only for an event that could ge
 fn expect_chairs_kept(hall: Hall) {
   (events, counts) = (hall.events(), hall.counts())
   planned = plan_for(events, counts, hall.now)
-  sittings = sittings_of(events)
-  coming = sittings.filter(sitting => sitting.starts > hall.now)
+  sessions = sessions_of(events)
+  coming = sessions.filter(session => session.starts > hall.now)
 
   // The rule doesn't say which room lends, so the plan has to agree with one of the choices.
-  var ledgers: List<Ledger> = [first_ledger(sittings, counts, hall.now)]
-  for number, sitting in coming {
+  var ledgers: List<Ledger> = [first_ledger(sessions, counts, hall.now)]
+  for number, session in coming {
     brought = planned.jobs.sum(move => {
       is_for_it =
-        move.to == places[sitting.place] and move.for_events.any(wait => wait.event == sitting.id)
+        move.to == places[session.place] and move.for_events.any(wait => wait.event == session.id)
       if is_for_it { move.count } else { 0 }
     })
 
-    expected = planned.expected.get(sitting.id) else panic("every event is planned")
+    expected = planned.expected.get(session.id) else panic("every event is planned")
     ledgers = ledgers
       .flat_map(ledger => ways_to_furnish(ledger, coming[number..], counts.sum()))
-      .filter(((count, way)) => count == brought and way.in_use[sitting.place] == expected)
+      .filter(((count, way)) => count == brought and way.in_use[session.place] == expected)
       .map(((_, way)) => way)
     expect not ledgers.is_empty()
   }

@@ -2,7 +2,7 @@
 // by their places and times, and only uses a job's id to look up its claims.
 import random { Rng }
 import ./diaries { at, places }
-import ./halls { Hall, Held, carry, jobs_in, last_slot, slot, state_of }
+import ./generated_halls { Hall, Held, carry, jobs_in, last_slot, slot, state_of }
 import ./job { Job }
 import ./schedule { Window, distant_future, distant_past }
 import ./state { Claim, State }

@@ -23,7 +23,8 @@ fn add_routes(edit router: http.Router<Text>) {
   accounts.add_routes(edit router)
   people.add_routes(edit router)
 
-  // These work out jobs, or replan after a change. At the quotas, the board takes about a second.
+  // These work out jobs, or replan after a change. At the quotas, the board has taken from 1.4 to
+  // 4.9 seconds, depending on the diary.
   router.with(http.Options { cpu: 5s }, group => {
     hall.add_routes(edit group)
     reports.add_routes(edit group)

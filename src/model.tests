@@ -409,13 +409,13 @@ fn Day.count_after(self, jobs: [Job], room: Text, kind: Text) -> Int {
 }
 
 // The first of the events that touch this one, or else itself.
-fn Day.first_in_run(self, shown: Changeover, board: Board) -> Changeover {
+fn Day.first_in_session(self, shown: Changeover, board: Board) -> Changeover {
   event = @events[shown.id]
   previous = board.events.first_where(other => {
     (@events[other.id].room, @events[other.id].ends) == (event.room, event.starts)
   })
 
-  @first_in_run(previous else return shown, board)
+  @first_in_session(previous else return shown, board)
 }
 
 // Whether an event is sure to be at risk, and whether it may be. They differ only if it touches
@@ -423,7 +423,7 @@ fn Day.first_in_run(self, shown: Changeover, board: Board) -> Changeover {
 fn Day.risk_to(self, shown: Changeover, board: Board) -> (Bool, Bool) {
   if not shown.problems.is_empty() { return (true, true) }
 
-  (event, first) = (@events[shown.id], @first_in_run(shown, board))
+  (event, first) = (@events[shown.id], @first_in_session(shown, board))
   var is_sure = false, is_possible = false
   for job in first.jobs.filter(job => not @crew_for(job).fits) {
     cleared_for = board.events.first_where(other => {

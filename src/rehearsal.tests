@@ -1,7 +1,7 @@
 // Rehearses plans for generated halls, by carrying the chairs about one slot of time after another.
 // It calls nothing of the planner's but `plan`, and the last test stores its reports.
 import ./diaries { at, places }
-import ./halls {
+import ./generated_halls {
   Few, Hall, Held, carry, event_at, jobs_in, last_slot, plan_for, report_counts, slot, state_of,
 }
 import ./job { Job }
@@ -9,11 +9,15 @@ import ./schedule { Window }
 
 // An event that had time for a changeover may only lack chairs, and only if no other could come.
 fn expect_good_reason(event: Held, events: [Held], counts: [Int], now: Int) {
-  if event.run <= now or event.run < event.starts { return }
+  if event.session_starts <= now or event.session_starts < event.starts { return }
   expect counts[event.place] < event.use.chairs
   for place, count in counts {
     other = event_at(events, place, event.starts - 1) else event_at(events, place, event.starts)
-    expect if other is some(held) { held.run <= now or count <= held.most } else { count == 0 }
+    expect if other is some(held) {
+      held.session_starts <= now or count <= held.most
+    } else {
+      count == 0
+    }
   }
 }
 
@@ -97,7 +101,7 @@ test "with plenty in storage, a room is brought only the chairs that couldn't ha
 
 fn expect_fewest_brought(hall: Hall) {
   // This leaves out the events that have no time before them for a changeover.
-  events = hall.events().filter(event => event.run == event.starts)
+  events = hall.events().filter(event => event.session_starts == event.starts)
   var counts = hall.counts()
   counts[0] = 100
   planned = plan_for(events, counts, hall.now).jobs

@@ -2,7 +2,9 @@
 import random { Rng }
 import server/scenarios { TestClient, kill, move_clock, start }
 import ./diaries { at, places }
-import ./halls { Hall, Held, carry, event_at, jobs_in, last_slot, report_counts, slot, state_of }
+import ./generated_halls {
+  Hall, Held, carry, event_at, jobs_in, last_slot, report_counts, slot, state_of,
+}
 import ./job { Job }
 import ./scenes { book, event_json, layout_of, lines, open_hall, rebook, report, with_server }
 
@@ -195,7 +197,7 @@ fn Step.is_detour(self, move: Job) -> Bool {
   from = places.find(move.from) else panic("no such place")
   later =
     @events.filter(held => held.place == from and at(held.starts * slot) >= move.window.closes)
-  must_leave = later.first_where(held => not held.use.allows_spare)?.run else last_slot
+  must_leave = later.first_where(held => not held.use.allows_spare)?.session_starts else last_slot
   move.to == "storage" and move.for_events.any(wait => {
     held = @events.first_where(other => other.id == wait.event) else panic("no such event")
     free_from = @events.last_where(

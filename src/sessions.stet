@@ -1,8 +1,8 @@
 // What a room's events ask of one kind of furniture.
 import ./schedule { Schedule }
 
-// A run of events with no time between them, so that one arrangement has to do for them all.
-// Usually it's a single event. Its bookings are `gap_before..gap_after`.
+// Events that touch in one room, so that one arrangement has to do for them all. Usually it's a
+// single event. Its bookings are `gap_before..gap_after`.
 // `worth_keeping` is the most that it or a later session will use before spare pieces have to go.
 pub data Session {
   gap_before: Size,

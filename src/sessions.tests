@@ -10,7 +10,7 @@ test "events with time between them are separate sessions" {
   expect needs([exactly(5, "main", 0, 59), at_least(9, "main", 60, 90)]) == [(5, false), (9, true)]
 }
 
-test "in a run of events, the earlier gets its way" {
+test "in a session, the earlier event gets its way" {
   expect needs([exactly(5, "main", 0, 60), at_least(9, "main", 60, 90)]) == [(5, false)]
   expect needs([at_least(9, "main", 0, 60), exactly(5, "main", 60, 90)]) == [(9, false)]
 }

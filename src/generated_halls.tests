@@ -14,10 +14,10 @@ pub type Few = Int where 0 <= it <= 4
 pub type Slots = Int where 1 <= it <= 3
 pub data Use { length: Slots, chairs: Few, allows_spare: Bool }
 
-// After a pause, an event, and perhaps one or two more with no time between them.
-pub data Run { pause: Slots, first: Use, second: Use?, third: Use? }
-pub type Runs = List<Run> where it.size <= 4
-pub data Room { chairs: Few, runs: Runs }
+// A session as it's drawn: after a pause, an event, and perhaps one or two more that touch.
+pub data DrawnSession { pause: Slots, first: Use, second: Use?, third: Use? }
+pub type DrawnSessions = List<DrawnSession> where it.size <= 4
+pub data Room { chairs: Few, sessions: DrawnSessions }
 pub data Hall { stored: Few, rooms: [Room; 3], now: Few }
 
 // A test's own parameter shrinks well, but it's usually a quiet hall, where no two events want the
@@ -33,9 +33,9 @@ pub fn Hall.and_busy_ones(self, seed: u64, count: Int = 20) -> List<Hall> {
 }
 
 fn draw_room(edit rng: Rng) -> Room {
-  var runs = List<Run>()
+  var sessions = List<DrawnSession>()
   for _ in 0..1 + rng.below(4) {
-    runs.push(Run {
+    sessions.push(DrawnSession {
       pause: Slots(1 + rng.below(3)),
       first: draw_use(edit rng),
       second: if rng.below(4) == 0 { draw_use(edit rng) } else { none },
@@ -43,7 +43,7 @@ fn draw_room(edit rng: Rng) -> Room {
     })
   }
 
-  Room { chairs: draw_few(edit rng), runs }
+  Room { chairs: draw_few(edit rng), sessions }
 }
 
 fn draw_use(edit rng: Rng) -> Use {
@@ -61,10 +61,10 @@ pub fn Hall.redrawn(self, edit rng: Rng) -> Hall {
   var hall = Hall { ..self, stored: draw_few(edit rng) }
   for edit room in hall.rooms {
     room.chairs = draw_few(edit rng)
-    for edit run in room.runs {
-      run.first.redraw(edit rng)
-      if edit run.second is some(use) { use.redraw(edit rng) }
-      if edit run.third is some(use) { use.redraw(edit rng) }
+    for edit drawn in room.sessions {
+      drawn.first.redraw(edit rng)
+      if edit drawn.second is some(use) { use.redraw(edit rng) }
+      if edit drawn.third is some(use) { use.redraw(edit rng) }
     }
   }
 
@@ -73,22 +73,31 @@ pub fn Hall.redrawn(self, edit rng: Rng) -> Hall {
 
 fn Use.redraw(edit self, edit rng: Rng) { self = Use { ..draw_use(edit rng), length: @length } }
 
-// An event. `run` has the first slot of its run, and `most` is the largest need in that.
-pub data Held { id: Text, place: Int, starts: Int, ends: Int, use: Use, run: Int, most: Int }
+// An event. `session_starts` is the first slot of its session, and `most` is the largest need in
+// that.
+pub data Held {
+  id: Text,
+  place: Int,
+  starts: Int,
+  ends: Int,
+  use: Use,
+  session_starts: Int,
+  most: Int,
+}
 
 // Each room's events are in order.
 pub fn Hall.events(self) -> List<Held> {
   var events = List<Held>()
   for number, room in @rooms {
     var time = 0
-    for run in room.runs {
-      time += run.pause
-      uses = [some(run.first), run.second, run.third].filter_map(use => use)
-      (run_starts, most) = (time, uses.map(use => use.chairs).max() else 0)
+    for drawn in room.sessions {
+      time += drawn.pause
+      uses = [some(drawn.first), drawn.second, drawn.third].filter_map(use => use)
+      (session_starts, most) = (time, uses.map(use => use.chairs).max() else 0)
       for use in uses {
         ends = time + use.length
         (id, place) = ("{places[number + 1]}@{time * slot}", number + 1)
-        events.push(Held { id, place, starts: time, ends, use, run: run_starts, most })
+        events.push(Held { id, place, starts: time, ends, use, session_starts, most })
         time = ends
       }
     }
@@ -111,31 +120,35 @@ pub fn Held.is_suited_by(self, chairs: Int) -> Bool {
 }
 
 // Events that touch, and the one arrangement that NOTES.md gives them. `id` is the first event's.
-pub data Sitting { id: Text, place: Int, starts: Int, ends: Int, need: Int, allows_spare: Bool }
+pub data Session { id: Text, place: Int, starts: Int, ends: Int, need: Int, allows_spare: Bool }
 
-// They're in the order that they're served.
-pub fn sittings_of(events: [Held]) -> List<Sitting> {
-  firsts = events.filter(event => event.run == event.starts).sorted_by(event => event.starts)
+// They're in the order that they're served. This mustn't use src/sessions.stet, which it checks.
+pub fn sessions_of(events: [Held]) -> List<Session> {
+  firsts =
+    events.filter(event => event.session_starts == event.starts).sorted_by(event => event.starts)
   firsts.map(first => {
-    run = events.filter(event => event.place == first.place and event.run == first.run)
-    exact = run.find_where(event => not event.use.allows_spare)
-    Sitting {
+    together = events.filter(
+      event => event.place == first.place and event.session_starts == first.session_starts
+    )
+    exact = together.find_where(event => not event.use.allows_spare)
+    served = together.first_items((exact else together.size) + 1)
+    Session {
       id: first.booking().id,
       place: first.place,
       starts: first.starts,
-      ends: first.starts + run.sum(event => Int(event.use.length)),
-      need: run.first_items((exact else run.size) + 1).map(event => event.use.chairs).max() else 0,
+      ends: first.starts + together.sum(event => Int(event.use.length)),
+      need: served.map(event => event.use.chairs).max() else 0,
       allows_spare: exact is none,
     }
   })
 }
 
-// The most chairs that could stay in a room until one of these sittings uses them.
-pub fn needed_again(coming: [Sitting], place: Int) -> Int {
+// The most chairs that could stay in a room until one of these sessions uses them.
+pub fn needed_again(coming: [Session], place: Int) -> Int {
   var most = 0
-  for sitting in coming.filter(sitting => sitting.place == place) {
-    most = max(most, sitting.need)
-    if not sitting.allows_spare { break }
+  for session in coming.filter(session => session.place == place) {
+    most = max(most, session.need)
+    if not session.allows_spare { break }
   }
 
   most
