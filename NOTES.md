@@ -9,9 +9,8 @@
 6. A job is never shown with nobody missing unless it has as many different claimants as it needs, each
    with time for it. A heavy job needs two at least.
 7. Only the secretary changes the events, the rooms and what the hall owns, and strangers see nothing.
-8. A job that I've done as offered isn't asked for again to avoid a rush. Short of that, and of breaking
-   rule 5, no event is rushed if storage and unhurried moves could furnish it, unless work on the rush has
-   begun.
+8. No event is rushed if storage and unhurried moves could furnish it, unless work on the rush has begun.
+   But rule 5 comes first, and a job that I've done as offered is never asked for again to avoid a rush.
 9. Every job that can be done now is somewhere on the board, whatever its `days`.
 10. The hall always has a secretary, and nobody can remove one who came after them.
 11. A claim that's accepted never makes me overbooked.
@@ -60,8 +59,7 @@
   left the board because one was missed. Nobody is overbooked for those.
 - **Making a claim.** A job may be claimed before it opens, even while its room is in use. Repeating a claim
   gets 200.
-- **When a claim ends.** It lasts while its job's count changes, and nobody is told when it ends. It ends in
-  these cases.
+- **When a claim ends.** It lasts while its job's count changes, and ends in these cases.
   - *The volunteer is removed,* or gives it up.
   - *The job is done.* That takes a tick of its whole count, or a report that finishes it while it's open
     and leaves no doubt that the pieces went where it said. Any more to carry the same way is a new job.
@@ -87,9 +85,4 @@
   up the difference, so the total can't go below what's out in the rooms.
 - **Removing a room or a kind.** It has to be empty or all in storage, and no unfinished event may name it.
   A room's past events go with it.
-- **Accounts.** No password can be changed. A volunteer who forgets theirs is removed, and joins again. A
-  secretary who does hands over to a new name. Admitting a secretary as a volunteer gets 403.
-- **Names.** Names of rooms and kinds have 1 to 40 lower-case letters, digits and hyphens, and no room can
-  be called `storage`. A title has up to 200 characters, and can't be blank.
-- **Quotas.** They're 20 rooms, 50 kinds, 10,000 pieces of a kind, 1,000 unfinished events, and 500 claims
-  for each volunteer.
+- **Admitting.** Admitting a secretary as a volunteer gets 403.
